@@ -1,0 +1,60 @@
+// Everything that a plan is made from: the rules, the supervisors, the equipment and the events.
+import unicode
+import ./rules { Food, Quantity, Rules, Status }
+import ./span { Span }
+
+pub data Kitchen {
+  start: Moment,  // Nothing is planned before this.
+  rules: Rules,
+  supervisors: List<Supervisor> = [],
+  lots: List<Lot>,
+  events: List<Event>,
+}
+
+pub data Supervisor { name: Text, available: List<Span> }
+
+// Identical pieces, numbered from 1. Any piece of a kind can stand in for any other.
+pub data Lot { name: Text, kind: Text, status: Status, quantity: Quantity, source: Source }
+
+pub type Source =
+  | owned(idle_since: Moment)  // when its last use outside this plan ended, or will end
+  | rented(offered: Span)      // when it can be had
+
+pub data Event {
+  name: Text,
+  priority: Int,  // The lowest number is served first.
+  span: Span,     // From when its equipment leaves until it's back and clean.
+  needs: List<Need>,
+}
+
+pub data Need { kind: Text, food: Food, quantity: Quantity }
+
+pub type Problem = repeated_name(Text) | event_before_start(Text)
+
+pub Problem is Shown {
+  fn text(self) -> Text {
+    match self {
+      :repeated_name(name) => "\"{name}\" is listed twice"
+      :event_before_start(name) => "\"{name}\" begins before the plan starts"
+    }
+  }
+}
+
+pub fn Lot.is_owned(self) -> Bool { @source is :owned(_) }
+
+// A supervisor or a lot that was listed twice could be in two places at once.
+pub fn Kitchen.validate(self) {
+  reject_repeats(@supervisors.map(supervisor => supervisor.name))
+  reject_repeats(@lots.map(lot => lot.name))
+  reject_repeats(@events.map(event => event.name))
+  if @events.first_where(event => event.span.start < @start) is some(early) {
+    fail Problem.event_before_start(early.name)
+  }
+}
+
+fn reject_repeats(names: [Text]) {
+  var seen = Set<Text>()
+  for name in names {
+    if not seen.add(unicode.name_key(name)) { fail Problem.repeated_name(name) }
+  }
+}

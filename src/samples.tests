@@ -1,0 +1,39 @@
+// Short ways to describe a kitchen in a test. Times are hours from the plan's start.
+import ./kitchen { Event, Kitchen, Lot, Need, Supervisor }
+import ./rules { Food, PermittedUse, Quantity, Rules, Status }
+import ./span { Span }
+
+pub fn hour(count: Int) -> Moment { Moment.epoch() + 1h * count }
+
+pub fn hours(start: Int, end: Int) -> Span { Span { start: hour(start), end: hour(end) } }
+
+pub fn owned(name: Str, status: Status, quantity: Quantity = 1) -> Lot {
+  Lot { name, kind: "oven", status, quantity, source: :owned(hour(0)) }
+}
+
+pub fn rented(name: Str, status: Status, quantity: Quantity = 1) -> Lot {
+  Lot { name, kind: "oven", status, quantity, source: :rented(hours(0, 1000)) }
+}
+
+pub fn ovens(food: Food, quantity: Quantity = 1) -> Need { Need { kind: "oven", food, quantity } }
+
+pub fn event(name: Str, priority: Int, span: Span, needs: [Need]) -> Event {
+  Event { name, priority, span, needs }
+}
+
+pub fn permit(status: Status, foods: [Food]) -> PermittedUse {
+  PermittedUse { kinds: ["oven"], status, foods }
+}
+
+// Each status serves its own food alone, a supervisor is always there, and no procedure is listed.
+pub fn kitchen_with(lots: [Lot], events: [Event]) -> Kitchen {
+  Kitchen {
+    start: hour(0),
+    rules: Rules {
+      uses: [permit(:meat, [:meat]), permit(:dairy, [:dairy]), permit(:neutral, [:neutral])],
+    },
+    supervisors: [Supervisor { name: "Levi", available: [hours(0, 1000)] }],
+    lots,
+    events,
+  }
+}

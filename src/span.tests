@@ -1,0 +1,5 @@
+import ./samples { hour, hours }
+
+expect hours(0, 5).overlaps(hours(4, 6)) and not hours(0, 5).overlaps(hours(5, 6))
+expect hours(0, 5).covers(hours(0, 5)) and not hours(0, 5).covers(hours(4, 6))
+expect Span.between(hour(3), hour(3)) is none
