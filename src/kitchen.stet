@@ -29,6 +29,9 @@ pub data Event {
 
 pub data Need { kind: Text, food: Food, quantity: Quantity }
 
+// The position of an event in its kitchen, and of a need in that event.
+pub data NeedId { event: Size, need: Size }
+
 pub type Problem = repeated_name(Text) | event_before_start(Text)
 
 pub Problem is Shown {
@@ -41,6 +44,23 @@ pub Problem is Shown {
 }
 
 pub fn Lot.is_owned(self) -> Bool { @source is :owned(_) }
+
+// When the lot's pieces can first go out.
+pub fn Lot.free_from(self) -> Moment {
+  match @source {
+    :owned(idle_since) => idle_since
+    :rented(offered) => offered.start
+  }
+}
+
+pub fn Kitchen.need(self, id: NeedId) -> read Need { @events[id.event].needs[id.need] }
+
+// The positions of the events by priority. The one that's listed first wins a tie.
+pub fn Kitchen.serving_order(self) -> List<Size> {
+  var order = List<Size>()
+  for index in 0..@events.size { order.push(index) }
+  order.sorted_by(index => @events[index].priority)
+}
 
 // A supervisor or a lot that was listed twice could be in two places at once.
 pub fn Kitchen.validate(self) {
