@@ -53,6 +53,13 @@ pub fn Lot.free_from(self) -> Moment {
   }
 }
 
+pub fn Lot.is_on_hand(self, span: Span) -> Bool {
+  match @source {
+    :owned(idle_since) => idle_since <= span.start
+    :rented(offered) => offered.covers(span)
+  }
+}
+
 pub fn Kitchen.need(self, id: NeedId) -> read Need { @events[id.event].needs[id.need] }
 
 // The positions of the events by priority. The one that's listed first wins a tie.

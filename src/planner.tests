@@ -1,6 +1,6 @@
 import ./kitchen { Lot }
 import ./plan { Selection }
-import ./samples { event, hour, hours, kitchen_with, ovens, owned }
+import ./samples { event, hour, hours, kitchen_with, ovens, owned, permit, rented }
 
 fn named(selection: Selection) -> Text {
   ranges = selection.numbers.map(range => {
@@ -70,3 +70,39 @@ test "a piece of the wrong status or kind, or one that isn't back yet, isn't use
 }
 
 expect outcome(kitchen_with([], [])).is_empty()
+
+test "rentals only make up what owned equipment can't" {
+  lots = [rented("R", :meat, 3), owned("A", :meat, 2)]
+  katz = event("Katz", 1, hours(0, 10), [ovens(:meat, 3)])
+  roth = event("Roth", 2, hours(5, 15), [ovens(:meat, 3)])
+  expect outcome(kitchen_with(lots, [katz, roth])) == ["Katz: R1 A1-2", "Roth: R2-3 (1 meat short)"]
+}
+
+test "a rental has to be on offer for the whole event" {
+  lot = Lot { ..rented("R", :meat), source: :rented(each(hours(0, 9), hours(1, 10))) }
+  katz = event("Katz", 1, hours(0, 10), [ovens(:meat)])
+  expect outcome(kitchen_with([lot], [katz])) == ["Katz: (1 meat short)"]
+}
+
+test "a piece that's designated for the food comes before a permitted substitute" {
+  lots = [rented("R", :neutral), owned("M", :meat), owned("N", :neutral)]
+  katz = event("Katz", 1, hours(0, 10), [ovens(:neutral)])
+  roth = event("Roth", 2, hours(0, 10), [ovens(:neutral)])
+  var kitchen = kitchen_with(lots, [katz, roth])
+  kitchen.rules.uses.push(permit(:meat, [:neutral]))
+  expect outcome(kitchen) == ["Katz: N1", "Roth: M1"]
+}
+
+test "one need doesn't take the only piece that another could use" {
+  lots = [rented("R", :dairy), owned("M", :meat), owned("N", :neutral)]
+  katz = event("Katz", 1, hours(0, 10), [ovens(:neutral), ovens(:dairy)])
+  var kitchen = kitchen_with(lots, [katz])
+  kitchen.rules.uses.extend([permit(:meat, [:neutral]), permit(:neutral, [:dairy])])
+  expect outcome(kitchen) == ["Katz: M1 N1"]
+}
+
+test "two needs of an event get different pieces of a lot, however large it is" {
+  most = 4_294_967_295
+  katz = event("Katz", 1, hours(0, 10), [ovens(:meat, most - 1), ovens(:meat, 1)])
+  expect outcome(kitchen_with([owned("A", :meat, most)], [katz])) == ["Katz: A1-{most - 1} A{most}"]
+}

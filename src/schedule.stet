@@ -28,15 +28,18 @@ pub fn Schedule.groups_of(self, kind: Str) -> List<Size> {
   found.sorted_by(index => (@groups[index].lot, @groups[index].pieces.first))
 }
 
+// Any of the group's pieces that aren't booked keep its position, so a list of groups that was
+// made earlier still reaches them.
 pub fn Schedule.book(edit self, placement: Placement) {
-  @split(placement.group, placement.count)
-  @groups[placement.group].bookings.insert(placement.position, placement.booking)
+  index = @set_apart(placement.group, placement.count)
+  @groups[index].bookings.insert(placement.position, placement.booking)
 }
 
-// Leaves a group with just its first pieces, and makes a new group of any others.
-fn Schedule.split(edit self, index: Size, count: Quantity) {
+// Returns the position of a group that has just the first `count` pieces of this one.
+fn Schedule.set_apart(edit self, index: Size, count: Quantity) -> Size {
   Pieces { first, last } = @groups[index].pieces
-  if first + count > last { return }
-  @groups.push(Group { ..@groups[index], pieces: Pieces { first: first + count, last } })
-  @groups[index].pieces = Pieces { first, last: first + count - 1 }
+  if first + count > last { return index }
+  @groups.push(Group { ..@groups[index], pieces: Pieces { first, last: first + count - 1 } })
+  @groups[index].pieces = Pieces { first: first + count, last }
+  @groups.size - 1
 }

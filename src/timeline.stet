@@ -30,8 +30,3 @@ pub fn Group.idle_before(self, kitchen: Kitchen, position: Size) -> Idle {
   previous = @bookings[position - 1]
   Idle { status: previous.status, since: previous.span.end }
 }
-
-// Whether idle pieces can be ready for a booking, in time and in the right status.
-pub fn can_follow(idle: Idle, booking: Booking) -> Bool {
-  idle.status == booking.status and idle.since <= booking.span.start
-}
