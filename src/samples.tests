@@ -1,6 +1,6 @@
 // Short ways to describe a kitchen in a test. Times are hours from the plan's start.
 import ./kitchen { Event, Kitchen, Lot, Need, Supervisor }
-import ./rules { Food, PermittedUse, Quantity, Rules, Status }
+import ./rules { Food, PermittedUse, Procedure, Quantity, Rules, Status }
 import ./span { Span }
 
 pub fn hour(count: Int) -> Moment { Moment.epoch() + 1h * count }
@@ -25,12 +25,27 @@ pub fn permit(status: Status, foods: [Food]) -> PermittedUse {
   PermittedUse { kinds: ["oven"], status, foods }
 }
 
-// Each status serves its own food alone, a supervisor is always there, and no procedure is listed.
-pub fn kitchen_with(lots: [Lot], events: [Event]) -> Kitchen {
+// A day out of use, two hours of work, and then an hour to cool.
+pub fn burn_out(from: Status, to: Status, batch: Quantity = 1) -> Procedure {
+  Procedure {
+    name: "to {to.name}",
+    kinds: ["oven"],
+    from,
+    to,
+    wait_before: 24h,
+    work: 2h,
+    wait_after: 1h,
+    batch,
+  }
+}
+
+// Each status serves its own food alone, and a supervisor is always there.
+pub fn kitchen_with(lots: [Lot], events: [Event], procedures: [Procedure] = []) -> Kitchen {
   Kitchen {
     start: hour(0),
     rules: Rules {
       uses: [permit(:meat, [:meat]), permit(:dairy, [:dairy]), permit(:neutral, [:neutral])],
+      procedures,
     },
     supervisors: [Supervisor { name: "Levi", available: [hours(0, 1000)] }],
     lots,

@@ -22,3 +22,21 @@ pub fn Span.covers(self, other: Span) -> Bool {
 
   @start <= other.start and other.end <= @end
 }
+
+pub fn Span.intersection(self, other: Span) -> Span? {
+  Span.between(max(@start, other.start), min(@end, other.end))
+}
+
+// Sorts spans, and joins those that overlap or touch.
+pub fn joined(spans: [Span]) -> List<Span> {
+  var merged = List<Span>()
+  for span in spans.sorted_by(span => span.start) {
+    if merged.last() is some(previous) and span.start <= previous.end {
+      merged[merged.size - 1] = Span { ..previous, end: max(previous.end, span.end) }
+    } else {
+      merged.push(span)
+    }
+  }
+
+  merged
+}
