@@ -1,7 +1,7 @@
 // Everything that a plan is made from: the rules, the supervisors, the equipment and the events.
 import unicode
 import ./rules { Food, Quantity, Rules, Status }
-import ./span { Span }
+import ./span { Span, joined }
 
 pub data Kitchen {
   start: Moment,  // Nothing is planned before this.
@@ -67,6 +67,12 @@ pub fn Kitchen.serving_order(self) -> List<Size> {
   var order = List<Size>()
   for index in 0..@events.size { order.push(index) }
   order.sorted_by(index => @events[index].priority)
+}
+
+// Work can run on from one of a supervisor's spans into the next, if there's no break between them.
+pub fn Kitchen.with_shifts_joined(take self) -> Kitchen {
+  for edit supervisor in @supervisors { supervisor.available = joined(supervisor.available) }
+  self
 }
 
 // A supervisor or a lot that was listed twice could be in two places at once.

@@ -1,33 +1,94 @@
-// Finds ways to fit an event in among a group's bookings.
+// Finds ways to fit an event in among a group's bookings. The booking after it has to stay
+// possible, so that no event loses what it was given.
 import ./kitchen { NeedId }
+import ./routes
 import ./rules { Quantity, Status }
 import ./schedule { Placement, Schedule }
 import ./span { Span }
-import ./timeline { Booking }
+import ./timeline { Fit, Idle }
 
-// The status that a group will have during a span, or none if it isn't free for all of it.
-pub fn ready_status(schedule: Schedule, index: Size, span: Span) -> Status? {
+// How a group can be out for a span with no change to the conversions that are planned for it.
+pub fn ready_fit(schedule: Schedule, index: Size, span: Span) -> Fit? {
+  kitchen = schedule.kitchen
   group = schedule.groups[index]
-  if not schedule.kitchen.lots[group.lot].is_on_hand(span) { return none }
   position = group.position(span.start)
-  idle = group.idle_before(schedule.kitchen, position)
-  if idle.since > span.start { return none }
-  if group.bookings.get(position) is some(next) and next.span.start < span.end { return none }
-  idle.status
+  planned = group.route_to(position)
+  done = planned.count(session => session.span.end <= span.start)
+  status = if done == 0 {
+    group.idle_before(kitchen, position).status
+  } else {
+    kitchen.rules.procedures[planned[done - 1].procedure].to
+  }
+
+  fit = Fit { position, status, route_in: planned[..done], route_out: planned[done..] }
+  if group.has_time_for(kitchen, fit, span) { fit } else { none }
 }
 
 // Places up to `wanted` pieces in the status that they will already have.
 pub fn as_is(schedule: Schedule, index: Size, id: NeedId, wanted: Quantity) -> Placement? {
   kitchen = schedule.kitchen
+  need = kitchen.need(id)
+  fit = try ready_fit(schedule, index, kitchen.events[id.event].span)
+  if not kitchen.rules.permits(need.kind, fit.status, need.food) { return none }
+  Placement {
+    group: index,
+    count: min(wanted, schedule.groups[index].pieces.count()),
+    need: id,
+    fit,
+  }
+}
+
+// Places up to `wanted` pieces in a given status, by planning afresh the conversions between the
+// bookings on either side. So a conversion for a later event can be moved up to serve this one too.
+pub fn converted(
+  schedule: Schedule,
+  index: Size,
+  id: NeedId,
+  status: Status,
+  wanted: Quantity,
+) -> Placement? {
+  kitchen = schedule.kitchen
   group = schedule.groups[index]
   need = kitchen.need(id)
   span = kitchen.events[id.event].span
-  status = try ready_status(schedule, index, span)
+  if not kitchen.lots[group.lot].is_owned() { return none }
   if not kitchen.rules.permits(need.kind, status, need.food) { return none }
-  Placement {
-    group: index,
-    count: min(wanted, group.pieces.count()),
-    position: group.position(span.start),
-    booking: Booking { need: id, status, span },
+
+  var count: Quantity = min(wanted, group.pieces.count())
+  loop {
+    (fit, room) = try rerouted(schedule, index, span, status, count)
+    if room >= count { return Placement { group: index, count, need: id, fit } }
+
+    // The pieces that are left behind keep their old sessions, which may now be in the way.
+    count = room
   }
+}
+
+// A fit that supposes `count` pieces have left their old sessions, and how many of them it has room
+// for.
+fn rerouted(
+  schedule: Schedule,
+  index: Size,
+  span: Span,
+  status: Status,
+  count: Quantity,
+) -> (Fit, Quantity)? {
+  kitchen = schedule.kitchen
+  group = schedule.groups[index]
+  kind = kitchen.lots[group.lot].kind
+  position = group.position(span.start)
+  var roster = copy schedule.roster
+  roster.release(group.route_to(position), count)
+
+  idle = group.idle_before(kitchen, position)
+  route_in = try routes.find(kitchen, roster, kind, idle, status, span.start)
+  var fit = Fit { position, status, route_in, route_out: [] }
+  if group.bookings.get(position) is some(next) {
+    back = Idle { status, since: span.end }
+    fit.route_out = try routes.find(kitchen, roster, kind, back, next.status, next.span.start)
+  }
+
+  var room = count
+  for session in fit.route_in + fit.route_out { room = min(room, roster.room(kitchen, session)) }
+  (fit, room)
 }

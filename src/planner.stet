@@ -10,7 +10,7 @@ import ./span { Span }
 // Fails with a kitchen.Problem if the kitchen isn't valid. A shortage is part of the plan.
 pub fn make_plan(kitchen: Kitchen) -> Plan {
   kitchen.validate()
-  var schedule = Schedule.new(kitchen)
+  var schedule = Schedule.new(kitchen.with_shifts_joined())
   for event in kitchen.serving_order() {
     for order in take orders_of(kitchen, event) { serve(edit schedule, order) }
   }
@@ -34,17 +34,43 @@ fn orders_of(kitchen: Kitchen, event: Size) -> List<Order> {
 }
 
 fn serve(edit schedule: Schedule, take order: Order) {
+  rentable = book_ready(edit schedule, edit order, may_rent: false)
+
+  // Conversions go first to what no rental could make up, and then to saving rentals.
+  for index, edit demand in order.demands {
+    book_converted(edit schedule, order.kind, edit demand, leaving: rentable[index])
+  }
+
+  for index, edit demand in order.demands {
+    if rentable[index] > 0 {
+      book_converted(edit schedule, order.kind, edit demand, leaving: 0)
+    }
+  }
+
+  _ = book_ready(edit schedule, edit order, may_rent: true)
+}
+
+// Books pieces that need no conversion. Returns how many rentals it held back from each demand.
+fn book_ready(edit schedule: Schedule, edit order: Order, may_rent: Bool) -> List<Int> {
+  var held_back = List.filled(order.demands.size, 0)
   supplies = ready_supplies(schedule, order)
   for share in sharing.share_out(schedule.kitchen.rules, order.kind, supplies, order.demands) {
-    book_share(edit schedule, supplies[share.supply], edit order.demands[share.demand], share.count)
+    supply = supplies[share.supply]
+    if supply.is_rented and not may_rent {
+      held_back[share.demand] += share.count
+    } else {
+      book_share(edit schedule, supply, edit order.demands[share.demand], share.count)
+    }
   }
+
+  held_back
 }
 
 fn ready_supplies(schedule: Schedule, order: Order) -> List<Supply> {
   var ready = Map<(Size, Status), List<Size>>()
   for group in schedule.groups_of(order.kind) {
-    status = placing.ready_status(schedule, group, order.span) else continue
-    ready.get_or_insert((schedule.groups[group].lot, status), []).push(group)
+    fit = placing.ready_fit(schedule, group, order.span) else continue
+    ready.get_or_insert((schedule.groups[group].lot, fit.status), []).push(group)
   }
 
   ready.map(((lot, status), groups) => Supply {
@@ -63,4 +89,40 @@ fn book_share(edit schedule: Schedule, supply: Supply, edit demand: Demand, coun
     schedule.book(placement)
     demand.missing -= placement.count
   }
+}
+
+// A status that a group could be given, and how many more procedures its pieces would go through.
+data Conversion { group: Size, status: Status, added_procedures: Int }
+
+// Converts pieces until no more than `leaving` are missing, or no more can be converted.
+fn book_converted(edit schedule: Schedule, kind: Text, edit demand: Demand, leaving: Int) {
+  for conversion in conversions(
+    schedule,
+    kind,
+    demand.need,
+    Quantity.of(demand.missing - leaving) else return,
+  ) {
+    loop {
+      wanted = Quantity.of(demand.missing - leaving) else return
+      batch = placing.converted(schedule, conversion.group, demand.need, conversion.status, wanted)
+        else break
+      schedule.book(batch)
+      demand.missing -= batch.count
+    }
+  }
+}
+
+// The conversions that could serve a need, with the least work first.
+fn conversions(schedule: Schedule, kind: Text, need: NeedId, wanted: Quantity) -> List<Conversion> {
+  var found = List<Conversion>()
+  for group in schedule.groups_of(kind) {
+    for status in Status.all {
+      fit = (placing.converted(schedule, group, need, status, wanted) else continue).fit
+      planned = schedule.groups[group].route_to(fit.position)
+      added_procedures = fit.route_in.size + fit.route_out.size - planned.size
+      found.push(Conversion { group, status, added_procedures })
+    }
+  }
+
+  found.sorted_by(conversion => conversion.added_procedures)
 }

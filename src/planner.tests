@@ -1,6 +1,6 @@
-import ./kitchen { Lot }
+import ./kitchen { Lot, Supervisor }
 import ./plan { Selection }
-import ./samples { event, hour, hours, kitchen_with, ovens, owned, permit, rented }
+import ./samples { burn_out, event, hour, hours, kitchen_with, ovens, owned, permit, rented }
 
 fn named(selection: Selection) -> Text {
   ranges = selection.numbers.map(range => {
@@ -105,4 +105,107 @@ test "two needs of an event get different pieces of a lot, however large it is" 
   most = 4_294_967_295
   katz = event("Katz", 1, hours(0, 10), [ovens(:meat, most - 1), ovens(:meat, 1)])
   expect outcome(kitchen_with([owned("A", :meat, most)], [katz])) == ["Katz: A1-{most - 1} A{most}"]
+}
+
+// Each task, as in "47h to dairy by Levi: A1-2".
+fn tasks(kitchen: Kitchen) -> List<Text> {
+  make_plan(kitchen).tasks.map(task => {
+    batch = task.selections.map(named).join(" ")
+    "{(task.span.start - hour(0)) / 1h}h {task.procedure} by {task.supervisor}: {batch}"
+  })
+}
+
+const both_ways = [burn_out(:meat, :dairy), burn_out(:dairy, :meat)]
+
+test "owned pieces come first, then conversions, then rentals" {
+  lots = [rented("R", :dairy), owned("M", :meat), owned("D", :dairy)]
+  quantity = each(1..=4)
+  kitchen =
+    kitchen_with(lots, [event("Katz", 1, hours(50, 60), [ovens(:dairy, quantity)])], both_ways)
+  expected = ["Katz: D1", "Katz: M1 D1", "Katz: R1 M1 D1", "Katz: R1 M1 D1 (1 dairy short)"]
+  expect outcome(kitchen) == [expected[quantity - 1]]
+  expect tasks(kitchen).join("") == if quantity == 1 { "" } else { "47h to dairy by Levi: M1" }
+}
+
+type Obstacle = no_supervisor | short_shift | day_off | no_procedure | not_ours
+
+test "nothing is converted if anything stands in the way" {
+  katz = event("Katz", 1, hours(50, 60), [ovens(:dairy)])
+  var kitchen = kitchen_with([owned("M", :meat)], [katz], both_ways)
+  match each(Obstacle.all) {
+    :no_supervisor => kitchen.supervisors = []
+    :short_shift => kitchen.supervisors[0].available = [hours(30, 31), hours(32, 33)]
+    :day_off => kitchen.rules.no_work = [hours(25, 48)]
+    :no_procedure => kitchen.rules.procedures = []
+    :not_ours => kitchen.lots = [rented("M", :meat)]
+  }
+
+  expect outcome(kitchen) == ["Katz: (1 dairy short)"] and tasks(kitchen).is_empty()
+}
+
+test "work can span two shifts that touch" {
+  katz = event("Katz", 1, hours(50, 60), [ovens(:dairy)])
+  var kitchen = kitchen_with([owned("M", :meat)], [katz], both_ways)
+  kitchen.supervisors[0].available = [hours(31, 32), hours(30, 31)]
+  expect tasks(kitchen) == ["30h to dairy by Levi: M1"]
+}
+
+test "a wait can begin before the plan starts, but work can't" {
+  rested = Lot { ..owned("M", :meat, 2), source: :owned(hour(-100)) }
+  var kitchen =
+    kitchen_with([rested], [event("Katz", 1, hours(3, 9), [ovens(:dairy, 2)])], both_ways)
+  kitchen.supervisors[0].available = [hours(-100, 100)]
+  expect tasks(kitchen) == ["0h to dairy by Levi: M1"]
+}
+
+test "an earlier event of lower priority can borrow a piece only if it can be converted back" {
+  start = each(86, 87)
+  katz = event("Katz", 1, hours(start, 100), [ovens(:meat)])
+  roth = event("Roth", 2, hours(50, 60), [ovens(:dairy)])
+  kitchen = kitchen_with([owned("M", :meat)], [katz, roth], both_ways)
+  if start == 87 {
+    expect outcome(kitchen) == ["Katz: M1", "Roth: M1"]
+    expect tasks(kitchen) == ["47h to dairy by Levi: M1", "84h to meat by Levi: M1"]
+  } else {
+    expect outcome(kitchen) == ["Katz: M1", "Roth: (1 dairy short)"] and tasks(kitchen).is_empty()
+  }
+}
+
+test "one conversion serves two events, whichever of them has priority" {
+  katz = event("Katz", each(1, 3), hours(61, 70), [ovens(:dairy)])
+  roth = event("Roth", 2, hours(60, 61), [ovens(:dairy)])
+  kitchen = kitchen_with([owned("M", :meat)], [katz, roth], both_ways)
+  expect make_plan(kitchen).shortages.is_empty()
+  expect tasks(kitchen) == ["57h to dairy by Levi: M1"]
+}
+
+test "an event of lower priority can't interrupt the wait before a conversion" {
+  katz = event("Katz", 1, hours(50, 60), [ovens(:dairy)])
+  roth = event("Roth", 2, hours(20, 24), [ovens(:meat)])
+  gold = event("Gold", 3, hours(20, 23), [ovens(:meat)])
+  expect outcome(kitchen_with([owned("M", :meat)], [katz, roth, gold], both_ways))
+    == ["Katz: M1", "Roth: (1 meat short)", "Gold: M1"]
+}
+
+test "pieces of several lots share a batch, and supervisors work side by side" {
+  lots = [owned("A", :meat, 2), owned("B", :meat, 9)]
+  katz = event("Katz", 1, hours(27, 40), [ovens(:dairy, 7)])
+  var kitchen = kitchen_with(lots, [katz], [burn_out(:meat, :dairy, batch: 3)])
+  kitchen.supervisors.push(Supervisor { name: "Stern", available: [hours(0, 100)] })
+  expect outcome(kitchen) == ["Katz: A1-2 B1-4 (1 dairy short)"]
+  expect tasks(kitchen) == ["24h to dairy by Levi: A1-2 B1", "24h to dairy by Stern: B2-4"]
+}
+
+test "a piece that won't have to be converted back is chosen first" {
+  katz = event("Katz", 1, hours(200, 210), [ovens(:meat)])
+  roth = event("Roth", 2, hours(50, 60), [ovens(:dairy)])
+  expect tasks(kitchen_with([owned("M", :meat, 2)], [katz, roth], both_ways))
+    == ["47h to dairy by Levi: M2"]
+}
+
+test "a conversion goes to the need that can't be rented" {
+  katz = event("Katz", 1, hours(50, 60), [ovens(:meat), ovens(:dairy)])
+  procedures = [burn_out(:neutral, :meat), burn_out(:neutral, :dairy)]
+  expect outcome(kitchen_with([owned("N", :neutral), rented("R", :meat)], [katz], procedures))
+    == ["Katz: R1 N1"]
 }

@@ -47,8 +47,8 @@ fn choices(
   for index, procedure in kitchen.rules.procedures {
     if procedure.from != idle.status or procedure.to != to { continue }
     if not procedure.kinds.has(kind) { continue }
-    window = Span.between(idle.since + procedure.wait_before, deadline - procedure.wait_after)
-      else continue
+    earliest = max(idle.since + procedure.wait_before, kitchen.start)
+    window = Span.between(earliest, deadline - procedure.wait_after) else continue
     if roster.latest_to_join(kitchen, index, window) is some(session) { to_join.push(session) }
     if roster.latest_to_open(kitchen, index, window) is some(session) { to_open.push(session) }
   }

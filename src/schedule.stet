@@ -1,13 +1,18 @@
 // The bookings that have been made so far. Every change to them goes through this module.
-import ./kitchen { Kitchen }
+import ./kitchen { Kitchen, NeedId }
 import ./pieces { Pieces }
+import ./roster { Roster }
 import ./rules { Quantity }
-import ./timeline { Booking, Group }
+import ./timeline { Booking, Fit, Group }
 
-pub type Schedule { pub readonly kitchen: Kitchen, pub readonly groups: List<Group> }
+pub type Schedule {
+  pub readonly kitchen: Kitchen,
+  pub readonly groups: List<Group>,
+  pub readonly roster: Roster,
+}
 
 // A new booking for some of a group's pieces.
-pub data Placement { group: Size, count: Quantity, position: Size, booking: Booking }
+pub data Placement { group: Size, count: Quantity, need: NeedId, fit: Fit }
 
 pub fn Schedule.new(take kitchen: Kitchen) -> Schedule {
   var groups = List<Group>()
@@ -15,7 +20,7 @@ pub fn Schedule.new(take kitchen: Kitchen) -> Schedule {
     groups.push(Group { lot: index, pieces: Pieces { first: 1, last: lot.quantity } })
   }
 
-  Schedule { kitchen, groups }
+  Schedule { kitchen, groups, roster: Roster.new() }
 }
 
 // The positions of the groups of one kind, by lot and then by piece number.
@@ -31,8 +36,11 @@ pub fn Schedule.groups_of(self, kind: Str) -> List<Size> {
 // Any of the group's pieces that aren't booked keep its position, so a list of groups that was
 // made earlier still reaches them.
 pub fn Schedule.book(edit self, placement: Placement) {
-  index = @set_apart(placement.group, placement.count)
-  @groups[index].bookings.insert(placement.position, placement.booking)
+  Placement { group, count, need, fit } = placement
+  index = @set_apart(group, count)
+  @roster.release(@groups[index].route_to(fit.position), count)
+  @roster.add(fit.route_in + fit.route_out, count)
+  @groups[index].insert(need, @kitchen.events[need.event].span, fit)
 }
 
 // Returns the position of a group that has just the first `count` pieces of this one.

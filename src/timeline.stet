@@ -1,6 +1,7 @@
 // What happens to a piece of equipment over time.
 import ./kitchen { Kitchen, NeedId }
 import ./pieces { Pieces }
+import ./roster { Session }
 import ./rules { Status }
 import ./span { Span }
 
@@ -8,8 +9,12 @@ import ./span { Span }
 // makes a thousand plates no more work than one oven.
 pub data Group { lot: Size, pieces: Pieces, bookings: List<Booking> = [] }
 
-// A trip to an event, and the status that the pieces have there.
-pub data Booking { need: NeedId, status: Status, span: Span }
+// A trip to an event, and the status that the pieces have there. Its route is the sessions, if any,
+// that give them that status after their last use.
+pub data Booking { need: NeedId, status: Status, span: Span, route: List<Session> }
+
+// A way to put a new booking among the others. `route_out` replaces the route of the next one.
+pub data Fit { position: Size, status: Status, route_in: List<Session>, route_out: List<Session> }
 
 // The state in which pieces came back from their last use.
 pub data Idle { status: Status, since: Moment }
@@ -29,4 +34,39 @@ pub fn Group.idle_before(self, kitchen: Kitchen, position: Size) -> Idle {
 
   previous = @bookings[position - 1]
   Idle { status: previous.status, since: previous.span.end }
+}
+
+// The sessions that lead up to a position. There are none after the last booking.
+pub fn Group.route_to(self, position: Size) -> [Session] {
+  if position < @bookings.size { @bookings[position].route } else { [] }
+}
+
+pub fn Group.has_time_for(self, kitchen: Kitchen, fit: Fit, span: Span) -> Bool {
+  if not kitchen.lots[@lot].is_on_hand(span) { return false }
+  idle = @idle_before(kitchen, fit.position)
+  if not leads_to(kitchen, idle, fit.route_in, fit.status, span.start) { return false }
+  next = @bookings.get(fit.position) else return fit.route_out.is_empty()
+  back = Idle { status: fit.status, since: span.end }
+  leads_to(kitchen, back, fit.route_out, next.status, next.span.start)
+}
+
+pub fn Group.insert(edit self, need: NeedId, span: Span, fit: Fit) {
+  if fit.position < @bookings.size { @bookings[fit.position].route = fit.route_out }
+  @bookings.insert(fit.position, Booking { need, status: fit.status, span, route: fit.route_in })
+}
+
+// Whether a route leaves idle pieces in a status by a deadline, with every wait kept.
+pub fn leads_to(
+  kitchen: Kitchen,
+  idle: Idle,
+  route: [Session],
+  status: Status,
+  deadline: Moment,
+) -> Bool {
+  last = route.last() else return idle.status == status and idle.since <= deadline
+  procedure = kitchen.rules.procedures.get(last.procedure) else return false
+  procedure.to == status
+    and last.span.start - idle.since >= procedure.wait_before
+    and deadline - last.span.end >= procedure.wait_after
+    and leads_to(kitchen, idle, route[..route.size - 1], procedure.from, last.span.start)
 }
