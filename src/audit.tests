@@ -1,0 +1,223 @@
+// Replays plans for random kitchens a piece at a time, and holds them to the rules in NOTES.md. The
+// audit reads only the kitchen and the plan, and shares no logic with the planner.
+import random
+import ./kitchen { Kitchen, Lot, Need, Supervisor }
+import ./plan { Plan, Selection, Task }
+import ./planner { make_plan }
+import ./rules { Food, PermittedUse, Procedure, Status }
+import ./samples { event, hour, hours, kitchen_with }
+import ./span { Span }
+
+const kinds: List<Text> = ["oven", "dishes"]
+
+fn pick<T: Copy + Owned>(edit rng: random.Rng, choices: [T]) -> T {
+  choices[rng.below(choices.size)]
+}
+
+fn some_hours(edit rng: random.Rng, longest: Size, earliest: Int = -10) -> Span {
+  start = earliest + rng.below(60)
+  hours(start, start + 1 + rng.below(longest))
+}
+
+// Everything happens within three days, so that events, waits and shifts get in each other's way.
+fn random_kitchen(seed: u64) -> Kitchen {
+  var rng = random.new(seed), kitchen = kitchen_with([], [])
+  kitchen.rules.uses = []
+  for kind in kinds {
+    for status in Status.all {
+      foods = Food.all.filter(food => rng.below(10) < if food.name == status.name { 9 } else { 2 })
+      kitchen.rules.uses.push(PermittedUse { kinds: [kind], status, foods })
+    }
+  }
+
+  kitchen.rules.no_work = List.filled_by(rng.below(3), _ => some_hours(edit rng, 12))
+  kitchen.rules.procedures = List.filled_by(rng.below(14), index => Procedure {
+    name: "procedure {index}",
+    kinds: kinds.filter(_ => rng.below(4) > 0),
+    from: pick(edit rng, Status.all),
+    to: pick(edit rng, Status.all),
+    wait_before: 1h * rng.below(6),
+    work: 1h * (1 + rng.below(3)),
+    wait_after: 1h * rng.below(3),
+    batch: 1 + rng.below(4),
+  })
+
+  kitchen.supervisors = List.filled_by(rng.below(4), index => Supervisor {
+    name: "supervisor {index}",
+    available: List.filled_by(rng.below(5), _ => some_hours(edit rng, 25)),
+  })
+
+  kitchen.lots = List.filled_by(rng.below(7), index => Lot {
+    name: "lot {index}",
+    kind: pick(edit rng, kinds),
+    status: pick(edit rng, Status.all),
+    quantity: 1 + rng.below(6),
+    source: if rng.below(4) == 0 {
+      :rented(some_hours(edit rng, 60))
+    } else {
+      :owned(hour(rng.below(20) - 10))
+    },
+  })
+
+  for index in 0..rng.below(12) {
+    needs = List.filled_by(rng.below(4), _ => Need {
+      kind: pick(edit rng, kinds),
+      food: pick(edit rng, Food.all),
+      quantity: 1 + rng.below(5),
+    })
+
+    kitchen.events.push(event("event {index}", rng.below(5), some_hours(edit rng, 12, 0), needs))
+  }
+
+  kitchen
+}
+
+fn are_apart(a: Span, b: Span) -> Bool { a.end <= b.start or b.end <= a.start }
+
+fn includes(selection: Selection, lot: Lot, number: Int) -> Bool {
+  selection.lot == lot.name and selection.numbers.any(range => range.first <= number <= range.last)
+}
+
+fn size_of(selection: Selection) -> Int {
+  selection.numbers.sum(range => range.last + 1 - range.first)
+}
+
+fn procedure_of(kitchen: Kitchen, task: Task) -> Procedure {
+  kitchen.rules.procedures.first_where(listed => listed.name == task.procedure)
+    else panic("a task's procedure is listed")
+}
+
+type Step = serve(Status, Food) | convert(Procedure)
+
+fn audit_piece(kitchen: Kitchen, planned: Plan, lot: Lot, number: Int) {
+  var steps = List<(Span, Step)>()
+  for list in planned.lists {
+    for item in list.items.filter(item => includes(item.selection, lot, number)) {
+      expect item.is_rented == (lot.source is :rented(_))
+      steps.push((list.span, :serve(item.status, item.food)))
+    }
+  }
+
+  for task in planned.tasks {
+    if task.selections.any(selection => includes(selection, lot, number)) {
+      steps.push((task.span, :convert(procedure_of(kitchen, task))))
+    }
+  }
+
+  var status = lot.status
+  var last_used = match lot.source {
+    :owned(since) => since
+    :rented(offered) => offered.start
+  }
+
+  var free_at = max(last_used, kitchen.start)
+  for (span, step) in steps.sorted_by(entry => entry.0.start) {
+    expect span.start >= free_at
+    if lot.source is :rented(offered) { expect span.end <= offered.end and step is :serve(_, _) }
+    match step {
+      :serve(listed_status, food) => {
+        expect listed_status == status
+        expect kitchen.rules.uses.any(use => {
+          use.kinds.has(lot.kind) and use.status == status and use.foods.has(food)
+        })
+
+        last_used = span.end
+        free_at = span.end
+      }
+      :convert(procedure) => {
+        expect procedure.from == status and procedure.kinds.has(lot.kind)
+        expect span.start >= last_used + procedure.wait_before
+        status = procedure.to
+        free_at = span.end + procedure.wait_after
+      }
+    }
+  }
+}
+
+fn audit_tasks(kitchen: Kitchen, planned: Plan) {
+  for index, task in planned.tasks {
+    procedure = procedure_of(kitchen, task)
+    expect (task.from, task.to) == (procedure.from, procedure.to)
+    expect task.span.end == task.span.start + procedure.work
+    expect 1 <= task.selections.sum(size_of) <= procedure.batch
+    expect kitchen.rules.no_work.all(closed => are_apart(closed, task.span))
+    for selection in task.selections { audit_selection(kitchen, selection) }
+    for earlier in planned.tasks[..index] {
+      expect earlier.span.start <= task.span.start
+      expect earlier.supervisor != task.supervisor or are_apart(earlier.span, task.span)
+    }
+
+    for elapsed in 0..procedure.work / 1h {
+      now = task.span.start + 1h * elapsed
+      expect kitchen.supervisors.any(supervisor => {
+        supervisor.name == task.supervisor
+          and supervisor.available.any(shift => shift.start <= now < shift.end)
+      })
+    }
+  }
+}
+
+fn audit_selection(kitchen: Kitchen, selection: Selection) {
+  lot = kitchen.lots.first_where(lot => lot.name == selection.lot) else panic("the lot is listed")
+  expect selection.kind == lot.kind and selection.numbers.all(range => range.last <= lot.quantity)
+}
+
+fn received(planned: Plan, position: Size, kind: Text, food: Food, is_rented: Bool) -> Int {
+  planned.lists[position].items
+    .filter(item => item.selection.kind == kind and item.food == food)
+    .sum(item => if item.is_rented == is_rented { size_of(item.selection) } else { 0 })
+}
+
+fn audit_lists(kitchen: Kitchen, planned: Plan) {
+  expect planned.lists.size == kitchen.events.size
+  for position, booked in kitchen.events.sorted_by(booked => booked.priority) {
+    list = planned.lists[position]
+    expect list.event == booked.name and list.span == booked.span
+    for item in list.items { audit_selection(kitchen, item.selection) }
+    for kind in kinds {
+      for food in Food.all {
+        needs = booked.needs.filter(need => need.kind == kind and need.food == food)
+        short = planned.shortages.filter(shortage => {
+          shortage.event == booked.name and shortage.kind == kind and shortage.food == food
+        })
+
+        given = [false, true].sum(is_rented => received(planned, position, kind, food, is_rented))
+        expect given + short.sum(shortage => shortage.quantity) == needs.sum(need => need.quantity)
+      }
+    }
+  }
+}
+
+test "every plan passes the audit" {
+  var task_count = 0
+  for seed in 0..5000 {
+    kitchen = random_kitchen(u64(seed))
+    planned = make_plan(kitchen)
+    audit_lists(kitchen, planned)
+    audit_tasks(kitchen, planned)
+    for lot in kitchen.lots {
+      for number in 1..=lot.quantity { audit_piece(kitchen, planned, lot, number) }
+    }
+
+    task_count += planned.tasks.size
+  }
+
+  // A planner that did nothing would pass all of the above.
+  expect task_count > 1500
+}
+
+test "the event of lowest priority makes no difference to how much the others get" (seed: u64) {
+  kitchen = random_kitchen(seed)
+  var others = kitchen.events.sorted_by(booked => booked.priority)
+  _ = others.pop()
+  with_it = make_plan(kitchen)
+  without_it = make_plan(Kitchen { ..kitchen, events: others })
+  for position, other in others {
+    for need in other.needs {
+      for is_rented in [false, true] {
+        expect received(with_it, position, need.kind, need.food, is_rented)
+          == received(without_it, position, need.kind, need.food, is_rented)
+      }
+    }
+  }
+}
