@@ -2,6 +2,7 @@
 import ./kitchen { Kitchen, NeedId }
 import ./placing
 import ./plan { Plan }
+import ./reshuffling
 import ./rules { Quantity, Status }
 import ./schedule { Schedule }
 import ./sharing { Demand, Supply }
@@ -34,6 +35,7 @@ fn orders_of(kitchen: Kitchen, event: Size) -> List<Order> {
 }
 
 fn serve(edit schedule: Schedule, take order: Order) {
+  reshuffling.make_room(edit schedule, order.kind, order.span)
   rentable = book_ready(edit schedule, edit order, may_rent: false)
 
   // Conversions go first to what no rental could make up, and then to saving rentals.

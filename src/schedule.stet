@@ -3,7 +3,7 @@ import ./kitchen { Kitchen, NeedId }
 import ./pieces { Pieces }
 import ./roster { Roster }
 import ./rules { Quantity }
-import ./timeline { Booking, Fit, Group }
+import ./timeline { Booking, Fit, Group, Idle, leads_to }
 
 pub type Schedule {
   pub readonly kitchen: Kitchen,
@@ -13,6 +13,9 @@ pub type Schedule {
 
 // A new booking for some of a group's pieces.
 pub data Placement { group: Size, count: Quantity, need: NeedId, fit: Fit }
+
+// A point between two of a group's bookings.
+pub data Cut { group: Size, position: Size }
 
 pub fn Schedule.new(take kitchen: Kitchen) -> Schedule {
   var groups = List<Group>()
@@ -33,21 +36,53 @@ pub fn Schedule.groups_of(self, kind: Str) -> List<Size> {
   found.sorted_by(index => (@groups[index].lot, @groups[index].pieces.first))
 }
 
-// Any of the group's pieces that aren't booked keep its position, so a list of groups that was
-// made earlier still reaches them.
 pub fn Schedule.book(edit self, placement: Placement) {
   Placement { group, count, need, fit } = placement
-  index = @set_apart(group, count)
-  @roster.release(@groups[index].route_to(fit.position), count)
+  @roster.release(@groups[group].route_to(fit.position), count)
   @roster.add(fit.route_in + fit.route_out, count)
-  @groups[index].insert(need, @kitchen.events[need.event].span, fit)
+  bookings = @groups[group].bookings_with(need, @kitchen.events[need.event].span, fit)
+  rebook(edit @groups, group, count, bookings)
 }
 
-// Returns the position of a group that has just the first `count` pieces of this one.
-fn Schedule.set_apart(edit self, index: Size, count: Quantity) -> Size {
-  Pieces { first, last } = @groups[index].pieces
-  if first + count > last { return index }
-  @groups.push(Group { ..@groups[index], pieces: Pieces { first, last: first + count - 1 } })
-  @groups[index].pieces = Pieces { first: first + count, last }
-  @groups.size - 1
+pub fn Schedule.idle_at(self, cut: Cut) -> Idle {
+  @groups[cut.group].idle_before(@kitchen, cut.position)
+}
+
+// A rental's bookings stay in its own lot, so a trade never changes what an event has rented.
+pub fn Schedule.can_trade(self, one: Cut, other: Cut) -> Bool {
+  lot = @kitchen.lots[@groups[one.group].lot]
+  other_lot = @kitchen.lots[@groups[other.group].lot]
+  are_alike = @groups[one.group].lot == @groups[other.group].lot
+    or (lot.kind == other_lot.kind and lot.is_owned() and other_lot.is_owned())
+  one.group != other.group
+    and are_alike
+    and @can_take_over(one, other)
+    and @can_take_over(other, one)
+}
+
+fn Schedule.can_take_over(self, taker: Cut, giver: Cut) -> Bool {
+  next = @groups[giver.group].bookings.get(giver.position) else return true
+  leads_to(@kitchen, @idle_at(taker), next.route, next.status, next.span.start)
+}
+
+// Exchanges the bookings after two cuts, for as many pieces as the smaller group has.
+pub fn Schedule.trade(edit self, one: Cut, other: Cut) {
+  count = min(@groups[one.group].pieces.count(), @groups[other.group].pieces.count())
+  ours = copy @groups[one.group].bookings
+  theirs = copy @groups[other.group].bookings
+  rebook(edit @groups, one.group, count, ours[..one.position] + theirs[other.position..])
+  rebook(edit @groups, other.group, count, theirs[..other.position] + ours[one.position..])
+}
+
+// Gives new bookings to a group's first `count` pieces. Any others keep the group's position, so a
+// list of groups that was made earlier still reaches them.
+fn rebook(edit groups: List<Group>, index: Size, count: Quantity, take bookings: List<Booking>) {
+  Pieces { first, last } = groups[index].pieces
+  lot = groups[index].lot
+  if first + count > last {
+    groups[index].bookings = bookings
+  } else {
+    groups[index].pieces = Pieces { first: first + count, last }
+    groups.push(Group { lot, pieces: Pieces { first, last: first + count - 1 }, bookings })
+  }
 }

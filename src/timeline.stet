@@ -50,9 +50,11 @@ pub fn Group.has_time_for(self, kitchen: Kitchen, fit: Fit, span: Span) -> Bool 
   leads_to(kitchen, back, fit.route_out, next.status, next.span.start)
 }
 
-pub fn Group.insert(edit self, need: NeedId, span: Span, fit: Fit) {
-  if fit.position < @bookings.size { @bookings[fit.position].route = fit.route_out }
-  @bookings.insert(fit.position, Booking { need, status: fit.status, span, route: fit.route_in })
+pub fn Group.bookings_with(self, need: NeedId, span: Span, fit: Fit) -> List<Booking> {
+  var bookings = copy @bookings
+  if fit.position < bookings.size { bookings[fit.position].route = fit.route_out }
+  bookings.insert(fit.position, Booking { need, status: fit.status, span, route: fit.route_in })
+  bookings
 }
 
 // Whether a route leaves idle pieces in a status by a deadline, with every wait kept.

@@ -1,0 +1,42 @@
+import random
+import ./kitchen { Event, Lot }
+import ./planner { make_plan }
+import ./samples { event, hours, kitchen_with, ovens, owned, rented }
+
+test "two ovens are enough if no more than two are ever out" {
+  events = [
+    event("Monday", 1, hours(0, 24), [ovens(:meat)]),
+    event("Wednesday", 2, hours(48, 72), [ovens(:meat)]),
+    event("Tuesday and Wednesday", 3, hours(24, 72), [ovens(:meat)]),
+    event("Monday and Tuesday", 4, hours(0, 48), [ovens(:meat)]),
+  ]
+  planned = make_plan(kitchen_with([owned("A", :meat), owned("B", :meat)], events))
+  expect planned.lists.map(list => list.items[0].selection.lot) == ["A", "B", "A", "B"]
+}
+
+test "without conversions, an event gets all that a count of each hour says is left" {
+  for seed in 0..1000 {
+    var rng = random.new(u64(seed)), left = List.filled(40, 9)
+    var events = List<Event>(), expected = List<Int>()
+    for priority in 0..12 {
+      start = rng.below(30)
+      end = start + 1 + rng.below(10)
+      wanted = 1 + rng.below(5)
+      events.push(event("{priority}", priority, hours(start, end), [ovens(:meat, wanted)]))
+
+      var given: Int = wanted
+      for hour in start..end { given = min(given, left[hour]) }
+      for hour in start..end { left[hour] -= given }
+      expected.push(given)
+    }
+
+    lots: List<Lot> = if seed % 4 == 0 {
+      [rented("R", :meat, 9)]
+    } else {
+      [owned("A", :meat, 4), owned("B", :meat, 5)]
+    }
+
+    lists = make_plan(kitchen_with(lots, events)).lists
+    expect lists.map(list => list.items.sum(item => item.selection.count())) == expected
+  }
+}
