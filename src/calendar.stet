@@ -1,0 +1,65 @@
+// Turns the supervisor's days of no work into spans of time.
+import time { Date, TimeOfDay }
+import zone { LocalTime, Zone }
+import ./span { Span }
+
+// These are in the order in which Date.weekday numbers them.
+pub type Weekday = monday | tuesday | wednesday | thursday | friday | saturday | sunday
+
+pub type Day = weekly(Weekday) | once(Date)
+
+// A day off begins on the day before. The supervisor gives both times, and no sunset is worked out.
+pub data DayOff { day: Day, from_eve: TimeOfDay, until: TimeOfDay }
+
+pub Day is Shown {
+  fn text(self) -> Text {
+    match self {
+      :weekly(weekday) => weekday.name
+      :once(date) => "{date}"
+    }
+  }
+}
+
+pub Day is FromText {
+  misfit = "must be a weekday, such as saturday, or a date"
+
+  fn read(text: Str) -> Day? {
+    if Weekday.from_name(text.lower_ascii()) is some(weekday) { return :weekly(weekday) }
+    :once(try Date.parse(text))
+  }
+}
+
+// Every time of no work from start to end, and perhaps some just outside. It's none if they touch
+// the first or the last day that a Date can hold.
+pub fn no_work(local: Zone, days_off: [DayOff], start: Moment, end: Moment) -> List<Span>? {
+  first_eve = try local.to_local(start).date.plus_days(-1)
+  var spans = List<Span>()
+  for eve in first_eve.through(local.to_local(end).date) {
+    date = try eve.plus_days(1)
+    for day_off in days_off.filter(day_off => day_off.day.falls_on(date)) {
+      // If a clock change leaves a time in doubt, work stops at the earlier and resumes at the
+      // later.
+      (stops, _) = readings(local, LocalTime { date: eve, time: day_off.from_eve })
+      (_, resumes) = readings(local, LocalTime { date, time: day_off.until })
+      if Span.between(stops, resumes) is some(span) { spans.push(span) }
+    }
+  }
+
+  spans
+}
+
+// The earliest and the latest moment that a local time could mean. They differ if the clocks skip
+// or repeat it.
+pub fn readings(local: Zone, wall: LocalTime) -> (Moment, Moment) {
+  match local.to_moment(wall) {
+    :unique(moment) => (moment, moment)
+    :ambiguous(earlier, later) | :skipped(earlier, later) => (earlier, later)
+  }
+}
+
+fn Day.falls_on(self, date: Date) -> Bool {
+  match self {
+    :weekly(weekday) => Int(weekday) + 1 == date.weekday()
+    :once(only) => only == date
+  }
+}
