@@ -1,0 +1,158 @@
+// Reads a kitchen from JSON, with times as the local clocks show them. README.md has the format.
+import json { Json }
+import time
+import tzdata
+import zone { Zone }
+import ./calendar { DayOff }
+import ./kitchen { Event, Kitchen, Lot, Need, Supervisor }
+import ./rules { PermittedUse, Procedure, Quantity, Rules, Status, Wait, WorkTime }
+import ./span { Span }
+
+pub data KitchenFile { kitchen: Kitchen, local: Zone }
+
+pub type Mistake =
+  | unknown_zone(Text)
+  | not_a_time(Text)
+  | clocks_change(Text)
+  | ends_too_soon(name: Text)
+  | not_a_wait(Text)
+  | not_a_work_time(Text)
+  | outside_calendar
+
+pub Mistake is Shown {
+  fn text(self) -> Text {
+    match self {
+      :unknown_zone(text) => "\"{text}\" isn't a time zone, such as America/New_York"
+      :not_a_time(text) => "\"{text}\" isn't a time, such as 2027-01-12 18:30"
+      :clocks_change(text) =>
+        "the clocks skip or repeat \"{text}\", so add an offset, such as -0500"
+      :ends_too_soon(name) => "\"{name}\" has an `until` that isn't later than its `from`"
+      :not_a_wait(text) => "\"{text}\" isn't a wait in whole minutes, such as 0m or 24h"
+      :not_a_work_time(text) => "\"{text}\" isn't a time for work in whole minutes, such as 1h30m"
+      :outside_calendar => "the plan reaches the edge of the years 0 to 9999"
+    }
+  }
+}
+
+data File {
+  time_zone: Text,
+  start: Text,
+  rules: RulesEntry,
+  supervisors: List<SupervisorEntry> = [],
+  owned: List<OwnedEntry> = [],
+  rentals: List<RentalEntry> = [],
+  events: List<EventEntry>,
+}
+
+File is Json
+
+// `no_work` has no default, so that days off can't be forgotten.
+data RulesEntry {
+  uses: List<PermittedUse>,
+  procedures: List<ProcedureEntry> = [],
+  no_work: List<DayOff>,
+}
+
+data ProcedureEntry {
+  name: Text,
+  kinds: List<Text>,
+  from: Status,
+  to: Status,
+  wait_before: Text = "0m",
+  work: Text,
+  wait_after: Text = "0m",
+  batch: Quantity = 1,
+}
+
+data SupervisorEntry { name: Text, available: List<ShiftEntry> }
+data ShiftEntry { from: Text, until: Text }
+data OwnedEntry { name: Text, kind: Text, status: Status, quantity: Quantity, idle_since: Text? }
+
+data RentalEntry {
+  name: Text,
+  kind: Text,
+  status: Status,
+  quantity: Quantity,
+  from: Text,
+  until: Text,
+}
+
+data EventEntry { name: Text, priority: Int, from: Text, until: Text, needs: List<Need> }
+
+// An unknown field is refused, since a misspelled "wait_before" would otherwise drop the wait.
+pub fn parse(source: [u8]) -> KitchenFile {
+  file = json.decode_strict<File>(source)
+  local = tzdata.load(file.time_zone) else fail Mistake.unknown_zone(file.time_zone)
+  start = parse_moment(local, file.start)
+  events = file.events.map(entry => entry.event(local))
+  last_departure = events.map(event => event.span.start).max() else start
+  rules = Rules {
+    uses: file.rules.uses,
+    procedures: file.rules.procedures.map(entry => entry.procedure()),
+    no_work: calendar.no_work(local, file.rules.no_work, start, last_departure)
+      else fail Mistake.outside_calendar,
+  }
+
+  supervisors = file.supervisors.map(entry => entry.supervisor(local))
+  owned = file.owned.map(entry => entry.lot(local, start))
+  rentals = file.rentals.map(entry => entry.lot(local))
+  KitchenFile {
+    kitchen: Kitchen { start, rules, supervisors, lots: owned + rentals, events },
+    local,
+  }
+}
+
+fn ProcedureEntry.procedure(self) -> Procedure {
+  Procedure {
+    name: @name,
+    kinds: @kinds,
+    from: @from,
+    to: @to,
+    wait_before: parse_wait(@wait_before) else fail Mistake.not_a_wait(@wait_before),
+    work: parse_work_time(@work) else fail Mistake.not_a_work_time(@work),
+    wait_after: parse_wait(@wait_after) else fail Mistake.not_a_wait(@wait_after),
+    batch: @batch,
+  }
+}
+
+fn SupervisorEntry.supervisor(self, local: Zone) -> Supervisor {
+  available = @available.map(shift => parse_span(local, @name, shift.from, shift.until))
+  Supervisor { name: @name, available }
+}
+
+// Unless the file says otherwise, the pieces may have been in use right up to the plan's start.
+fn OwnedEntry.lot(self, local: Zone, start: Moment) -> Lot {
+  idle_since = if @idle_since is some(text) { parse_moment(local, text) } else { start }
+  Lot { name: @name, kind: @kind, status: @status, quantity: @quantity, source: :owned(idle_since) }
+}
+
+fn RentalEntry.lot(self, local: Zone) -> Lot {
+  offered = parse_span(local, @name, @from, @until)
+  Lot { name: @name, kind: @kind, status: @status, quantity: @quantity, source: :rented(offered) }
+}
+
+fn EventEntry.event(self, local: Zone) -> Event {
+  span = parse_span(local, @name, @from, @until)
+  Event { name: @name, priority: @priority, span, needs: @needs }
+}
+
+fn parse_span(local: Zone, name: Str, from: Str, until: Str) -> Span {
+  Span.between(parse_moment(local, from), parse_moment(local, until))
+    else fail Mistake.ends_too_soon(name)
+}
+
+fn parse_moment(local: Zone, text: Str) -> Moment {
+  if zone.parse("%F %H:%M %z", text)?.moment() is some(moment) { return moment }
+  parsed = zone.parse("%F %H:%M", text) else fail Mistake.not_a_time(text)
+  (earlier, later) = calendar.readings(local, parsed.local_time())
+  if earlier != later { fail Mistake.clocks_change(text) }
+  earlier
+}
+
+// A plan is printed to the minute, so it would show a wait with odd seconds as ending too soon.
+fn parse_wait(text: Str) -> Wait? {
+  length = try time.parse_duration(text)
+  if length == length.round_down(1m) { Wait.of(length) } else { none }
+}
+
+fn parse_work_time(text: Str) -> WorkTime? { WorkTime.of(try parse_wait(text)) }
