@@ -1,0 +1,70 @@
+// Writes a plan for the kitchen's staff to read.
+import printf
+import unicode
+import zone { Zone }
+import ./calendar
+import ./pieces { Pieces }
+import ./plan { EquipmentList, Plan, Selection, Shortage, Task }
+import ./span { Span }
+
+pub fn text(plan: Plan, local: Zone) -> Text {
+  sections = [
+    section("EQUIPMENT", plan.lists.map(list => list_text(list, local)).join("")),
+    section("CONVERSIONS", plan.tasks.map(task => task_text(task, local)).join("")),
+    section("SHORTAGES", plan.shortages.map(shortage_text).join("")),
+  ]
+  sections.join("\n")
+}
+
+fn section(title: Str, body: Str) -> Text {
+  "{title}\n{if body.is_empty() { "none\n" } else { body }}"
+}
+
+fn list_text(list: EquipmentList, local: Zone) -> Text {
+  rows = list.items.map(item => {
+    source = if item.is_rented { "rented " } else { "" }
+    purpose = if item.food.name == item.status.name { "" } else { ", for {item.food.name} food" }
+    row(item.selection, "{source}{item.status.name} {item.selection.kind}{purpose}")
+  })
+
+  line("{list.event}: {span_text(list.span, local)}") + indented_table(rows)
+}
+
+fn task_text(task: Task, local: Zone) -> Text {
+  change = "{task.from.name} to {task.to.name}"
+  line("{task.procedure} ({change}), {task.supervisor}: {span_text(task.span, local)}")
+    + indented_table(task.selections.map(selection => row(selection, selection.kind)))
+}
+
+fn shortage_text(shortage: Shortage) -> Text {
+  line("{shortage.event}: {shortage.quantity} x {shortage.kind} for {shortage.food.name} food")
+}
+
+fn row(selection: Selection, description: Str) -> List<Text> {
+  numbers = selection.numbers.map(pieces_text).join(", ")
+  ["{selection.count()} x", description, "{selection.lot} {numbers}"]
+}
+
+fn pieces_text(pieces: Pieces) -> Text {
+  if pieces.count() == 1 { "#{pieces.first}" } else { "#{pieces.first}-{pieces.last}" }
+}
+
+fn span_text(span: Span, local: Zone) -> Text {
+  is_one_day = local.to_local(span.start).date == local.to_local(span.end).date
+  end_day = if is_one_day { "" } else { local.format("%a %F ", span.end) }
+  start_day = local.format("%a %F ", span.start)
+  "{start_day}{clock_text(span.start, local)} to {end_day}{clock_text(span.end, local)}"
+}
+
+// A time that the clocks show twice gets its offset.
+fn clock_text(moment: Moment, local: Zone) -> Text {
+  (earlier, later) = calendar.readings(local, local.to_local(moment))
+  local.format(if earlier == later { "%H:%M" } else { "%H:%M %z" }, moment)
+}
+
+// Names come from the input, and mustn't be able to add a line of their own.
+fn line(content: Str) -> Text { printf.replace_control_chars(content) + "\n" }
+
+fn indented_table(rows: [List<Text>]) -> Text {
+  unicode.format_table(rows, [:right]).lines().map(content => "  {content}\n").join("")
+}
