@@ -35,7 +35,11 @@ fn orders_of(kitchen: Kitchen, event: Size) -> List<Order> {
 }
 
 fn serve(edit schedule: Schedule, take order: Order) {
-  reshuffling.make_room(edit schedule, order.kind, order.span)
+  // Reshuffling scatters the piece numbers on other events' lists, so it waits until it's needed.
+  if not owns_enough(schedule, order) {
+    reshuffling.make_room(edit schedule, order.kind, order.span)
+  }
+
   rentable = book_ready(edit schedule, edit order, may_rent: false)
 
   // Conversions go first to what no rental could make up, and then to saving rentals.
@@ -50,6 +54,12 @@ fn serve(edit schedule: Schedule, take order: Order) {
   }
 
   _ = book_ready(edit schedule, edit order, may_rent: true)
+}
+
+fn owns_enough(schedule: Schedule, order: Order) -> Bool {
+  owned = ready_supplies(schedule, order).filter(supply => not supply.is_rented)
+  shares = sharing.share_out(schedule.kitchen.rules, order.kind, owned, order.demands)
+  shares.sum(share => share.count) == order.demands.sum(demand => demand.missing)
 }
 
 // Books pieces that need no conversion. Returns how many rentals it held back from each demand.

@@ -3,15 +3,24 @@ import ./kitchen { Event, Lot }
 import ./planner { make_plan }
 import ./samples { event, hours, kitchen_with, ovens, owned, rented }
 
-test "two ovens are enough if no more than two are ever out" {
+// Which oven each of four events gets, when each overlaps the next in time.
+fn ovens_given(names: [Str]) -> List<Text> {
   events = [
     event("Monday", 1, hours(0, 24), [ovens(:meat)]),
     event("Wednesday", 2, hours(48, 72), [ovens(:meat)]),
     event("Tuesday and Wednesday", 3, hours(24, 72), [ovens(:meat)]),
     event("Monday and Tuesday", 4, hours(0, 48), [ovens(:meat)]),
   ]
-  planned = make_plan(kitchen_with([owned("A", :meat), owned("B", :meat)], events))
-  expect planned.lists.map(list => list.items[0].selection.lot) == ["A", "B", "A", "B"]
+  planned = make_plan(kitchen_with(names.map(name => owned(name, :meat)), events))
+  planned.lists.map(list => list.items[0].selection.lot)
+}
+
+test "two ovens are enough if no more than two are ever out" {
+  expect ovens_given(["A", "B"]) == ["A", "B", "A", "B"]
+}
+
+test "no booking is moved while there are enough free pieces" {
+  expect ovens_given(["A", "B", "C"]) == ["A", "A", "B", "C"]
 }
 
 test "without conversions, an event gets all that a count of each hour says is left" {
