@@ -62,6 +62,12 @@ pub fn Lot.is_on_hand(self, span: Span) -> Bool {
 
 pub fn Kitchen.need(self, id: NeedId) -> read Need { @events[id.event].needs[id.need] }
 
+// Whether a lot's pieces, while they have this status, may be used for a need.
+pub fn Kitchen.suits(self, lot: Size, status: Status, id: NeedId) -> Bool {
+  need = @need(id)
+  need.kind == @lots[lot].kind and @rules.permits(need.kind, status, need.food)
+}
+
 // The positions of the events by priority. The one that's listed first wins a tie.
 pub fn Kitchen.serving_order(self) -> List<Size> {
   var order = List<Size>()

@@ -26,10 +26,11 @@ pub fn ready_fit(schedule: Schedule, index: Size, span: Span) -> Fit? {
 
 // Places up to `wanted` pieces in the status that they will already have.
 pub fn as_is(schedule: Schedule, index: Size, id: NeedId, wanted: Quantity) -> Placement? {
+  claim if result is some(placement) { schedule.allows(placement) }
+
   kitchen = schedule.kitchen
-  need = kitchen.need(id)
   fit = try ready_fit(schedule, index, kitchen.events[id.event].span)
-  if not kitchen.rules.permits(need.kind, fit.status, need.food) { return none }
+  if not kitchen.suits(schedule.groups[index].lot, fit.status, id) { return none }
   Placement {
     group: index,
     count: min(wanted, schedule.groups[index].pieces.count()),
@@ -47,12 +48,13 @@ pub fn converted(
   status: Status,
   wanted: Quantity,
 ) -> Placement? {
+  claim if result is some(placement) { schedule.allows(placement) }
+
   kitchen = schedule.kitchen
   group = schedule.groups[index]
-  need = kitchen.need(id)
   span = kitchen.events[id.event].span
   if not kitchen.lots[group.lot].is_owned() { return none }
-  if not kitchen.rules.permits(need.kind, status, need.food) { return none }
+  if not kitchen.suits(group.lot, status, id) { return none }
 
   var count: Quantity = min(wanted, group.pieces.count())
   loop {

@@ -32,6 +32,8 @@ pub fn Roster.release(edit self, sessions: [Session], count: Quantity) {
 
 // The latest session of a procedure that's already planned within a window, and isn't full.
 pub fn Roster.latest_to_join(self, kitchen: Kitchen, procedure: Size, window: Span) -> Session? {
+  claim if result is some(found) { found.procedure == procedure and window.covers(found.span) }
+
   var latest: Session? = none
   for session, _ in @loads {
     if session.procedure != procedure or not window.covers(session.span) { continue }
@@ -43,6 +45,8 @@ pub fn Roster.latest_to_join(self, kitchen: Kitchen, procedure: Size, window: Sp
 
 // The latest new session that would fit within a window. The first supervisor wins a tie.
 pub fn Roster.latest_to_open(self, kitchen: Kitchen, procedure: Size, window: Span) -> Session? {
+  claim if result is some(found) { found.procedure == procedure and window.covers(found.span) }
+
   var latest: Session? = none
   for supervisor, person in kitchen.supervisors {
     for shift in reverse person.available {

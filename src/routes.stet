@@ -3,6 +3,7 @@
 // Work goes as late as it can. That keeps pieces useful in their old status for longest, and leaves
 // the supervisors' early hours for early events.
 import ./kitchen { Kitchen }
+import ./laws
 import ./roster { Roster, Session }
 import ./rules { Status }
 import ./span { Span }
@@ -17,6 +18,11 @@ pub fn find(
   to: Status,
   deadline: Moment,
 ) -> List<Session>? {
+  claim if result is some(route) {
+    laws.is_route(kitchen, idle, route, to, deadline)
+      and every session in route { laws.is_for_kind(kitchen, session, kind) }
+  }
+
   if idle.since > deadline { return none }
   if idle.status == to { return [] }
   if choices(kitchen, roster, kind, idle, to, deadline).first() is some(only) { return [only] }
@@ -43,6 +49,11 @@ fn choices(
   to: Status,
   deadline: Moment,
 ) -> List<Session> {
+  claim every session in result {
+    laws.is_route(kitchen, idle, [session], to, deadline)
+      and laws.is_for_kind(kitchen, session, kind)
+  }
+
   var to_join = List<Session>(), to_open = List<Session>()
   for index, procedure in kitchen.rules.procedures {
     if procedure.from != idle.status or procedure.to != to { continue }

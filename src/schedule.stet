@@ -1,5 +1,6 @@
 // The bookings that have been made so far. Every change to them goes through this module.
 import ./kitchen { Kitchen, NeedId }
+import ./laws
 import ./pieces { Pieces }
 import ./roster { Roster }
 import ./rules { Quantity }
@@ -10,6 +11,11 @@ pub type Schedule {
   pub readonly groups: List<Group>,
   pub readonly roster: Roster,
 }
+  // Pieces are only used as their status permits, and only listed procedures change it.
+  claim every group in @groups { laws.is_lawful(@kitchen, group) }
+
+  // No piece is lost or made up.
+  claim every index, lot in @kitchen.lots { laws.pieces_of(@groups, index) == lot.quantity }
 
 // A new booking for some of a group's pieces.
 pub data Placement { group: Size, count: Quantity, need: NeedId, fit: Fit }
@@ -36,11 +42,20 @@ pub fn Schedule.groups_of(self, kind: Str) -> List<Size> {
   found.sorted_by(index => (@groups[index].lot, @groups[index].pieces.first))
 }
 
+pub spec fn Schedule.allows(self, placement: Placement) -> Bool {
+  group = @groups.get(placement.group) else return false
+  placement.count <= group.pieces.count()
+    and laws.may_insert(@kitchen, group, placement.need, placement.fit)
+}
+
 pub fn Schedule.book(edit self, placement: Placement) {
+  proved require @allows(placement)
+  claim identical(@kitchen, old @kitchen)
+
   Placement { group, count, need, fit } = placement
   @roster.release(@groups[group].route_to(fit.position), count)
   @roster.add(fit.route_in + fit.route_out, count)
-  bookings = @groups[group].bookings_with(need, @kitchen.events[need.event].span, fit)
+  bookings = @groups[group].bookings_with(@kitchen, need, fit)
   rebook(edit @groups, group, count, bookings)
 }
 
@@ -67,6 +82,9 @@ fn Schedule.can_take_over(self, taker: Cut, giver: Cut) -> Bool {
 
 // Exchanges the bookings after two cuts, for as many pieces as the smaller group has.
 pub fn Schedule.trade(edit self, one: Cut, other: Cut) {
+  proved require @can_trade(one, other)
+  claim identical(@kitchen, old @kitchen)
+
   count = min(@groups[one.group].pieces.count(), @groups[other.group].pieces.count())
   ours = copy @groups[one.group].bookings
   theirs = copy @groups[other.group].bookings

@@ -1,5 +1,6 @@
 // What happens to a piece of equipment over time.
 import ./kitchen { Kitchen, NeedId }
+import ./laws
 import ./pieces { Pieces }
 import ./roster { Session }
 import ./rules { Status }
@@ -50,7 +51,11 @@ pub fn Group.has_time_for(self, kitchen: Kitchen, fit: Fit, span: Span) -> Bool 
   leads_to(kitchen, back, fit.route_out, next.status, next.span.start)
 }
 
-pub fn Group.bookings_with(self, need: NeedId, span: Span, fit: Fit) -> List<Booking> {
+pub fn Group.bookings_with(self, kitchen: Kitchen, need: NeedId, fit: Fit) -> List<Booking> {
+  proved require laws.is_lawful(kitchen, self), laws.may_insert(kitchen, self, need, fit)
+  claim laws.are_lawful(kitchen, kitchen.lots[@lot], result)
+
+  span = kitchen.events[need.event].span
   var bookings = copy @bookings
   if fit.position < bookings.size { bookings[fit.position].route = fit.route_out }
   bookings.insert(fit.position, Booking { need, status: fit.status, span, route: fit.route_in })
@@ -65,10 +70,20 @@ pub fn leads_to(
   status: Status,
   deadline: Moment,
 ) -> Bool {
-  last = route.last() else return idle.status == status and idle.since <= deadline
-  procedure = kitchen.rules.procedures.get(last.procedure) else return false
-  procedure.to == status
-    and last.span.start - idle.since >= procedure.wait_before
-    and deadline - last.span.end >= procedure.wait_after
-    and leads_to(kitchen, idle, route[..route.size - 1], procedure.from, last.span.start)
+  claim result == laws.is_route(kitchen, idle, route, status, deadline)
+
+  var wanted = status, due = deadline
+  for at, session in reverse route {
+    invariant laws.is_route(kitchen, idle, route, status, deadline)
+      == laws.is_route(kitchen, idle, route[..at], wanted, due)
+
+    procedure = kitchen.rules.procedures.get(session.procedure) else return false
+    has_rested = session.span.start - idle.since >= procedure.wait_before
+    is_in_time = due - session.span.end >= procedure.wait_after
+    if not (procedure.to == wanted and has_rested and is_in_time) { return false }
+    wanted = procedure.from
+    due = session.span.start
+  }
+
+  idle.status == wanted and idle.since <= due
 }

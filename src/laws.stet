@@ -1,0 +1,92 @@
+// The terms that the claims are written in. None of this is built into the program.
+import ./kitchen { Kitchen, Lot, NeedId }
+import ./roster { Session }
+import ./rules { Status }
+import ./span { Span }
+import ./timeline { Booking, Fit, Group, Idle }
+
+// Listed procedures take the pieces from one status to the next, and end in `status` by the
+// deadline. Each has its wait since the last use, and its wait before whatever follows it.
+pub spec fn is_route(
+  kitchen: Kitchen,
+  idle: Idle,
+  route: [Session],
+  status: Status,
+  deadline: Moment,
+) -> Bool {
+  claim if result { idle.since <= deadline }
+
+  last = route.last() else return idle.status == status and idle.since <= deadline
+  procedure = kitchen.rules.procedures.get(last.procedure) else return false
+  procedure.to == status
+    and last.span.start - idle.since >= procedure.wait_before
+    and deadline - last.span.end >= procedure.wait_after
+    and is_route(kitchen, idle, route[..route.size - 1], procedure.from, last.span.start)
+}
+
+pub spec fn is_for_kind(kitchen: Kitchen, session: Session, kind: Text) -> Bool {
+  kitchen.rules.procedures.get(session.procedure) is some(procedure) and procedure.kinds.has(kind)
+}
+
+pub spec fn may_convert(kitchen: Kitchen, lot: Lot, route: [Session]) -> Bool {
+  every session in route { lot.is_owned() and is_for_kind(kitchen, session, lot.kind) }
+}
+
+// The span is the whole of the event, which needs this kind for a food that the status permits.
+pub spec fn may_serve(kitchen: Kitchen, lot: Lot, id: NeedId, status: Status, span: Span) -> Bool {
+  event = kitchen.events.get(id.event) else return false
+  need = event.needs.get(id.need) else return false
+  span == event.span
+    and need.kind == lot.kind
+    and kitchen.rules.permits(need.kind, status, need.food)
+    and if lot.source is :rented(offered) { offered.covers(span) } else { true }
+}
+
+pub spec fn idle_before(lot: Lot, bookings: [Booking], position: Int) -> Idle {
+  previous = bookings.get(position - 1)
+    else return Idle { status: lot.status, since: lot.free_from() }
+  Idle { status: previous.status, since: previous.span.end }
+}
+
+pub spec fn may_follow(kitchen: Kitchen, lot: Lot, idle: Idle, booking: Booking) -> Bool {
+  may_serve(kitchen, lot, booking.need, booking.status, booking.span)
+    and may_convert(kitchen, lot, booking.route)
+    and is_route(kitchen, idle, booking.route, booking.status, booking.span.start)
+}
+
+pub spec fn are_lawful(kitchen: Kitchen, lot: Lot, bookings: [Booking]) -> Bool {
+  every position, booking in bookings {
+    may_follow(kitchen, lot, idle_before(lot, bookings, position), booking)
+  }
+}
+
+// The new booking follows from the one before it, and the one after it follows from the new one.
+pub spec fn fits(kitchen: Kitchen, group: Group, fit: Fit, span: Span) -> Bool {
+  lot = kitchen.lots.get(group.lot) else return false
+  idle = idle_before(lot, group.bookings, fit.position)
+  back = Idle { status: fit.status, since: span.end }
+  fit.position <= group.bookings.size
+    and is_route(kitchen, idle, fit.route_in, fit.status, span.start)
+    and if group.bookings.get(fit.position) is some(next) {
+      is_route(kitchen, back, fit.route_out, next.status, next.span.start)
+    } else {
+      fit.route_out.is_empty()
+    }
+}
+
+pub spec fn may_insert(kitchen: Kitchen, group: Group, id: NeedId, fit: Fit) -> Bool {
+  event = kitchen.events.get(id.event) else return false
+  lot = kitchen.lots.get(group.lot) else return false
+  may_serve(kitchen, lot, id, fit.status, event.span)
+    and may_convert(kitchen, lot, fit.route_in)
+    and may_convert(kitchen, lot, fit.route_out)
+    and fits(kitchen, group, fit, event.span)
+}
+
+pub spec fn is_lawful(kitchen: Kitchen, group: Group) -> Bool {
+  kitchen.lots.get(group.lot) is some(lot) and are_lawful(kitchen, lot, group.bookings)
+}
+
+pub spec fn pieces_of(groups: [Group], lot: Int) -> Int {
+  groups.sum(group => if group.lot == lot { group.pieces.count() } else { 0 })
+}
