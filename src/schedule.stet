@@ -17,6 +17,12 @@ pub type Schedule {
   // No piece is lost or made up.
   claim every index, lot in @kitchen.lots { laws.pieces_of(@groups, index) == lot.quantity }
 
+  // No piece is in two groups.
+  claim every lot: Int, number: Int {
+    @groups.count(group => group.lot == lot and group.pieces.first <= number <= group.pieces.last)
+      <= 1
+  }
+
 // A new booking for some of a group's pieces.
 pub data Placement { group: Size, count: Quantity, need: NeedId, fit: Fit }
 

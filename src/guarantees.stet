@@ -1,0 +1,37 @@
+// The harm that no schedule can do. These follow from the claims on Schedule, and aren't built into
+// the program.
+import ./kitchen { Kitchen, Lot }
+import ./laws
+import ./schedule { Schedule }
+import ./timeline { Booking, Group }
+
+// At no moment do events hold more of a lot's pieces than it has.
+pub proof fn never_overbooked(schedule: Schedule, lot: Size, moment: Moment) {
+  require lot < schedule.kitchen.lots.size
+  claim schedule.groups.sum(group => pieces_out(group, lot, moment))
+    <= schedule.kitchen.lots[lot].quantity
+
+  prove every group in schedule.groups { events_at(group.bookings, moment) <= 1 } by {
+    one_event_at_a_time(schedule.kitchen, schedule.kitchen.lots[group.lot], group.bookings, moment)
+  }
+}
+
+spec fn pieces_out(group: Group, lot: Int, moment: Moment) -> Int {
+  if group.lot == lot { group.pieces.count() * events_at(group.bookings, moment) } else { 0 }
+}
+
+spec fn events_at(bookings: [Booking], moment: Moment) -> Int {
+  bookings.count(booking => booking.span.has(moment))
+}
+
+proof fn one_event_at_a_time(kitchen: Kitchen, lot: Lot, bookings: [Booking], moment: Moment) {
+  require laws.are_lawful(kitchen, lot, bookings)
+  claim events_at(bookings, moment) <= 1
+  claim if laws.idle_before(lot, bookings, bookings.size).since <= moment {
+    events_at(bookings, moment) == 0
+  }
+
+  if not bookings.is_empty() {
+    one_event_at_a_time(kitchen, lot, bookings[..bookings.size - 1], moment)
+  }
+}
