@@ -16,6 +16,23 @@ pub proof fn never_overbooked(schedule: Schedule, lot: Size, moment: Moment) {
   }
 }
 
+// A piece never goes from one event to the next in another status, as from meat to dairy, unless a
+// supervisor who was available converted it in between.
+pub proof fn no_change_without_a_supervisor(schedule: Schedule, index: Size, position: Size) {
+  require index < schedule.groups.size, position < schedule.groups[index].bookings.size
+
+  spec group = schedule.groups[index]
+  spec booking = group.bookings[position]
+  spec before = laws.idle_before(schedule.kitchen.lots[group.lot], group.bookings, position)
+
+  claim booking.status == before.status or not booking.route.is_empty()
+  claim every session in booking.route {
+    before.since <= session.span.start
+      and session.span.end <= booking.span.start
+      and schedule.roster.has_time_for(schedule.kitchen, session)
+  }
+}
+
 spec fn pieces_out(group: Group, lot: Int, moment: Moment) -> Int {
   if group.lot == lot { group.pieces.count() * events_at(group.bookings, moment) } else { 0 }
 }

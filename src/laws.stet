@@ -14,7 +14,12 @@ pub spec fn is_route(
   status: Status,
   deadline: Moment,
 ) -> Bool {
-  claim if result { idle.since <= deadline }
+  claim if result { idle.since <= deadline and are_in_order(route) }
+  claim if result {
+    every session in route {
+      idle.since <= session.span.start and session.span.end <= deadline
+    }
+  }
 
   last = route.last() else return idle.status == status and idle.since <= deadline
   procedure = kitchen.rules.procedures.get(last.procedure) else return false
@@ -89,4 +94,18 @@ pub spec fn is_lawful(kitchen: Kitchen, group: Group) -> Bool {
 
 pub spec fn pieces_of(groups: [Group], lot: Int) -> Int {
   groups.sum(group => if group.lot == lot { group.pieces.count() } else { 0 })
+}
+
+pub spec fn pieces_in(groups: [Group], session: Session) -> Int {
+  groups.sum(group => group.pieces.count() * visits(group.bookings, session))
+}
+
+pub spec fn visits(bookings: [Booking], session: Session) -> Int {
+  bookings.sum(booking => booking.route.count_of(session))
+}
+
+pub spec fn are_in_order(sessions: [Session]) -> Bool {
+  every later in 0..sessions.size {
+    every earlier in 0..later { sessions[earlier].span.end <= sessions[later].span.start }
+  }
 }

@@ -1,6 +1,7 @@
 // Finds ways to fit an event in among a group's bookings. The booking after it has to stay
 // possible, so that no event loses what it was given.
 import ./kitchen { NeedId }
+import ./laws
 import ./routes
 import ./rules { Quantity, Status }
 import ./schedule { Placement, Schedule }
@@ -75,12 +76,22 @@ fn rerouted(
   status: Status,
   count: Quantity,
 ) -> (Fit, Quantity)? {
+  spec moved = schedule.groups[index]
+
+  claim if result is some((found, most)) {
+    found.status == status
+      and laws.fits(schedule.kitchen, moved, found, span)
+      and every session in found.route_in + found.route_out {
+        laws.is_for_kind(schedule.kitchen, session, schedule.kitchen.lots[moved.lot].kind)
+      }
+      and (most < count or schedule.has_staff_for(moved, found, count))
+  }
+
   kitchen = schedule.kitchen
   group = schedule.groups[index]
   kind = kitchen.lots[group.lot].kind
   position = group.position(span.start)
-  var roster = copy schedule.roster
-  roster.release(group.route_to(position), count)
+  roster = schedule.vacated(index, position, count)
 
   idle = group.idle_before(kitchen, position)
   route_in = try routes.find(kitchen, roster, kind, idle, status, span.start)
@@ -90,7 +101,6 @@ fn rerouted(
     fit.route_out = try routes.find(kitchen, roster, kind, back, next.status, next.span.start)
   }
 
-  var room = count
-  for session in fit.route_in + fit.route_out { room = min(room, roster.room(kitchen, session)) }
+  room = roster.room_in_all(kitchen, fit.route_in + fit.route_out, count)
   (fit, room)
 }

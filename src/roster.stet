@@ -1,5 +1,6 @@
 // The supervisors' time: what it's promised to, and where more work would fit.
 import ./kitchen { Kitchen }
+import ./laws
 import ./rules { Quantity }
 import ./span { Span }
 
@@ -7,7 +8,7 @@ import ./span { Span }
 pub data Session { procedure: Size, supervisor: Size, span: Span }
 
 // How many pieces are in each session.
-pub type Roster { loads: Map<Session, Int> }
+pub type Roster { loads: Map<Session, Quantity> }
 
 pub fn Roster.new() -> Roster { Roster { loads: Map() } }
 
@@ -18,21 +19,109 @@ pub fn Roster.room(self, kitchen: Kitchen, session: Session) -> Int {
   kitchen.rules.procedures[session.procedure].batch - @load(session)
 }
 
+// How many of the wanted pieces could go through all of these sessions.
+pub fn Roster.room_in_all(self, kitchen: Kitchen, sessions: [Session], wanted: Int) -> Int {
+  claim every session in sessions { result <= @room(kitchen, session) }
+
+  var room = wanted
+  for session in sessions { room = min(room, @room(kitchen, session)) }
+  room
+}
+
+// The supervisor is available for as long as the work takes, and none of it is in a time of no
+// work.
+pub spec fn Session.is_staffed(self, kitchen: Kitchen) -> Bool {
+  procedure = kitchen.rules.procedures.get(@procedure) else return false
+  supervisor = kitchen.supervisors.get(@supervisor) else return false
+  @span.end - @span.start == procedure.work
+    and supervisor.available.any(shift => shift.covers(@span))
+    and every closed in kitchen.rules.no_work { not closed.overlaps(@span) }
+}
+
+pub spec fn Roster.has_time_for(self, kitchen: Kitchen, session: Session) -> Bool {
+  session.is_staffed(kitchen) and every other: Session {
+    if @load(other) > 0 and other != session { not other.clashes(session) }
+  }
+}
+
+// A session has time and room for `count` pieces, once they have left the sessions in `from`.
+pub spec fn Roster.can_move_to(
+  self,
+  kitchen: Kitchen,
+  session: Session,
+  from: [Session],
+  count: Int,
+) -> Bool {
+  session.is_staffed(kitchen)
+    and @load(session) - count * from.count_of(session) + count
+      <= kitchen.rules.procedures[session.procedure].batch
+    and every other: Session {
+      if @load(other) > count * from.count_of(other) and other != session {
+        not other.clashes(session)
+      }
+    }
+}
+
+pub spec fn Roster.is_sound(self, kitchen: Kitchen) -> Bool {
+  every session: Session {
+    if @load(session) > 0 {
+      @has_time_for(kitchen, session)
+        and @load(session) <= kitchen.rules.procedures[session.procedure].batch
+    }
+  }
+}
+
 pub fn Roster.add(edit self, sessions: [Session], count: Quantity) {
+  claim every session: Session {
+    @load(session) == (old self).load(session) + count * sessions.count_of(session)
+  }
+
   for session in sessions { @loads[session] = @load(session) + count }
 }
 
-// A session that's left with no pieces is canceled, which frees its supervisor.
-pub fn Roster.release(edit self, sessions: [Session], count: Quantity) {
-  for session in sessions {
-    left = @load(session) - count
-    if left == 0 { _ = @loads.swap_remove(session) } else { @loads[session] = left }
+pub proof fn adding_keeps_it_sound(
+  kitchen: Kitchen,
+  before: Roster,
+  after: Roster,
+  sessions: [Session],
+  count: Quantity,
+) {
+  require before.is_sound(kitchen), laws.are_in_order(sessions)
+  require every session in sessions {
+    before.has_time_for(kitchen, session) and count <= before.room(kitchen, session)
   }
+
+  require every session: Session {
+    after.load(session) == before.load(session) + count * sessions.count_of(session)
+  }
+
+  claim after.is_sound(kitchen)
+
+  prove every one in sessions {
+    sessions.count_of(one) == 1
+      and every other in sessions { one == other or not other.clashes(one) }
+  }
+}
+
+// Takes pieces out of sessions. One that's left with none is canceled, which frees its supervisor.
+pub fn Roster.without(self, sessions: [Session], count: Quantity) -> Roster {
+  claim every session: Session {
+    result.load(session) == @load(session) - count * sessions.count_of(session)
+  }
+
+  var rest = copy self
+  for session in sessions {
+    left = rest.load(session) - count
+    if left == 0 { _ = rest.loads.swap_remove(session) } else { rest.loads[session] = left }
+  }
+
+  rest
 }
 
 // The latest session of a procedure that's already planned within a window, and isn't full.
 pub fn Roster.latest_to_join(self, kitchen: Kitchen, procedure: Size, window: Span) -> Session? {
   claim if result is some(found) { found.procedure == procedure and window.covers(found.span) }
+  claim if @is_sound(kitchen) and result is some(found) { @has_time_for(kitchen, found) }
 
   var latest: Session? = none
   for session, _ in @loads {
@@ -46,6 +135,7 @@ pub fn Roster.latest_to_join(self, kitchen: Kitchen, procedure: Size, window: Sp
 // The latest new session that would fit within a window. The first supervisor wins a tie.
 pub fn Roster.latest_to_open(self, kitchen: Kitchen, procedure: Size, window: Span) -> Session? {
   claim if result is some(found) { found.procedure == procedure and window.covers(found.span) }
+  claim if @is_sound(kitchen) and result is some(found) { @has_time_for(kitchen, found) }
 
   var latest: Session? = none
   for supervisor, person in kitchen.supervisors {
@@ -67,6 +157,14 @@ fn Roster.latest_in_shift(
   supervisor: Size,
   shift: Span,
 ) -> Session? {
+  claim if result is some(found) {
+    found.procedure == procedure
+      and found.supervisor == supervisor
+      and shift.covers(found.span)
+      and found.span.end - found.span.start == kitchen.rules.procedures[procedure].work
+      and @obstacle(kitchen, found) is none
+  }
+
   work = kitchen.rules.procedures[procedure].work
   var end = shift.end
   while end - shift.start >= work {
@@ -80,6 +178,13 @@ fn Roster.latest_in_shift(
 
 // A time of no work, or other work of the same supervisor, that's in the way of a new session.
 fn Roster.obstacle(self, kitchen: Kitchen, session: Session) -> Span? {
+  claim if result is none {
+    every closed in kitchen.rules.no_work { not closed.overlaps(session.span) }
+      and every other: Session {
+        if @load(other) > 0 { not other.clashes(session) }
+      }
+  }
+
   for closed in kitchen.rules.no_work {
     if closed.overlaps(session.span) { return closed }
   }

@@ -32,10 +32,10 @@ test "a session can be joined until it's full, and is canceled once it's empty" 
   roster.add([session], 3)
   expect roster.latest_to_join(kitchen, 0, session.span) is none
 
-  roster.release([session], 1)
+  roster = roster.without([session], 1)
   expect roster.latest_to_join(kitchen, 0, session.span) == session
   expect roster.latest_to_open(kitchen, 0, session.span) is none
 
-  roster.release([session], 2)
+  roster = roster.without([session], 2)
   expect roster.latest_to_open(kitchen, 0, session.span) == session
 }

@@ -23,6 +23,10 @@ pub fn find(
       and every session in route { laws.is_for_kind(kitchen, session, kind) }
   }
 
+  claim if roster.is_sound(kitchen) and result is some(route) {
+    every session in route { roster.has_time_for(kitchen, session) }
+  }
+
   if idle.since > deadline { return none }
   if idle.status == to { return [] }
   if choices(kitchen, roster, kind, idle, to, deadline).first() is some(only) { return [only] }
@@ -52,6 +56,10 @@ fn choices(
   claim every session in result {
     laws.is_route(kitchen, idle, [session], to, deadline)
       and laws.is_for_kind(kitchen, session, kind)
+  }
+
+  claim if roster.is_sound(kitchen) {
+    every session in result { roster.has_time_for(kitchen, session) }
   }
 
   var to_join = List<Session>(), to_open = List<Session>()

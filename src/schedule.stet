@@ -2,7 +2,7 @@
 import ./kitchen { Kitchen, NeedId }
 import ./laws
 import ./pieces { Pieces }
-import ./roster { Roster }
+import ./roster { Roster, Session }
 import ./rules { Quantity }
 import ./timeline { Booking, Fit, Group, Idle, leads_to }
 
@@ -13,6 +13,10 @@ pub type Schedule {
 }
   // Pieces are only used as their status permits, and only listed procedures change it.
   claim every group in @groups { laws.is_lawful(@kitchen, group) }
+
+  // Every conversion is on the roster, where it has a supervisor to itself and room for its pieces.
+  claim every session: Session { @roster.load(session) == laws.pieces_in(@groups, session) }
+  claim @roster.is_sound(@kitchen)
 
   // No piece is lost or made up.
   claim every index, lot in @kitchen.lots { laws.pieces_of(@groups, index) == lot.quantity }
@@ -52,6 +56,20 @@ pub spec fn Schedule.allows(self, placement: Placement) -> Bool {
   group = @groups.get(placement.group) else return false
   placement.count <= group.pieces.count()
     and laws.may_insert(@kitchen, group, placement.need, placement.fit)
+    and @has_staff_for(group, placement.fit, placement.count)
+}
+
+pub spec fn Schedule.has_staff_for(self, group: Group, fit: Fit, count: Int) -> Bool {
+  every session in fit.route_in + fit.route_out {
+    @roster.can_move_to(@kitchen, session, group.route_to(fit.position), count)
+  }
+}
+
+// The roster once a placement's pieces have left their old sessions.
+pub fn Schedule.vacated(self, group: Size, position: Size, count: Quantity) -> Roster {
+  claim result.is_sound(@kitchen)
+
+  @roster.without(@groups[group].route_to(position), count)
 }
 
 pub fn Schedule.book(edit self, placement: Placement) {
@@ -59,8 +77,11 @@ pub fn Schedule.book(edit self, placement: Placement) {
   claim identical(@kitchen, old @kitchen)
 
   Placement { group, count, need, fit } = placement
-  @roster.release(@groups[group].route_to(fit.position), count)
-  @roster.add(fit.route_in + fit.route_out, count)
+  @roster = @vacated(group, fit.position, count)
+  spec vacated = @roster
+  sessions = fit.route_in + fit.route_out
+  @roster.add(sessions, count)
+  proof roster.adding_keeps_it_sound(@kitchen, vacated, @roster, sessions, count)
   bookings = @groups[group].bookings_with(@kitchen, need, fit)
   rebook(edit @groups, group, count, bookings)
 }
@@ -101,6 +122,12 @@ pub fn Schedule.trade(edit self, one: Cut, other: Cut) {
 // Gives new bookings to a group's first `count` pieces. Any others keep the group's position, so a
 // list of groups that was made earlier still reaches them.
 fn rebook(edit groups: List<Group>, index: Size, count: Quantity, take bookings: List<Booking>) {
+  require count <= groups[index].pieces.count()
+  claim every session: Session {
+    laws.pieces_in(groups, session) + count * laws.visits((old groups)[index].bookings, session)
+      == laws.pieces_in(old groups, session) + count * laws.visits(old bookings, session)
+  }
+
   Pieces { first, last } = groups[index].pieces
   lot = groups[index].lot
   if first + count > last {

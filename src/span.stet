@@ -29,6 +29,10 @@ pub fn Span.intersection(self, other: Span) -> Span? {
 
 // Sorts spans, and joins those that overlap or touch.
 pub fn joined(spans: [Span]) -> List<Span> {
+  claim every moment: Moment {
+    if result.any(span => span.has(moment)) { spans.any(span => span.has(moment)) }
+  }
+
   var merged = List<Span>()
   for span in spans.sorted_by(span => span.start) {
     if merged.last() is some(previous) and span.start <= previous.end {

@@ -54,6 +54,10 @@ pub fn Group.has_time_for(self, kitchen: Kitchen, fit: Fit, span: Span) -> Bool 
 pub fn Group.bookings_with(self, kitchen: Kitchen, need: NeedId, fit: Fit) -> List<Booking> {
   proved require laws.is_lawful(kitchen, self), laws.may_insert(kitchen, self, need, fit)
   claim laws.are_lawful(kitchen, kitchen.lots[@lot], result)
+  claim every session: Session {
+    laws.visits(result, session) + @route_to(fit.position).count_of(session)
+      == laws.visits(@bookings, session) + (fit.route_in + fit.route_out).count_of(session)
+  }
 
   span = kitchen.events[need.event].span
   var bookings = copy @bookings
