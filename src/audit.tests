@@ -87,6 +87,12 @@ fn procedure_of(kitchen: Kitchen, task: Task) -> Procedure {
     else panic("a task's procedure is listed")
 }
 
+fn is_permitted(kitchen: Kitchen, kind: Text, status: Status, food: Food) -> Bool {
+  kitchen.rules.uses.any(
+    use => use.kinds.has(kind) and use.status == status and use.foods.has(food)
+  )
+}
+
 type Step = serve(Status, Food) | convert(Procedure)
 
 fn audit_piece(kitchen: Kitchen, planned: Plan, lot: Lot, number: Int) {
@@ -117,10 +123,7 @@ fn audit_piece(kitchen: Kitchen, planned: Plan, lot: Lot, number: Int) {
     match step {
       :serve(listed_status, food) => {
         expect listed_status == status
-        expect kitchen.rules.uses.any(use => {
-          use.kinds.has(lot.kind) and use.status == status and use.foods.has(food)
-        })
-
+        expect is_permitted(kitchen, lot.kind, status, food)
         last_used = span.end
         free_at = span.end
       }
@@ -217,6 +220,63 @@ test "the event of lowest priority makes no difference to how much the others ge
       for is_rented in [false, true] {
         expect received(with_it, position, need.kind, need.food, is_rented)
           == received(without_it, position, need.kind, need.food, is_rented)
+      }
+    }
+  }
+}
+
+fn has_untouched_piece(planned: Plan, lot: Lot) -> Bool {
+  used = planned.lists.flat_map(list => list.items.map(item => item.selection))
+  any number in 1..=lot.quantity { not used.any(selection => includes(selection, lot, number)) }
+}
+
+// Tries every supervisor at every hour.
+fn could_be_done(
+  kitchen: Kitchen,
+  planned: Plan,
+  procedure: Procedure,
+  since: Moment,
+  deadline: Moment,
+) -> Bool {
+  for start in 0..60 {
+    span = Span { start: hour(start), end: hour(start) + procedure.work }
+    if span.start < since + procedure.wait_before { continue }
+    if span.end + procedure.wait_after > deadline { continue }
+    if not kitchen.rules.no_work.all(closed => are_apart(closed, span)) { continue }
+    for person in kitchen.supervisors {
+      is_there = person.available.any(shift => shift.start <= span.start and span.end <= shift.end)
+      theirs = planned.tasks.filter(task => task.supervisor == person.name)
+      if is_there and theirs.all(task => are_apart(task.span, span)) { return true }
+    }
+  }
+
+  false
+}
+
+fn audit_spare_pieces(kitchen: Kitchen, planned: Plan, need: Need, deadline: Moment) {
+  for lot in kitchen.lots.filter(
+    lot => lot.kind == need.kind and has_untouched_piece(planned, lot)
+  ) {
+    :owned(since) = lot.source else continue
+    expect since > deadline or not is_permitted(kitchen, lot.kind, lot.status, need.food)
+    for procedure in kitchen.rules.procedures {
+      if procedure.from != lot.status or not procedure.kinds.has(lot.kind) { continue }
+      if not is_permitted(kitchen, lot.kind, procedure.to, need.food) { continue }
+      expect not could_be_done(kitchen, planned, procedure, since, deadline)
+    }
+  }
+}
+
+test "the last event served doesn't rent or go short while a spare piece could serve or be converted" {
+  for seed in 0..5000 {
+    kitchen = random_kitchen(u64(seed))
+    planned = make_plan(kitchen)
+    served = kitchen.events.sorted_by(booked => booked.priority)
+    last = served.last() else continue
+    for need in last.needs {
+      if received(planned, served.size - 1, need.kind, need.food, is_rented: false)
+          < need.quantity {
+        audit_spare_pieces(kitchen, planned, need, last.span.start)
       }
     }
   }
