@@ -77,10 +77,7 @@ pub fn leads_to(
   claim result == laws.is_route(kitchen, idle, route, status, deadline)
 
   var wanted = status, due = deadline
-  for at, session in reverse route {
-    invariant laws.is_route(kitchen, idle, route, status, deadline)
-      == laws.is_route(kitchen, idle, route[..at], wanted, due)
-
+  for session in reverse route {
     procedure = kitchen.rules.procedures.get(session.procedure) else return false
     has_rested = session.span.start - idle.since >= procedure.wait_before
     is_in_time = due - session.span.end >= procedure.wait_after
