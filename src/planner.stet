@@ -11,12 +11,19 @@ import ./span { Span }
 // Fails with a kitchen.Problem if the kitchen isn't valid. A shortage is part of the plan.
 pub fn make_plan(kitchen: Kitchen) -> Plan {
   kitchen.validate()
-  var schedule = Schedule.new(kitchen.with_shifts_joined())
+  Plan.of(make_schedule(kitchen.with_shifts_joined()))
+}
+
+fn make_schedule(kitchen: Kitchen) -> Schedule {
+  // So the claims on Schedule are about the rules, the equipment and the events that were given.
+  claim identical(result.kitchen, kitchen)
+
+  var schedule = Schedule.new(kitchen)
   for event in kitchen.serving_order() {
     for order in take orders_of(kitchen, event) { serve(edit schedule, order) }
   }
 
-  Plan.of(schedule)
+  schedule
 }
 
 // All that one event needs of one kind of equipment.
@@ -108,12 +115,8 @@ data Conversion { group: Size, status: Status, added_procedures: Int }
 
 // Converts pieces until no more than `leaving` are missing, or no more can be converted.
 fn book_converted(edit schedule: Schedule, kind: Text, edit demand: Demand, leaving: Int) {
-  for conversion in conversions(
-    schedule,
-    kind,
-    demand.need,
-    Quantity.of(demand.missing - leaving) else return,
-  ) {
+  total = Quantity.of(demand.missing - leaving) else return
+  for conversion in conversions(schedule, kind, demand.need, total) {
     loop {
       wanted = Quantity.of(demand.missing - leaving) else return
       batch = placing.converted(schedule, conversion.group, demand.need, conversion.status, wanted)

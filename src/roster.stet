@@ -200,4 +200,7 @@ pub fn Session.clashes(self, other: Session) -> Bool {
   @supervisor == other.supervisor and @span.overlaps(other.span)
 }
 
-fn is_later(span: Span, rival: Session?) -> Bool { span.end > (rival else return true).span.end }
+fn is_later(span: Span, rival: Session?) -> Bool {
+  best = rival else return true
+  span.end > best.span.end
+}
