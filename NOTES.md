@@ -14,3 +14,17 @@
 5. No conversion work is done on a day of no work.
 6. An event never loses equipment to an event of lower priority.
 7. An event gets our own equipment as it is before any is converted, and converted before any is rented. Whatever it still lacks is reported.
+
+## Other rules
+- Of events with the same priority, the one that's listed first is served first.
+- Any piece of a kind can stand in for any other. China patterns that mustn't be mixed need kinds of their own.
+- A need for a kind that no rule or lot names is a shortage, and not an error.
+- A piece can go out again at the very moment that it's back.
+- Among ready pieces, one that's designated for the food comes before a permitted substitute, and then lots go in the order listed.
+- The conversion that adds the fewest procedures is chosen, counting any that bring a piece back for its next event.
+- A piece isn't converted back after its last event, so the next plan's input has to give its new status.
+- A piece joins a planned task that has room. Otherwise a new task goes as late as it can, by the first listed procedure that fits.
+- When two procedures are chained, both count `wait_before` from the piece's last use.
+- One supervisor sees a task through, with no handover. Their own spans count as one if they touch.
+- Waits are elapsed time, whatever the clocks do. A time that the clocks skip or repeat needs an offset, as in `2027-11-07 01:30 -0500`, except at the edge of a day off, which takes the longer reading.
+- Input is refused if it has an unknown field, an event that begins before `start`, a length of time that isn't whole minutes, a quantity outside 1 to 4,294,967,295, or two supervisors, lots or events whose names match, ignoring case.
