@@ -1,3 +1,7 @@
+import random
+import ./random_kitchens { random_kitchen }
+import ./samples { hour }
+
 const week: [u8] = embed "../demo/week.json"
 
 fn week_with(original: Str, replacement: Str) -> Kitchen {
@@ -44,5 +48,173 @@ test "a misspelled field, an unknown status or a quantity out of range is refuse
   expect week_with("400", each("0", "-1", "4294967296")) fails json.Error {
     path: "owned[2].quantity",
     ..,
+  }
+}
+
+test "a refusal names the text that's at fault" {
+  (original, replacement, message) = each(
+    ("America/New_York", "Chelm", `"Chelm" isn't a time zone`),
+    ("2027-01-13 10:00", "noon", `"noon" isn't a time`),
+    ("2027-01-10 08:00", "2026-11-01 01:30", `the clocks skip or repeat "2026-11-01 01:30"`),
+    ("2027-01-14 18:00", "2027-01-11 08:00", `"Acme china" has an`),
+    ("2027-01-15 16:00", "2027-01-15 07:00", `"Rabbi Levi" has an`),
+    (`"1h"`, `"30s"`, `"30s" isn't a wait`),
+    ("15m", "0m", `"0m" isn't a time for work`),
+  )
+
+  _ = week_with(original, replacement) catch e {
+    expect "{e}".starts_with(message)
+    return
+  }
+
+  panic("the mistake was accepted")
+}
+
+// The rest of this file writes kitchens as README.md describes them, with none of the reader's
+// types. They're in Darwin, whose clocks are always nine and a half hours ahead.
+const darwin_offset = 570m
+
+fn time_json(moment: Moment) -> Text { json.quote(zone.format("%F %H:%M", moment + darwin_offset)) }
+
+fn span_fields(span: Span) -> Text {
+  `"from": ` + time_json(span.start) + `, "until": ` + time_json(span.end)
+}
+
+fn object(fields: [Text]) -> Text { "\{" + fields.join(", ") + "}" }
+
+fn list_field(name: Str, items: [Text]) -> Text { "\"{name}\": [{items.join(", ")}]" }
+
+fn text_field(name: Str, value: Str) -> Text { "\"{name}\": \"{value}\"" }
+
+fn use_json(use: PermittedUse) -> Text {
+  object([
+    list_field("kinds", use.kinds.map(kind => json.quote(kind))),
+    text_field("status", use.status.name),
+    list_field("foods", use.foods.map(food => json.quote(food.name))),
+  ])
+}
+
+// A field that has its default is left out, so that the defaults are tried too.
+fn procedure_json(procedure: Procedure) -> Text {
+  var fields: List<Text> = [
+    text_field("name", procedure.name),
+    list_field("kinds", procedure.kinds.map(kind => json.quote(kind))),
+    text_field("from", procedure.from.name),
+    text_field("to", procedure.to.name),
+    text_field("work", "{procedure.work / 1m}m"),
+  ]
+  for (name, wait) in [
+    ("wait_before", procedure.wait_before),
+    ("wait_after", procedure.wait_after),
+  ] {
+    if wait > 0s { fields.push(text_field(name, "{wait / 1h}h")) }
+  }
+
+  if procedure.batch > 1 { fields.push("\"batch\": {procedure.batch}") }
+  object(fields)
+}
+
+fn supervisor_json(supervisor: Supervisor) -> Text {
+  shifts = supervisor.available.map(shift => object([span_fields(shift)]))
+  object([text_field("name", supervisor.name), list_field("available", shifts)])
+}
+
+fn lot_json(lot: Lot, start: Moment) -> Text {
+  var fields: List<Text> = [
+    text_field("name", lot.name),
+    text_field("kind", lot.kind),
+    text_field("status", lot.status.name),
+    "\"quantity\": {lot.quantity}",
+  ]
+  match lot.source {
+    :owned(since) => if since != start { fields.push("\"idle_since\": {time_json(since)}") }
+    :rented(offered) => fields.push(span_fields(offered))
+  }
+
+  object(fields)
+}
+
+fn event_json(event: Event) -> Text {
+  needs = event.needs.map(need => object([
+    text_field("kind", need.kind),
+    text_field("food", need.food.name),
+    "\"quantity\": {need.quantity}",
+  ]))
+
+  object([
+    text_field("name", event.name),
+    "\"priority\": {event.priority}",
+    span_fields(event.span),
+    list_field("needs", needs),
+  ])
+}
+
+// A day off, in days from Thursday 1 January 1970 and in hours of the local clock.
+data Holiday { day: Int, is_weekly: Bool, from_eve: Int, until: Int }
+
+fn holiday_json(holiday: Holiday) -> Text {
+  noon = hour(24 * holiday.day + 12)
+  object([
+    text_field("day", zone.format(if holiday.is_weekly { "%A" } else { "%F" }, noon)),
+    text_field("from_eve", "{holiday.from_eve.zero_pad(2)}:00"),
+    text_field("until", "{holiday.until.zero_pad(2)}:00"),
+  ])
+}
+
+fn Holiday.includes(self, moment: Moment) -> Bool {
+  weeks: List<Int> = if @is_weekly { [-2, -1, 0, 1] } else { [0] }
+  weeks.any(weeks_later => {
+    midnight = hour(24 * (@day + 7 * weeks_later)) - darwin_offset
+    midnight - 24h + 1h * @from_eve <= moment < midnight + 1h * @until
+  })
+}
+
+fn kitchen_json(kitchen: Kitchen, holidays: [Holiday]) -> Text {
+  rules = object([
+    list_field("uses", kitchen.rules.uses.map(use_json)),
+    list_field("procedures", kitchen.rules.procedures.map(procedure_json)),
+    list_field("no_work", holidays.map(holiday_json)),
+  ])
+
+  owned = kitchen.lots.filter(lot => lot.source is :owned(_))
+  rentals = kitchen.lots.filter(lot => lot.source is :rented(_))
+  object([
+    text_field("time_zone", "Australia/Darwin"),
+    "\"start\": {time_json(kitchen.start)}",
+    "\"rules\": {rules}",
+    list_field("supervisors", kitchen.supervisors.map(supervisor_json)),
+    list_field("owned", owned.map(lot => lot_json(lot, kitchen.start))),
+    list_field("rentals", rentals.map(lot => lot_json(lot, kitchen.start))),
+    list_field("events", kitchen.events.map(event_json)),
+  ])
+}
+
+test "a kitchen is read just as it was written" {
+  for seed in 0..300 {
+    var kitchen = random_kitchen(u64(seed))
+    kitchen.rules.no_work = []
+    kitchen.lots.sort_by(lot => lot.source is :rented(_))
+    expect parse(kitchen_json(kitchen, [])).kitchen == kitchen
+  }
+}
+
+test "work stops on every listed day off, and at no other time, until the last event leaves" {
+  for seed in 0..300 {
+    var rng = random.new(u64(seed))
+    holidays = List.filled_by(rng.below(5), _ => Holiday {
+      day: rng.below(12) - 1,
+      is_weekly: rng.below(2) == 0,
+      from_eve: rng.below(24),
+      until: rng.below(24),
+    })
+
+    kitchen = random_kitchen(u64(seed))
+    no_work = parse(kitchen_json(kitchen, holidays)).kitchen.rules.no_work
+    var moment = kitchen.start
+    while kitchen.events.any(event => moment <= event.span.start) {
+      expect no_work.any(closed => closed.start <= moment < closed.end)
+        == holidays.any(holiday => holiday.includes(moment))
+      moment += 30m
+    }
   }
 }

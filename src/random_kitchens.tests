@@ -1,0 +1,70 @@
+// Small, crowded kitchens for the tests that hold every plan to a rule.
+import random
+import ./kitchen { Kitchen, Lot, Need, Supervisor }
+import ./rules { Food, PermittedUse, Procedure, Status }
+import ./samples { event, hour, hours, kitchen_with }
+import ./span { Span }
+
+pub const kinds: List<Text> = ["oven", "dishes"]
+
+fn pick<T: Copy + Owned>(edit rng: random.Rng, choices: [T]) -> T {
+  choices[rng.below(choices.size)]
+}
+
+fn some_hours(edit rng: random.Rng, longest: Size, earliest: Int = -10) -> Span {
+  start = earliest + rng.below(60)
+  hours(start, start + 1 + rng.below(longest))
+}
+
+// Everything happens within three days, so that events, waits and shifts get in each other's way.
+pub fn random_kitchen(seed: u64) -> Kitchen {
+  var rng = random.new(seed), kitchen = kitchen_with([], [])
+  kitchen.rules.uses = []
+  for kind in kinds {
+    for status in Status.all {
+      foods = Food.all.filter(food => rng.below(10) < if food.name == status.name { 9 } else { 2 })
+      kitchen.rules.uses.push(PermittedUse { kinds: [kind], status, foods })
+    }
+  }
+
+  kitchen.rules.no_work = List.filled_by(rng.below(3), _ => some_hours(edit rng, 12))
+  kitchen.rules.procedures = List.filled_by(rng.below(14), index => Procedure {
+    name: "procedure {index}",
+    kinds: kinds.filter(_ => rng.below(4) > 0),
+    from: pick(edit rng, Status.all),
+    to: pick(edit rng, Status.all),
+    wait_before: 1h * rng.below(6),
+    work: 1h * (1 + rng.below(3)),
+    wait_after: 1h * rng.below(3),
+    batch: 1 + rng.below(4),
+  })
+
+  kitchen.supervisors = List.filled_by(rng.below(4), index => Supervisor {
+    name: "supervisor {index}",
+    available: List.filled_by(rng.below(5), _ => some_hours(edit rng, 25)),
+  })
+
+  kitchen.lots = List.filled_by(rng.below(7), index => Lot {
+    name: "lot {index}",
+    kind: pick(edit rng, kinds),
+    status: pick(edit rng, Status.all),
+    quantity: 1 + rng.below(6),
+    source: if rng.below(4) == 0 {
+      :rented(some_hours(edit rng, 60))
+    } else {
+      :owned(hour(rng.below(20) - 10))
+    },
+  })
+
+  for index in 0..rng.below(12) {
+    needs = List.filled_by(rng.below(4), _ => Need {
+      kind: pick(edit rng, kinds),
+      food: pick(edit rng, Food.all),
+      quantity: 1 + rng.below(5),
+    })
+
+    kitchen.events.push(event("event {index}", rng.below(5), some_hours(edit rng, 12, 0), needs))
+  }
+
+  kitchen
+}
