@@ -34,11 +34,15 @@ pub proof fn no_change_without_a_supervisor(schedule: Schedule, index: Size, pos
 }
 
 spec fn pieces_out(group: Group, lot: Int, moment: Moment) -> Int {
-  if group.lot == lot { group.pieces.count() * events_at(group.bookings, moment) } else { 0 }
+  if group.lot == lot {
+    laws.size_of(group.pieces) * events_at(group.bookings, moment)
+  } else {
+    0
+  }
 }
 
 spec fn events_at(bookings: [Booking], moment: Moment) -> Int {
-  bookings.count(booking => booking.span.has(moment))
+  bookings.count(booking => booking.span.start <= moment < booking.span.end)
 }
 
 proof fn one_event_at_a_time(kitchen: Kitchen, lot: Lot, bookings: [Booking], moment: Moment) {

@@ -1,9 +1,33 @@
 // The terms that the claims are written in. None of this is built into the program.
+//
+// Some terms look like the planner's own helpers, such as `Rules.permits`. They're kept apart on
+// purpose, so that a slip in a helper can't change the rule that it's judged by.
 import ./kitchen { Kitchen, Lot, NeedId }
+import ./pieces { Pieces }
 import ./roster { Session }
-import ./rules { Status }
+import ./rules { Food, Status }
 import ./span { Span }
 import ./timeline { Booking, Fit, Group, Idle }
+
+// One entry in the supervisor's list names the kind, the status and the food together.
+pub spec fn is_permitted(kitchen: Kitchen, kind: Text, status: Status, food: Food) -> Bool {
+  any use in kitchen.rules.uses {
+    use.kinds.has(kind) and use.status == status and use.foods.has(food)
+  }
+}
+
+pub spec fn are_apart(one: Span, other: Span) -> Bool {
+  one.end <= other.start or other.end <= one.start
+}
+
+pub spec fn is_within(inner: Span, outer: Span) -> Bool {
+  outer.start <= inner.start and inner.end <= outer.end
+}
+
+// Two sessions would need one supervisor at the same time.
+pub spec fn compete(one: Session, other: Session) -> Bool {
+  one.supervisor == other.supervisor and not are_apart(one.span, other.span)
+}
 
 // Listed procedures take the pieces from one status to the next, and end in `status` by the
 // deadline. Each has its wait since the last use, and its wait before whatever follows it.
@@ -34,7 +58,9 @@ pub spec fn is_for_kind(kitchen: Kitchen, session: Session, kind: Text) -> Bool 
 }
 
 pub spec fn may_convert(kitchen: Kitchen, lot: Lot, route: [Session]) -> Bool {
-  every session in route { lot.is_owned() and is_for_kind(kitchen, session, lot.kind) }
+  every session in route {
+    lot.source is :owned(_) and is_for_kind(kitchen, session, lot.kind)
+  }
 }
 
 // The span is the whole of the event, which needs this kind for a food that the status permits.
@@ -43,14 +69,19 @@ pub spec fn may_serve(kitchen: Kitchen, lot: Lot, id: NeedId, status: Status, sp
   need = event.needs.get(id.need) else return false
   span == event.span
     and need.kind == lot.kind
-    and kitchen.rules.permits(need.kind, status, need.food)
-    and if lot.source is :rented(offered) { offered.covers(span) } else { true }
+    and is_permitted(kitchen, need.kind, status, need.food)
+    and if lot.source is :rented(offered) { is_within(span, offered) } else { true }
 }
 
 pub spec fn idle_before(lot: Lot, bookings: [Booking], position: Int) -> Idle {
-  previous = bookings.get(position - 1)
-    else return Idle { status: lot.status, since: lot.free_from() }
-  Idle { status: previous.status, since: previous.span.end }
+  if bookings.get(position - 1) is some(previous) {
+    return Idle { status: previous.status, since: previous.span.end }
+  }
+
+  match lot.source {
+    :owned(last_used) => Idle { status: lot.status, since: last_used }
+    :rented(offered) => Idle { status: lot.status, since: offered.start }
+  }
 }
 
 pub spec fn may_follow(kitchen: Kitchen, lot: Lot, idle: Idle, booking: Booking) -> Bool {
@@ -92,12 +123,14 @@ pub spec fn is_lawful(kitchen: Kitchen, group: Group) -> Bool {
   kitchen.lots.get(group.lot) is some(lot) and are_lawful(kitchen, lot, group.bookings)
 }
 
+pub spec fn size_of(range: Pieces) -> Int { range.last + 1 - range.first }
+
 pub spec fn pieces_of(groups: [Group], lot: Int) -> Int {
-  groups.sum(group => if group.lot == lot { group.pieces.count() } else { 0 })
+  groups.sum(group => if group.lot == lot { size_of(group.pieces) } else { 0 })
 }
 
 pub spec fn pieces_in(groups: [Group], session: Session) -> Int {
-  groups.sum(group => group.pieces.count() * visits(group.bookings, session))
+  groups.sum(group => size_of(group.pieces) * visits(group.bookings, session))
 }
 
 pub spec fn visits(bookings: [Booking], session: Session) -> Int {

@@ -34,13 +34,13 @@ pub spec fn Session.is_staffed(self, kitchen: Kitchen) -> Bool {
   procedure = kitchen.rules.procedures.get(@procedure) else return false
   supervisor = kitchen.supervisors.get(@supervisor) else return false
   @span.end - @span.start == procedure.work
-    and supervisor.available.any(shift => shift.covers(@span))
-    and every closed in kitchen.rules.no_work { not closed.overlaps(@span) }
+    and supervisor.available.any(shift => laws.is_within(@span, shift))
+    and every closed in kitchen.rules.no_work { laws.are_apart(closed, @span) }
 }
 
 pub spec fn Roster.has_time_for(self, kitchen: Kitchen, session: Session) -> Bool {
   session.is_staffed(kitchen) and every other: Session {
-    if @load(other) > 0 and other != session { not other.clashes(session) }
+    if @load(other) > 0 and other != session { not laws.compete(other, session) }
   }
 }
 
@@ -57,7 +57,7 @@ pub spec fn Roster.can_move_to(
       <= kitchen.rules.procedures[session.procedure].batch
     and every other: Session {
       if @load(other) > count * from.count_of(other) and other != session {
-        not other.clashes(session)
+        not laws.compete(other, session)
       }
     }
 }
@@ -99,7 +99,7 @@ pub proof fn adding_keeps_it_sound(
 
   prove every one in sessions {
     sessions.count_of(one) == 1
-      and every other in sessions { one == other or not other.clashes(one) }
+      and every other in sessions { one == other or not laws.compete(other, one) }
   }
 }
 
@@ -179,9 +179,9 @@ fn Roster.latest_in_shift(
 // A time of no work, or other work of the same supervisor, that's in the way of a new session.
 fn Roster.obstacle(self, kitchen: Kitchen, session: Session) -> Span? {
   claim if result is none {
-    every closed in kitchen.rules.no_work { not closed.overlaps(session.span) }
+    every closed in kitchen.rules.no_work { laws.are_apart(closed, session.span) }
       and every other: Session {
-        if @load(other) > 0 { not other.clashes(session) }
+        if @load(other) > 0 { not laws.compete(other, session) }
       }
   }
 
@@ -196,7 +196,7 @@ fn Roster.obstacle(self, kitchen: Kitchen, session: Session) -> Span? {
   none
 }
 
-pub fn Session.clashes(self, other: Session) -> Bool {
+fn Session.clashes(self, other: Session) -> Bool {
   @supervisor == other.supervisor and @span.overlaps(other.span)
 }
 
