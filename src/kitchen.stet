@@ -1,5 +1,6 @@
 // Everything that a plan is made from: the rules, the supervisors, the equipment and the events.
 import unicode
+import ./laws
 import ./rules { Food, Quantity, Rules, Status }
 import ./span { Span, joined }
 
@@ -83,6 +84,16 @@ pub fn Kitchen.with_shifts_joined(take self) -> Kitchen {
 
 // A supervisor or a lot that was listed twice could be in two places at once.
 pub fn Kitchen.validate(self) {
+  claim if succeeds {
+    every event in @events { @start <= event.span.start }
+  }
+
+  claim if succeeds {
+    laws.are_distinct(@supervisors.map(supervisor => supervisor.name))
+      and laws.are_distinct(@lots.map(lot => lot.name))
+      and laws.are_distinct(@events.map(event => event.name))
+  }
+
   reject_repeats(@supervisors.map(supervisor => supervisor.name))
   reject_repeats(@lots.map(lot => lot.name))
   reject_repeats(@events.map(event => event.name))
@@ -92,6 +103,8 @@ pub fn Kitchen.validate(self) {
 }
 
 fn reject_repeats(names: [Text]) {
+  claim if succeeds { laws.are_distinct(names) }
+
   var seen = Set<Text>()
   for name in names {
     if not seen.add(unicode.name_key(name)) { fail Problem.repeated_name(name) }

@@ -125,6 +125,10 @@ pub spec fn is_lawful(kitchen: Kitchen, group: Group) -> Bool {
 
 pub spec fn size_of(range: Pieces) -> Int { range.last + 1 - range.first }
 
+pub spec fn is_in(group: Group, lot: Int, number: Int) -> Bool {
+  group.lot == lot and group.pieces.first <= number <= group.pieces.last
+}
+
 pub spec fn pieces_of(groups: [Group], lot: Int) -> Int {
   groups.sum(group => if group.lot == lot { size_of(group.pieces) } else { 0 })
 }
@@ -140,5 +144,11 @@ pub spec fn visits(bookings: [Booking], session: Session) -> Int {
 pub spec fn are_in_order(sessions: [Session]) -> Bool {
   every later in 0..sessions.size {
     every earlier in 0..later { sessions[earlier].span.end <= sessions[later].span.start }
+  }
+}
+
+pub spec fn are_distinct(names: [Text]) -> Bool {
+  every later in 0..names.size {
+    every earlier in 0..later { names[earlier] != names[later] }
   }
 }

@@ -28,12 +28,13 @@ pub fn Roster.room_in_all(self, kitchen: Kitchen, sessions: [Session], wanted: I
   room
 }
 
-// The supervisor is available for as long as the work takes, and none of it is in a time of no
-// work.
+// The supervisor is available for as long as the work takes, and none of it is before the plan's
+// start or in a time of no work.
 pub spec fn Session.is_staffed(self, kitchen: Kitchen) -> Bool {
   procedure = kitchen.rules.procedures.get(@procedure) else return false
   supervisor = kitchen.supervisors.get(@supervisor) else return false
   @span.end - @span.start == procedure.work
+    and kitchen.start <= @span.start
     and supervisor.available.any(shift => laws.is_within(@span, shift))
     and every closed in kitchen.rules.no_work { laws.are_apart(closed, @span) }
 }
@@ -134,6 +135,7 @@ pub fn Roster.latest_to_join(self, kitchen: Kitchen, procedure: Size, window: Sp
 
 // The latest new session that would fit within a window. The first supervisor wins a tie.
 pub fn Roster.latest_to_open(self, kitchen: Kitchen, procedure: Size, window: Span) -> Session? {
+  proved require kitchen.start <= window.start
   claim if result is some(found) { found.procedure == procedure and window.covers(found.span) }
   claim if @is_sound(kitchen) and result is some(found) { @has_time_for(kitchen, found) }
 

@@ -21,11 +21,19 @@ pub type Schedule {
   // No piece is lost or made up.
   claim every index, lot in @kitchen.lots { laws.pieces_of(@groups, index) == lot.quantity }
 
-  // No piece is in two groups.
-  claim every lot: Int, number: Int {
-    @groups.count(group => group.lot == lot and group.pieces.first <= number <= group.pieces.last)
-      <= 1
+  // A piece's number is within its lot, and every number in the lot is in a group.
+  claim every group in @groups {
+    @kitchen.lots.get(group.lot) is some(lot) and group.pieces.last <= lot.quantity
   }
+
+  claim every index, lot in @kitchen.lots {
+    every number in 1..=lot.quantity {
+      @groups.count(group => laws.is_in(group, index, number)) > 0
+    }
+  }
+
+  // No piece is in two groups.
+  claim every lot: Int, number: Int { @groups.count(group => laws.is_in(group, lot, number)) <= 1 }
 
 // A new booking for some of a group's pieces.
 pub data Placement { group: Size, count: Quantity, need: NeedId, fit: Fit }
