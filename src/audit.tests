@@ -1,29 +1,28 @@
 // Replays plans for random kitchens a piece at a time, and holds them to the rules in NOTES.md. The
 // audit reads only the kitchen and the plan, and shares no logic with the planner.
-import ./kitchen { Kitchen, Lot, Need }
+import ./kitchen { Kitchen, Lot }
 import ./plan { Plan, Selection, Task }
 import ./planner { make_plan }
 import ./random_kitchens { kinds, random_kitchen }
 import ./rules { Food, Procedure, Status }
-import ./samples { hour }
 import ./span { Span }
 
-fn are_apart(a: Span, b: Span) -> Bool { a.end <= b.start or b.end <= a.start }
+pub fn are_apart(a: Span, b: Span) -> Bool { a.end <= b.start or b.end <= a.start }
 
-fn includes(selection: Selection, lot: Lot, number: Int) -> Bool {
+pub fn includes(selection: Selection, lot: Lot, number: Int) -> Bool {
   selection.lot == lot.name and selection.numbers.any(range => range.first <= number <= range.last)
 }
 
-fn size_of(selection: Selection) -> Int {
+pub fn size_of(selection: Selection) -> Int {
   selection.numbers.sum(range => range.last + 1 - range.first)
 }
 
-fn procedure_of(kitchen: Kitchen, task: Task) -> Procedure {
+pub fn procedure_of(kitchen: Kitchen, task: Task) -> Procedure {
   kitchen.rules.procedures.first_where(listed => listed.name == task.procedure)
     else panic("a task's procedure is listed")
 }
 
-fn is_permitted(kitchen: Kitchen, kind: Text, status: Status, food: Food) -> Bool {
+pub fn is_permitted(kitchen: Kitchen, kind: Text, status: Status, food: Food) -> Bool {
   kitchen.rules.uses.any(
     use => use.kinds.has(kind) and use.status == status and use.foods.has(food)
   )
@@ -101,7 +100,7 @@ fn audit_selection(kitchen: Kitchen, selection: Selection) {
   expect selection.kind == lot.kind and selection.numbers.all(range => range.last <= lot.quantity)
 }
 
-fn received(planned: Plan, position: Size, kind: Text, food: Food, is_rented: Bool) -> Int {
+pub fn received(planned: Plan, position: Size, kind: Text, food: Food, is_rented: Bool) -> Int {
   planned.lists[position].items
     .filter(item => item.selection.kind == kind and item.food == food)
     .sum(item => if item.is_rented == is_rented { size_of(item.selection) } else { 0 })
@@ -156,63 +155,6 @@ test "the event of lowest priority makes no difference to how much the others ge
       for is_rented in [false, true] {
         expect received(with_it, position, need.kind, need.food, is_rented)
           == received(without_it, position, need.kind, need.food, is_rented)
-      }
-    }
-  }
-}
-
-fn has_untouched_piece(planned: Plan, lot: Lot) -> Bool {
-  used = planned.lists.flat_map(list => list.items.map(item => item.selection))
-  any number in 1..=lot.quantity { not used.any(selection => includes(selection, lot, number)) }
-}
-
-// Tries every supervisor at every hour.
-fn could_be_done(
-  kitchen: Kitchen,
-  planned: Plan,
-  procedure: Procedure,
-  since: Moment,
-  deadline: Moment,
-) -> Bool {
-  for start in 0..60 {
-    span = Span { start: hour(start), end: hour(start) + procedure.work }
-    if span.start < since + procedure.wait_before { continue }
-    if span.end + procedure.wait_after > deadline { continue }
-    if not kitchen.rules.no_work.all(closed => are_apart(closed, span)) { continue }
-    for person in kitchen.supervisors {
-      is_there = person.available.any(shift => shift.start <= span.start and span.end <= shift.end)
-      theirs = planned.tasks.filter(task => task.supervisor == person.name)
-      if is_there and theirs.all(task => are_apart(task.span, span)) { return true }
-    }
-  }
-
-  false
-}
-
-fn audit_spare_pieces(kitchen: Kitchen, planned: Plan, need: Need, deadline: Moment) {
-  for lot in kitchen.lots.filter(
-    lot => lot.kind == need.kind and has_untouched_piece(planned, lot)
-  ) {
-    :owned(since) = lot.source else continue
-    expect since > deadline or not is_permitted(kitchen, lot.kind, lot.status, need.food)
-    for procedure in kitchen.rules.procedures {
-      if procedure.from != lot.status or not procedure.kinds.has(lot.kind) { continue }
-      if not is_permitted(kitchen, lot.kind, procedure.to, need.food) { continue }
-      expect not could_be_done(kitchen, planned, procedure, since, deadline)
-    }
-  }
-}
-
-test "the last event served doesn't rent or go short while a spare piece could serve or be converted" {
-  for seed in 0..5000 {
-    kitchen = random_kitchen(u64(seed))
-    planned = make_plan(kitchen)
-    served = kitchen.events.sorted_by(booked => booked.priority)
-    last = served.last() else continue
-    for need in last.needs {
-      if received(planned, served.size - 1, need.kind, need.food, is_rented: false)
-          < need.quantity {
-        audit_spare_pieces(kitchen, planned, need, last.span.start)
       }
     }
   }

@@ -91,9 +91,13 @@ fn rerouted(
   group = schedule.groups[index]
   kind = kitchen.lots[group.lot].kind
   position = group.position(span.start)
-  roster = schedule.vacated(index, position, count)
-
   idle = group.idle_before(kitchen, position)
+
+  // In a busy week most groups are out, and this saves copying the roster for them.
+  if idle.since > span.start { return none }
+  if group.bookings.get(position) is some(next) and next.span.start < span.end { return none }
+
+  roster = schedule.vacated(index, position, count)
   route_in = try routes.find(kitchen, roster, kind, idle, status, span.start)
   var fit = Fit { position, status, route_in, route_out: [] }
   if group.bookings.get(position) is some(next) {

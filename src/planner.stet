@@ -19,15 +19,14 @@ fn make_schedule(kitchen: Kitchen) -> Schedule {
   claim identical(result.kitchen, kitchen)
 
   var schedule = Schedule.new(kitchen)
-  for event in kitchen.serving_order() {
-    for order in take orders_of(kitchen, event) { serve(edit schedule, order) }
-  }
-
+  for event in kitchen.serving_order() { serve(edit schedule, event) }
   schedule
 }
 
 // All that one event needs of one kind of equipment.
-type Order { kind: Text, span: Span, demands: List<Demand> = [] }
+type Order { kind: Text, span: Span, demands: List<Demand> = [], rentable: List<Int> = [] }
+
+fn Order.missing(self) -> Int { @demands.sum(demand => demand.missing) }
 
 fn orders_of(kitchen: Kitchen, event: Size) -> List<Order> {
   span = kitchen.events[event].span
@@ -41,32 +40,45 @@ fn orders_of(kitchen: Kitchen, event: Size) -> List<Order> {
   orders.values()
 }
 
-fn serve(edit schedule: Schedule, take order: Order) {
-  // Reshuffling scatters the piece numbers on other events' lists, so it waits until it's needed.
-  if not owns_enough(schedule, order) {
-    reshuffling.make_room(edit schedule, order.kind, order.span)
+fn serve(edit schedule: Schedule, event: Size) {
+  var orders = orders_of(schedule.kitchen, event)
+  for edit order in orders {
+    // Reshuffling scatters the piece numbers on other events' lists, so it waits until it's needed.
+    if not owns_enough(schedule, order) {
+      reshuffling.make_room(edit schedule, order.kind, order.span)
+    }
+
+    order.rentable = book_ready(edit schedule, edit order, may_rent: false)
   }
 
-  rentable = book_ready(edit schedule, edit order, may_rent: false)
+  // A piece whose tasks are moved can free a supervisor for one that was passed over, even one of
+  // another kind. So nothing is rented until a whole round converts nothing.
+  loop {
+    missing_before = orders.sum(order => order.missing())
+    for edit order in orders { convert_for(edit schedule, edit order) }
+    if orders.sum(order => order.missing()) == missing_before { break }
+  }
 
-  // Conversions go first to what no rental could make up, and then to saving rentals.
+  for edit order in orders { _ = book_ready(edit schedule, edit order, may_rent: true) }
+}
+
+// Conversions go first to what no rental could make up, and then to saving rentals.
+fn convert_for(edit schedule: Schedule, edit order: Order) {
   for index, edit demand in order.demands {
-    book_converted(edit schedule, order.kind, edit demand, leaving: rentable[index])
+    book_converted(edit schedule, order.kind, edit demand, leaving: order.rentable[index])
   }
 
   for index, edit demand in order.demands {
-    if rentable[index] > 0 {
+    if order.rentable[index] > 0 {
       book_converted(edit schedule, order.kind, edit demand, leaving: 0)
     }
   }
-
-  _ = book_ready(edit schedule, edit order, may_rent: true)
 }
 
 fn owns_enough(schedule: Schedule, order: Order) -> Bool {
   owned = ready_supplies(schedule, order).filter(supply => not supply.is_rented)
   shares = sharing.share_out(schedule.kitchen.rules, order.kind, owned, order.demands)
-  shares.sum(share => share.count) == order.demands.sum(demand => demand.missing)
+  shares.sum(share => share.count) == order.missing()
 }
 
 // Books pieces that need no conversion. Returns how many rentals it held back from each demand.

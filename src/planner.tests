@@ -1,4 +1,4 @@
-import ./kitchen { Lot, Supervisor }
+import ./kitchen { Lot, Need, Supervisor }
 import ./plan { Selection }
 import ./samples { burn_out, event, hour, hours, kitchen_with, ovens, owned, permit, rented }
 
@@ -208,4 +208,28 @@ test "a conversion goes to the need that can't be rented" {
   procedures = [burn_out(:neutral, :meat), burn_out(:neutral, :dairy)]
   expect outcome(kitchen_with([owned("N", :neutral), rented("R", :meat)], [katz], procedures))
     == ["Katz: R1 N1"]
+}
+
+test "a supervisor who is freed when one piece's task moves can convert another, of any kind" {
+  kind = each("oven", "warmer")
+  one_of_kind = Need { ..ovens(:meat), kind }
+
+  // For Katz alone, B is converted in the last shift. Roth needs that done sooner, which leaves the
+  // last shift free to bring A back to meat.
+  katz = event("Katz", 1, hours(100, 110), [one_of_kind, ovens(:dairy)])
+  roth = event("Roth", 2, hours(50, 55), [Need { ..one_of_kind, food: :dairy }, ovens(:dairy)])
+  lots = [
+    Lot { ..owned("A", :meat), kind },
+    owned("B", :meat),
+    Lot { ..rented("R", :dairy, 2), kind },
+  ]
+  var kitchen = kitchen_with(lots, [katz, roth], both_ways)
+  for edit use in kitchen.rules.uses { use.kinds.push("warmer") }
+  for edit procedure in kitchen.rules.procedures { procedure.kinds.push("warmer") }
+  kitchen.supervisors[0].available = [hours(30, 34), hours(80, 82)]
+  if kind == "oven" { kitchen.events[1].needs = [ovens(:dairy, 2)] }
+
+  expect outcome(kitchen) == ["Katz: A1 B1", "Roth: A1 B1"]
+  expect tasks(kitchen)
+    == ["30h to dairy by Levi: A1", "32h to dairy by Levi: B1", "80h to meat by Levi: A1"]
 }
