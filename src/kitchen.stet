@@ -71,6 +71,12 @@ pub fn Kitchen.suits(self, lot: Size, status: Status, id: NeedId) -> Bool {
 
 // The positions of the events by priority. The one that's listed first wins a tie.
 pub fn Kitchen.serving_order(self) -> List<Size> {
+  claim result.size == @events.size and every index in result { index < @events.size }
+  claim every index in 0..@events.size { result.has(index) }
+  claim every later in 0..result.size {
+    every earlier in 0..later { laws.is_ahead(self, result[earlier], result[later]) }
+  }
+
   var order = List<Size>()
   for index in 0..@events.size { order.push(index) }
   order.sorted_by(index => @events[index].priority)

@@ -133,6 +133,36 @@ pub spec fn pieces_of(groups: [Group], lot: Int) -> Int {
   groups.sum(group => if group.lot == lot { size_of(group.pieces) } else { 0 })
 }
 
+// The first event has a lower number for its priority, or the same one and is listed earlier.
+pub spec fn is_ahead(kitchen: Kitchen, first: Int, second: Int) -> Bool {
+  one = kitchen.events.get(first) else return false
+  other = kitchen.events.get(second) else return false
+  one.priority < other.priority or (one.priority == other.priority and first < second)
+}
+
+// How many pieces a need asks for. One that doesn't exist asks for none.
+pub spec fn asked(kitchen: Kitchen, id: NeedId) -> Int {
+  event = kitchen.events.get(id.event) else return 0
+  need = event.needs.get(id.need) else return 0
+  need.quantity
+}
+
+pub spec fn is_rental(kitchen: Kitchen, index: Int) -> Bool {
+  kitchen.lots.get(index) is some(lot) and lot.source is :rented(_)
+}
+
+pub spec fn pieces_for(kitchen: Kitchen, groups: [Group], id: NeedId, is_rented: Bool) -> Int {
+  groups.sum(group => if is_rental(kitchen, group.lot) == is_rented {
+    size_of(group.pieces) * trips(group.bookings, id)
+  } else {
+    0
+  })
+}
+
+pub spec fn trips(bookings: [Booking], id: NeedId) -> Int {
+  bookings.count(booking => booking.need == id)
+}
+
 pub spec fn pieces_in(groups: [Group], session: Session) -> Int {
   groups.sum(group => size_of(group.pieces) * visits(group.bookings, session))
 }

@@ -27,7 +27,9 @@ pub fn ready_fit(schedule: Schedule, index: Size, span: Span) -> Fit? {
 
 // Places up to `wanted` pieces in the status that they will already have.
 pub fn as_is(schedule: Schedule, index: Size, id: NeedId, wanted: Quantity) -> Placement? {
-  claim if result is some(placement) { schedule.allows(placement) }
+  claim if result is some(placement) {
+    schedule.allows(placement) and placement.group == index and placement.need == id
+  }
 
   kitchen = schedule.kitchen
   fit = try ready_fit(schedule, index, kitchen.events[id.event].span)
@@ -49,7 +51,9 @@ pub fn converted(
   status: Status,
   wanted: Quantity,
 ) -> Placement? {
-  claim if result is some(placement) { schedule.allows(placement) }
+  claim if result is some(placement) {
+    schedule.allows(placement) and placement.group == index and placement.need == id
+  }
 
   kitchen = schedule.kitchen
   group = schedule.groups[index]

@@ -1,12 +1,12 @@
 // The library's entry point, which decides who gets what.
 import ./kitchen { Kitchen, NeedId }
+import ./laws
 import ./placing
 import ./plan { Plan }
 import ./reshuffling
 import ./rules { Quantity, Status }
 import ./schedule { Schedule }
 import ./sharing { Demand, Supply }
-import ./span { Span }
 
 // Fails with a kitchen.Problem if the kitchen isn't valid. A shortage is part of the plan.
 pub fn make_plan(kitchen: Kitchen) -> Plan {
@@ -19,78 +19,116 @@ fn make_schedule(kitchen: Kitchen) -> Schedule {
   claim identical(result.kitchen, kitchen)
 
   var schedule = Schedule.new(kitchen)
-  for event in kitchen.serving_order() { serve(edit schedule, event) }
+  turns = kitchen.serving_order()
+  for turn, event in turns {
+    invariant every id: NeedId, is_rented: Bool {
+      schedule.given(id, is_rented) == 0 or turns[..turn].has(id.event)
+    }
+
+    serve(edit schedule, event)
+  }
+
   schedule
 }
 
-// All that one event needs of one kind of equipment.
-type Order { kind: Text, span: Span, demands: List<Demand> = [], rentable: List<Int> = [] }
+// All that one event needs of one kind of equipment. The needs are named by position.
+type Order { event: Size, kind: Text, needs: List<Size> }
 
-fn Order.missing(self) -> Int { @demands.sum(demand => demand.missing) }
+fn Order.id(self, index: Size) -> NeedId { NeedId { event: @event, need: @needs[index] } }
 
 fn orders_of(kitchen: Kitchen, event: Size) -> List<Order> {
-  span = kitchen.events[event].span
-  var orders = Map<Text, Order>()
+  claim every order in result { order.event == event }
+
+  var by_kind = Map<Text, List<Size>>()
   for position, need in kitchen.events[event].needs {
-    id = NeedId { event, need: position }
-    edit order = orders.get_or_insert(need.kind, Order { kind: need.kind, span })
-    order.demands.push(Demand { need: id, food: need.food, missing: need.quantity })
+    by_kind.get_or_insert(need.kind, []).push(position)
   }
 
-  orders.values()
+  by_kind.map((kind, needs) => Order { event, kind, needs })
 }
 
 fn serve(edit schedule: Schedule, event: Size) {
-  var orders = orders_of(schedule.kitchen, event)
-  for edit order in orders {
+  // Only events that are ahead of this one have been given anything, and it takes nothing from
+  // them.
+  proved require every id: NeedId, is_rented: Bool {
+    schedule.given(id, is_rented) == 0 or laws.is_ahead(schedule.kitchen, id.event, event)
+  }
+
+  claim schedule.differs_only_for(event, old schedule)
+
+  orders = orders_of(schedule.kitchen, event)
+  var rentable = List<List<Size>>()
+  for order in orders {
     // Reshuffling scatters the piece numbers on other events' lists, so it waits until it's needed.
     if not owns_enough(schedule, order) {
-      reshuffling.make_room(edit schedule, order.kind, order.span)
+      reshuffling.make_room(edit schedule, order.kind, schedule.kitchen.events[event].span)
     }
 
-    order.rentable = book_ready(edit schedule, edit order, may_rent: false)
+    rentable.push(book_ready(edit schedule, order, may_rent: false))
   }
 
   // A piece whose tasks are moved can free a supervisor for one that was passed over, even one of
   // another kind. So nothing is rented until a whole round converts nothing.
   loop {
-    missing_before = orders.sum(order => order.missing())
-    for edit order in orders { convert_for(edit schedule, edit order) }
-    if orders.sum(order => order.missing()) == missing_before { break }
+    var has_converted = false
+    for index, order in orders {
+      if convert_for(edit schedule, order, rentable[index]) { has_converted = true }
+    }
+
+    if not has_converted { break }
   }
 
-  for edit order in orders { _ = book_ready(edit schedule, edit order, may_rent: true) }
+  for order in orders { _ = book_ready(edit schedule, order, may_rent: true) }
 }
 
-// Conversions go first to what no rental could make up, and then to saving rentals.
-fn convert_for(edit schedule: Schedule, edit order: Order) {
-  for index, edit demand in order.demands {
-    book_converted(edit schedule, order.kind, edit demand, leaving: order.rentable[index])
-  }
+// Conversions go first to what no rental could make up, and then to saving rentals. Returns whether
+// it booked anything.
+fn convert_for(edit schedule: Schedule, order: Order, rentable: [Size]) -> Bool {
+  claim schedule.differs_only_for(order.event, old schedule)
 
-  for index, edit demand in order.demands {
-    if order.rentable[index] > 0 {
-      book_converted(edit schedule, order.kind, edit demand, leaving: 0)
+  var has_converted = false
+  for index in 0..order.needs.size {
+    if book_converted(edit schedule, order.id(index), leaving: rentable[index]) {
+      has_converted = true
     }
   }
+
+  for index in 0..order.needs.size {
+    if rentable[index] > 0 and book_converted(edit schedule, order.id(index), leaving: 0) {
+      has_converted = true
+    }
+  }
+
+  has_converted
+}
+
+fn demands_of(schedule: Schedule, order: Order) -> List<Demand> {
+  List.filled_by(order.needs.size, index => {
+    id = order.id(index)
+    Demand { food: schedule.kitchen.need(id).food, missing: schedule.missing(id) }
+  })
 }
 
 fn owns_enough(schedule: Schedule, order: Order) -> Bool {
   owned = ready_supplies(schedule, order).filter(supply => not supply.is_rented)
-  shares = sharing.share_out(schedule.kitchen.rules, order.kind, owned, order.demands)
-  shares.sum(share => share.count) == order.missing()
+  demands = demands_of(schedule, order)
+  shares = sharing.share_out(schedule.kitchen.rules, order.kind, owned, demands)
+  shares.sum(share => share.count) == demands.sum(demand => demand.missing)
 }
 
-// Books pieces that need no conversion. Returns how many rentals it held back from each demand.
-fn book_ready(edit schedule: Schedule, edit order: Order, may_rent: Bool) -> List<Int> {
-  var held_back = List.filled(order.demands.size, 0)
+// Books pieces that need no conversion. Returns how many rentals it held back from each need.
+fn book_ready(edit schedule: Schedule, order: Order, may_rent: Bool) -> List<Size> {
+  claim schedule.differs_only_for(order.event, old schedule)
+
+  var held_back = List<Size>.filled(order.needs.size, 0)
   supplies = ready_supplies(schedule, order)
-  for share in sharing.share_out(schedule.kitchen.rules, order.kind, supplies, order.demands) {
+  demands = demands_of(schedule, order)
+  for share in sharing.share_out(schedule.kitchen.rules, order.kind, supplies, demands) {
     supply = supplies[share.supply]
     if supply.is_rented and not may_rent {
       held_back[share.demand] += share.count
     } else {
-      book_share(edit schedule, supply, edit order.demands[share.demand], share.count)
+      book_share(edit schedule, supply, order.id(share.demand), share.count)
     }
   }
 
@@ -98,9 +136,10 @@ fn book_ready(edit schedule: Schedule, edit order: Order, may_rent: Bool) -> Lis
 }
 
 fn ready_supplies(schedule: Schedule, order: Order) -> List<Supply> {
+  span = schedule.kitchen.events[order.event].span
   var ready = Map<(Size, Status), List<Size>>()
   for group in schedule.groups_of(order.kind) {
-    fit = placing.ready_fit(schedule, group, order.span) else continue
+    fit = placing.ready_fit(schedule, group, span) else continue
     ready.get_or_insert((schedule.groups[group].lot, fit.status), []).push(group)
   }
 
@@ -112,37 +151,50 @@ fn ready_supplies(schedule: Schedule, order: Order) -> List<Supply> {
   })
 }
 
-fn book_share(edit schedule: Schedule, supply: Supply, edit demand: Demand, count: Quantity) {
-  left_for_others = demand.missing - count
+fn book_share(edit schedule: Schedule, supply: Supply, need: NeedId, count: Quantity) {
+  claim schedule.differs_only_for(need.event, old schedule)
+
+  left_for_others = schedule.missing(need) - count
   for group in supply.groups {
-    wanted = Quantity.of(demand.missing - left_for_others) else return
-    placement = placing.as_is(schedule, group, demand.need, wanted) else continue
+    invariant schedule.differs_only_for(need.event, old schedule)
+
+    wanted = Quantity.of(schedule.missing(need) - left_for_others) else return
+    placement = placing.as_is(schedule, group, need, wanted) else continue
     schedule.book(placement)
-    demand.missing -= placement.count
   }
 }
 
 // A status that a group could be given, and how many more procedures its pieces would go through.
 data Conversion { group: Size, status: Status, added_procedures: Int }
 
-// Converts pieces until no more than `leaving` are missing, or no more can be converted.
-fn book_converted(edit schedule: Schedule, kind: Text, edit demand: Demand, leaving: Int) {
-  total = Quantity.of(demand.missing - leaving) else return
-  for conversion in conversions(schedule, kind, demand.need, total) {
+// Converts pieces until no more than `leaving` are missing, or no more can be converted. Returns
+// whether it booked any.
+fn book_converted(edit schedule: Schedule, need: NeedId, leaving: Size) -> Bool {
+  claim schedule.differs_only_for(need.event, old schedule)
+
+  total = Quantity.of(schedule.missing(need) - leaving) else return false
+  var has_converted = false
+  for conversion in conversions(schedule, need, total) {
+    invariant schedule.differs_only_for(need.event, old schedule)
+
     loop {
-      wanted = Quantity.of(demand.missing - leaving) else return
-      batch = placing.converted(schedule, conversion.group, demand.need, conversion.status, wanted)
-        else break
+      invariant schedule.differs_only_for(need.event, old schedule)
+
+      wanted = Quantity.of(schedule.missing(need) - leaving) else return has_converted
+      batch =
+        placing.converted(schedule, conversion.group, need, conversion.status, wanted) else break
       schedule.book(batch)
-      demand.missing -= batch.count
+      has_converted = true
     }
   }
+
+  has_converted
 }
 
 // The conversions that could serve a need, with the least work first.
-fn conversions(schedule: Schedule, kind: Text, need: NeedId, wanted: Quantity) -> List<Conversion> {
+fn conversions(schedule: Schedule, need: NeedId, wanted: Quantity) -> List<Conversion> {
   var found = List<Conversion>()
-  for group in schedule.groups_of(kind) {
+  for group in schedule.groups_of(schedule.kitchen.need(need).kind) {
     for status in Status.all {
       fit = (placing.converted(schedule, group, need, status, wanted) else continue).fit
       planned = schedule.groups[group].route_to(fit.position)

@@ -3,11 +3,18 @@
 // Events aren't booked in order of time, so one oven may be taken on Monday and another on Tuesday,
 // which leaves neither for an event that lasts both days. If the two trade all their bookings from
 // Tuesday on, the second is free, and every event still has an oven in the same status.
+import ./kitchen { NeedId }
 import ./schedule { Cut, Schedule }
 import ./span { Span }
 
 // Pieces that are idle as the span starts hand their bookings to pieces that come back during it.
 pub fn make_room(edit schedule: Schedule, kind: Text, span: Span) {
+  // No event gains or loses by it.
+  claim identical(schedule.kitchen, old schedule.kitchen)
+  claim every id: NeedId, is_rented: Bool {
+    schedule.given(id, is_rented) == (old schedule).given(id, is_rented)
+  }
+
   for moment in departures(schedule, kind, span) {
     groups = schedule.groups_of(kind)
     cuts = groups.map(group => Cut { group, position: schedule.groups[group].position(moment) })

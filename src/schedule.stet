@@ -10,6 +10,7 @@ pub type Schedule {
   pub readonly kitchen: Kitchen,
   pub readonly groups: List<Group>,
   pub readonly roster: Roster,
+  booked: Map<NeedId, Size>,
 }
   // Pieces are only used as their status permits, and only listed procedures change it.
   claim every group in @groups { laws.is_lawful(@kitchen, group) }
@@ -17,6 +18,13 @@ pub type Schedule {
   // Every conversion is on the roster, where it has a supervisor to itself and room for its pieces.
   claim every session: Session { @roster.load(session) == laws.pieces_in(@groups, session) }
   claim @roster.is_sound(@kitchen)
+
+  // The tally for each need is what its bookings add up to, and is never more than it asked for.
+  claim every id: NeedId {
+    (@booked.get(id) else 0) == @given(id, is_rented: false) + @given(id, is_rented: true)
+  }
+
+  claim every id: NeedId { (@booked.get(id) else 0) <= laws.asked(@kitchen, id) }
 
   // No piece is lost or made up.
   claim every index, lot in @kitchen.lots { laws.pieces_of(@groups, index) == lot.quantity }
@@ -47,7 +55,27 @@ pub fn Schedule.new(take kitchen: Kitchen) -> Schedule {
     groups.push(Group { lot: index, pieces: Pieces { first: 1, last: lot.quantity } })
   }
 
-  Schedule { kitchen, groups, roster: Roster.new() }
+  Schedule { kitchen, groups, roster: Roster.new(), booked: Map() }
+}
+
+// How many of our own pieces a need has, or how many rented ones.
+pub spec fn Schedule.given(self, id: NeedId, is_rented: Bool) -> Int {
+  laws.pieces_for(@kitchen, @groups, id, is_rented)
+}
+
+// Every other event has as many of our own pieces as it had before, and as many rentals.
+pub spec fn Schedule.differs_only_for(self, event: Int, before: Schedule) -> Bool {
+  identical(@kitchen, before.kitchen) and every id: NeedId, is_rented: Bool {
+    id.event == event or @given(id, is_rented) == before.given(id, is_rented)
+  }
+}
+
+// How many more pieces a need has to have.
+pub fn Schedule.missing(self, id: NeedId) -> Size {
+  claim result
+    == laws.asked(@kitchen, id) - @given(id, is_rented: false) - @given(id, is_rented: true)
+
+  @kitchen.need(id).quantity - (@booked.get(id) else 0)
 }
 
 // The positions of the groups of one kind, by lot and then by piece number.
@@ -82,7 +110,18 @@ pub fn Schedule.vacated(self, group: Size, position: Size, count: Quantity) -> R
 
 pub fn Schedule.book(edit self, placement: Placement) {
   proved require @allows(placement)
+  require placement.count <= @missing(placement.need)
   claim identical(@kitchen, old @kitchen)
+  claim every id: NeedId, is_rented: Bool {
+    @given(id, is_rented)
+      == (old self).given(id, is_rented)
+        + if id == placement.need
+            and is_rented == laws.is_rental(@kitchen, (old @groups)[placement.group].lot) {
+              placement.count
+            } else {
+              0
+            }
+  }
 
   Placement { group, count, need, fit } = placement
   @roster = @vacated(group, fit.position, count)
@@ -92,6 +131,7 @@ pub fn Schedule.book(edit self, placement: Placement) {
   proof roster.adding_keeps_it_sound(@kitchen, vacated, @roster, sessions, count)
   bookings = @groups[group].bookings_with(@kitchen, need, fit)
   rebook(edit @groups, group, count, bookings)
+  @booked[need] = (@booked.get(need) else 0) + count
 }
 
 pub fn Schedule.idle_at(self, cut: Cut) -> Idle {
@@ -119,12 +159,30 @@ fn Schedule.can_take_over(self, taker: Cut, giver: Cut) -> Bool {
 pub fn Schedule.trade(edit self, one: Cut, other: Cut) {
   proved require @can_trade(one, other)
   claim identical(@kitchen, old @kitchen)
+  claim every id: NeedId, is_rented: Bool {
+    @given(id, is_rented) == (old self).given(id, is_rented)
+  }
 
   count = min(@groups[one.group].pieces.count(), @groups[other.group].pieces.count())
   ours = copy @groups[one.group].bookings
   theirs = copy @groups[other.group].bookings
-  rebook(edit @groups, one.group, count, ours[..one.position] + theirs[other.position..])
-  rebook(edit @groups, other.group, count, theirs[..other.position] + ours[one.position..])
+  new_ours = ours[..one.position] + theirs[other.position..]
+  new_theirs = theirs[..other.position] + ours[one.position..]
+  prove every id: NeedId {
+    count * (laws.trips(new_ours, id) - laws.trips(ours, id))
+        + count * (laws.trips(new_theirs, id) - laws.trips(theirs, id))
+      == 0
+  }
+
+  prove laws.is_rental(@kitchen, @groups[one.group].lot)
+    == laws.is_rental(@kitchen, @groups[other.group].lot)
+  rebook(edit @groups, one.group, count, new_ours)
+  prove identical(@groups[other.group], (old @groups)[other.group])
+  rebook(edit @groups, other.group, count, new_theirs)
+  prove every id: NeedId, is_rented: Bool {
+    laws.pieces_for(@kitchen, @groups, id, is_rented)
+      == laws.pieces_for(@kitchen, old @groups, id, is_rented)
+  }
 }
 
 // Gives new bookings to a group's first `count` pieces. Any others keep the group's position, so a
@@ -134,6 +192,16 @@ fn rebook(edit groups: List<Group>, index: Size, count: Quantity, take bookings:
   claim every session: Session {
     laws.pieces_in(groups, session) + count * laws.visits((old groups)[index].bookings, session)
       == laws.pieces_in(old groups, session) + count * laws.visits(old bookings, session)
+  }
+
+  claim every kitchen: Kitchen, id: NeedId, is_rented: Bool {
+    laws.pieces_for(kitchen, groups, id, is_rented)
+      == laws.pieces_for(kitchen, old groups, id, is_rented)
+        + if laws.is_rental(kitchen, (old groups)[index].lot) == is_rented {
+          count * (laws.trips(old bookings, id) - laws.trips((old groups)[index].bookings, id))
+        } else {
+          0
+        }
   }
 
   Pieces { first, last } = groups[index].pieces

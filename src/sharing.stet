@@ -1,13 +1,12 @@
 // Divides the pieces that are ready among one event's needs for a kind. Serving each need in turn
 // wouldn't do, since one that could use any of several statuses might take another's only choice.
 import graph
-import ./kitchen { NeedId }
 import ./rules { Food, Quantity, Rules, Status }
 
 // The pieces of one lot that are ready in one status, and the groups that they're in.
 pub data Supply { status: Status, is_rented: Bool, count: Quantity, groups: List<Size> }
 
-pub data Demand { need: NeedId, food: Food, missing: Size }
+pub data Demand { food: Food, missing: Size }
 
 // How many pieces a supply gives to a demand. Both are named by position.
 pub data Share { supply: Size, demand: Size, count: Quantity }

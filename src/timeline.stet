@@ -59,6 +59,10 @@ pub fn Group.bookings_with(self, kitchen: Kitchen, need: NeedId, fit: Fit) -> Li
       == laws.visits(@bookings, session) + (fit.route_in + fit.route_out).count_of(session)
   }
 
+  claim every id: NeedId {
+    laws.trips(result, id) == laws.trips(@bookings, id) + Int(id == need)
+  }
+
   span = kitchen.events[need.event].span
   var bookings = copy @bookings
   if fit.position < bookings.size { bookings[fit.position].route = fit.route_out }
