@@ -45,6 +45,38 @@ pub spec fn Roster.has_time_for(self, kitchen: Kitchen, session: Session) -> Boo
   }
 }
 
+// One more piece could go through a session, whether or not it's planned yet.
+pub spec fn Roster.can_take(self, kitchen: Kitchen, session: Session) -> Bool {
+  @has_time_for(kitchen, session)
+    and @load(session) < kitchen.rules.procedures[session.procedure].batch
+}
+
+spec fn Roster.could_open(
+  self,
+  kitchen: Kitchen,
+  procedure: Int,
+  window: Span,
+  session: Session,
+) -> Bool {
+  session.procedure == procedure
+    and laws.is_within(session.span, window)
+    and session.is_staffed(kitchen)
+    and @is_clear(kitchen, session)
+}
+
+// A search found this session, or one that ends no earlier.
+spec fn is_as_late(found: Session?, session: Session) -> Bool {
+  found is some(latest) and latest.span.end >= session.span.end
+}
+
+// A session is in no time of no work, and its supervisor has nothing planned for then.
+spec fn Roster.is_clear(self, kitchen: Kitchen, session: Session) -> Bool {
+  every closed in kitchen.rules.no_work { laws.are_apart(closed, session.span) }
+    and every other: Session {
+      if @load(other) > 0 { not laws.compete(other, session) }
+    }
+}
+
 // A session has time and room for `count` pieces, once they have left the sessions in `from`.
 pub spec fn Roster.can_move_to(
   self,
@@ -123,6 +155,11 @@ pub fn Roster.without(self, sessions: [Session], count: Quantity) -> Roster {
 pub fn Roster.latest_to_join(self, kitchen: Kitchen, procedure: Size, window: Span) -> Session? {
   claim if result is some(found) { found.procedure == procedure and window.covers(found.span) }
   claim if @is_sound(kitchen) and result is some(found) { @has_time_for(kitchen, found) }
+  claim every other: Session {
+    if other.procedure == procedure and window.covers(other.span) and @can_take(kitchen, other) {
+      @load(other) == 0 or is_as_late(result, other)
+    }
+  }
 
   var latest: Session? = none
   for session, _ in @loads {
@@ -138,10 +175,35 @@ pub fn Roster.latest_to_open(self, kitchen: Kitchen, procedure: Size, window: Sp
   proved require kitchen.start <= window.start
   claim if result is some(found) { found.procedure == procedure and window.covers(found.span) }
   claim if @is_sound(kitchen) and result is some(found) { @has_time_for(kitchen, found) }
+  claim every other: Session {
+    if @could_open(kitchen, procedure, window, other) { is_as_late(result, other) }
+  }
 
   var latest: Session? = none
   for supervisor, person in kitchen.supervisors {
-    for shift in reverse person.available {
+    invariant every other: Session {
+      if @could_open(kitchen, procedure, window, other) and other.supervisor < supervisor {
+        is_as_late(latest, other)
+      }
+    }
+
+    for position, shift in reverse person.available {
+      invariant every other: Session {
+        if @could_open(kitchen, procedure, window, other) and other.supervisor < supervisor {
+          is_as_late(latest, other)
+        }
+      }
+
+      invariant every other: Session {
+        if @could_open(kitchen, procedure, window, other)
+            and other.supervisor == supervisor
+            and any tried in position..person.available.size {
+              laws.is_within(other.span, person.available[tried])
+            } {
+          is_as_late(latest, other)
+        }
+      }
+
       usable = shift.intersection(window) else continue
       if not is_later(usable, latest) { continue }
       session = @latest_in_shift(kitchen, procedure, supervisor, usable) else continue
@@ -164,12 +226,31 @@ fn Roster.latest_in_shift(
       and found.supervisor == supervisor
       and shift.covers(found.span)
       and found.span.end - found.span.start == kitchen.rules.procedures[procedure].work
-      and @obstacle(kitchen, found) is none
+      and @is_clear(kitchen, found)
+  }
+
+  claim every other: Session {
+    if other.supervisor == supervisor
+        and shift.covers(other.span)
+        and other.span.end - other.span.start == kitchen.rules.procedures[procedure].work
+        and @is_clear(kitchen, other) {
+      is_as_late(result, other)
+    }
   }
 
   work = kitchen.rules.procedures[procedure].work
   var end = shift.end
   while end - shift.start >= work {
+    invariant end <= shift.end
+    invariant every other: Session {
+      if other.supervisor == supervisor
+          and shift.covers(other.span)
+          and other.span.end - other.span.start == work
+          and @is_clear(kitchen, other) {
+        other.span.end <= end
+      }
+    }
+
     session = Session { procedure, supervisor, span: Span { start: end - work, end } }
     obstacle = @obstacle(kitchen, session) else return session
     end = obstacle.start
@@ -180,11 +261,13 @@ fn Roster.latest_in_shift(
 
 // A time of no work, or other work of the same supervisor, that's in the way of a new session.
 fn Roster.obstacle(self, kitchen: Kitchen, session: Session) -> Span? {
-  claim if result is none {
-    every closed in kitchen.rules.no_work { laws.are_apart(closed, session.span) }
-      and every other: Session {
-        if @load(other) > 0 { not laws.compete(other, session) }
+  claim if result is none { @is_clear(kitchen, session) }
+  claim if result is some(span) {
+    not laws.are_apart(span, session.span) and every other: Session {
+      if other.supervisor == session.supervisor and @is_clear(kitchen, other) {
+        laws.are_apart(span, other.span)
       }
+    }
   }
 
   for closed in kitchen.rules.no_work {
