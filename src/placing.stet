@@ -6,7 +6,7 @@ import ./routes
 import ./rules { Quantity, Status }
 import ./schedule { Placement, Schedule }
 import ./span { Span }
-import ./timeline { Fit, Idle }
+import ./timeline { Fit, Group, Idle }
 
 // How a group can be out for a span with no change to the conversions that are planned for it.
 pub fn ready_fit(schedule: Schedule, index: Size, span: Span) -> Fit? {
@@ -55,6 +55,13 @@ pub fn converted(
     schedule.allows(placement) and placement.group == index and placement.need == id
   }
 
+  claim result is none or not laws.is_rental(schedule.kitchen, schedule.groups[index].lot)
+  claim if result is none {
+    every fit: Fit {
+      fit.status != status or not schedule.could_spare(index, id, fit)
+    }
+  }
+
   kitchen = schedule.kitchen
   group = schedule.groups[index]
   span = kitchen.events[id.event].span
@@ -62,6 +69,10 @@ pub fn converted(
   if not kitchen.suits(group.lot, status, id) { return none }
 
   var count: Quantity = min(wanted, group.pieces.count())
+  prove every other: Fit {
+    if schedule.could_spare(index, id, other) { would_do(schedule, group, other, span) }
+  }
+
   loop {
     (fit, room) = try rerouted(schedule, index, span, status, count)
     if room >= count { return Placement { group: index, count, need: id, fit } }
@@ -69,6 +80,16 @@ pub fn converted(
     // The pieces that are left behind keep their old sessions, which may now be in the way.
     count = room
   }
+}
+
+// One piece of a group could be out for a span in this way.
+spec fn would_do(schedule: Schedule, group: Group, fit: Fit, span: Span) -> Bool {
+  lot = schedule.kitchen.lots.get(group.lot) else return false
+  laws.fits(schedule.kitchen, group, fit, span)
+    and schedule.has_staff_for(group, fit, 1)
+    and every session in fit.route_in + fit.route_out {
+      laws.is_for_kind(schedule.kitchen, session, lot.kind)
+    }
 }
 
 // A fit that supposes `count` pieces have left their old sessions, and how many of them it has room
@@ -91,21 +112,57 @@ fn rerouted(
       and (most < count or schedule.has_staff_for(moved, found, count))
   }
 
+  claim every other: Fit {
+    if other.status == status and would_do(schedule, moved, other, span) { result is not none }
+  }
+
   kitchen = schedule.kitchen
   group = schedule.groups[index]
   kind = kitchen.lots[group.lot].kind
   position = group.position(span.start)
   idle = group.idle_before(kitchen, position)
 
+  prove every other: Fit {
+    if would_do(schedule, group, other, span) { other.position == position }
+  } by {
+    timeline.position_is_forced(kitchen, group, other, span)
+  }
+
   // In a busy week most groups are out, and this saves copying the roster for them.
   if idle.since > span.start { return none }
   if group.bookings.get(position) is some(next) and next.span.start < span.end { return none }
 
   roster = schedule.vacated(index, position, count)
+  prove every other: Fit {
+    if would_do(schedule, group, other, span) {
+      every session in other.route_in + other.route_out { roster.can_take(kitchen, session) }
+    }
+  }
+
+  prove every other: Fit {
+    if would_do(schedule, group, other, span) {
+      routes.is_reachable(kitchen, roster, kind, idle, other.status, span.start)
+    }
+  } by {
+    routes.two_sessions_are_enough(
+      kitchen, roster, kind, idle, other.route_in, other.status, span.start,
+    )
+  }
+
   route_in = try routes.find(kitchen, roster, kind, idle, status, span.start)
   var fit = Fit { position, status, route_in, route_out: [] }
   if group.bookings.get(position) is some(next) {
     back = Idle { status, since: span.end }
+    prove every other: Fit {
+      if other.status == status and would_do(schedule, group, other, span) {
+        routes.is_reachable(kitchen, roster, kind, back, next.status, next.span.start)
+      }
+    } by {
+      routes.two_sessions_are_enough(
+        kitchen, roster, kind, back, other.route_out, next.status, next.span.start,
+      )
+    }
+
     fit.route_out = try routes.find(kitchen, roster, kind, back, next.status, next.span.start)
   }
 

@@ -1,4 +1,5 @@
 // The library's entry point, which decides who gets what.
+import ./guarantees
 import ./kitchen { Kitchen, NeedId }
 import ./laws
 import ./placing
@@ -7,6 +8,7 @@ import ./reshuffling
 import ./rules { Quantity, Status }
 import ./schedule { Schedule }
 import ./sharing { Demand, Supply }
+import ./timeline { Fit }
 
 // Fails with a kitchen.Problem if the kitchen isn't valid. A shortage is part of the plan.
 pub fn make_plan(kitchen: Kitchen) -> Plan {
@@ -17,6 +19,7 @@ pub fn make_plan(kitchen: Kitchen) -> Plan {
 fn make_schedule(kitchen: Kitchen) -> Schedule {
   // So the claims on Schedule are about the rules, the equipment and the events that were given.
   claim identical(result.kitchen, kitchen)
+  claim every event in 0..kitchen.events.size { guarantees.had_its_turn(result, event) }
 
   var schedule = Schedule.new(kitchen)
   turns = kitchen.serving_order()
@@ -25,7 +28,13 @@ fn make_schedule(kitchen: Kitchen) -> Schedule {
       schedule.given(id, is_rented) == 0 or turns[..turn].has(id.event)
     }
 
+    invariant every earlier in 0..turn { guarantees.had_its_turn(schedule, turns[earlier]) }
+
+    spec before = schedule
     serve(edit schedule, event)
+    prove every earlier in 0..turn { guarantees.had_its_turn(schedule, turns[earlier]) } by {
+      guarantees.later_events_change_nothing(before, schedule, turns[earlier], event)
+    }
   }
 
   schedule
@@ -38,6 +47,9 @@ fn Order.id(self, index: Size) -> NeedId { NeedId { event: @event, need: @needs[
 
 fn orders_of(kitchen: Kitchen, event: Size) -> List<Order> {
   claim every order in result { order.event == event }
+  claim every need in 0..kitchen.events[event].needs.size {
+    any order in result { order.needs.has(need) }
+  }
 
   var by_kind = Map<Text, List<Size>>()
   for position, need in kitchen.events[event].needs {
@@ -48,6 +60,8 @@ fn orders_of(kitchen: Kitchen, event: Size) -> List<Order> {
 }
 
 fn serve(edit schedule: Schedule, event: Size) {
+  proved require event < schedule.kitchen.events.size
+
   // Only events that are ahead of this one have been given anything, and it takes nothing from
   // them.
   proved require every id: NeedId, is_rented: Bool {
@@ -55,10 +69,32 @@ fn serve(edit schedule: Schedule, event: Size) {
   }
 
   claim schedule.differs_only_for(event, old schedule)
+  claim guarantees.had_its_turn(schedule, event)
 
   orders = orders_of(schedule.kitchen, event)
+  book_owned(edit schedule, event, orders)
+  spec before_renting = schedule
+  for order in orders {
+    invariant schedule.differs_only_for(event, before_renting)
+
+    _ = book_ready(edit schedule, order, may_rent: true)
+  }
+
+  prove guarantees.was_at_turn(schedule, event, before_renting)
+}
+
+// Books our own pieces for an event: first as they are, and then by converting them.
+fn book_owned(edit schedule: Schedule, event: Size, orders: [Order]) {
+  proved require every order in orders { order.event == event }
+  claim schedule.differs_only_for(event, old schedule), schedule.has_rentals_of(old schedule)
+  claim every order in orders {
+    every need in order.needs { schedule.has_done_all_for(NeedId { event, need }) }
+  }
+
   var rentable = List<List<Size>>()
   for order in orders {
+    invariant schedule.differs_only_for(event, old schedule), schedule.has_rentals_of(old schedule)
+
     // Reshuffling scatters the piece numbers on other events' lists, so it waits until it's needed.
     if not owns_enough(schedule, order) {
       reshuffling.make_room(edit schedule, order.kind, schedule.kitchen.events[event].span)
@@ -70,30 +106,53 @@ fn serve(edit schedule: Schedule, event: Size) {
   // A piece whose tasks are moved can free a supervisor for one that was passed over, even one of
   // another kind. So nothing is rented until a whole round converts nothing.
   loop {
+    invariant schedule.differs_only_for(event, old schedule), schedule.has_rentals_of(old schedule)
+
     var has_converted = false
     for index, order in orders {
+      invariant schedule.differs_only_for(event, old schedule),
+        schedule.has_rentals_of(old schedule)
+      invariant has_converted or every done in orders[..index] {
+        every need in done.needs { schedule.has_done_all_for(NeedId { event, need }) }
+      }
+
       if convert_for(edit schedule, order, rentable[index]) { has_converted = true }
     }
 
     if not has_converted { break }
   }
-
-  for order in orders { _ = book_ready(edit schedule, order, may_rent: true) }
 }
 
 // Conversions go first to what no rental could make up, and then to saving rentals. Returns whether
 // it booked anything.
 fn convert_for(edit schedule: Schedule, order: Order, rentable: [Size]) -> Bool {
-  claim schedule.differs_only_for(order.event, old schedule)
+  claim schedule.differs_only_for(order.event, old schedule), schedule.has_rentals_of(old schedule)
+  claim if not result {
+    identical(schedule, old schedule) and every need in order.needs {
+      schedule.has_done_all_for(NeedId { event: order.event, need })
+    }
+  }
 
   var has_converted = false
   for index in 0..order.needs.size {
+    invariant if not has_converted {
+      identical(schedule, old schedule) and every done in 0..index {
+        rentable[done] > 0 or schedule.has_done_all_for(order.id(done))
+      }
+    }
+
     if book_converted(edit schedule, order.id(index), leaving: rentable[index]) {
       has_converted = true
     }
   }
 
   for index in 0..order.needs.size {
+    invariant if not has_converted {
+      identical(schedule, old schedule) and every done in 0..order.needs.size {
+        (done >= index and rentable[done] > 0) or schedule.has_done_all_for(order.id(done))
+      }
+    }
+
     if rentable[index] > 0 and book_converted(edit schedule, order.id(index), leaving: 0) {
       has_converted = true
     }
@@ -119,11 +178,16 @@ fn owns_enough(schedule: Schedule, order: Order) -> Bool {
 // Books pieces that need no conversion. Returns how many rentals it held back from each need.
 fn book_ready(edit schedule: Schedule, order: Order, may_rent: Bool) -> List<Size> {
   claim schedule.differs_only_for(order.event, old schedule)
+  claim may_rent or schedule.has_rentals_of(old schedule)
 
   var held_back = List<Size>.filled(order.needs.size, 0)
   supplies = ready_supplies(schedule, order)
   demands = demands_of(schedule, order)
   for share in sharing.share_out(schedule.kitchen.rules, order.kind, supplies, demands) {
+    invariant schedule.differs_only_for(order.event, old schedule),
+      schedule.keeps_lots_of(old schedule)
+    invariant may_rent or schedule.has_rentals_of(old schedule)
+
     supply = supplies[share.supply]
     if supply.is_rented and not may_rent {
       held_back[share.demand] += share.count
@@ -136,9 +200,17 @@ fn book_ready(edit schedule: Schedule, order: Order, may_rent: Bool) -> List<Siz
 }
 
 fn ready_supplies(schedule: Schedule, order: Order) -> List<Supply> {
+  claim every supply in result { supply.is_rented or schedule.are_ours(supply.groups) }
+
   span = schedule.kitchen.events[order.event].span
   var ready = Map<(Size, Status), List<Size>>()
   for group in schedule.groups_of(order.kind) {
+    invariant every key, groups in ready {
+      every index in groups {
+        index < schedule.groups.size and schedule.groups[index].lot == key.0
+      }
+    }
+
     fit = placing.ready_fit(schedule, group, span) else continue
     ready.get_or_insert((schedule.groups[group].lot, fit.status), []).push(group)
   }
@@ -152,10 +224,13 @@ fn ready_supplies(schedule: Schedule, order: Order) -> List<Supply> {
 }
 
 fn book_share(edit schedule: Schedule, supply: Supply, need: NeedId, count: Quantity) {
-  claim schedule.differs_only_for(need.event, old schedule)
+  claim schedule.differs_only_for(need.event, old schedule), schedule.keeps_lots_of(old schedule)
+  claim if (old schedule).are_ours(supply.groups) { schedule.has_rentals_of(old schedule) }
 
   left_for_others = schedule.missing(need) - count
   for group in supply.groups {
+    invariant schedule.keeps_lots_of(old schedule)
+    invariant if (old schedule).are_ours(supply.groups) { schedule.has_rentals_of(old schedule) }
     invariant schedule.differs_only_for(need.event, old schedule)
 
     wanted = Quantity.of(schedule.missing(need) - left_for_others) else return
@@ -170,14 +245,18 @@ data Conversion { group: Size, status: Status, added_procedures: Int }
 // Converts pieces until no more than `leaving` are missing, or no more can be converted. Returns
 // whether it booked any.
 fn book_converted(edit schedule: Schedule, need: NeedId, leaving: Size) -> Bool {
-  claim schedule.differs_only_for(need.event, old schedule)
+  claim schedule.differs_only_for(need.event, old schedule), schedule.has_rentals_of(old schedule)
+  claim if not result { identical(schedule, old schedule) }
+  claim if not result and leaving == 0 { schedule.has_done_all_for(need) }
 
   total = Quantity.of(schedule.missing(need) - leaving) else return false
   var has_converted = false
   for conversion in conversions(schedule, need, total) {
+    invariant schedule.has_rentals_of(old schedule)
     invariant schedule.differs_only_for(need.event, old schedule)
 
     loop {
+      invariant schedule.has_rentals_of(old schedule)
       invariant schedule.differs_only_for(need.event, old schedule)
 
       wanted = Quantity.of(schedule.missing(need) - leaving) else return has_converted
@@ -193,9 +272,33 @@ fn book_converted(edit schedule: Schedule, need: NeedId, leaving: Size) -> Bool 
 
 // The conversions that could serve a need, with the least work first.
 fn conversions(schedule: Schedule, need: NeedId, wanted: Quantity) -> List<Conversion> {
+  claim if result.is_empty() { schedule.has_no_spare_for(need) }
+  claim every option in result {
+    placing.converted(schedule, option.group, need, option.status, wanted) is not none
+  }
+
   var found = List<Conversion>()
-  for group in schedule.groups_of(schedule.kitchen.need(need).kind) {
-    for status in Status.all {
+  groups = schedule.groups_of(schedule.kitchen.need(need).kind)
+  for at, group in groups {
+    invariant if found.is_empty() {
+      every tried in groups[..at] {
+        every fit: Fit { not schedule.could_spare(tried, need, fit) }
+      }
+    }
+
+    for position, status in Status.all {
+      invariant if found.is_empty() {
+        every tried in groups[..at] {
+          every fit: Fit { not schedule.could_spare(tried, need, fit) }
+        }
+      }
+
+      invariant if found.is_empty() {
+        every fit: Fit {
+          Int(fit.status) >= position or not schedule.could_spare(group, need, fit)
+        }
+      }
+
       fit = (placing.converted(schedule, group, need, status, wanted) else continue).fit
       planned = schedule.groups[group].route_to(fit.position)
       added_procedures = fit.route_in.size + fit.route_out.size - planned.size

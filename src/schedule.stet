@@ -63,10 +63,30 @@ pub spec fn Schedule.given(self, id: NeedId, is_rented: Bool) -> Int {
   laws.pieces_for(@kitchen, @groups, id, is_rented)
 }
 
-// Every other event has as many of our own pieces as it had before, and as many rentals.
+// This event may have gained pieces. Every other has just as many of our own as it had before, and
+// as many rentals.
 pub spec fn Schedule.differs_only_for(self, event: Int, before: Schedule) -> Bool {
   identical(@kitchen, before.kitchen) and every id: NeedId, is_rented: Bool {
-    id.event == event or @given(id, is_rented) == before.given(id, is_rented)
+    @given(id, is_rented) == before.given(id, is_rented)
+      or (id.event == event and @given(id, is_rented) > before.given(id, is_rented))
+  }
+}
+
+pub spec fn Schedule.has_rentals_of(self, before: Schedule) -> Bool {
+  every id: NeedId {
+    @given(id, is_rented: true) == before.given(id, is_rented: true)
+  }
+}
+
+// A position that named a group of some lot still does.
+pub spec fn Schedule.keeps_lots_of(self, before: Schedule) -> Bool {
+  before.groups.size <= @groups.size
+    and every index, group in before.groups { @groups[index].lot == group.lot }
+}
+
+pub spec fn Schedule.are_ours(self, positions: [Size]) -> Bool {
+  every index in positions {
+    @groups.get(index) is some(group) and not laws.is_rental(@kitchen, group.lot)
   }
 }
 
@@ -80,6 +100,10 @@ pub fn Schedule.missing(self, id: NeedId) -> Size {
 
 // The positions of the groups of one kind, by lot and then by piece number.
 pub fn Schedule.groups_of(self, kind: Str) -> List<Size> {
+  claim every index, group in @groups {
+    if @kitchen.lots[group.lot].kind == kind { result.has(index) }
+  }
+
   var found = List<Size>()
   for index, group in @groups {
     if @kitchen.lots[group.lot].kind == kind { found.push(index) }
@@ -101,6 +125,27 @@ pub spec fn Schedule.has_staff_for(self, group: Group, fit: Fit, count: Int) -> 
   }
 }
 
+// One piece of a group could serve a need, once its own tasks were planned as the fit says.
+pub spec fn Schedule.could_spare(self, index: Int, id: NeedId, fit: Fit) -> Bool {
+  group = @groups.get(index) else return false
+  not laws.is_rental(@kitchen, group.lot)
+    and laws.may_insert(@kitchen, group, id, fit)
+    and @has_staff_for(group, fit, 1)
+}
+
+// No piece of our own could serve a need, as it is or through any procedures at any times, unless
+// another piece's task or some event's booking were moved.
+pub spec fn Schedule.has_no_spare_for(self, id: NeedId) -> Bool {
+  opaque
+  every index: Size, fit: Fit { not @could_spare(index, id, fit) }
+}
+
+// A need is met, or no piece of our own could add to it.
+pub spec fn Schedule.has_done_all_for(self, id: NeedId) -> Bool {
+  @given(id, is_rented: false) + @given(id, is_rented: true) == laws.asked(@kitchen, id)
+    or @has_no_spare_for(id)
+}
+
 // The roster once a placement's pieces have left their old sessions.
 pub fn Schedule.vacated(self, group: Size, position: Size, count: Quantity) -> Roster {
   claim result.is_sound(@kitchen)
@@ -111,7 +156,7 @@ pub fn Schedule.vacated(self, group: Size, position: Size, count: Quantity) -> R
 pub fn Schedule.book(edit self, placement: Placement) {
   proved require @allows(placement)
   require placement.count <= @missing(placement.need)
-  claim identical(@kitchen, old @kitchen)
+  claim identical(@kitchen, old @kitchen), @keeps_lots_of(old self)
   claim every id: NeedId, is_rented: Bool {
     @given(id, is_rented)
       == (old self).given(id, is_rented)

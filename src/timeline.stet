@@ -1,5 +1,5 @@
 // What happens to a piece of equipment over time.
-import ./kitchen { Kitchen, NeedId }
+import ./kitchen { Kitchen, Lot, NeedId }
 import ./laws
 import ./pieces { Pieces }
 import ./roster { Session }
@@ -91,4 +91,25 @@ pub fn leads_to(
   }
 
   idle.status == wanted and idle.since <= due
+}
+
+// There's only one place among a group's bookings where another could go.
+pub proof fn position_is_forced(kitchen: Kitchen, group: Group, fit: Fit, span: Span) {
+  require laws.is_lawful(kitchen, group), laws.fits(kitchen, group, fit, span)
+  claim every position, booking in group.bookings {
+    (booking.span.start < span.start) == (position < fit.position)
+  }
+
+  bookings_are_in_order(kitchen, kitchen.lots[group.lot], group.bookings)
+}
+
+pub proof fn bookings_are_in_order(kitchen: Kitchen, lot: Lot, bookings: [Booking]) {
+  require laws.are_lawful(kitchen, lot, bookings)
+  claim every later in 0..bookings.size {
+    every earlier in 0..later { bookings[earlier].span.end <= bookings[later].span.start }
+  }
+
+  if not bookings.is_empty() {
+    bookings_are_in_order(kitchen, lot, bookings[..bookings.size - 1])
+  }
 }
