@@ -84,6 +84,8 @@ pub fn Kitchen.serving_order(self) -> List<Size> {
 
 // Work can run on from one of a supervisor's spans into the next, if there's no break between them.
 pub fn Kitchen.with_shifts_joined(take self) -> Kitchen {
+  claim identical(result, Kitchen { ..old self, supervisors: result.supervisors })
+
   for edit supervisor in @supervisors { supervisor.available = joined(supervisor.available) }
   self
 }

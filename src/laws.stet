@@ -125,6 +125,12 @@ pub spec fn is_lawful(kitchen: Kitchen, group: Group) -> Bool {
 
 pub spec fn size_of(range: Pieces) -> Int { range.last + 1 - range.first }
 
+pub spec fn total_of(ranges: [Pieces]) -> Int { ranges.sum(range => size_of(range)) }
+
+pub spec fn has_number(ranges: [Pieces], number: Int) -> Bool {
+  any range in ranges { range.first <= number <= range.last }
+}
+
 pub spec fn is_in(group: Group, lot: Int, number: Int) -> Bool {
   group.lot == lot and group.pieces.first <= number <= group.pieces.last
 }

@@ -1,5 +1,6 @@
 // The pieces of a lot have numbers, since two that look alike can differ in status or in how long
 // they've rested.
+import ./laws
 import ./rules { Quantity }
 
 // The pieces from first to last, including both.
@@ -9,8 +10,20 @@ pub fn Pieces.count(self) -> Quantity { @last - @first + 1 }
 
 // Sorts ranges that have no piece in common, and joins those that touch.
 pub fn joined(ranges: [Pieces]) -> List<Pieces> {
+  claim every number: Int {
+    laws.has_number(result, number) == laws.has_number(ranges, number)
+  }
+
+  claim laws.total_of(result) == laws.total_of(ranges)
+
   var merged = List<Pieces>()
-  for range in ranges.sorted_by(range => range.first) {
+  sorted = ranges.sorted_by(range => range.first)
+  for at, range in sorted {
+    invariant laws.total_of(merged) == laws.total_of(sorted[..at])
+    invariant every number: Int {
+      laws.has_number(merged, number) == laws.has_number(sorted[..at], number)
+    }
+
     if not merged.is_empty() and merged[merged.size - 1].last + 1 == range.first {
       merged[merged.size - 1].last = range.last
     } else {
