@@ -2,11 +2,11 @@
 import ./kitchen { Lot, NeedId }
 import ./laws
 import ./pieces { Pieces }
-import ./roster { Session }
 import ./rules { Food, Quantity, Status }
 import ./schedule { Schedule }
 import ./showing
 import ./span { Span }
+import ./task_sheet
 import ./timeline { Group }
 
 pub data Plan {
@@ -50,6 +50,7 @@ pub fn Plan.of(schedule: Schedule) -> Plan {
       )
   }
 
+  claim showing.are_tasks(schedule, result.tasks)
   claim every shortage in result.shortages {
     any event in schedule.kitchen.events { event.name == shortage.event }
   }
@@ -79,7 +80,7 @@ pub fn Plan.of(schedule: Schedule) -> Plan {
     shortages.append(lacking)
   }
 
-  Plan { lists, tasks: tasks_of(schedule), shortages }
+  Plan { lists, tasks: task_sheet.tasks_of(schedule), shortages }
 }
 
 // A group's trip to an event.
@@ -297,30 +298,6 @@ fn item_of(schedule: Schedule, id: NeedId, index: Size, status: Status, ranges: 
   }
 }
 
-fn tasks_of(schedule: Schedule) -> List<Task> {
-  var batches = Map<Session, Map<Size, List<Pieces>>>()
-  for group in schedule.groups.sorted_by(group => group.lot) {
-    for session in group.bookings.flat_map(booking => booking.route) {
-      batches.get_or_insert(session, Map()).get_or_insert(group.lot, []).push(group.pieces)
-    }
-  }
-
-  kitchen = schedule.kitchen
-  tasks = batches.map((session, batch) => {
-    procedure = kitchen.rules.procedures[session.procedure]
-    Task {
-      procedure: procedure.name,
-      from: procedure.from,
-      to: procedure.to,
-      supervisor: kitchen.supervisors[session.supervisor].name,
-      span: session.span,
-      selections: batch.map((lot, ranges) => Selection.of(kitchen.lots[lot], ranges)),
-    }
-  })
-
-  tasks.sorted_by(task => task.span.start)
-}
-
-fn Selection.of(lot: Lot, ranges: [Pieces]) -> Selection {
+internal fn Selection.of(lot: Lot, ranges: [Pieces]) -> Selection {
   Selection { lot: lot.name, kind: lot.kind, numbers: pieces.joined(ranges) }
 }

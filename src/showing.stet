@@ -1,7 +1,8 @@
 // What it means for a plan to show a schedule. None of this is built into the program.
 import ./kitchen { Event, Need, NeedId }
 import ./laws
-import ./plan { EquipmentList, Item, Selection, Shortage }
+import ./plan { EquipmentList, Item, Selection, Shortage, Task }
+import ./roster { Session }
 import ./rules { Food, Status }
 import ./schedule { Schedule }
 import ./timeline { Group }
@@ -85,4 +86,65 @@ pub spec fn accounts_for(event: Event, items: [Item], shortages: [Shortage]) -> 
     listed(items, kind, food) + short(shortages, event.name, kind, food)
       == wanted(event.needs, kind, food)
   }
+}
+
+pub spec fn goes_through(group: Group, session: Session) -> Bool {
+  any booking in group.bookings { booking.route.has(session) }
+}
+
+// The selection is all of the pieces of one lot that go through a session, and no others.
+pub spec fn is_batch(
+  schedule: Schedule,
+  session: Session,
+  lot: Size,
+  selection: Selection,
+) -> Bool {
+  names_lot(schedule, selection, lot) and every number: Int {
+    laws.has_number(selection.numbers, number) == any group in schedule.groups {
+      laws.is_in(group, lot, number) and goes_through(group, session)
+    }
+  }
+}
+
+pub spec fn are_batches(schedule: Schedule, session: Session, selections: [Selection]) -> Bool {
+  selections.sum(selection => laws.total_of(selection.numbers))
+      == laws.pieces_in(schedule.groups, session)
+    and every selection in selections {
+      any lot: Size { is_batch(schedule, session, lot, selection) }
+    }
+    and every group in schedule.groups {
+      if goes_through(group, session) {
+        any selection in selections { is_batch(schedule, session, group.lot, selection) }
+      }
+    }
+}
+
+pub spec fn is_task(schedule: Schedule, session: Session, task: Task) -> Bool {
+  procedure = schedule.kitchen.rules.procedures.get(session.procedure) else return false
+  supervisor = schedule.kitchen.supervisors.get(session.supervisor) else return false
+  task.procedure == procedure.name
+    and task.from == procedure.from
+    and task.to == procedure.to
+    and task.supervisor == supervisor.name
+    and task.span == session.span
+    and are_batches(schedule, session, task.selections)
+}
+
+// There's one task for each session that has pieces in it, and they're in order of time.
+pub spec fn are_tasks(schedule: Schedule, tasks: [Task]) -> Bool {
+  any sessions: List<Session> { are_tasks_for(schedule, sessions, tasks) }
+}
+
+pub spec fn are_tasks_for(schedule: Schedule, sessions: [Session], tasks: [Task]) -> Bool {
+  tasks.size == sessions.size
+    and every at, session in sessions { is_task(schedule, session, tasks[at]) }
+    and every session: Session {
+      sessions.has(session) == (laws.pieces_in(schedule.groups, session) > 0)
+    }
+    and every later in 0..sessions.size {
+      every earlier in 0..later {
+        sessions[earlier] != sessions[later]
+          and sessions[earlier].span.start <= sessions[later].span.start
+      }
+    }
 }
