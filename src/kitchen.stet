@@ -84,7 +84,7 @@ pub fn Kitchen.serving_order(self) -> List<Size> {
 
 // Work can run on from one of a supervisor's spans into the next, if there's no break between them.
 pub fn Kitchen.with_shifts_joined(take self) -> Kitchen {
-  claim identical(result, Kitchen { ..old self, supervisors: result.supervisors })
+  claim laws.is_same_kitchen(result, old self)
 
   for edit supervisor in @supervisors { supervisor.available = joined(supervisor.available) }
   self
@@ -92,10 +92,7 @@ pub fn Kitchen.with_shifts_joined(take self) -> Kitchen {
 
 // A supervisor or a lot that was listed twice could be in two places at once.
 pub fn Kitchen.validate(self) {
-  claim if succeeds {
-    every event in @events { @start <= event.span.start }
-  }
-
+  claim succeeds == laws.is_valid(self)
   claim if succeeds {
     laws.are_distinct(@supervisors.map(supervisor => supervisor.name))
       and laws.are_distinct(@lots.map(lot => lot.name))
@@ -112,6 +109,7 @@ pub fn Kitchen.validate(self) {
 
 fn reject_repeats(names: [Text]) {
   claim if succeeds { laws.are_distinct(names) }
+  claim fails == laws.has_repeats(names)
 
   var seen = Set<Text>()
   for name in names {

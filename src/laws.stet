@@ -2,7 +2,8 @@
 //
 // Some terms look like the planner's own helpers, such as `Rules.permits`. They're kept apart on
 // purpose, so that a slip in a helper can't change the rule that it's judged by.
-import ./kitchen { Kitchen, Lot, NeedId }
+import unicode
+import ./kitchen { Kitchen, Lot, NeedId, Supervisor }
 import ./pieces { Pieces }
 import ./roster { Session }
 import ./rules { Food, Status }
@@ -187,4 +188,34 @@ pub spec fn are_distinct(names: [Text]) -> Bool {
   every later in 0..names.size {
     every earlier in 0..later { names[earlier] != names[later] }
   }
+}
+
+pub spec fn has_repeats(names: [Text]) -> Bool {
+  any later in 0..names.size {
+    any earlier in 0..later {
+      unicode.name_key(names[earlier]) == unicode.name_key(names[later])
+    }
+  }
+}
+
+pub spec fn is_valid(kitchen: Kitchen) -> Bool {
+  not has_repeats(kitchen.supervisors.map(supervisor => supervisor.name))
+    and not has_repeats(kitchen.lots.map(lot => lot.name))
+    and not has_repeats(kitchen.events.map(event => event.name))
+    and every event in kitchen.events { kitchen.start <= event.span.start }
+}
+
+pub spec fn is_available(supervisor: Supervisor, moment: Moment) -> Bool {
+  any shift in supervisor.available { shift.start <= moment < shift.end }
+}
+
+// They differ at most in how each supervisor's time is cut into spans.
+pub spec fn is_same_kitchen(one: Kitchen, other: Kitchen) -> Bool {
+  identical(one, Kitchen { ..other, supervisors: one.supervisors })
+    and one.supervisors.size == other.supervisors.size
+    and every index, supervisor in one.supervisors {
+      supervisor.name == other.supervisors[index].name and every moment: Moment {
+        is_available(supervisor, moment) == is_available(other.supervisors[index], moment)
+      }
+    }
 }

@@ -39,21 +39,7 @@ pub fn Selection.count(self) -> Int { @numbers.sum(range => range.count()) }
 
 pub fn Plan.of(schedule: Schedule) -> Plan {
   proved require laws.are_distinct(schedule.kitchen.events.map(event => event.name))
-  spec served = schedule.kitchen.serving_order()
-  claim result.lists.size == served.size
-  claim every position, event in served {
-    showing.is_list(schedule, event, result.lists[position])
-      and showing.accounts_for(
-        schedule.kitchen.events[event],
-        result.lists[position].items,
-        result.shortages,
-      )
-  }
-
-  claim showing.are_tasks(schedule, result.tasks)
-  claim every shortage in result.shortages {
-    any event in schedule.kitchen.events { event.name == shortage.event }
-  }
+  claim showing.shows(schedule, result)
 
   outings = outings_of(schedule)
   turns = schedule.kitchen.serving_order()

@@ -8,12 +8,25 @@ import ./reshuffling
 import ./rules { Quantity, Status }
 import ./schedule { Schedule }
 import ./sharing { Demand, Supply }
+import ./showing
 import ./timeline { Fit }
 
 // Fails with a kitchen.Problem if the kitchen isn't valid. A shortage is part of the plan.
 pub fn make_plan(kitchen: Kitchen) -> Plan {
+  claim succeeds == laws.is_valid(kitchen)
+
+  // So the claims on Schedule hold of what the plan says, and of the kitchen that was given.
+  claim if succeeds {
+    any schedule: Schedule {
+      laws.is_same_kitchen(schedule.kitchen, kitchen)
+        and showing.shows(schedule, result)
+        and every event in 0..kitchen.events.size { guarantees.had_its_turn(schedule, event) }
+    }
+  }
+
   kitchen.validate()
-  Plan.of(make_schedule(kitchen.with_shifts_joined()))
+  finished = make_schedule(kitchen.with_shifts_joined())
+  Plan.of(finished)
 }
 
 fn make_schedule(kitchen: Kitchen) -> Schedule {

@@ -1,11 +1,27 @@
 // What it means for a plan to show a schedule. None of this is built into the program.
 import ./kitchen { Event, Need, NeedId }
 import ./laws
-import ./plan { EquipmentList, Item, Selection, Shortage, Task }
+import ./plan { EquipmentList, Item, Plan, Selection, Shortage, Task }
 import ./roster { Session }
 import ./rules { Food, Status }
 import ./schedule { Schedule }
 import ./timeline { Group }
+
+// The plan has a list for each event in the order they were served, all of the schedule's tasks,
+// and a shortage for whatever is missing. It has nothing else.
+pub spec fn shows(schedule: Schedule, plan: Plan) -> Bool {
+  events = schedule.kitchen.events
+  served = schedule.kitchen.serving_order()
+  plan.lists.size == served.size
+    and every position, event in served {
+      is_list(schedule, event, plan.lists[position])
+        and accounts_for(events[event], plan.lists[position].items, plan.shortages)
+    }
+    and every shortage in plan.shortages {
+      any event in events { event.name == shortage.event }
+    }
+    and are_tasks(schedule, plan.tasks)
+}
 
 pub spec fn names_lot(schedule: Schedule, selection: Selection, index: Int) -> Bool {
   lot = schedule.kitchen.lots.get(index) else return false

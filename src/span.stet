@@ -30,11 +30,24 @@ pub fn Span.intersection(self, other: Span) -> Span? {
 // Sorts spans, and joins those that overlap or touch.
 pub fn joined(spans: [Span]) -> List<Span> {
   claim every moment: Moment {
-    if result.any(span => span.has(moment)) { spans.any(span => span.has(moment)) }
+    result.any(span => span.has(moment)) == spans.any(span => span.has(moment))
   }
 
+  claim every at in 1..result.size { result[at - 1].end < result[at].start }
+
   var merged = List<Span>()
-  for span in spans.sorted_by(span => span.start) {
+  sorted = spans.sorted_by(span => span.start)
+  for at, span in sorted {
+    invariant every moment: Moment {
+      merged.any(done => done.has(moment)) == sorted[..at].any(done => done.has(moment))
+    }
+
+    invariant every later in at..sorted.size {
+      merged.is_empty() or merged[merged.size - 1].start <= sorted[later].start
+    }
+
+    invariant every done in 1..merged.size { merged[done - 1].end < merged[done].start }
+
     if merged.last() is some(previous) and span.start <= previous.end {
       merged[merged.size - 1] = Span { ..previous, end: max(previous.end, span.end) }
     } else {
