@@ -6,6 +6,7 @@ import ./placing
 import ./plan { Plan }
 import ./reshuffling
 import ./rules { Quantity, Status }
+import ./safety
 import ./schedule { Schedule }
 import ./sharing { Demand, Supply }
 import ./showing
@@ -24,9 +25,17 @@ pub fn make_plan(kitchen: Kitchen) -> Plan {
     }
   }
 
+  claim if succeeds { safety.lists_are_permitted(kitchen, result) }
+  claim if succeeds { safety.no_piece_is_out_twice(result) }
+  claim if succeeds { safety.tasks_are_supervised(kitchen, result) }
+
   kitchen.validate()
   finished = make_schedule(kitchen.with_shifts_joined())
-  Plan.of(finished)
+  planned = Plan.of(finished)
+  proof safety.shown_lists_are_permitted(kitchen, finished, planned)
+  proof safety.shown_lists_do_not_clash(finished, planned)
+  proof safety.shown_tasks_are_supervised(kitchen, finished, planned)
+  planned
 }
 
 fn make_schedule(kitchen: Kitchen) -> Schedule {

@@ -1,0 +1,266 @@
+// The harm that no plan can do, told only in terms of the kitchen and the plan. So these would
+// catch a mistake in what the other claims ask of a schedule. None of this is built into the
+// program.
+import ./kitchen { Kitchen, Lot, NeedId }
+import ./laws
+import ./plan { EquipmentList, Item, Plan, Selection, Task }
+import ./roster { Session }
+import ./schedule { Schedule }
+import ./showing
+import ./span { Span }
+import ./timeline { Booking, Group }
+
+// Every item is permitted for its food, and is made of pieces that exist and can be had.
+pub spec fn lists_are_permitted(kitchen: Kitchen, plan: Plan) -> Bool {
+  every list in plan.lists {
+    kitchen.start <= list.span.start
+      and every item in list.items { may_go_out(kitchen, item, list.span) }
+  }
+}
+
+spec fn may_go_out(kitchen: Kitchen, item: Item, span: Span) -> Bool {
+  laws.is_permitted(kitchen, item.selection.kind, item.status, item.food)
+    and any lot in kitchen.lots {
+      is_from(item.selection, lot) and match lot.source {
+        :owned(since) => not item.is_rented and since <= span.start
+        :rented(offered) =>
+          item.is_rented and item.status == lot.status and laws.is_within(span, offered)
+      }
+    }
+}
+
+spec fn is_from(selection: Selection, lot: Lot) -> Bool {
+  selection.lot == lot.name and selection.kind == lot.kind and every number: Int {
+    if laws.has_number(selection.numbers, number) { 1 <= number <= lot.quantity }
+  }
+}
+
+spec fn share_a_piece(one: Selection, other: Selection) -> Bool {
+  one.lot == other.lot and any number: Int {
+    laws.has_number(one.numbers, number) and laws.has_number(other.numbers, number)
+  }
+}
+
+// No piece is on the lists of two events that overlap.
+pub spec fn no_piece_is_out_twice(plan: Plan) -> Bool {
+  every later in 0..plan.lists.size {
+    every earlier in 0..later { do_not_clash(plan.lists[earlier], plan.lists[later]) }
+  }
+}
+
+spec fn do_not_clash(one: EquipmentList, other: EquipmentList) -> Bool {
+  laws.are_apart(one.span, other.span) or every item in one.items {
+    every rival in other.items { not share_a_piece(item.selection, rival.selection) }
+  }
+}
+
+// Every task is a listed procedure, at a time when work is allowed. Its supervisor is available for
+// all of it, and has no other task then.
+pub spec fn tasks_are_supervised(kitchen: Kitchen, plan: Plan) -> Bool {
+  every task in plan.tasks { may_be_done(kitchen, task) } and every later in 0..plan.tasks.size {
+    every earlier in 0..later {
+      plan.tasks[earlier].supervisor != plan.tasks[later].supervisor
+        or laws.are_apart(plan.tasks[earlier].span, plan.tasks[later].span)
+    }
+  }
+}
+
+spec fn may_be_done(kitchen: Kitchen, task: Task) -> Bool {
+  kitchen.start <= task.span.start
+    and every closed in kitchen.rules.no_work { laws.are_apart(closed, task.span) }
+    and any supervisor in kitchen.supervisors {
+      supervisor.name == task.supervisor and every moment: Moment {
+        if task.span.start <= moment < task.span.end { laws.is_available(supervisor, moment) }
+      }
+    }
+    and any procedure in kitchen.rules.procedures {
+      (procedure.name, procedure.from, procedure.to) == (task.procedure, task.from, task.to)
+        and task.span.end - task.span.start == procedure.work
+        and task.selections.sum(selection => laws.total_of(selection.numbers)) <= procedure.batch
+        and every selection in task.selections { procedure.kinds.has(selection.kind) }
+    }
+    and every selection in task.selections {
+      any lot in kitchen.lots { lot.source is :owned(_) and is_from(selection, lot) }
+    }
+}
+
+pub proof fn shown_lists_are_permitted(kitchen: Kitchen, schedule: Schedule, plan: Plan) {
+  require laws.is_same_kitchen(schedule.kitchen, kitchen), showing.shows(schedule, plan)
+  require every event in kitchen.events { kitchen.start <= event.span.start }
+  claim lists_are_permitted(kitchen, plan)
+
+  prove every position, list in plan.lists {
+    showing.is_list(schedule, schedule.kitchen.serving_order()[position], list)
+  }
+
+  prove every id: NeedId, lot: Size, item: Item {
+    if showing.is_item(schedule, id, lot, item) {
+      may_go_out(kitchen, item, kitchen.events[id.event].span)
+    }
+  } by {
+    item_may_go_out(kitchen, schedule, id, lot, item)
+  }
+}
+
+proof fn item_may_go_out(
+  kitchen: Kitchen,
+  schedule: Schedule,
+  id: NeedId,
+  index: Size,
+  item: Item,
+) {
+  require laws.is_same_kitchen(schedule.kitchen, kitchen),
+    showing.is_item(schedule, id, index, item)
+  claim may_go_out(kitchen, item, kitchen.events[id.event].span)
+
+  spec lot = kitchen.lots[index]
+  prove laws.has_number(item.selection.numbers, item.selection.numbers[0].first)
+  prove is_from(item.selection, lot)
+  prove every group in schedule.groups {
+    if group.lot == index and showing.goes_to(group, id, item.status) {
+      may_go_out(kitchen, item, kitchen.events[id.event].span)
+    }
+  } by {
+    bookings_follow_the_lot(schedule.kitchen, lot, group.bookings)
+  }
+}
+
+proof fn bookings_follow_the_lot(kitchen: Kitchen, lot: Lot, bookings: [Booking]) {
+  require laws.are_lawful(kitchen, lot, bookings)
+  claim every booking in bookings {
+    match lot.source {
+      :owned(since) => since <= booking.span.start
+      :rented(_) => booking.status == lot.status
+    }
+  }
+
+  if not bookings.is_empty() {
+    bookings_follow_the_lot(kitchen, lot, bookings[..bookings.size - 1])
+  }
+}
+
+pub proof fn shown_lists_do_not_clash(schedule: Schedule, plan: Plan) {
+  require laws.are_distinct(schedule.kitchen.lots.map(lot => lot.name)),
+    showing.shows(schedule, plan)
+  claim no_piece_is_out_twice(plan)
+
+  spec served = schedule.kitchen.serving_order()
+  prove every later in 0..plan.lists.size {
+    every earlier in 0..later { do_not_clash(plan.lists[earlier], plan.lists[later]) }
+  } by {
+    two_lists_do_not_clash(
+      schedule,
+      served[earlier],
+      plan.lists[earlier],
+      served[later],
+      plan.lists[later],
+    )
+  }
+}
+
+proof fn two_lists_do_not_clash(
+  schedule: Schedule,
+  event: Size,
+  list: EquipmentList,
+  other_event: Size,
+  other_list: EquipmentList,
+) {
+  require laws.are_distinct(schedule.kitchen.lots.map(lot => lot.name)), event != other_event
+  require showing.is_list(schedule, event, list), showing.is_list(schedule, other_event, other_list)
+  claim do_not_clash(list, other_list)
+
+  prove every item in list.items {
+    every rival in other_list.items {
+      if share_a_piece(item.selection, rival.selection) {
+        laws.are_apart(list.span, other_list.span)
+      }
+    }
+  } by {
+    one_group_serves_both(schedule, event, item, other_event, rival)
+    prove every group in schedule.groups {
+      if serves(group, event, item) and serves(group, other_event, rival) {
+        laws.are_apart(list.span, other_list.span)
+      }
+    } by {
+      timeline.bookings_are_in_order(
+        schedule.kitchen,
+        schedule.kitchen.lots[group.lot],
+        group.bookings,
+      )
+    }
+  }
+}
+
+spec fn serves(group: Group, event: Size, item: Item) -> Bool {
+  any booking in group.bookings {
+    booking.need.event == event and booking.status == item.status
+  }
+}
+
+proof fn one_group_serves_both(
+  schedule: Schedule,
+  event: Size,
+  item: Item,
+  other_event: Size,
+  rival: Item,
+) {
+  require laws.are_distinct(schedule.kitchen.lots.map(lot => lot.name))
+  require any id: NeedId, lot: Size {
+    id.event == event and showing.is_item(schedule, id, lot, item)
+  }
+
+  require any id: NeedId, lot: Size {
+    id.event == other_event and showing.is_item(schedule, id, lot, rival)
+  }
+
+  require share_a_piece(item.selection, rival.selection)
+  claim any group in schedule.groups {
+    serves(group, event, item) and serves(group, other_event, rival)
+  }
+
+  prove every one: Size, other: Size {
+    if showing.names_lot(schedule, item.selection, one)
+        and showing.names_lot(schedule, rival.selection, other) {
+      one == other
+    }
+  }
+}
+
+pub proof fn shown_tasks_are_supervised(kitchen: Kitchen, schedule: Schedule, plan: Plan) {
+  require laws.is_same_kitchen(schedule.kitchen, kitchen), showing.are_tasks(schedule, plan.tasks)
+  require laws.are_distinct(kitchen.supervisors.map(supervisor => supervisor.name))
+  claim tasks_are_supervised(kitchen, plan)
+
+  prove every sessions: List<Session> {
+    if showing.are_tasks_for(schedule, sessions, plan.tasks) { tasks_are_supervised(kitchen, plan) }
+  } by {
+    prove every session in sessions { schedule.roster.load(session) > 0 }
+    prove every at, task in plan.tasks { may_be_done(kitchen, task) } by {
+      task_may_be_done(kitchen, schedule, sessions[at], task)
+    }
+  }
+}
+
+proof fn task_may_be_done(kitchen: Kitchen, schedule: Schedule, session: Session, task: Task) {
+  require laws.is_same_kitchen(schedule.kitchen, kitchen), showing.is_task(schedule, session, task)
+  require schedule.roster.load(session) > 0
+  claim may_be_done(kitchen, task)
+
+  prove session.is_staffed(schedule.kitchen)
+  prove every moment: Moment {
+    if task.span.start <= moment < task.span.end {
+      laws.is_available(schedule.kitchen.supervisors[session.supervisor], moment)
+        and laws.is_available(kitchen.supervisors[session.supervisor], moment)
+    }
+  }
+
+  prove every lot: Size, selection: Selection {
+    if showing.is_batch(schedule, session, lot, selection) {
+      kitchen.lots[lot].source is :owned(_)
+        and is_from(selection, kitchen.lots[lot])
+        and kitchen.rules.procedures[session.procedure].kinds.has(selection.kind)
+    }
+  } by {
+    prove laws.has_number(selection.numbers, selection.numbers[0].first)
+  }
+}
