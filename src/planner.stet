@@ -26,6 +26,7 @@ pub fn make_plan(kitchen: Kitchen) -> Plan {
   }
 
   claim if succeeds { safety.lists_are_permitted(kitchen, result) }
+  claim if succeeds { safety.changes_have_tasks(kitchen, result) }
   claim if succeeds { safety.no_piece_is_out_twice(result) }
   claim if succeeds { safety.tasks_are_supervised(kitchen, result) }
 
@@ -33,6 +34,7 @@ pub fn make_plan(kitchen: Kitchen) -> Plan {
   finished = make_schedule(kitchen.with_shifts_joined())
   planned = Plan.of(finished)
   proof safety.shown_lists_are_permitted(kitchen, finished, planned)
+  proof safety.shown_changes_have_tasks(kitchen, finished, planned)
   proof safety.shown_lists_do_not_clash(finished, planned)
   proof safety.shown_tasks_are_supervised(kitchen, finished, planned)
   planned

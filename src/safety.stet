@@ -5,10 +5,11 @@ import ./kitchen { Kitchen, Lot, NeedId }
 import ./laws
 import ./plan { EquipmentList, Item, Plan, Selection, Task }
 import ./roster { Session }
+import ./rules { Status }
 import ./schedule { Schedule }
 import ./showing
 import ./span { Span }
-import ./timeline { Booking, Group }
+import ./timeline { Booking, Group, Idle }
 
 // Every item is permitted for its food, and is made of pieces that exist and can be had.
 pub spec fn lists_are_permitted(kitchen: Kitchen, plan: Plan) -> Bool {
@@ -82,6 +83,62 @@ spec fn may_be_done(kitchen: Kitchen, task: Task) -> Bool {
     and every selection in task.selections {
       any lot in kitchen.lots { lot.source is :owned(_) and is_from(selection, lot) }
     }
+}
+
+// A piece that goes out in another status than it began with, or than it had at an earlier event,
+// is in a task that gives it that status in between.
+pub spec fn changes_have_tasks(kitchen: Kitchen, plan: Plan) -> Bool {
+  every list in plan.lists {
+    every item in list.items {
+      every status: Status, since: Moment, number: Int {
+        if laws.has_number(item.selection.numbers, number)
+            and had_status(kitchen, plan, item.selection.lot, number, status, since)
+            and since <= list.span.start
+            and status != item.status {
+          has_task(plan.tasks, item.selection.lot, number, item.status, since, list.span.start)
+        }
+      }
+    }
+  }
+}
+
+// The piece had a status at a moment, as it came into the plan or back from an event.
+spec fn had_status(
+  kitchen: Kitchen,
+  plan: Plan,
+  name: Text,
+  number: Int,
+  status: Status,
+  moment: Moment,
+) -> Bool {
+  any lot in kitchen.lots {
+    lot.name == name and laws.idle_before(lot, [], 0) == Idle { status, since: moment }
+  }
+    or any list in plan.lists {
+      list.span.end == moment and any item in list.items {
+        item.status == status and includes(item.selection, name, number)
+      }
+    }
+}
+
+spec fn has_task(
+  tasks: [Task],
+  lot: Text,
+  number: Int,
+  to: Status,
+  since: Moment,
+  deadline: Moment,
+) -> Bool {
+  any task in tasks {
+    task.to == to
+      and since <= task.span.start
+      and task.span.end <= deadline
+      and any selection in task.selections { includes(selection, lot, number) }
+  }
+}
+
+spec fn includes(selection: Selection, lot: Text, number: Int) -> Bool {
+  selection.lot == lot and laws.has_number(selection.numbers, number)
 }
 
 pub proof fn shown_lists_are_permitted(kitchen: Kitchen, schedule: Schedule, plan: Plan) {
@@ -263,4 +320,220 @@ proof fn task_may_be_done(kitchen: Kitchen, schedule: Schedule, session: Session
   } by {
     prove laws.has_number(selection.numbers, selection.numbers[0].first)
   }
+}
+
+pub proof fn shown_changes_have_tasks(kitchen: Kitchen, schedule: Schedule, plan: Plan) {
+  require laws.is_same_kitchen(schedule.kitchen, kitchen), showing.shows(schedule, plan)
+  require laws.are_distinct(kitchen.lots.map(lot => lot.name))
+  claim changes_have_tasks(kitchen, plan)
+
+  prove every list in plan.lists {
+    every item in list.items {
+      every status: Status, since: Moment, number: Int {
+        if laws.has_number(item.selection.numbers, number)
+            and had_status(kitchen, plan, item.selection.lot, number, status, since)
+            and since <= list.span.start
+            and status != item.status {
+          has_task(plan.tasks, item.selection.lot, number, item.status, since, list.span.start)
+        }
+      }
+    }
+  } by {
+    listed_piece_is_booked(schedule, plan, list, item, number)
+    prove every group in schedule.groups {
+      if holds(schedule, group, item.selection.lot, number)
+          and is_out(group, list.span, item.status) {
+        has_task(plan.tasks, item.selection.lot, number, item.status, since, list.span.start)
+      }
+    } by {
+      status_is_on_record(kitchen, schedule, plan, group, number, status, since)
+      change_has_a_session(schedule.kitchen, group, Idle { status, since }, list.span, item.status)
+      prove every session: Session {
+        if converts(schedule.kitchen, group, session, item.status, since, list.span.start) {
+          has_task(plan.tasks, item.selection.lot, number, item.status, since, list.span.start)
+        }
+      } by {
+        session_has_a_task(
+          schedule, plan.tasks, group, number, session, item.status, since, list.span.start,
+        )
+      }
+    }
+  }
+}
+
+spec fn holds(schedule: Schedule, group: Group, name: Text, number: Int) -> Bool {
+  lot = schedule.kitchen.lots.get(group.lot) else return false
+  lot.name == name and laws.is_in(group, group.lot, number)
+}
+
+spec fn is_out(group: Group, span: Span, status: Status) -> Bool {
+  any booking in group.bookings { booking.span == span and booking.status == status }
+}
+
+spec fn was_idle(kitchen: Kitchen, group: Group, idle: Idle) -> Bool {
+  lot = kitchen.lots.get(group.lot) else return false
+  any position in 0..=group.bookings.size {
+    laws.idle_before(lot, group.bookings, position) == idle
+  }
+}
+
+spec fn converts(
+  kitchen: Kitchen,
+  group: Group,
+  session: Session,
+  to: Status,
+  since: Moment,
+  deadline: Moment,
+) -> Bool {
+  procedure = kitchen.rules.procedures.get(session.procedure) else return false
+  showing.goes_through(group, session)
+    and procedure.to == to
+    and since <= session.span.start
+    and session.span.end <= deadline
+}
+
+proof fn listed_piece_is_booked(
+  schedule: Schedule,
+  plan: Plan,
+  list: EquipmentList,
+  item: Item,
+  number: Int,
+) {
+  require showing.shows(schedule, plan), plan.lists.has(list), list.items.has(item)
+  require laws.has_number(item.selection.numbers, number)
+  claim any group in schedule.groups {
+    holds(schedule, group, item.selection.lot, number) and is_out(group, list.span, item.status)
+  }
+
+  prove every position, shown in plan.lists {
+    showing.is_list(schedule, schedule.kitchen.serving_order()[position], shown)
+  }
+}
+
+proof fn status_is_on_record(
+  kitchen: Kitchen,
+  schedule: Schedule,
+  plan: Plan,
+  group: Group,
+  number: Int,
+  status: Status,
+  since: Moment,
+) {
+  require laws.is_same_kitchen(schedule.kitchen, kitchen), showing.shows(schedule, plan)
+  require laws.are_distinct(kitchen.lots.map(lot => lot.name))
+  require schedule.groups.has(group), laws.is_in(group, group.lot, number)
+
+  spec name = kitchen.lots[group.lot].name
+
+  require had_status(kitchen, plan, name, number, status, since)
+
+  claim was_idle(schedule.kitchen, group, Idle { status, since })
+
+  prove every index, lot in kitchen.lots { lot.name != name or index == group.lot }
+  prove every other in schedule.groups {
+    if holds(schedule, other, name, number) { other == group }
+  }
+
+  prove laws.idle_before(kitchen.lots[group.lot], group.bookings, 0)
+    == laws.idle_before(kitchen.lots[group.lot], [], 0)
+  prove every position, booking in group.bookings {
+    laws.idle_before(kitchen.lots[group.lot], group.bookings, position + 1)
+      == Idle { status: booking.status, since: booking.span.end }
+  }
+
+  prove every list in plan.lists {
+    every item in list.items {
+      if includes(item.selection, name, number) { is_out(group, list.span, item.status) }
+    }
+  } by {
+    listed_piece_is_booked(schedule, plan, list, item, number)
+  }
+}
+
+proof fn change_has_a_session(
+  kitchen: Kitchen,
+  group: Group,
+  idle: Idle,
+  span: Span,
+  status: Status,
+) {
+  require laws.is_lawful(kitchen, group),
+    was_idle(kitchen, group, idle),
+    is_out(group, span, status)
+  require idle.since <= span.start, idle.status != status
+  claim any session: Session {
+    converts(kitchen, group, session, status, idle.since, span.start)
+  }
+
+  spec lot = kitchen.lots[group.lot]
+  timeline.bookings_are_in_order(kitchen, lot, group.bookings)
+  prove every from in 0..=group.bookings.size {
+    every to, booking in group.bookings {
+      if laws.idle_before(lot, group.bookings, from) == idle
+          and booking.span == span
+          and booking.status == status {
+        any session: Session {
+          converts(kitchen, group, session, status, idle.since, span.start)
+        }
+      }
+    }
+  } by {
+    prove from <= to
+    last_change(kitchen, group, from, to)
+  }
+}
+
+proof fn last_change(kitchen: Kitchen, group: Group, from: Int, to: Int) {
+  require laws.is_lawful(kitchen, group), 0 <= from <= to < group.bookings.size
+
+  spec lot = kitchen.lots[group.lot]
+  spec idle = laws.idle_before(lot, group.bookings, from)
+  spec booking = group.bookings[to]
+
+  require idle.status != booking.status
+  decreases to
+
+  claim any session: Session {
+    converts(kitchen, group, session, booking.status, idle.since, booking.span.start)
+  }
+
+  timeline.bookings_are_in_order(kitchen, lot, group.bookings)
+  if booking.route.last() is some(last) {
+    prove converts(kitchen, group, last, booking.status, idle.since, booking.span.start)
+  } else {
+    last_change(kitchen, group, from, to - 1)
+    prove every session: Session {
+      if converts(
+        kitchen,
+        group,
+        session,
+        booking.status,
+        idle.since,
+        group.bookings[to - 1].span.start,
+      ) {
+        converts(kitchen, group, session, booking.status, idle.since, booking.span.start)
+      }
+    }
+  }
+}
+
+proof fn session_has_a_task(
+  schedule: Schedule,
+  tasks: [Task],
+  group: Group,
+  number: Int,
+  session: Session,
+  to: Status,
+  since: Moment,
+  deadline: Moment,
+) {
+  require showing.are_tasks(schedule, tasks),
+    schedule.groups.has(group),
+    laws.is_in(group, group.lot, number)
+  require converts(schedule.kitchen, group, session, to, since, deadline)
+  claim has_task(tasks, schedule.kitchen.lots[group.lot].name, number, to, since, deadline)
+
+  prove laws.visits(group.bookings, session) > 0
+  prove laws.pieces_in(schedule.groups, session) > 0
+  prove any task in tasks { showing.is_task(schedule, session, task) }
 }
