@@ -68,3 +68,19 @@ test "damaged input is planned or refused, and never panics" (position: u16, new
   if new_byte is some(byte) { input[index] = byte } else { input.truncate(index) }
   _ = printed(input) catch _ { return }
 }
+
+test "a plan with no events is empty, and an event before the start is refused" with scenarios {
+  (settings, _) = week.cut_text(`"events"`)
+  with_tool(() => {
+    expect run_command("", input: settings + `"events": []}`) == CommandResult {
+      exit_code: 0,
+      stdout: "EQUIPMENT\nnone\n\nCONVERSIONS\nnone\n\nSHORTAGES\nnone\n",
+    }
+
+    expect run_command("", input: week.replace("2027-01-10 08:00", "2027-01-12 12:01"))
+      == CommandResult {
+        exit_code: 2,
+        stderr: "kosher-plan: \"Katz wedding\" begins before the plan starts\n",
+      }
+  })
+}
