@@ -10,6 +10,11 @@ import ./timeline { Fit, Group, Idle }
 
 // How a group can be out for a span with no change to the conversions that are planned for it.
 pub fn ready_fit(schedule: Schedule, index: Size, span: Span) -> Fit? {
+  claim if result is some(found) {
+    found.route_in + found.route_out == schedule.groups[index].route_to(found.position)
+      and laws.fits(schedule.kitchen, schedule.groups[index], found, span)
+  }
+
   kitchen = schedule.kitchen
   group = schedule.groups[index]
   position = group.position(span.start)
@@ -34,12 +39,21 @@ pub fn as_is(schedule: Schedule, index: Size, id: NeedId, wanted: Quantity) -> P
   kitchen = schedule.kitchen
   fit = try ready_fit(schedule, index, kitchen.events[id.event].span)
   if not kitchen.suits(schedule.groups[index].lot, fit.status, id) { return none }
-  Placement {
-    group: index,
-    count: min(wanted, schedule.groups[index].pieces.count()),
-    need: id,
-    fit,
-  }
+  count = min(wanted, schedule.groups[index].pieces.count())
+
+  // The pieces stay in the sessions that they're in, which already have time and room for them.
+  proof route_is_on_the_roster(schedule, index, fit.position)
+  prove schedule.has_staff_for(schedule.groups[index], fit, count)
+  Placement { group: index, count, need: id, fit }
+}
+
+proof fn route_is_on_the_roster(schedule: Schedule, index: Size, position: Size) {
+  require index < schedule.groups.size
+
+  spec group = schedule.groups[index]
+  claim every session in group.route_to(position) { schedule.roster.load(session) > 0 }
+
+  prove every session in group.route_to(position) { laws.visits(group.bookings, session) > 0 }
 }
 
 // Places up to `wanted` pieces in a given status, by planning afresh the conversions between the
@@ -69,9 +83,6 @@ pub fn converted(
   if not kitchen.suits(group.lot, status, id) { return none }
 
   var count: Quantity = min(wanted, group.pieces.count())
-  prove every other: Fit {
-    if schedule.could_spare(index, id, other) { would_do(schedule, group, other, span) }
-  }
 
   loop {
     (fit, room) = try rerouted(schedule, index, span, status, count)

@@ -259,7 +259,6 @@ fn item_of(schedule: Schedule, id: NeedId, index: Size, status: Status, ranges: 
   claim laws.total_of(result.selection.numbers) == laws.total_of(ranges)
 
   lot = schedule.kitchen.lots[index]
-  prove ranges.has(ranges[0])
   prove every group in schedule.groups {
     if group.lot == index and showing.goes_to(group, id, status) {
       lot.kind == schedule.kitchen.need(id).kind

@@ -276,9 +276,6 @@ fn book_converted(edit schedule: Schedule, need: NeedId, leaving: Size) -> Bool 
   total = Quantity.of(schedule.missing(need) - leaving) else return false
   var has_converted = false
   for conversion in conversions(schedule, need, total) {
-    invariant schedule.has_rentals_of(old schedule)
-    invariant schedule.differs_only_for(need.event, old schedule)
-
     loop {
       invariant schedule.has_rentals_of(old schedule)
       invariant schedule.differs_only_for(need.event, old schedule)
@@ -310,16 +307,10 @@ fn conversions(schedule: Schedule, need: NeedId, wanted: Quantity) -> List<Conve
       }
     }
 
-    for position, status in Status.all {
+    for status in Status.all {
       invariant if found.is_empty() {
         every tried in groups[..at] {
           every fit: Fit { not schedule.could_spare(tried, need, fit) }
-        }
-      }
-
-      invariant if found.is_empty() {
-        every fit: Fit {
-          Int(fit.status) >= position or not schedule.could_spare(group, need, fit)
         }
       }
 

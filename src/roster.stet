@@ -181,19 +181,7 @@ pub fn Roster.latest_to_open(self, kitchen: Kitchen, procedure: Size, window: Sp
 
   var latest: Session? = none
   for supervisor, person in kitchen.supervisors {
-    invariant every other: Session {
-      if @could_open(kitchen, procedure, window, other) and other.supervisor < supervisor {
-        is_as_late(latest, other)
-      }
-    }
-
     for position, shift in reverse person.available {
-      invariant every other: Session {
-        if @could_open(kitchen, procedure, window, other) and other.supervisor < supervisor {
-          is_as_late(latest, other)
-        }
-      }
-
       invariant every other: Session {
         if @could_open(kitchen, procedure, window, other)
             and other.supervisor == supervisor
@@ -241,16 +229,6 @@ fn Roster.latest_in_shift(
   work = kitchen.rules.procedures[procedure].work
   var end = shift.end
   while end - shift.start >= work {
-    invariant end <= shift.end
-    invariant every other: Session {
-      if other.supervisor == supervisor
-          and shift.covers(other.span)
-          and other.span.end - other.span.start == work
-          and @is_clear(kitchen, other) {
-        other.span.end <= end
-      }
-    }
-
     session = Session { procedure, supervisor, span: Span { start: end - work, end } }
     obstacle = @obstacle(kitchen, session) else return session
     end = obstacle.start

@@ -89,12 +89,6 @@ pub proof fn two_sessions_are_enough(
       from,
       last.span.start,
     )
-    prove is_step(kitchen, roster, kind, Idle { ..idle, status: from }, last, to, deadline)
-    prove every other: Session {
-      if is_step(kitchen, roster, kind, idle, other, to, last.span.start) {
-        is_step(kitchen, roster, kind, idle, other, to, deadline)
-      }
-    }
   }
 }
 

@@ -146,10 +146,6 @@ pub proof fn shown_lists_are_permitted(kitchen: Kitchen, schedule: Schedule, pla
   require every event in kitchen.events { kitchen.start <= event.span.start }
   claim lists_are_permitted(kitchen, plan)
 
-  prove every position, list in plan.lists {
-    showing.is_list(schedule, schedule.kitchen.serving_order()[position], list)
-  }
-
   prove every id: NeedId, lot: Size, item: Item {
     if showing.is_item(schedule, id, lot, item) {
       may_go_out(kitchen, item, kitchen.events[id.event].span)
@@ -404,10 +400,6 @@ proof fn listed_piece_is_booked(
   claim any group in schedule.groups {
     holds(schedule, group, item.selection.lot, number) and is_out(group, list.span, item.status)
   }
-
-  prove every position, shown in plan.lists {
-    showing.is_list(schedule, schedule.kitchen.serving_order()[position], shown)
-  }
 }
 
 proof fn status_is_on_record(
@@ -478,7 +470,6 @@ proof fn change_has_a_session(
       }
     }
   } by {
-    prove from <= to
     last_change(kitchen, group, from, to)
   }
 }
@@ -498,23 +489,7 @@ proof fn last_change(kitchen: Kitchen, group: Group, from: Int, to: Int) {
   }
 
   timeline.bookings_are_in_order(kitchen, lot, group.bookings)
-  if booking.route.last() is some(last) {
-    prove converts(kitchen, group, last, booking.status, idle.since, booking.span.start)
-  } else {
-    last_change(kitchen, group, from, to - 1)
-    prove every session: Session {
-      if converts(
-        kitchen,
-        group,
-        session,
-        booking.status,
-        idle.since,
-        group.bookings[to - 1].span.start,
-      ) {
-        converts(kitchen, group, session, booking.status, idle.since, booking.span.start)
-      }
-    }
-  }
+  if booking.route.last() is some(last) {} else { last_change(kitchen, group, from, to - 1) }
 }
 
 proof fn session_has_a_task(
@@ -533,7 +508,6 @@ proof fn session_has_a_task(
   require converts(schedule.kitchen, group, session, to, since, deadline)
   claim has_task(tasks, schedule.kitchen.lots[group.lot].name, number, to, since, deadline)
 
-  prove laws.visits(group.bookings, session) > 0
   prove laws.pieces_in(schedule.groups, session) > 0
   prove any task in tasks { showing.is_task(schedule, session, task) }
 }

@@ -46,8 +46,6 @@ pub fn joined(spans: [Span]) -> List<Span> {
       merged.is_empty() or merged[merged.size - 1].start <= sorted[later].start
     }
 
-    invariant every done in 1..merged.size { merged[done - 1].end < merged[done].start }
-
     if merged.last() is some(previous) and span.start <= previous.end {
       merged[merged.size - 1] = Span { ..previous, end: max(previous.end, span.end) }
     } else {

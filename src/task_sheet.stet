@@ -15,10 +15,8 @@ pub fn tasks_of(schedule: Schedule) -> List<Task> {
   var tasks = List<Task>()
   for at, session in sessions {
     invariant tasks.size == at
-    invariant every done in 0..at { showing.is_task(schedule, sessions[done], tasks[done]) }
 
     procedure = schedule.kitchen.rules.procedures[session.procedure]
-    prove are_parts(schedule.groups, session, batches.get(session) else [])
     tasks.push(Task {
       procedure: procedure.name,
       from: procedure.from,
@@ -151,10 +149,6 @@ fn selection_of(schedule: Schedule, session: Session, lot: Size, ranges: [Pieces
 
   claim showing.is_batch(schedule, session, lot, result)
   claim laws.total_of(result.numbers) == laws.total_of(ranges)
-
-  prove every group in schedule.groups {
-    if group.lot == lot and goes_through(group, session) { ranges.has(group.pieces) }
-  }
 
   prove every range in ranges {
     any group in schedule.groups {
