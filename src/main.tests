@@ -84,3 +84,12 @@ test "a plan with no events is empty, and an event before the start is refused" 
       }
   })
 }
+
+test "an unknown option exits with 2 and prints no plan" with scenarios {
+  with_tool(() => {
+    outcome = run_command("--fast week.json")
+    expect outcome.exit_code == 2
+      and outcome.stdout.is_empty()
+      and outcome.stderr.contains("--fast")
+  })
+}

@@ -233,3 +233,11 @@ test "a supervisor who is freed when one piece's task moves can convert another,
   expect tasks(kitchen)
     == ["30h to dairy by Levi: A1", "32h to dairy by Levi: B1", "80h to meat by Levi: A1"]
 }
+
+test "a conversion that's only moved earlier adds no procedures, however long it is" {
+  katz = event("Katz", 1, hours(100, 110), [ovens(:dairy, 2)])
+  roth = event("Roth", 2, hours(50, 60), [ovens(:dairy)])
+  chain = [burn_out(:meat, :neutral), burn_out(:neutral, :dairy)]
+  expect outcome(kitchen_with([owned("M", :meat), owned("N", :neutral)], [katz, roth], chain))
+    == ["Katz: M1 N1", "Roth: M1"]
+}

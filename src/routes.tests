@@ -39,3 +39,15 @@ test "a wait or a job that's longer than the calendar never fits" {
   expect to_dairy([Procedure { ..usual, work: ages }], 100) is none
   expect to_dairy([Procedure { ..usual, wait_after: ages }], 100) is none
 }
+
+test "the first listed procedure that fits is used, even if another could go later" {
+  usual = burn_out(:meat, :dairy, batch: 2)
+  quick = Procedure { ..usual, work: 1h, wait_after: 0s }
+  expect to_dairy([usual, quick], 100) == [hours(97, 99)]
+  expect to_dairy([usual, quick], 26) == [hours(25, 26)]
+
+  var roster = Roster.new()
+  roster.add([Session { procedure: 0, supervisor: 0, span: hours(30, 32) }], 1)
+  roster.add([Session { procedure: 1, supervisor: 0, span: hours(40, 41) }], 1)
+  expect to_dairy([usual, quick], 100, roster) == [hours(30, 32)]
+}
