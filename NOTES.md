@@ -22,6 +22,7 @@
 - A piece can go out again at the very moment that it's back.
 - Among ready pieces, one that's designated for the food comes before a permitted substitute, and then lots go in the order listed.
 - The conversion that adds the fewest procedures is chosen, counting any that bring a piece back for its next event.
+- If moving one piece's task frees a supervisor, the event that's being served can use that time for any of its needs. An event that was served earlier doesn't get another turn.
 - A piece isn't converted back after its last event, so the next plan's input has to give its new status.
 - A piece joins a planned task that has room. Otherwise a new task goes as late as it can, by the first listed procedure that fits.
 - When two procedures are chained, both count `wait_before` from the piece's last use.

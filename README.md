@@ -31,15 +31,29 @@ Pass a `Kitchen` (src/kitchen.stet) to `planner.make_plan`, and read the `Plan` 
 
 ## How sure it is
 
-**Proved,** of every schedule that the planner builds:
+**Proved,** of every `Plan` that `make_plan` returns, against the `Kitchen` that it was given:
 - A piece only serves food that its status at the time permits.
-- A status only changes by procedures listed for that kind, with all their waits. A rental's never changes.
-- At no moment are more of a lot's pieces out than it has, and a rental is only out while it's on offer.
-- Every conversion has a supervisor who is available and has no other task for all of its work. It's outside the times of no work, and within its batch size.
+- A status only changes by procedures listed for that kind, with all their waits, and each of those is among the plan's tasks. A rental's never changes.
+- Every piece that's named exists in its lot. None is at two events that overlap, and a rental is only out while it's on offer.
+- Every task has a supervisor who is available and has no other task for all of its work. It's outside the times of no work, and within its batch size.
+- No task or event is before the start.
+- Each event has one list. For each kind and food, what's on it and what's reported short add up to just what the event asked for.
+- Events are served by priority. Serving one never changes how many owned pieces, or how many rentals, another has.
+- An event only rents or goes short if, at its turn, no owned piece could have been added, as it was or through any procedures at any times. This takes the other bookings and the other pieces' tasks as they stood, and doesn't say that no better arrangement exists.
+- A kitchen is refused only for a repeated name or an event before the start, and always for those.
+
+The proofs begin at the `Kitchen` and end at the `Plan`. They cover calls that return, and don't say that the planner finishes or never panics. The claims are on `make_plan` (src/planner.stet) and `Schedule` (src/schedule.stet), in terms that src/laws.stet, src/showing.stet, src/safety.stet and src/guarantees.stet define.
+
+**Checked on every call:** a booking that would give an event more than it asked for stops the planner with a panic.
 
 **Only tested:**
-- Reading the file, looking up a use in the supervisor's list, turning days off into times, turning the schedule into lists, tasks and shortages, and printing them. An independent audit replays 5,000 random plans a piece at a time.
-- That priority is respected, that owned equipment comes before conversions and rentals, that nothing is planned before the start, and that the planner finishes without a panic.
+- Reading the file, and turning days off into times. Random kitchens are written as JSON and read back.
+- Printing. Random plans are read back from their pages, and test/year.py replays the page for a year of 1,000 events a piece at a time.
+- That owned pieces are used as they are before any is converted, and that no rental is overlooked. A brute-force search tries every piece for every event of 5,000 random kitchens.
+- That an event of lower priority has no say in how much the others are given at their turns.
+- The choice among pieces, procedures and times that would all do, and trading bookings to free a piece.
+
+An independent audit also replays 5,000 random plans a piece at a time.
 
 The planner doesn't try every arrangement. It moves a piece's own conversions, and trades bookings between like pieces, but it won't move another piece's task to free a supervisor. So a tight week may show a rental or a shortage that a person could plan away.
 
