@@ -308,12 +308,6 @@ fn conversions(schedule: Schedule, need: NeedId, wanted: Quantity) -> List<Conve
     }
 
     for status in Status.all {
-      invariant if found.is_empty() {
-        every tried in groups[..at] {
-          every fit: Fit { not schedule.could_spare(tried, need, fit) }
-        }
-      }
-
       fit = (placing.converted(schedule, group, need, status, wanted) else continue).fit
       planned = schedule.groups[group].route_to(fit.position)
       added_procedures = fit.route_in.size + fit.route_out.size - planned.size

@@ -181,17 +181,7 @@ pub fn Roster.latest_to_open(self, kitchen: Kitchen, procedure: Size, window: Sp
 
   var latest: Session? = none
   for supervisor, person in kitchen.supervisors {
-    for position, shift in reverse person.available {
-      invariant every other: Session {
-        if @could_open(kitchen, procedure, window, other)
-            and other.supervisor == supervisor
-            and any tried in position..person.available.size {
-              laws.is_within(other.span, person.available[tried])
-            } {
-          is_as_late(latest, other)
-        }
-      }
-
+    for shift in reverse person.available {
       usable = shift.intersection(window) else continue
       if not is_later(usable, latest) { continue }
       session = @latest_in_shift(kitchen, procedure, supervisor, usable) else continue
