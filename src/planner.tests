@@ -210,6 +210,19 @@ test "a conversion goes to the need that can't be rented" {
     == ["Katz: R1 N1"]
 }
 
+test "a supervisor's only time goes to the kind that can't be rented, whichever is listed first" {
+  warmer = Need { ..ovens(:dairy), kind: "warmer" }
+  katz = event("Katz", 1, hours(50, 60), each([ovens(:dairy), warmer], [warmer, ovens(:dairy)]))
+  lots = [owned("O", :meat), Lot { ..owned("W", :meat), kind: "warmer" }, rented("R", :dairy)]
+  var kitchen = kitchen_with(lots, [katz], both_ways)
+  for edit use in kitchen.rules.uses { use.kinds.push("warmer") }
+  for edit procedure in kitchen.rules.procedures { procedure.kinds.push("warmer") }
+  kitchen.supervisors[0].available = [hours(30, 32)]
+
+  expect make_plan(kitchen).shortages.is_empty()
+  expect tasks(kitchen) == ["30h to dairy by Levi: W1"]
+}
+
 test "a supervisor who is freed when one piece's task moves can convert another, of any kind" {
   kind = each("oven", "warmer")
   one_of_kind = Need { ..ovens(:meat), kind }
