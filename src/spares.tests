@@ -4,8 +4,9 @@ import ./audit { are_apart, includes, is_permitted, procedure_of, received, size
 import ./kitchen { Event, Kitchen, Lot, Need }
 import ./plan { Plan, Task }
 import ./planner { make_plan }
-import ./random_kitchens { random_kitchen }
+import ./random_kitchens { kinds, random_kitchen }
 import ./rules { Procedure, Status }
+import ./samples { rented }
 import ./span { Span }
 
 // The status that a piece has, or has to have, at a moment.
@@ -189,4 +190,41 @@ fn audit_each_event(kitchen: Kitchen) {
 test "no event converts, rents or goes short while a piece could have spared it that" {
   set_time_limit(120s)
   for seed in 0..5000 { audit_each_event(random_kitchen(u64(seed))) }
+}
+
+// The same kitchen, but with plenty of one kind to rent, and none of any other.
+fn with_plenty_to_rent(take kitchen: Kitchen, kind: Text) -> Kitchen {
+  kitchen.lots.retain(lot => lot.source is :owned(_))
+  for status in Status.all {
+    kitchen.lots.push(Lot { ..rented("rented {status.name}", status, 1000), kind })
+  }
+
+  kitchen
+}
+
+test "what an event could rent never costs it a piece that it can't" {
+  set_time_limit(120s)
+  var saved_count = 0
+  for seed in 0..5000 {
+    rentable = kinds[seed % kinds.size]
+    kitchen = with_plenty_to_rent(random_kitchen(u64(seed)), rentable)
+    var so_far = Kitchen { ..kitchen, events: [] }
+    for next in kitchen.events.sorted_by(event => event.priority) {
+      scarce = next.needs.filter(need => need.kind != rentable)
+      without =
+        make_plan(Kitchen { ..so_far, events: so_far.events + [Event { ..next, needs: scarce }] })
+
+      so_far.events.push(next)
+      planned = make_plan(so_far)
+      expect short_of_others(planned, rentable) <= short_of_others(without, rentable)
+      saved_count += pieces_converted(planned, rentable) - pieces_converted(without, rentable)
+    }
+  }
+
+  // A planner that never converted to save a rental would pass the above.
+  expect saved_count > 1000
+}
+
+fn short_of_others(planned: Plan, kind: Text) -> Int {
+  planned.shortages.sum(shortage => if shortage.kind == kind { 0 } else { shortage.quantity })
 }
