@@ -21,6 +21,7 @@
 - A need for a kind that no rule or lot names is a shortage, and not an error.
 - A piece can go out again at the very moment that it's back.
 - Among ready pieces, one that's designated for the food comes before a permitted substitute, and then lots go in the order listed.
+- An event's conversions go first to what it couldn't rent, of any kind, and then to saving rentals. Within each of those, kinds go in the order that the event first lists them.
 - The conversion that adds the fewest procedures is chosen, counting any that bring a piece back for its next event.
 - If moving one piece's task frees a supervisor, the event that's being served can use that time for any of its needs. An event that was served earlier doesn't get another turn.
 - A piece isn't converted back after its last event, so the next plan's input has to give its new status.

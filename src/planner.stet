@@ -115,74 +115,51 @@ fn book_owned(edit schedule: Schedule, event: Size, orders: [Order]) {
     every need in order.needs { schedule.has_done_all_for(NeedId { event, need }) }
   }
 
-  var rentable = List<List<Size>>()
-  for order in orders {
+  var unrentable = List<Goal>(), rentable = List<Goal>()
+  for at, order in orders {
     invariant schedule.differs_only_for(event, old schedule), schedule.has_rentals_of(old schedule)
+    invariant every goal in unrentable + rentable { goal.need.event == event }
+    invariant every done in orders[..at] {
+      every need in done.needs {
+        (unrentable + rentable).has(Goal { need: NeedId { event, need }, leaving: 0 })
+      }
+    }
 
     // Reshuffling scatters the piece numbers on other events' lists, so it waits until it's needed.
     if not owns_enough(schedule, order) {
       reshuffling.make_room(edit schedule, order.kind, schedule.kitchen.events[event].span)
     }
 
-    rentable.push(book_ready(edit schedule, order, may_rent: false))
-  }
-
-  // A piece whose tasks are moved can free a supervisor for one that was passed over, even one of
-  // another kind. So nothing is rented until a whole round converts nothing.
-  loop {
-    invariant schedule.differs_only_for(event, old schedule), schedule.has_rentals_of(old schedule)
-
-    var has_converted = false
-    for index, order in orders {
-      invariant schedule.differs_only_for(event, old schedule),
-        schedule.has_rentals_of(old schedule)
-      invariant has_converted or every done in orders[..index] {
-        every need in done.needs { schedule.has_done_all_for(NeedId { event, need }) }
-      }
-
-      if convert_for(edit schedule, order, rentable[index]) { has_converted = true }
+    on_offer = book_ready(edit schedule, order, may_rent: false)
+    for index in 0..order.needs.size {
+      unrentable.push(Goal { need: order.id(index), leaving: on_offer[index] })
+      if on_offer[index] > 0 { rentable.push(Goal { need: order.id(index), leaving: 0 }) }
     }
-
-    if not has_converted { break }
   }
+
+  // Every kind draws on the same supervisors. So conversions go first to all that no rental could
+  // make up, and only then to saving rentals.
+  convert_for(edit schedule, event, unrentable + rentable)
 }
 
-// Conversions go first to what no rental could make up, and then to saving rentals. Returns whether
-// it booked anything.
-fn convert_for(edit schedule: Schedule, order: Order, rentable: [Size]) -> Bool {
-  claim schedule.differs_only_for(order.event, old schedule), schedule.has_rentals_of(old schedule)
-  claim if not result {
-    identical(schedule, old schedule) and every need in order.needs {
-      schedule.has_done_all_for(NeedId { event: order.event, need })
-    }
+// A need to convert pieces for, until no more than `leaving` are missing.
+data Goal { need: NeedId, leaving: Size }
+
+// Converts for the first goal that it can, until it can for none. It goes back to the first each
+// time, since a piece whose tasks are moved can free a supervisor for one that was passed over.
+fn convert_for(edit schedule: Schedule, event: Size, goals: [Goal]) {
+  proved require every goal in goals { goal.need.event == event }
+  claim schedule.differs_only_for(event, old schedule), schedule.has_rentals_of(old schedule)
+  claim every goal in goals { goal.leaving > 0 or schedule.has_done_all_for(goal.need) }
+
+  var at: Size = 0
+  while goals.get(at) is some(goal) {
+    invariant schedule.differs_only_for(event, old schedule), schedule.has_rentals_of(old schedule)
+    invariant at <= goals.size
+    invariant every done in goals[..at] { done.leaving > 0 or schedule.has_done_all_for(done.need) }
+
+    at = if book_converted(edit schedule, goal.need, goal.leaving) { 0 } else { at + 1 }
   }
-
-  var has_converted = false
-  for index in 0..order.needs.size {
-    invariant if not has_converted {
-      identical(schedule, old schedule) and every done in 0..index {
-        rentable[done] > 0 or schedule.has_done_all_for(order.id(done))
-      }
-    }
-
-    if book_converted(edit schedule, order.id(index), leaving: rentable[index]) {
-      has_converted = true
-    }
-  }
-
-  for index in 0..order.needs.size {
-    invariant if not has_converted {
-      identical(schedule, old schedule) and every done in 0..order.needs.size {
-        (done >= index and rentable[done] > 0) or schedule.has_done_all_for(order.id(done))
-      }
-    }
-
-    if rentable[index] > 0 and book_converted(edit schedule, order.id(index), leaving: 0) {
-      has_converted = true
-    }
-  }
-
-  has_converted
 }
 
 fn demands_of(schedule: Schedule, order: Order) -> List<Demand> {
@@ -266,8 +243,9 @@ fn book_share(edit schedule: Schedule, supply: Supply, need: NeedId, count: Quan
 // A status that a group could be given, and how many more procedures its pieces would go through.
 data Conversion { group: Size, status: Status, added_procedures: Int }
 
-// Converts pieces until no more than `leaving` are missing, or no more can be converted. Returns
-// whether it booked any.
+// Converts pieces until no more than `leaving` are missing, or no more can be converted. It stops
+// early if that frees time that another piece may have a better use for. Returns whether it booked
+// any.
 fn book_converted(edit schedule: Schedule, need: NeedId, leaving: Size) -> Bool {
   claim schedule.differs_only_for(need.event, old schedule), schedule.has_rentals_of(old schedule)
   claim if not result { identical(schedule, old schedule) }
@@ -283,7 +261,9 @@ fn book_converted(edit schedule: Schedule, need: NeedId, leaving: Size) -> Bool 
       wanted = Quantity.of(schedule.missing(need) - leaving) else return has_converted
       batch =
         placing.converted(schedule, conversion.group, need, conversion.status, wanted) else break
+      frees_time = schedule.frees_time(batch)
       schedule.book(batch)
+      if frees_time { return true }
       has_converted = true
     }
   }

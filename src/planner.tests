@@ -210,13 +210,18 @@ test "a conversion goes to the need that can't be rented" {
     == ["Katz: R1 N1"]
 }
 
+// Has the rules for ovens apply to warmers too.
+fn with_warmers(take kitchen: Kitchen) -> Kitchen {
+  for edit use in kitchen.rules.uses { use.kinds.push("warmer") }
+  for edit procedure in kitchen.rules.procedures { procedure.kinds.push("warmer") }
+  kitchen
+}
+
 test "a supervisor's only time goes to the kind that can't be rented, whichever is listed first" {
   warmer = Need { ..ovens(:dairy), kind: "warmer" }
   katz = event("Katz", 1, hours(50, 60), each([ovens(:dairy), warmer], [warmer, ovens(:dairy)]))
   lots = [owned("O", :meat), Lot { ..owned("W", :meat), kind: "warmer" }, rented("R", :dairy)]
-  var kitchen = kitchen_with(lots, [katz], both_ways)
-  for edit use in kitchen.rules.uses { use.kinds.push("warmer") }
-  for edit procedure in kitchen.rules.procedures { procedure.kinds.push("warmer") }
+  var kitchen = with_warmers(kitchen_with(lots, [katz], both_ways))
   kitchen.supervisors[0].available = [hours(30, 32)]
 
   expect make_plan(kitchen).shortages.is_empty()
@@ -236,15 +241,24 @@ test "a supervisor who is freed when one piece's task moves can convert another,
     owned("B", :meat),
     Lot { ..rented("R", :dairy, 2), kind },
   ]
-  var kitchen = kitchen_with(lots, [katz, roth], both_ways)
-  for edit use in kitchen.rules.uses { use.kinds.push("warmer") }
-  for edit procedure in kitchen.rules.procedures { procedure.kinds.push("warmer") }
+  var kitchen = with_warmers(kitchen_with(lots, [katz, roth], both_ways))
   kitchen.supervisors[0].available = [hours(30, 34), hours(80, 82)]
   if kind == "oven" { kitchen.events[1].needs = [ovens(:dairy, 2)] }
 
   expect outcome(kitchen) == ["Katz: A1 B1", "Roth: A1 B1"]
   expect tasks(kitchen)
     == ["30h to dairy by Levi: A1", "32h to dairy by Levi: B1", "80h to meat by Levi: A1"]
+}
+
+test "time that's freed while saving one rental goes to a shortage before it saves another" {
+  // W can only go to Roth once B's task has left the last shift, which W needs to get back to meat.
+  warmer = Need { ..ovens(:meat), kind: "warmer" }
+  katz = event("Katz", 1, hours(100, 110), [ovens(:dairy), warmer])
+  roth = event("Roth", 2, hours(50, 55), [ovens(:dairy, 2), Need { ..warmer, food: :dairy }])
+  lots = [owned("B", :meat, 2), Lot { ..owned("W", :meat), kind: "warmer" }, rented("R", :dairy, 2)]
+  var kitchen = with_warmers(kitchen_with(lots, [katz, roth], both_ways))
+  kitchen.supervisors[0].available = [hours(30, 34), hours(80, 82)]
+  expect outcome(kitchen) == ["Katz: B1 W1", "Roth: B1 R1 W1"]
 }
 
 test "a conversion that's only moved earlier adds no procedures, however long it is" {

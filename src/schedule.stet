@@ -153,6 +153,16 @@ pub fn Schedule.vacated(self, group: Size, position: Size, count: Quantity) -> R
   @roster.without(@groups[group].route_to(position), count)
 }
 
+// Whether a placement takes pieces out of a session in a way that could help another piece: the
+// session was full, or it's left empty, or with one piece, whose own move would then cancel it.
+pub fn Schedule.frees_time(self, placement: Placement) -> Bool {
+  Placement { group, count, fit, .. } = placement
+  @groups[group].route_to(fit.position).any(session => {
+    is_kept = fit.route_in.has(session) or fit.route_out.has(session)
+    not is_kept and (@roster.room(@kitchen, session) == 0 or @roster.load(session) - count <= 1)
+  })
+}
+
 pub fn Schedule.book(edit self, placement: Placement) {
   proved require @allows(placement)
   require placement.count <= @missing(placement.need)
