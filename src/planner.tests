@@ -1,5 +1,6 @@
 import ./kitchen { Lot, Need, Supervisor }
 import ./plan { Selection }
+import ./rules { Procedure }
 import ./samples { burn_out, event, hour, hours, kitchen_with, ovens, owned, permit, rented }
 
 fn named(selection: Selection) -> Text {
@@ -267,4 +268,16 @@ test "a conversion that's only moved earlier adds no procedures, however long it
   chain = [burn_out(:meat, :neutral), burn_out(:neutral, :dairy)]
   expect outcome(kitchen_with([owned("M", :meat), owned("N", :neutral)], [katz, roth], chain))
     == ["Katz: M1 N1", "Roth: M1"]
+}
+
+test "the rest of a lot takes no detour while another lot needs just one procedure" {
+  katz = event("Katz", 1, hours(50, 60), [ovens(:dairy, 4)])
+  procedures = [
+    burn_out(:meat, :dairy),
+    Procedure { ..burn_out(:meat, :neutral), work: 45m, wait_after: 0s },
+    Procedure { ..burn_out(:neutral, :dairy), work: 15m },
+  ]
+  var kitchen = kitchen_with([owned("M", :meat, 2), owned("N", :neutral, 3)], [katz], procedures)
+  kitchen.supervisors[0].available = [hours(30, 33)]
+  expect outcome(kitchen) == ["Katz: M1 N1-3"]
 }
