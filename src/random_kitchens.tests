@@ -2,7 +2,7 @@
 import random
 import ./kitchen { Kitchen, Lot, Need, Supervisor }
 import ./rules { Food, PermittedUse, Procedure, Status }
-import ./samples { event, hour, hours, kitchen_with }
+import ./samples { burn_out, event, hour, hours, kitchen_with, ovens, owned }
 import ./span { Span }
 
 pub const kinds: List<Text> = ["oven", "dishes"]
@@ -64,6 +64,31 @@ pub fn random_kitchen(seed: u64) -> Kitchen {
     })
 
     kitchen.events.push(event("event {index}", rng.below(5), some_hours(edit rng, 12, 0), needs))
+  }
+
+  kitchen
+}
+
+// Ovens of every status, a procedure between every two, and a supervisor with time for only a few.
+// So the way to convert a lot's first piece often isn't open to the next.
+pub fn understaffed_kitchen(seed: u64) -> Kitchen {
+  var rng = random.new(seed), kitchen = kitchen_with([], [])
+  for from in Status.all {
+    kitchen.lots.push(owned(from.name, from, 1 + rng.below(4)))
+    for to in Status.all.filter(to => to != from) {
+      kitchen.rules.procedures.push(Procedure {
+        ..burn_out(from, to, batch: 1 + rng.below(2)),
+        name: "{from.name} to {to.name}",
+        wait_before: 1h * rng.below(6),
+        work: 1h * pick(edit rng, [1, 1, 3, 4]),
+      })
+    }
+  }
+
+  kitchen.supervisors[0].available = List.filled_by(1 + rng.below(5), _ => some_hours(edit rng, 8))
+  for index in 0..4 {
+    need = ovens(pick(edit rng, Food.all), 1 + rng.below(9))
+    kitchen.events.push(event("event {index}", index, some_hours(edit rng, 12, 0), [need]))
   }
 
   kitchen

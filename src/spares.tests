@@ -4,8 +4,8 @@ import ./audit { are_apart, includes, is_permitted, procedure_of, received, size
 import ./kitchen { Event, Kitchen, Lot, Need }
 import ./plan { Plan, Task }
 import ./planner { make_plan }
-import ./random_kitchens { kinds, random_kitchen }
-import ./rules { Procedure, Status }
+import ./random_kitchens { kinds, random_kitchen, understaffed_kitchen }
+import ./rules { Food, Procedure, Status }
 import ./samples { rented }
 import ./span { Span }
 
@@ -227,4 +227,67 @@ test "what an event could rent never costs it a piece that it can't" {
 
 fn short_of_others(planned: Plan, kind: Text) -> Int {
   planned.shortages.sum(shortage => if shortage.kind == kind { 0 } else { shortage.quantity })
+}
+
+// How many procedures it takes to have a status by a deadline. No chain needs more than two.
+fn procedures_needed(kitchen: Kitchen, planned: Plan, gap: Gap, back: State, due: State) -> Int? {
+  if back.status == due.status { return 0 }
+  var unchained = copy kitchen
+  unchained.rules.procedures.retain(procedure => procedure.from == back.status)
+  if reachable(unchained, planned, gap, back, due.at).has(due.status) { return 1 }
+  if reachable(kitchen, planned, gap, back, due.at).has(due.status) { 2 } else { none }
+}
+
+// The fewest procedures with which a piece could serve, and still make its next event.
+fn fewest_to_serve(kitchen: Kitchen, planned: Plan, gap: Gap, food: Food, span: Span) -> Int? {
+  Status.all
+    .filter_map(status => {
+      if not is_permitted(kitchen, gap.lot.kind, status, food) { return none }
+      there =
+        try procedures_needed(kitchen, planned, gap, gap.back, State { status, at: span.start })
+      due = gap.due else return there
+      there + try procedures_needed(kitchen, planned, gap, State { status, at: span.end }, due)
+    })
+    .min()
+}
+
+// Holds the first event that has any tasks to the fewest procedures. All of the plan's tasks are
+// its doing, and none has been moved, so whatever could still be done could have been done sooner.
+// Returns how many of its pieces go through more than one.
+fn audit_choices(kitchen: Kitchen, planned: Plan) -> Int {
+  list = planned.lists[planned.lists.size - 1]
+  var long_count = 0
+  for item in list.items {
+    lot = kitchen.lots.first_where(lot => lot.name == item.selection.lot) else panic("it's listed")
+    fewest = gaps(kitchen, planned, lot.kind, list.span, is_rented: false)
+      .filter_map(gap => fewest_to_serve(kitchen, planned, gap, item.food, list.span))
+      .min()
+    for number in 1..=lot.quantity {
+      if not includes(item.selection, lot, number) { continue }
+      taken = planned.tasks.count(task => task.selections.any(part => includes(part, lot, number)))
+      expect taken <= (fewest else taken)
+      long_count += Int(taken > 1)
+    }
+  }
+
+  long_count
+}
+
+test "no piece goes through more procedures than one that was left behind would need" {
+  set_time_limit(120s)
+  var long_count = 0
+  for seed in 0..5000 {
+    kitchen = understaffed_kitchen(u64(seed))
+    var so_far = Kitchen { ..kitchen, events: [] }
+    for next in kitchen.events.sorted_by(event => event.priority) {
+      so_far.events.push(next)
+      planned = make_plan(so_far)
+      if planned.tasks.is_empty() { continue }
+      long_count += audit_choices(so_far, planned)
+      break
+    }
+  }
+
+  // A planner that never used a second procedure would pass the above.
+  expect long_count > 1000
 }
