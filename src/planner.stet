@@ -243,9 +243,9 @@ fn book_share(edit schedule: Schedule, supply: Supply, need: NeedId, count: Quan
 // A status that a group could be given, and how many more procedures its pieces would go through.
 data Conversion { group: Size, status: Status, added_procedures: Int }
 
-// Converts pieces until no more than `leaving` are missing, or no more can be converted. It stops
-// early if that frees time that another piece may have a better use for. Returns whether it booked
-// any.
+// Converts the pieces that add the fewest procedures, until no more than `leaving` are missing. It
+// stops early if that frees time that another piece may have a better use for. Returns whether it
+// booked any.
 fn book_converted(edit schedule: Schedule, need: NeedId, leaving: Size) -> Bool {
   claim schedule.differs_only_for(need.event, old schedule), schedule.has_rentals_of(old schedule)
   claim if not result { identical(schedule, old schedule) }
@@ -253,7 +253,7 @@ fn book_converted(edit schedule: Schedule, need: NeedId, leaving: Size) -> Bool 
 
   total = Quantity.of(schedule.missing(need) - leaving) else return false
   var has_converted = false
-  for conversion in conversions(schedule, need, total) {
+  for conversion in cheapest_conversions(schedule, need, total) {
     loop {
       invariant schedule.has_rentals_of(old schedule)
       invariant schedule.differs_only_for(need.event, old schedule)
@@ -261,6 +261,9 @@ fn book_converted(edit schedule: Schedule, need: NeedId, leaving: Size) -> Bool 
       wanted = Quantity.of(schedule.missing(need) - leaving) else return has_converted
       batch =
         placing.converted(schedule, conversion.group, need, conversion.status, wanted) else break
+
+      // The batches before this one may have used up the time for the short way.
+      if schedule.procedures_added(batch) > conversion.added_procedures { break }
       frees_time = schedule.frees_time(batch)
       schedule.book(batch)
       if frees_time { return true }
@@ -271,11 +274,12 @@ fn book_converted(edit schedule: Schedule, need: NeedId, leaving: Size) -> Bool 
   has_converted
 }
 
-// The conversions that could serve a need, with the least work first.
-fn conversions(schedule: Schedule, need: NeedId, wanted: Quantity) -> List<Conversion> {
+// Of the conversions that could serve a need, those that add the fewest procedures.
+fn cheapest_conversions(schedule: Schedule, need: NeedId, wanted: Quantity) -> List<Conversion> {
   claim if result.is_empty() { schedule.has_no_spare_for(need) }
   claim every option in result {
-    placing.converted(schedule, option.group, need, option.status, wanted) is not none
+    placing.converted(schedule, option.group, need, option.status, wanted) is some(batch)
+      and schedule.procedures_added(batch) == option.added_procedures
   }
 
   var found = List<Conversion>()
@@ -288,12 +292,11 @@ fn conversions(schedule: Schedule, need: NeedId, wanted: Quantity) -> List<Conve
     }
 
     for status in Status.all {
-      fit = (placing.converted(schedule, group, need, status, wanted) else continue).fit
-      planned = schedule.groups[group].route_to(fit.position)
-      added_procedures = fit.route_in.size + fit.route_out.size - planned.size
-      found.push(Conversion { group, status, added_procedures })
+      batch = placing.converted(schedule, group, need, status, wanted) else continue
+      found.push(Conversion { group, status, added_procedures: schedule.procedures_added(batch) })
     }
   }
 
-  found.sorted_by(conversion => conversion.added_procedures)
+  cheapest = found.min_by(conversion => conversion.added_procedures) else return []
+  found.filter(conversion => conversion.added_procedures == cheapest.added_procedures)
 }

@@ -153,6 +153,12 @@ pub fn Schedule.vacated(self, group: Size, position: Size, count: Quantity) -> R
   @roster.without(@groups[group].route_to(position), count)
 }
 
+// How many more procedures each of a placement's pieces goes through than was planned for it.
+pub fn Schedule.procedures_added(self, placement: Placement) -> Int {
+  Placement { group, fit, .. } = placement
+  fit.route_in.size + fit.route_out.size - @groups[group].route_to(fit.position).size
+}
+
 // Whether a placement takes pieces out of a session in a way that could help another piece: the
 // session was full, or it's left empty, or with one piece, whose own move would then cancel it.
 pub fn Schedule.frees_time(self, placement: Placement) -> Bool {

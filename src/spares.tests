@@ -289,5 +289,5 @@ test "no piece goes through more procedures than one that was left behind would 
   }
 
   // A planner that never used a second procedure would pass the above.
-  expect long_count > 1000
+  expect long_count > 100
 }
