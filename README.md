@@ -27,7 +27,7 @@ A status or a food is `meat`, `dairy` or `neutral`. A kind is any name, spelled 
 
 ## The library
 
-Pass a `Kitchen` (src/kitchen.stet) to `planner.make_plan`, and read the `Plan` (src/plan.stet). `calendar.no_work` turns days off into spans of time. [demo/one_oven.stet](demo/one_oven.stet) is a whole example.
+In your own project, run `stet add DIR caterer/kosher_plan`, where DIR is this folder, and write `import caterer/kosher_plan`. Pass a `Kitchen` to `make_plan`, and read the `Plan`. `no_work` turns days off into spans of time. [kosher_plan.stet](kosher_plan.stet) lists the types, and [demo/one_oven.stet](demo/one_oven.stet) is a whole example.
 
 ## How sure it is
 

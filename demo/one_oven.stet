@@ -1,9 +1,6 @@
 // Calls the library to get one meat oven ready for a dairy brunch.
+import kosher_plan { Event, Kitchen, Lot, Need, PermittedUse, Procedure, Rules, Span, Supervisor }
 import time
-import /src/kitchen { Event, Kitchen, Lot, Need, Supervisor }
-import /src/planner
-import /src/rules { PermittedUse, Procedure, Rules }
-import /src/span { Span }
 
 fn main() {
   start = time.parse("2027-01-10T08:00:00Z") else panic("that's a timestamp")
@@ -23,7 +20,7 @@ fn main() {
     needs: [Need { kind: "oven", food: :dairy, quantity: 2 }],
   }
 
-  plan = planner.make_plan(Kitchen {
+  plan = kosher_plan.make_plan(Kitchen {
     start,
     rules: Rules {
       uses: [PermittedUse { kinds: ["oven"], status: :dairy, foods: [:dairy] }],

@@ -47,30 +47,30 @@ pub Problem is Shown {
 pub fn Lot.is_owned(self) -> Bool { @source is :owned(_) }
 
 // When the lot's pieces can first go out.
-pub fn Lot.free_from(self) -> Moment {
+internal fn Lot.free_from(self) -> Moment {
   match @source {
     :owned(idle_since) => idle_since
     :rented(offered) => offered.start
   }
 }
 
-pub fn Lot.is_on_hand(self, span: Span) -> Bool {
+internal fn Lot.is_on_hand(self, span: Span) -> Bool {
   match @source {
     :owned(idle_since) => idle_since <= span.start
     :rented(offered) => offered.covers(span)
   }
 }
 
-pub fn Kitchen.need(self, id: NeedId) -> read Need { @events[id.event].needs[id.need] }
+internal fn Kitchen.need(self, id: NeedId) -> read Need { @events[id.event].needs[id.need] }
 
 // Whether a lot's pieces, while they have this status, may be used for a need.
-pub fn Kitchen.suits(self, lot: Size, status: Status, id: NeedId) -> Bool {
+internal fn Kitchen.suits(self, lot: Size, status: Status, id: NeedId) -> Bool {
   need = @need(id)
   need.kind == @lots[lot].kind and @rules.permits(need.kind, status, need.food)
 }
 
 // The positions of the events by priority. The one that's listed first wins a tie.
-pub fn Kitchen.serving_order(self) -> List<Size> {
+internal fn Kitchen.serving_order(self) -> List<Size> {
   claim result.size == @events.size and every index in result { index < @events.size }
   claim every index in 0..@events.size { result.has(index) }
   claim every later in 0..result.size {
@@ -83,7 +83,7 @@ pub fn Kitchen.serving_order(self) -> List<Size> {
 }
 
 // Work can run on from one of a supervisor's spans into the next, if there's no break between them.
-pub fn Kitchen.with_shifts_joined(take self) -> Kitchen {
+internal fn Kitchen.with_shifts_joined(take self) -> Kitchen {
   claim laws.is_same_kitchen(result, old self)
 
   for edit supervisor in @supervisors { supervisor.available = joined(supervisor.available) }
@@ -91,7 +91,7 @@ pub fn Kitchen.with_shifts_joined(take self) -> Kitchen {
 }
 
 // A supervisor or a lot that was listed twice could be in two places at once.
-pub fn Kitchen.validate(self) {
+internal fn Kitchen.validate(self) {
   claim succeeds == laws.is_valid(self)
   claim if succeeds {
     laws.are_distinct(@supervisors.map(supervisor => supervisor.name))

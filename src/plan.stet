@@ -37,7 +37,7 @@ pub data Shortage { event: Text, kind: Text, food: Food, quantity: Quantity }
 
 pub fn Selection.count(self) -> Int { @numbers.sum(range => range.count()) }
 
-pub fn Plan.of(schedule: Schedule) -> Plan {
+internal fn Plan.of(schedule: Schedule) -> Plan {
   proved require laws.are_distinct(schedule.kitchen.events.map(event => event.name))
   claim showing.shows(schedule, result)
 

@@ -1,0 +1,58 @@
+// Shares a kosher caterer's equipment among events. This is all that other projects can import.
+//
+// Pass a Kitchen to make_plan, and read the Plan. demo/one_oven.stet is a whole example.
+pub module
+
+import zone { Zone }
+import ./src/calendar
+import ./src/kitchen
+import ./src/pieces
+import ./src/plan
+import ./src/planner
+import ./src/rules
+import ./src/span
+
+// What a plan is made from.
+pub type Kitchen = kitchen.Kitchen
+pub type Supervisor = kitchen.Supervisor
+pub type Lot = kitchen.Lot
+pub type Source = kitchen.Source
+pub type Event = kitchen.Event
+pub type Need = kitchen.Need
+pub type Problem = kitchen.Problem
+pub type Span = span.Span
+
+// The supervisor's rules.
+pub type Rules = rules.Rules
+pub type PermittedUse = rules.PermittedUse
+pub type Procedure = rules.Procedure
+pub type Status = rules.Status
+pub type Food = rules.Food
+pub type Quantity = rules.Quantity
+pub type Wait = rules.Wait
+pub type WorkTime = rules.WorkTime
+pub type DayOff = calendar.DayOff
+pub type Day = calendar.Day
+pub type Weekday = calendar.Weekday
+
+// What comes back.
+pub type Plan = plan.Plan
+pub type EquipmentList = plan.EquipmentList
+pub type Item = plan.Item
+pub type Task = plan.Task
+pub type Selection = plan.Selection
+pub type Pieces = pieces.Pieces
+pub type Shortage = plan.Shortage
+
+// Fails if the kitchen isn't valid. A shortage is part of the plan.
+pub fn make_plan(kitchen: Kitchen) -> Plan fails Problem {
+  claim same as planner.make_plan  // So all that's proved there holds here.
+
+  planner.make_plan(kitchen)
+}
+
+// The times of no work from start to end, for a kitchen's rules. It's none if they touch the first
+// or the last day that a Date can hold.
+pub fn no_work(local: Zone, days_off: [DayOff], start: Moment, end: Moment) -> List<Span>? {
+  calendar.no_work(local, days_off, start, end)
+}
