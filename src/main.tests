@@ -62,6 +62,12 @@ test "a name can't start a line of its own" {
     .contains("\nforged")
 }
 
+test "the invisible marks that come with pasted Hebrew are left out, wherever a name is printed" {
+  name = each("wedding", "china", "Levi", "Burn out", "dish set")
+  mark = each(`\u200f`, `\u200e`)
+  expect printed(week.replace(name, "חתונה{mark}")) == printed(week.replace(name, "חתונה"))
+}
+
 test "damaged input is planned or refused, and never panics" (position: u16, new_byte: u8?) {
   var input = copy week.bytes
   index = Int(position) % input.size
