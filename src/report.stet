@@ -1,5 +1,4 @@
 // Writes a plan for the kitchen's staff to read.
-import printf
 import unicode
 import zone { Zone }
 import ./calendar
@@ -62,8 +61,9 @@ fn clock_text(moment: Moment, local: Zone) -> Text {
   local.format(if earlier == later { "%H:%M" } else { "%H:%M %z" }, moment)
 }
 
-// Names come from the input, and mustn't be able to add a line of their own.
-fn line(content: Str) -> Text { printf.replace_control_chars(content) + "\n" }
+// Names come from the input, and mustn't be able to add a line of their own. A table of one cell
+// cleans them just as the rows below a heading are cleaned.
+fn line(content: Text) -> Text { unicode.format_table([[content]], []) }
 
 fn indented_table(rows: [List<Text>]) -> Text {
   unicode.format_table(rows, [:right]).lines().map(content => "  {content}\n").join("")
