@@ -1,0 +1,46 @@
+#!/usr/bin/env python3
+"""Has $PROGRAM convert thousands of plates one at a time, which should take it seconds."""
+import json
+import os
+import subprocess
+
+PLATES = 6000
+TIME_LIMIT = 40  # in seconds, and many times what's needed
+
+
+def days(first, last):
+    return {"from": f"2027-01-{first:02} 00:00", "until": f"2027-01-{last:02} 00:00"}
+
+
+def procedure(old, new):
+    return {"name": "Immerse", "kinds": ["plate"], "from": old, "to": new, "work": "1m"}
+
+
+def event(day, food):
+    needs = [{"kind": "plate", "food": food, "quantity": PLATES}]
+    return {"name": f"Day {day}", "priority": 1, "needs": needs, **days(day, day + 1)}
+
+
+def count_tasks(procedures, shifts, events):
+    uses = [{"kinds": ["plate"], "status": food, "foods": [food]} for food in ["meat", "dairy"]]
+    kitchen = {
+        "time_zone": "UTC",
+        "start": "2027-01-01 00:00",
+        "rules": {"uses": uses, "procedures": procedures, "no_work": []},
+        "supervisors": [{"name": "Levi", "available": shifts}],
+        "owned": [{"name": "China", "kind": "plate", "status": "meat", "quantity": PLATES}],
+        "events": events,
+    }
+    run = subprocess.run(
+        [os.environ["PROGRAM"]],
+        input=json.dumps(kitchen),
+        capture_output=True,
+        text=True,
+        timeout=TIME_LIMIT,
+        check=True,
+    )
+    return run.stdout.count("Immerse")
+
+
+DIRECT = [procedure("meat", "dairy")]
+assert count_tasks(DIRECT, [days(1, 30)], [event(20, "dairy")]) == PLATES
