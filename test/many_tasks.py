@@ -44,3 +44,10 @@ def count_tasks(procedures, shifts, events):
 
 DIRECT = [procedure("meat", "dairy")]
 assert count_tasks(DIRECT, [days(1, 30)], [event(20, "dairy")]) == PLATES
+
+# Nor may it be slow to look past full shifts, to chain procedures, or to move every task.
+SHIFTS = [days(day, day + 1) for day in range(1, 30, 2)]
+CHAIN = [procedure("meat", "neutral"), procedure("neutral", "dairy")]
+assert count_tasks(DIRECT, SHIFTS, [event(20, "dairy")]) == PLATES
+assert count_tasks(CHAIN, [days(1, 30)], [event(20, "dairy")]) == 2 * PLATES
+assert count_tasks(DIRECT, [days(1, 30)], [event(20, "dairy"), event(10, "dairy")]) == PLATES
