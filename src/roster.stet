@@ -217,40 +217,54 @@ fn Roster.latest_in_shift(
   }
 
   work = kitchen.rules.procedures[procedure].work
+  if shift.end - shift.start < work { return none }
+  obstacles = @obstacles(kitchen, supervisor, shift).sorted_by(span => span.end)
   var end = shift.end
-  while end - shift.start >= work {
-    session = Session { procedure, supervisor, span: Span { start: end - work, end } }
-    obstacle = @obstacle(kitchen, session) else return session
-    end = obstacle.start
+  for at, obstacle in reverse obstacles {
+    invariant end <= shift.end and every passed in obstacles[at..] { end <= passed.start }
+    invariant every other: Session {
+      if other.supervisor == supervisor
+          and shift.covers(other.span)
+          and other.span.end - other.span.start == work
+          and @is_clear(kitchen, other) {
+        other.span.end <= end
+      }
+    }
+
+    if end - obstacle.end >= work { break }
+    end = min(end, obstacle.start)
   }
 
-  none
+  if end - shift.start < work { return none }
+  Session { procedure, supervisor, span: Span { start: end - work, end } }
 }
 
-// A time of no work, or other work of the same supervisor, that's in the way of a new session.
-fn Roster.obstacle(self, kitchen: Kitchen, session: Session) -> Span? {
-  claim if result is none { @is_clear(kitchen, session) }
-  claim if result is some(span) {
-    not laws.are_apart(span, session.span) and every other: Session {
-      if other.supervisor == session.supervisor and @is_clear(kitchen, other) {
-        laws.are_apart(span, other.span)
-      }
+// The times of no work, and a supervisor's other work, that overlap a shift.
+fn Roster.obstacles(self, kitchen: Kitchen, supervisor: Size, shift: Span) -> List<Span> {
+  claim every closed in kitchen.rules.no_work {
+    laws.are_apart(closed, shift) or result.has(closed)
+  }
+
+  claim every other: Session {
+    if @load(other) > 0 and other.supervisor == supervisor {
+      laws.are_apart(other.span, shift) or result.has(other.span)
     }
   }
 
-  for closed in kitchen.rules.no_work {
-    if closed.overlaps(session.span) { return closed }
+  claim every span in result {
+    kitchen.rules.no_work.has(span) or any other: Session {
+      @load(other) > 0 and other.supervisor == supervisor and other.span == span
+    }
   }
 
+  var found = kitchen.rules.no_work.filter(closed => closed.overlaps(shift))
   for planned, _ in @loads {
-    if planned.clashes(session) { return planned.span }
+    if planned.span.overlaps(shift) and planned.supervisor == supervisor {
+      found.push(planned.span)
+    }
   }
 
-  none
-}
-
-fn Session.clashes(self, other: Session) -> Bool {
-  @supervisor == other.supervisor and @span.overlaps(other.span)
+  found
 }
 
 fn is_later(span: Span, rival: Session?) -> Bool {
