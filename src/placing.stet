@@ -93,6 +93,19 @@ pub fn converted(
   }
 }
 
+// The fewest procedures that `converted` could add, however much time the supervisors had.
+pub fn least_added(schedule: Schedule, index: Size, id: NeedId, status: Status) -> Int {
+  kitchen = schedule.kitchen
+  group = schedule.groups[index]
+  kind = kitchen.lots[group.lot].kind
+  position = group.position(kitchen.events[id.event].span.start)
+  before = group.idle_before(kitchen, position).status
+  after = group.bookings.get(position)?.status else status
+  routes.least_size(kitchen, kind, before, status)
+    + routes.least_size(kitchen, kind, status, after)
+    - group.route_to(position).size
+}
+
 // One piece of a group could be out for a span in this way.
 spec fn would_do(schedule: Schedule, group: Group, fit: Fit, span: Span) -> Bool {
   lot = schedule.kitchen.lots.get(group.lot) else return false

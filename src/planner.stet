@@ -7,7 +7,7 @@ import ./plan { Plan }
 import ./reshuffling
 import ./rules { Quantity, Status }
 import ./safety
-import ./schedule { Schedule }
+import ./schedule { Placement, Schedule }
 import ./sharing { Demand, Supply }
 import ./showing
 import ./timeline { Fit }
@@ -240,9 +240,6 @@ fn book_share(edit schedule: Schedule, supply: Supply, need: NeedId, count: Quan
   }
 }
 
-// A status that a group could be given, and how many more procedures its pieces would go through.
-data Conversion { group: Size, status: Status, added_procedures: Int }
-
 // Converts the pieces that add the fewest procedures, until no more than `leaving` are missing. It
 // stops early if that frees time that another piece may have a better use for. Returns whether it
 // booked any.
@@ -252,51 +249,70 @@ fn book_converted(edit schedule: Schedule, need: NeedId, leaving: Size) -> Bool 
   claim if not result and leaving == 0 { schedule.has_done_all_for(need) }
 
   total = Quantity.of(schedule.missing(need) - leaving) else return false
-  var has_converted = false
-  for conversion in cheapest_conversions(schedule, need, total) {
-    loop {
+  first = cheapest_conversion(schedule, need, total) else return false
+  fewest = schedule.procedures_added(first)
+  var has_freed_time = schedule.frees_time(first)
+  schedule.book(first)
+
+  // Until time is freed, nothing can become cheaper than that one was.
+  for group in schedule.groups_of(schedule.kitchen.need(need).kind) {
+    invariant schedule.has_rentals_of(old schedule)
+    invariant schedule.differs_only_for(need.event, old schedule)
+
+    for status in Status.all {
       invariant schedule.has_rentals_of(old schedule)
       invariant schedule.differs_only_for(need.event, old schedule)
 
-      wanted = Quantity.of(schedule.missing(need) - leaving) else return has_converted
-      batch =
-        placing.converted(schedule, conversion.group, need, conversion.status, wanted) else break
+      loop {
+        invariant schedule.has_rentals_of(old schedule)
+        invariant schedule.differs_only_for(need.event, old schedule)
 
-      // The batches before this one may have used up the time for the short way.
-      if schedule.procedures_added(batch) > conversion.added_procedures { break }
-      frees_time = schedule.frees_time(batch)
-      schedule.book(batch)
-      if frees_time { return true }
-      has_converted = true
+        if has_freed_time { return true }
+        wanted = Quantity.of(schedule.missing(need) - leaving) else return true
+        batch = placing.converted(schedule, group, need, status, wanted) else break
+        if schedule.procedures_added(batch) > fewest { break }
+        has_freed_time = schedule.frees_time(batch)
+        schedule.book(batch)
+      }
     }
   }
 
-  has_converted
+  true
 }
 
-// Of the conversions that could serve a need, those that add the fewest procedures.
-fn cheapest_conversions(schedule: Schedule, need: NeedId, wanted: Quantity) -> List<Conversion> {
-  claim if result.is_empty() { schedule.has_no_spare_for(need) }
-  claim every option in result {
-    placing.converted(schedule, option.group, need, option.status, wanted) is some(batch)
-      and schedule.procedures_added(batch) == option.added_procedures
-  }
+// Of the conversions that could serve a need, the first that adds the fewest procedures.
+fn cheapest_conversion(schedule: Schedule, need: NeedId, wanted: Quantity) -> Placement? {
+  claim if result is none { schedule.has_no_spare_for(need) }
+  claim if result is some(batch) { is_conversion_for(schedule, batch, need) }
 
-  var found = List<Conversion>()
+  var best: Placement? = none
+  var fewest = Int.max_value()
   groups = schedule.groups_of(schedule.kitchen.need(need).kind)
   for at, group in groups {
-    invariant if found.is_empty() {
+    invariant if best is some(found) { is_conversion_for(schedule, found, need) }
+    invariant if best is none {
       every tried in groups[..at] {
         every fit: Fit { not schedule.could_spare(tried, need, fit) }
       }
     }
 
     for status in Status.all {
+      // Looking for a supervisor is slow, so it's skipped for a piece that couldn't do better.
+      if best is not none and placing.least_added(schedule, group, need, status) >= fewest {
+        continue
+      }
+
       batch = placing.converted(schedule, group, need, status, wanted) else continue
-      found.push(Conversion { group, status, added_procedures: schedule.procedures_added(batch) })
+      if best is none or schedule.procedures_added(batch) < fewest {
+        fewest = schedule.procedures_added(batch)
+        best = batch
+      }
     }
   }
 
-  cheapest = found.min_by(conversion => conversion.added_procedures) else return []
-  found.filter(conversion => conversion.added_procedures == cheapest.added_procedures)
+  best
+}
+
+spec fn is_conversion_for(schedule: Schedule, batch: Placement, need: NeedId) -> Bool {
+  schedule.allows(batch) and batch.need == need and schedule.are_ours([batch.group])
 }

@@ -1,5 +1,6 @@
 import ./kitchen { Lot, Need, Supervisor }
 import ./plan { Selection }
+import ./random_kitchens { random_kitchen, understaffed_kitchen }
 import ./rules { Procedure }
 import ./samples { burn_out, event, hour, hours, kitchen_with, ovens, owned, permit, rented }
 
@@ -280,4 +281,62 @@ test "the rest of a lot takes no detour while another lot needs just one procedu
   var kitchen = kitchen_with([owned("M", :meat, 2), owned("N", :neutral, 3)], [katz], procedures)
   kitchen.supervisors[0].available = [hours(30, 33)]
   expect outcome(kitchen) == ["Katz: M1 N1-3"]
+}
+
+// Looks at every conversion afresh after each booking, where the planner skips all that it can.
+fn convert_slowly(edit schedule: Schedule, goals: [Goal]) {
+  while goals.filter_map(goal => cheapest_of_all(schedule, goal)).first() is some(batch) {
+    schedule.book(batch)
+  }
+}
+
+fn cheapest_of_all(schedule: Schedule, goal: Goal) -> Placement? {
+  wanted = try Quantity.of(schedule.missing(goal.need) - goal.leaving)
+  var batches = List<Placement>()
+  for group in schedule.groups_of(schedule.kitchen.need(goal.need).kind) {
+    for status in Status.all {
+      batches.push(placing.converted(schedule, group, goal.need, status, wanted) else continue)
+    }
+  }
+
+  batches.min_by(batch => {
+    planned = schedule.groups[batch.group].route_to(batch.fit.position)
+    (batch.fit.route_in + batch.fit.route_out).size - planned.size
+  })
+}
+
+test "each conversion is the one that a fresh look at all of them would choose" {
+  set_time_limit(120s)
+  is_understaffed = each(false, true)
+  for seed in 0..5000 {
+    kitchen = if is_understaffed {
+      understaffed_kitchen(u64(seed))
+    } else {
+      random_kitchen(u64(seed))
+    }
+
+    var schedule = Schedule.new(kitchen.with_shifts_joined())
+    for turn in kitchen.serving_order() {
+      goals = List.filled_by(kitchen.events[turn].needs.size, need => Goal {
+        need: NeedId { event: turn, need },
+        leaving: 0,
+      })
+
+      var expected = copy schedule
+      convert_slowly(edit expected, goals)
+      convert_for(edit schedule, turn, goals)
+      expect schedule.groups == expected.groups
+    }
+  }
+}
+
+test "moving a piece frees time if its task was full, or has at most one piece left" {
+  (count, batch, frees_time) = each((1, 5, true), (2, 5, true), (3, 5, false), (3, 3, true))
+  katz = event("Katz", 1, hours(100, 110), [ovens(:dairy, count)])
+  roth = event("Roth", 2, hours(50, 60), [ovens(:dairy)])
+  procedures = [burn_out(:meat, :dairy, batch)]
+  var schedule = Schedule.new(kitchen_with([owned("M", :meat, count)], [katz, roth], procedures))
+  serve(edit schedule, 0)
+  moved = cheapest_conversion(schedule, NeedId { event: 1, need: 0 }, 1) else panic("there's time")
+  expect schedule.frees_time(moved) == frees_time
 }

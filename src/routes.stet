@@ -144,6 +144,15 @@ pub fn find(
   none
 }
 
+// No route between two statuses has fewer sessions than this.
+pub fn least_size(kitchen: Kitchen, kind: Text, from: Status, to: Status) -> Size {
+  if from == to { return 0 }
+  is_direct = kitchen.rules.procedures.any(
+    procedure => procedure.from == from and procedure.to == to and procedure.kinds.has(kind)
+  )
+  if is_direct { 1 } else { 2 }
+}
+
 // Sessions that would each make the change alone. Those that are planned already come first, since
 // they cost no more of a supervisor's time.
 fn choices(
