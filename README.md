@@ -25,6 +25,8 @@ That plans [demo/week.json](demo/week.json) and prints [demo/week.txt](demo/week
 
 A status or a food is `meat`, `dairy` or `neutral`. A kind is any name, spelled the same way everywhere. A time is `2027-01-12 18:30`, and a length of time is `24h` or `1h30m`.
 
+A day off can't run past its own midnight. If the Sabbath ends at 00:30 on Sunday, give Saturday an `until` of `23:59`, and add a Sunday with a `from_eve` of `23:59` and an `until` of `00:30`.
+
 ## The library
 
 In your own project, run `stet add DIR caterer/kosher_plan`, where DIR is this folder, and write `import caterer/kosher_plan`. Pass a `Kitchen` to `make_plan`, and read the `Plan`. `no_work` turns days off into spans of time. [kosher_plan.stet](kosher_plan.stet) lists the types, and [demo/one_oven.stet](demo/one_oven.stet) is a whole example.
@@ -40,7 +42,7 @@ In your own project, run `stet add DIR caterer/kosher_plan`, where DIR is this f
 - Each event has one list. For each kind and food, what's on it and what's reported short add up to just what the event asked for.
 - Events are served by priority. Serving one never changes how many owned pieces, or how many rentals, another has.
 - An event only rents or goes short if, at its turn, no owned piece could have been added, as it was or through any procedures at any times. This takes the other bookings and the other pieces' tasks as they stood, and doesn't say that no better arrangement exists.
-- A kitchen is refused only for a repeated name or an event before the start, and always for those.
+- A kitchen is refused only if two supervisors, lots or events share a name, or an event is before the start, and always for those.
 
 The proofs begin at the `Kitchen` and end at the `Plan`. They cover calls that return, and don't say that the planner finishes or never panics. The claims are on `make_plan` (src/planner.stet) and `Schedule` (src/schedule.stet), in terms that src/laws.stet, src/showing.stet, src/safety.stet and src/guarantees.stet define.
 
@@ -51,10 +53,11 @@ The proofs begin at the `Kitchen` and end at the `Plan`. They cover calls that r
 - Printing. Random plans are read back from their pages, and test/year.py replays the page for a year of 1,000 events a piece at a time.
 - That owned pieces are used as they are before any is converted, and that no rental is overlooked. A brute-force search tries every piece for every event of 5,000 random kitchens.
 - That an event of lower priority has no say in how much the others are given at their turns.
-- The choice among pieces, procedures and times that would all do, and trading bookings to free a piece.
+- That conversions go first to what can't be rented, and that each adds the fewest procedures.
+- The other choices among pieces, procedures and times, trading bookings to free a piece, and that a task can run on across a supervisor's spans that touch.
 
 An independent audit also replays 5,000 random plans a piece at a time.
 
-The planner doesn't try every arrangement. It moves a piece's own conversions, and trades bookings between like pieces, but it won't move another piece's task to free a supervisor. So a tight week may show a rental or a shortage that a person could plan away.
+The planner doesn't try every arrangement. It moves a piece's own conversions, and trades bookings between like pieces so that one can go out as it is, but it won't move another piece's task to free a supervisor. So a tight week may show a rental or a shortage that a person could plan away. NOTES.md has examples.
 
-A week takes milliseconds, and an overbooked year of 1,000 events about ten seconds.
+A usual week takes milliseconds, 6,000 tasks for one event a few seconds, and an overbooked year of 1,000 events about fifteen.
