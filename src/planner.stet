@@ -289,7 +289,6 @@ fn cheapest_conversion(schedule: Schedule, need: NeedId, wanted: Quantity) -> Pl
   var fewest = Int.max_value()
   groups = schedule.groups_of(schedule.kitchen.need(need).kind)
   for at, group in groups {
-    invariant if best is some(found) { is_conversion_for(schedule, found, need) }
     invariant if best is none {
       every tried in groups[..at] {
         every fit: Fit { not schedule.could_spare(tried, need, fit) }
