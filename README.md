@@ -16,7 +16,7 @@ That plans [demo/week.json](demo/week.json) and prints [demo/week.txt](demo/week
 | `time_zone` | A name such as `America/New_York` |
 | `start` | When the plan begins |
 | `rules.uses` | For some `kinds` in one `status`, the `foods` that they may serve |
-| `rules.procedures`? | `name`, `kinds`, the statuses `from` and `to`, time out of use (`wait_before`?), supervised time (`work`), time left alone (`wait_after`?), and the most pieces in a task (`batch`?, or 1) |
+| `rules.procedures`? | `name`, `kinds`, the statuses `from` and `to`, time out of use (`wait_before`?), supervised time (`work`), time left alone (`wait_after`?), and the most pieces in a task (`batch`?, or 1). List them in the supervisor's order of preference: a new task uses the first that fits |
 | `rules.no_work` | A `day` (a weekday or a date), when work stops on the day before (`from_eve`), and when it resumes on the day (`until`) |
 | `supervisors`? | `name`, and when they're `available`, as a list of `from` and `until` |
 | `owned`? | Lots of like pieces: `name`, `kind`, `status`, `quantity`, and when their last use ends (`idle_since`?, or `start`) |
@@ -26,6 +26,8 @@ That plans [demo/week.json](demo/week.json) and prints [demo/week.txt](demo/week
 A status or a food is `meat`, `dairy` or `neutral`. A kind is any name, spelled the same way everywhere. A time is `2027-01-12 18:30`, and a length of time is `24h` or `1h30m`.
 
 A day off can't run past its own midnight. If the Sabbath ends at 00:30 on Sunday, give Saturday an `until` of `23:59`, and add a Sunday with a `from_eve` of `23:59` and an `until` of `00:30`.
+
+**The next plan's input has to give each converted piece's new status.** A piece isn't converted back after its last event, and the plan doesn't list final statuses, so work them out from its tasks. If you reuse the old file, a converted oven is planned in its old status.
 
 ## The library
 
