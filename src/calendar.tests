@@ -1,3 +1,4 @@
+import random
 import tzdata
 
 fn at(text: Str) -> Moment { time.parse(text) else panic("that's a timestamp") }
@@ -34,6 +35,61 @@ test "a date comes once, and a clock change never shortens it" {
 test "the last Friday in the calendar is refused, and not left open" {
   period = between("9999-12-30T00:00:00Z", "9999-12-31T23:00:00Z")
   expect in_new_york("saturday", "16:00", "18:00", period) is none
+}
+
+// Their clocks change in the small hours, at midnight, just before it, and by half an hour.
+const zones: List<Text> = [
+  "Europe/Helsinki",
+  "Asia/Jerusalem",
+  "America/Santiago",
+  "America/Havana",
+  "America/Nuuk",
+  "Australia/Lord_Howe",
+]
+
+// Half of them are within two hours of midnight.
+fn some_time(edit rng: random.Rng) -> TimeOfDay {
+  half_hours = if rng.below(2) == 0 { rng.below(48) } else { rng.below(8) - 4 }
+  time.time_of_day(Moment.epoch() + 30m * half_hours)
+}
+
+// Whether the clock on the wall shows a time within a day off.
+fn shows_day_off(wall: LocalTime, date: Date, day_off: DayOff) -> Bool {
+  ends_at_night = day_off.until.hour < 12
+  match time.days_between(date, wall.date) {
+    -1 => wall.time >= day_off.from_eve
+    0 => ends_at_night or wall.time < day_off.until
+    1 => ends_at_night and wall.time < day_off.until
+    else => false
+  }
+}
+
+test "a day off lasts as long as the clocks show it, whenever the plan starts" {
+  local = tzdata.load(zones[each(0..zones.size)]) else panic("that's a zone")
+  for seed in 0..300 {
+    var rng = random.new(u64(seed))
+    change = local.next_change(at("2027-01-01T00:00:00Z") + 24h * rng.below(365))
+      else panic("its clocks change")
+    date = local.to_local(change + 24h * (rng.below(4) - 2)).date
+    day = if rng.below(2) == 0 { Day.once(date) } else { :weekly(Weekday.all[date.weekday() - 1]) }
+    day_off = DayOff { day, from_eve: some_time(edit rng), until: some_time(edit rng) }
+    end = change + 96h
+    whole = no_work(local, [day_off], change - 200h, end) else panic("it's within the calendar")
+
+    for half_hours in -144..144 {
+      moment = change + 30m * half_hours
+      is_closed = whole.any(span => span.has(moment))
+      if shows_day_off(local.to_local(moment), date, day_off) {
+        expect is_closed
+      } else if half_hours.abs() > 2 {
+        // Only the longer reading of a clock change can add to it.
+        expect not is_closed
+      }
+
+      rest = no_work(local, [day_off], moment, end) else panic("it's within the calendar")
+      expect rest.any(span => span.has(moment)) == is_closed
+    }
+  }
 }
 
 expect Day.read("shabbos") is none and Day.read("2027-02-30") is none

@@ -163,9 +163,10 @@ fn holiday_json(holiday: Holiday) -> Text {
 
 fn Holiday.includes(self, moment: Moment) -> Bool {
   weeks: List<Int> = if @is_weekly { [-2, -1, 0, 1] } else { [0] }
+  end_hour = if @until < 12 { 24 + @until } else { @until }
   weeks.any(weeks_later => {
     midnight = hour(24 * (@day + 7 * weeks_later)) - darwin_offset
-    midnight - 24h + 1h * @from_eve <= moment < midnight + 1h * @until
+    midnight - 24h + 1h * @from_eve <= moment < midnight + 1h * end_hour
   })
 }
 
