@@ -1,14 +1,14 @@
 # Notes
 
 ## Open questions
-- **Should a day off be able to end after midnight?** `until` is a time on the day itself, so a Saturday with `"until": "00:30"` ends early on Saturday, and work is planned for the rest of that day with no warning. README.md says how to write it. The alternative is to refuse an `until` before noon, or to read it as the next day.
+None.
 
 ## Rules that must always hold
 1. A piece only serves food that the supervisor permits for the status that it has at the time.
 2. Only the supervisor's listed procedures change a status, and no waiting time is cut short.
 3. We never have more pieces out at once than we own or have rented.
 4. Every conversion has a supervisor who is available, and busy with nothing else, for all of its work.
-5. No conversion work is done on a day of no work.
+5. No conversion work is done on a day of no work, right up to its end, even when that's after midnight.
 6. An event never loses equipment to an event of lower priority.
 7. An event gets our own equipment as it is before any is converted, and converted before any is rented. Whatever it still lacks is reported.
 

@@ -17,7 +17,7 @@ That plans [demo/week.json](demo/week.json) and prints [demo/week.txt](demo/week
 | `start` | When the plan begins |
 | `rules.uses` | For some `kinds` in one `status`, the `foods` that they may serve |
 | `rules.procedures`? | `name`, `kinds`, the statuses `from` and `to`, time out of use (`wait_before`?), supervised time (`work`), time left alone (`wait_after`?), and the most pieces in a task (`batch`?, or 1). List them in the supervisor's order of preference: a new task uses the first that fits |
-| `rules.no_work` | A `day` (a weekday or a date), when work stops on the day before (`from_eve`), and when it resumes on the day (`until`) |
+| `rules.no_work` | A `day` (a weekday or a date), when work stops on the day before (`from_eve`), and when it resumes (`until`, see below) |
 | `supervisors`? | `name`, and when they're `available`, as a list of `from` and `until` |
 | `owned`? | Lots of like pieces: `name`, `kind`, `status`, `quantity`, and when their last use ends (`idle_since`?, or `start`) |
 | `rentals`? | Lots on offer: `name`, `kind`, `status`, `quantity`, `from` and `until` |
@@ -25,7 +25,7 @@ That plans [demo/week.json](demo/week.json) and prints [demo/week.txt](demo/week
 
 A status or a food is `meat`, `dairy` or `neutral`. A kind is any name, spelled the same way everywhere. A time is `2027-01-12 18:30`, and a length of time is `24h` or `1h30m`.
 
-A day off can't run past its own midnight. If the Sabbath ends at 00:30 on Sunday, give Saturday an `until` of `23:59`, and add a Sunday with a `from_eve` of `23:59` and an `until` of `00:30`.
+A day off's `until` that's before 12:00 falls on the next date. So `00:00` is the midnight that ends the day, and a Saturday until `00:30` ends on Sunday at 00:30. From 12:00 on, it's on the day itself. A day off therefore can't end on its own morning: for a shorter break, leave that time out of the supervisors' hours.
 
 **The next plan's input has to give each converted piece's new status.** A piece isn't converted back after its last event, and the plan doesn't list final statuses, so work them out from its tasks. If you reuse the old file, a converted oven is planned in its old status.
 
@@ -51,7 +51,7 @@ The proofs begin at the `Kitchen` and end at the `Plan`. They cover calls that r
 **Checked on every call:** a booking that would give an event more than it asked for stops the planner with a panic.
 
 **Only tested:**
-- Reading the file, and turning days off into times. Random kitchens are written as JSON and read back.
+- Reading the file, and turning days off into times. Random kitchens are written as JSON and read back, and random days off are held to the clocks of six time zones as they change.
 - Printing. Random plans are read back from their pages, and test/year.py replays the page for a year of 1,000 events a piece at a time.
 - That owned pieces are used as they are before any is converted, and that no rental is overlooked. A brute-force search tries every piece for every event of 5,000 random kitchens.
 - That an event of lower priority has no say in how much the others are given at their turns.

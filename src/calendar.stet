@@ -9,6 +9,7 @@ pub type Weekday = monday | tuesday | wednesday | thursday | friday | saturday |
 pub type Day = weekly(Weekday) | once(Date)
 
 // A day off begins on the day before. The supervisor gives both times, and no sunset is worked out.
+// An `until` before 12:00 falls on the next date, so 00:00 is the midnight that ends the day.
 pub data DayOff { day: Day, from_eve: TimeOfDay, until: TimeOfDay }
 
 pub Day is Shown {
@@ -32,15 +33,19 @@ pub Day is FromText {
 // Every time of no work from start to end, and perhaps some just outside. It's none if they touch
 // the first or the last day that a Date can hold.
 pub fn no_work(local: Zone, days_off: [DayOff], start: Moment, end: Moment) -> List<Span>? {
-  first_eve = try local.to_local(start).date.plus_days(-1)
+  // Yesterday's day off may not be over yet, and tomorrow's may have begun.
+  first = try local.to_local(start).date.plus_days(-1)
+  last = try local.to_local(end).date.plus_days(1)
   var spans = List<Span>()
-  for eve in first_eve.through(local.to_local(end).date) {
-    date = try eve.plus_days(1)
+  for date in first.through(last) {
     for day_off in days_off.filter(day_off => day_off.day.falls_on(date)) {
-      // If a clock change leaves a time in doubt, work stops at the earlier and resumes at the
-      // later.
+      // If a clock change leaves a time in doubt, work resumes at the later and stops at the
+      // earlier.
+      end_date = if day_off.until.hour < 12 { try date.plus_days(1) } else { date }
+      (_, resumes) = readings(local, LocalTime { date: end_date, time: day_off.until })
+      if resumes <= start { continue }
+      eve = try date.plus_days(-1)
       (stops, _) = readings(local, LocalTime { date: eve, time: day_off.from_eve })
-      (_, resumes) = readings(local, LocalTime { date, time: day_off.until })
       if Span.between(stops, resumes) is some(span) { spans.push(span) }
     }
   }

@@ -26,8 +26,8 @@ test "a period that starts late in one Sabbath and ends early in the next has bo
 
 test "a date comes once, and a clock change never shortens it" {
   year = between("2027-01-01T00:00:00Z", "2028-01-01T00:00:00Z")
-  expect in_new_york("2027-11-07", "17:00", "01:30", year)
-    == [between("2027-11-06T17:00:00-04:00", "2027-11-07T01:30:00-05:00")]
+  expect in_new_york("2027-11-06", "17:00", "01:30", year)
+    == [between("2027-11-05T17:00:00-04:00", "2027-11-07T01:30:00-05:00")]
   expect in_new_york("2027-03-15", "02:30", "20:00", year)
     == [between("2027-03-14T01:30:00-05:00", "2027-03-15T20:00:00-04:00")]
 }
@@ -35,6 +35,15 @@ test "a date comes once, and a clock change never shortens it" {
 test "the last Friday in the calendar is refused, and not left open" {
   period = between("9999-12-30T00:00:00Z", "9999-12-31T23:00:00Z")
   expect in_new_york("saturday", "16:00", "18:00", period) is none
+}
+
+test "a day off that crosses an edge of the calendar is refused, unless it's over by the start" {
+  thursday = between("9999-12-30T12:00:00Z", "9999-12-30T23:00:00Z")
+  expect in_new_york("friday", "16:00", "00:30", thursday) is none
+
+  sunday = between("0000-01-02T12:00:00Z", "0000-01-02T23:00:00Z")
+  expect in_new_york("saturday", "16:00", "11:00", sunday) is none
+  expect in_new_york("saturday", "16:00", "18:00", sunday) == []
 }
 
 // Their clocks change in the small hours, at midnight, just before it, and by half an hour.
