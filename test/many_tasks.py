@@ -12,16 +12,16 @@ def days(first, last):
     return {"from": f"2027-01-{first:02} 00:00", "until": f"2027-01-{last:02} 00:00"}
 
 
-def procedure(old, new):
-    return {"name": "Immerse", "kinds": ["plate"], "from": old, "to": new, "work": "1m"}
+def procedure(old, new, **times):
+    return {"name": "Immerse", "kinds": ["plate"], "from": old, "to": new, "work": "1m", **times}
 
 
-def event(day, food):
-    needs = [{"kind": "plate", "food": food, "quantity": PLATES}]
+def event(day, food, plates=PLATES):
+    needs = [{"kind": "plate", "food": food, "quantity": plates}]
     return {"name": f"Day {day}", "priority": 1, "needs": needs, **days(day, day + 1)}
 
 
-def count_tasks(procedures, shifts, events):
+def plan(procedures, shifts, events):
     uses = [{"kinds": ["plate"], "status": food, "foods": [food]} for food in ["meat", "dairy"]]
     kitchen = {
         "time_zone": "UTC",
@@ -39,7 +39,11 @@ def count_tasks(procedures, shifts, events):
         timeout=TIME_LIMIT,
         check=True,
     )
-    return run.stdout.count("Immerse")
+    return run.stdout
+
+
+def count_tasks(procedures, shifts, events):
+    return plan(procedures, shifts, events).count("Immerse")
 
 
 DIRECT = [procedure("meat", "dairy")]
@@ -51,3 +55,10 @@ CHAIN = [procedure("meat", "neutral"), procedure("neutral", "dairy")]
 assert count_tasks(DIRECT, SHIFTS, [event(20, "dairy")]) == PLATES
 assert count_tasks(CHAIN, [days(1, 30)], [event(20, "dairy")]) == 2 * PLATES
 assert count_tasks(DIRECT, [days(1, 30)], [event(20, "dairy"), event(10, "dairy")]) == PLATES
+
+# A shorter way that can't be used changes neither the plan nor how soon it comes.
+MOVED = [event(20, "dairy", 2000), event(10, "dairy", 2000)]
+usual = plan(CHAIN, [days(1, 30)], MOVED)
+assert usual.count("Immerse") == 2 * 2000
+for times in [{"wait_before": "8760h"}, {"work": "720h"}]:
+    assert plan(CHAIN + [procedure("meat", "dairy", **times)], [days(1, 30)], MOVED) == usual
