@@ -2,6 +2,7 @@
 // possible, so that no event loses what it was given.
 import ./kitchen { NeedId }
 import ./laws
+import ./roster { Roster, Session }
 import ./routes
 import ./rules { Quantity, Status }
 import ./schedule { Placement, Schedule }
@@ -93,17 +94,68 @@ pub fn converted(
   }
 }
 
-// The fewest procedures that `converted` could add, however much time the supervisors had.
-pub fn least_added(schedule: Schedule, index: Size, id: NeedId, status: Status) -> Int {
+// The way from pieces' last use to the status that they need for their next.
+data Leg { idle: Idle, to: Status, deadline: Moment }
+
+// Which legs one session could cover. Thousands of groups can have the same legs, so the answers
+// are kept. They only hold for one kind of equipment, and until the schedule changes.
+pub type DirectLegs { known: Map<(Leg, Bool), Bool> }
+
+pub fn DirectLegs.new() -> DirectLegs { DirectLegs { known: Map() } }
+
+// True if one session could cover a leg, once the pieces have left those that are `planned`. If
+// that frees time within the leg, it supposes that the supervisors have no other work at all.
+fn DirectLegs.might_include(
+  edit self,
+  schedule: Schedule,
+  kind: Text,
+  leg: Leg,
+  planned: [Session],
+) -> Bool {
+  Leg { idle, to, deadline } = leg
+  frees_time = planned.any(own => idle.since < own.span.end and own.span.start < deadline)
+  @known.get_or_insert_by((leg, frees_time), () => {
+    roster = if frees_time { Roster.new() } else { schedule.roster }
+    routes.has_direct_route(schedule.kitchen, roster, kind, idle, to, deadline)
+  })
+}
+
+// If this is false, `converted` wouldn't find a way that adds fewer procedures than `fewest`.
+pub fn might_add_fewer(
+  schedule: Schedule,
+  index: Size,
+  id: NeedId,
+  status: Status,
+  fewest: Int,
+  edit direct: DirectLegs,
+) -> Bool {
   kitchen = schedule.kitchen
   group = schedule.groups[index]
   kind = kitchen.lots[group.lot].kind
-  position = group.position(kitchen.events[id.event].span.start)
-  before = group.idle_before(kitchen, position).status
-  after = group.bookings.get(position)?.status else status
-  routes.least_size(kitchen, kind, before, status)
-    + routes.least_size(kitchen, kind, status, after)
-    - group.route_to(position).size
+  span = kitchen.events[id.event].span
+  position = group.position(span.start)
+  there = Leg { idle: group.idle_before(kitchen, position), to: status, deadline: span.start }
+  back = Leg {
+    idle: Idle { status, since: span.end },
+    to: group.bookings.get(position)?.status else status,
+    deadline: group.bookings.get(position)?.span.start else span.end,
+  }
+
+  if there.idle.since > there.deadline or back.idle.since > back.deadline { return false }
+  planned = group.route_to(position)
+  sizes = [
+    routes.least_size(kitchen, kind, there.idle.status, status),
+    routes.least_size(kitchen, kind, status, back.to),
+  ]
+  var least = sizes.sum() - planned.size
+
+  // A direct procedure that's listed may have no time, and then it takes two.
+  for at, leg in [there, back] {
+    if least >= fewest { return false }
+    if sizes[at] == 1 and not direct.might_include(schedule, kind, leg, planned) { least += 1 }
+  }
+
+  least < fewest
 }
 
 // One piece of a group could be out for a span in this way.

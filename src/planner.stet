@@ -1,6 +1,6 @@
 // The library's entry point, which decides who gets what.
 import ./guarantees
-import ./kitchen { Kitchen, NeedId }
+import ./kitchen { Kitchen, Need, NeedId }
 import ./laws
 import ./placing
 import ./plan { Plan }
@@ -287,7 +287,10 @@ fn cheapest_conversion(schedule: Schedule, need: NeedId, wanted: Quantity) -> Pl
 
   var best: Placement? = none
   var fewest = Int.max_value()
-  groups = schedule.groups_of(schedule.kitchen.need(need).kind)
+  var direct = placing.DirectLegs.new()
+  Need { kind, food, .. } = schedule.kitchen.need(need)
+  statuses = Status.all.filter(status => schedule.kitchen.rules.permits(kind, status, food))
+  groups = schedule.groups_of(kind)
   for at, group in groups {
     invariant if best is none {
       every tried in groups[..at] {
@@ -295,9 +298,10 @@ fn cheapest_conversion(schedule: Schedule, need: NeedId, wanted: Quantity) -> Pl
       }
     }
 
-    for status in Status.all {
+    for status in statuses {
       // Looking for a supervisor is slow, so it's skipped for a piece that couldn't do better.
-      if best is not none and placing.least_added(schedule, group, need, status) >= fewest {
+      if best is not none
+          and not placing.might_add_fewer(schedule, group, need, status, fewest, edit direct) {
         continue
       }
 
