@@ -177,3 +177,21 @@ test "a day off that's until 11:59 ends on the next date, and one until 12:00 on
   noon = Weekend { resumes: "12:00", shift: ("2027-06-19 10:00", "2027-06-19 14:00"), ovens: 2 }
   expect noon.task_times() == ["Sat 2027-06-19 12:00 to 14:00"]
 }
+
+test "a time that would be changed is refused, and quoted" with scenarios {
+  one_digit = Weekend { resumes: "23:00", shift: ("2027-06-17 08:00", "2027-06-17 16:3") }
+  too_late = Weekend {
+    zone: "America/New_York",
+    start: "9999-12-27 08:00",
+    resumes: "18:00",
+    shift: ("9999-12-27 08:00", "9999-12-27 16:00"),
+    brunch: ("9999-12-29 09:00", "9999-12-31 23:00"),
+  }
+
+  (weekend, written) = each((one_digit, "2027-06-17 16:3"), (too_late, "9999-12-31 23:00"))
+  with_tool(() => {
+    outcome = run_command("", input: weekend.json())
+    expect outcome.exit_code == 2 and outcome.stdout.is_empty()
+    expect outcome.stderr.contains("\"{written}\"")
+  })
+}
