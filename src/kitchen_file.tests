@@ -33,6 +33,35 @@ test "a time that the clocks skip or repeat needs an offset" {
   expect week_with(start, "2026-11-01 01:30 -0500").start == at("2026-11-01T06:30:00Z")
 }
 
+test "a time may lose any leading zero but that of its minutes, and means the same" {
+  // The start, and the times of a shift, a lot, a rental and an event.
+  (original, prefix) = each(
+    (`"2027-01-10 08:00"`, ""),
+    (`"2027-01-15 08:00"`, ""),
+    (`"quantity": 400`, `"quantity": 400, "idle_since": `),
+    (`"2027-01-11 08:00"`, ""),
+    (`"2027-01-12 12:00"`, ""),
+  )
+
+  minutes = each("03", "3")
+  offset = each("", " -0500", "-05:00", " -05")
+  written = "2027-{each("01", "1")}-{each("02", "2")} {each("04", "4")}:{minutes}{offset}"
+  if minutes.size == 2 {
+    expect week_with(original, prefix + json.quote(written))
+      == week_with(original, prefix + `"2027-01-02 04:03"`)
+  } else {
+    expect week_with(original, prefix + json.quote(written)) fails :not_a_time(written)
+  }
+}
+
+test "a shift or a rental can last to the end of 9999, even where that's 10000 in UTC" {
+  forever = at("9999-12-31T23:59:00Z") + 5h
+  expect week_with("2027-01-15 16:00", "9999-12-31 23:59").supervisors[0].available[0].end
+    == forever
+  expect week_with("2027-01-14 18:00", "9999-12-31 23:59").lots[4].source
+    == :rented(Span { start: at("2027-01-11T13:00:00Z"), end: forever })
+}
+
 test "a mistake in a time is refused" {
   expect week_with("America/New_York", "Chelm") fails :unknown_zone("Chelm")
   expect week_with("2027-01-13 10:00", "2027-01-13") fails :not_a_time("2027-01-13")

@@ -195,3 +195,27 @@ test "a time that would be changed is refused, and quoted" with scenarios {
     expect outcome.stderr.contains("\"{written}\"")
   })
 }
+
+test "an event's end is printed as it was written, or else it's past 9999 and is refused" {
+  (zone, hours_ahead) = each(("America/New_York", -5), ("UTC", 0), ("Asia/Tokyo", 9))
+  (offset, offset_hours) = each(("", hours_ahead), (" +0000", 0), (" -0800", -8), (" +1200", 12))
+  hour = each(0..24)
+  written = "9999-12-31 {hour}:30{offset}"
+  weekend = Weekend {
+    zone,
+    start: "9999-12-27 08:00",
+    shift: ("9999-12-27 08:00", "9999-12-27 16:00"),
+    brunch: ("9999-12-29 09:00", written),
+  }
+
+  utc_hour = hour - offset_hours
+  local_hour = utc_hour + hours_ahead
+  is_past_9999 = max(utc_hour, local_hour) >= 24
+  page = printed(weekend.json()) catch e {
+    expect is_past_9999 and "{e}".contains("\"{written}\"")
+    return
+  }
+
+  day = if local_hour < 0 { "Thu 9999-12-30" } else { "Fri 9999-12-31" }
+  expect page.contains(" to {day} {local_hour.floor_mod(24).zero_pad(2)}:30\n")
+}
