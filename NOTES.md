@@ -11,6 +11,7 @@ None.
 5. No conversion work is done on a day of no work, right up to its end, even when that's after midnight.
 6. An event never loses equipment to an event of lower priority.
 7. An event gets our own equipment as it is before any is converted, and converted before any is rented. Whatever it still lacks is reported.
+8. A time in the input is either planned as it was written or refused.
 
 ## Other rules
 - A neutral piece stays neutral whatever it serves.
@@ -34,4 +35,6 @@ None.
 - When two procedures are chained, both count `wait_before` from the piece's last use.
 - One supervisor sees a task through, with no handover. Their own spans count as one if they touch.
 - Waits are elapsed time, whatever the clocks do. A time that the clocks skip or repeat needs an offset, as in `2027-11-07 01:30 -0500`, except at the edge of a day off, which takes the longer reading.
+- A time's minutes need two digits. Its hour, day and month can have one, except in a day off.
+- An event is refused if it reaches outside the years 0 to 9999, locally or in UTC, since it couldn't be printed. A shift or a rental can last until `9999-12-31 23:59` in any zone.
 - Input is refused if it has an unknown field, an event that begins before `start`, a length of time that isn't whole minutes, a quantity outside 1 to 4,294,967,295, or two supervisors, lots or events whose names match, ignoring case.

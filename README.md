@@ -23,7 +23,7 @@ That plans [demo/week.json](demo/week.json) and prints [demo/week.txt](demo/week
 | `rentals`? | Lots on offer: `name`, `kind`, `status`, `quantity`, `from` and `until` |
 | `events` | `name`, `priority` (lowest first), when equipment leaves (`from`) and is back and clean (`until`), and `needs`, each a `kind`, a `food` and a `quantity` |
 
-A status or a food is `meat`, `dairy` or `neutral`. A kind is any name, spelled the same way everywhere. A time is `2027-01-12 18:30`, and a length of time is `24h` or `1h30m`.
+A status or a food is `meat`, `dairy` or `neutral`. A kind is any name, spelled the same way everywhere. A time is `2027-01-12 18:30`, with two digits for the minutes, and a length of time is `24h` or `1h30m`.
 
 A day off's `until` that's before 12:00 falls on the next date. So `00:00` is the midnight that ends the day, and a Saturday until `00:30` ends on Sunday at 00:30. From 12:00 on, it's on the day itself. A day off therefore can't end on its own morning: for a shorter break, leave that time out of the supervisors' hours.
 
@@ -52,6 +52,7 @@ The proofs begin at the `Kitchen` and end at the `Plan`. They cover calls that r
 
 **Only tested:**
 - Reading the file, and turning days off into times. Random kitchens are written as JSON and read back, and random days off are held to the clocks of six time zones as they change.
+- That a time is planned and printed as it was written, or else refused.
 - Printing. Random plans are read back from their pages, and test/year.py replays the page for a year of 1,000 events a piece at a time.
 - That owned pieces are used as they are before any is converted, and that no rental is overlooked. A brute-force search tries every piece for every event of 5,000 random kitchens.
 - That an event of lower priority has no say in how much the others are given at their turns.

@@ -62,6 +62,13 @@ pub fn readings(local: Zone, wall: LocalTime) -> (Moment, Moment) {
   }
 }
 
+// Whether a moment has a local time that means it. One outside the years 0 to 9999, locally or in
+// UTC, is only given the nearest that's inside them.
+pub fn can_show(local: Zone, moment: Moment) -> Bool {
+  (earlier, later) = readings(local, local.to_local(moment))
+  moment == earlier or moment == later
+}
+
 fn Day.falls_on(self, date: Date) -> Bool {
   match self {
     :weekly(weekday) => Int(weekday) + 1 == date.weekday()

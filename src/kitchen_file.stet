@@ -14,6 +14,7 @@ pub type Mistake =
   | unknown_zone(Text)
   | not_a_time(Text)
   | clocks_change(Text)
+  | cannot_be_shown(Text)
   | ends_too_soon(name: Text)
   | not_a_wait(Text)
   | not_a_work_time(Text)
@@ -26,6 +27,7 @@ pub Mistake is Shown {
       :not_a_time(text) => "\"{text}\" isn't a time, such as 2027-01-12 18:30"
       :clocks_change(text) =>
         "the clocks skip or repeat \"{text}\", so add an offset, such as -0500"
+      :cannot_be_shown(text) => "\"{text}\" is outside the years 0 to 9999, locally or in UTC"
       :ends_too_soon(name) => "\"{name}\" has an `until` that isn't later than its `from`"
       :not_a_wait(text) => "\"{text}\" isn't a wait in whole minutes, such as 0m or 24h"
       :not_a_work_time(text) => "\"{text}\" isn't a time for work in whole minutes, such as 1h30m"
@@ -131,8 +133,11 @@ fn RentalEntry.lot(self, local: Zone) -> Lot {
   Lot { name: @name, kind: @kind, status: @status, quantity: @quantity, source: :rented(offered) }
 }
 
+// An event's times are printed in the plan, where one that's off the calendar would be changed.
 fn EventEntry.event(self, local: Zone) -> Event {
   span = parse_span(local, @name, @from, @until)
+  if not calendar.can_show(local, span.start) { fail Mistake.cannot_be_shown(@from) }
+  if not calendar.can_show(local, span.end) { fail Mistake.cannot_be_shown(@until) }
   Event { name: @name, priority: @priority, span, needs: @needs }
 }
 
@@ -142,11 +147,18 @@ fn parse_span(local: Zone, name: Str, from: Str, until: Str) -> Span {
 }
 
 fn parse_moment(local: Zone, text: Str) -> Moment {
+  if not has_two_digit_minutes(text) { fail Mistake.not_a_time(text) }
   if zone.parse("%F %H:%M %z", text)?.moment() is some(moment) { return moment }
   parsed = zone.parse("%F %H:%M", text) else fail Mistake.not_a_time(text)
   (earlier, later) = calendar.readings(local, parsed.local_time())
   if earlier != later { fail Mistake.clocks_change(text) }
   earlier
+}
+
+// %M would read 16:3 as 16:03, though 16:30 is as likely to be meant.
+fn has_two_digit_minutes(text: Str) -> Bool {
+  (_, after_hour) = text.cut(':')
+  after_hour?.get(1) is some(second) and second.is_digit()
 }
 
 // A plan is printed to the minute, so it would show a wait with odd seconds as ending too soon.
