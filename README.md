@@ -63,4 +63,4 @@ An independent audit also replays 5,000 random plans a piece at a time.
 
 The planner doesn't try every arrangement. It moves a piece's own conversions, and trades bookings between like pieces so that one can go out as it is, but it won't move another piece's task to free a supervisor. So a tight week may show a rental or a shortage that a person could plan away. NOTES.md has examples.
 
-A usual week takes milliseconds, 6,000 tasks for one event a few seconds, and an overbooked year of 1,000 events about fifteen. Listing a procedure that can't be used adds little to that.
+A usual week takes milliseconds, 6,000 tasks for one event a few seconds, and an overbooked year of 1,000 events about fifteen. Listing a procedure that can't be used adds little to that. Moving thousands of tasks can still take minutes if a direct procedure would fit but for other tasks, and the pieces' own tasks are in the same stretch of time.
