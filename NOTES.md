@@ -12,6 +12,9 @@ None.
 6. An event never loses equipment to an event of lower priority.
 7. An event gets our own equipment as it is before any is converted, and converted before any is rented. Whatever it still lacks is reported.
 8. A time in the input is either planned as it was written or refused.
+9. A piece doesn't go out, and isn't worked on, before its `ready_at`. Every other rule holds for a piece that differs from its lot.
+10. What was carried out before `--as-of`, followed by any plan from the saved input, is as safe as one plan: no wrong status, no wait cut short, and no piece or supervisor in two places.
+11. Saving loses no piece, lengthens no wait, never replaces a file and never leaves part of one. Bad input prints no plan and writes nothing.
 
 ## Other rules
 - A neutral piece stays neutral whatever it serves.
@@ -37,4 +40,7 @@ None.
 - Waits are elapsed time, whatever the clocks do. A time that the clocks skip or repeat needs an offset, as in `2027-11-07 01:30 -0500`, except at the edge of a day off, which takes the longer reading.
 - A time's minutes need two digits. Its hour, day and month can have one, except in a day off.
 - An event is refused if it reaches outside the years 0 to 9999, locally or in UTC, since it couldn't be printed. A shift or a rental can last until `9999-12-31 23:59` in any zone.
+- A lot's `pieces` can be in any order. A plan depends on what they say of each piece, and not on how the numbers are divided among them.
+- An event or a task that begins before `--as-of` counts as carried out in full. One that begins at that very moment doesn't count.
+- A shift or a rental is over if it ends at `--as-of` or earlier.
 - Input is refused if it has an unknown field, an event that begins before `start`, a length of time that isn't whole minutes, a quantity outside 1 to 4,294,967,295, or two supervisors, lots or events whose names match, ignoring case.
