@@ -16,6 +16,7 @@ import ./src/span
 pub type Kitchen = kitchen.Kitchen
 pub type Supervisor = kitchen.Supervisor
 pub type Lot = kitchen.Lot
+pub type Difference = kitchen.Difference
 pub type Source = kitchen.Source
 pub type Event = kitchen.Event
 pub type Need = kitchen.Need

@@ -1,9 +1,9 @@
 // Replays plans for random kitchens a piece at a time, and holds them to the rules in NOTES.md. The
 // audit reads only the kitchen and the plan, and shares no logic with the planner.
-import ./kitchen { Kitchen, Lot }
+import ./kitchen { Difference, Kitchen, Lot }
 import ./plan { Plan, Selection, Task }
 import ./planner { make_plan }
-import ./random_kitchens { kinds, random_kitchen }
+import ./random_kitchens { kinds, mixed_kitchen, random_kitchen }
 import ./rules { Food, Procedure, Status }
 import ./span { Span }
 
@@ -28,6 +28,10 @@ pub fn is_permitted(kitchen: Kitchen, kind: Text, status: Status, food: Food) ->
   )
 }
 
+pub fn entry_for(lot: Lot, number: Int) -> Difference? {
+  lot.pieces.first_where(entry => entry.numbers.first <= number <= entry.numbers.last)
+}
+
 type Step = serve(Status, Food) | convert(Procedure)
 
 fn audit_piece(kitchen: Kitchen, planned: Plan, lot: Lot, number: Int) {
@@ -45,14 +49,15 @@ fn audit_piece(kitchen: Kitchen, planned: Plan, lot: Lot, number: Int) {
     }
   }
 
-  var status = lot.status
+  entry = entry_for(lot, number)
+  var status = entry?.status else lot.status
   var last_used = match lot.source {
-    :owned(since) => since
+    :owned(since) => entry?.idle_since else since
     :rented(offered) => offered.start
   }
 
-  var free_at = max(last_used, kitchen.start)
-  for (span, step) in steps.sorted_by(entry => entry.0.start) {
+  var free_at = max(max(last_used, kitchen.start), entry?.ready_at else kitchen.start)
+  for (span, step) in steps.sorted_by(timed => timed.0.start) {
     expect span.start >= free_at
     if lot.source is :rented(offered) { expect span.end <= offered.end and step is :serve(_, _) }
     match step {
@@ -127,9 +132,10 @@ fn audit_lists(kitchen: Kitchen, planned: Plan) {
 }
 
 test "every plan passes the audit" {
+  is_mixed = each(false, true)
   var task_count = 0
   for seed in 0..5000 {
-    kitchen = random_kitchen(u64(seed))
+    kitchen = if is_mixed { mixed_kitchen(u64(seed)) } else { random_kitchen(u64(seed)) }
     planned = make_plan(kitchen)
     audit_lists(kitchen, planned)
     audit_tasks(kitchen, planned)
@@ -145,7 +151,7 @@ test "every plan passes the audit" {
 }
 
 test "the event of lowest priority makes no difference to how much the others get" (seed: u64) {
-  kitchen = random_kitchen(seed)
+  kitchen = each(random_kitchen(seed), mixed_kitchen(seed))
   var others = kitchen.events.sorted_by(booked => booked.priority)
   _ = others.pop()
   with_it = make_plan(kitchen)

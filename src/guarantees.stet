@@ -3,7 +3,7 @@
 import ./kitchen { Kitchen, Lot, NeedId }
 import ./laws
 import ./schedule { Schedule }
-import ./timeline { Booking, Group }
+import ./timeline { Booking, Group, Idle }
 
 // At no moment do events hold more of a lot's pieces than it has.
 pub proof fn never_overbooked(schedule: Schedule, lot: Size, moment: Moment) {
@@ -12,7 +12,13 @@ pub proof fn never_overbooked(schedule: Schedule, lot: Size, moment: Moment) {
     <= schedule.kitchen.lots[lot].quantity
 
   prove every group in schedule.groups { events_at(group.bookings, moment) <= 1 } by {
-    one_event_at_a_time(schedule.kitchen, schedule.kitchen.lots[group.lot], group.bookings, moment)
+    one_event_at_a_time(
+      schedule.kitchen,
+      schedule.kitchen.lots[group.lot],
+      group.initial,
+      group.bookings,
+      moment,
+    )
   }
 }
 
@@ -23,7 +29,7 @@ pub proof fn no_change_without_a_supervisor(schedule: Schedule, index: Size, pos
 
   spec group = schedule.groups[index]
   spec booking = group.bookings[position]
-  spec before = laws.idle_before(schedule.kitchen.lots[group.lot], group.bookings, position)
+  spec before = laws.idle_before(group.initial, group.bookings, position)
 
   claim booking.status == before.status or not booking.route.is_empty()
   claim every session in booking.route {
@@ -82,14 +88,20 @@ spec fn events_at(bookings: [Booking], moment: Moment) -> Int {
   bookings.count(booking => booking.span.start <= moment < booking.span.end)
 }
 
-proof fn one_event_at_a_time(kitchen: Kitchen, lot: Lot, bookings: [Booking], moment: Moment) {
-  require laws.are_lawful(kitchen, lot, bookings)
+proof fn one_event_at_a_time(
+  kitchen: Kitchen,
+  lot: Lot,
+  initial: Idle,
+  bookings: [Booking],
+  moment: Moment,
+) {
+  require laws.are_lawful(kitchen, lot, initial, bookings)
   claim events_at(bookings, moment) <= 1
-  claim if laws.idle_before(lot, bookings, bookings.size).since <= moment {
+  claim if laws.idle_before(initial, bookings, bookings.size).since <= moment {
     events_at(bookings, moment) == 0
   }
 
   if not bookings.is_empty() {
-    one_event_at_a_time(kitchen, lot, bookings[..bookings.size - 1], moment)
+    one_event_at_a_time(kitchen, lot, initial, bookings[..bookings.size - 1], moment)
   }
 }

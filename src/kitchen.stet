@@ -1,6 +1,7 @@
 // Everything that a plan is made from: the rules, the supervisors, the equipment and the events.
 import unicode
 import ./laws
+import ./pieces { Pieces }
 import ./rules { Food, Quantity, Rules, Status }
 import ./span { Span, joined }
 
@@ -14,8 +15,24 @@ pub data Kitchen {
 
 pub data Supervisor { name: Text, available: List<Span> }
 
-// Identical pieces, numbered from 1. Any piece of a kind can stand in for any other.
-pub data Lot { name: Text, kind: Text, status: Status, quantity: Quantity, source: Source }
+// Like pieces, numbered from 1. Any piece of a kind can stand in for any other.
+pub data Lot {
+  name: Text,
+  kind: Text,
+  status: Status,
+  quantity: Quantity,
+  source: Source,
+  pieces: List<Difference> = [],  // In any order. No piece can be in two.
+}
+
+// How some pieces differ from their lot. What's left out is as for the lot, and rented pieces can
+// only have a `ready_at`.
+pub data Difference {
+  numbers: Pieces,
+  status: Status? = none,
+  idle_since: Moment? = none,
+  ready_at: Moment? = none,  // Until then, they can't go out or be worked on.
+}
 
 pub type Source =
   | owned(idle_since: Moment)  // when its last use outside this plan ended, or will end
@@ -33,20 +50,29 @@ pub data Need { kind: Text, food: Food, quantity: Quantity }
 // The position of an event in its kitchen, and of a need in that event.
 pub data NeedId { event: Size, need: Size }
 
-pub type Problem = repeated_name(Text) | event_before_start(Text)
+pub type Problem =
+  | repeated_name(Text)
+  | event_before_start(Text)
+  | no_such_piece(lot: Text)
+  | repeated_piece(lot: Text)
+  | rental_differs(lot: Text)
 
 pub Problem is Shown {
   fn text(self) -> Text {
     match self {
       :repeated_name(name) => "\"{name}\" is listed twice"
       :event_before_start(name) => "\"{name}\" begins before the plan starts"
+      :no_such_piece(lot) => "\"{lot}\" lists a piece whose number is outside the lot"
+      :repeated_piece(lot) => "\"{lot}\" lists a piece twice"
+      :rental_differs(lot) =>
+        "\"{lot}\" is rented, so its pieces can't give `status` or `idle_since`"
     }
   }
 }
 
 pub fn Lot.is_owned(self) -> Bool { @source is :owned(_) }
 
-// When the lot's pieces can first go out.
+// When the lot's pieces can first go out, unless they differ from it.
 internal fn Lot.free_from(self) -> Moment {
   match @source {
     :owned(idle_since) => idle_since
@@ -56,7 +82,7 @@ internal fn Lot.free_from(self) -> Moment {
 
 internal fn Lot.is_on_hand(self, span: Span) -> Bool {
   match @source {
-    :owned(idle_since) => idle_since <= span.start
+    :owned(_) => true
     :rented(offered) => offered.covers(span)
   }
 }
@@ -104,6 +130,24 @@ internal fn Kitchen.validate(self) {
   reject_repeats(@events.map(event => event.name))
   if @events.first_where(event => event.span.start < @start) is some(early) {
     fail Problem.event_before_start(early.name)
+  }
+
+  for lot in @lots { lot.validate() }
+}
+
+fn Lot.validate(self) {
+  for entry in @pieces {
+    if entry.numbers.last > @quantity { fail Problem.no_such_piece(@name) }
+    if not @is_owned() and (entry.status is not none or entry.idle_since is not none) {
+      fail Problem.rental_differs(@name)
+    }
+  }
+
+  sorted = @pieces.sorted_by(entry => entry.numbers.first)
+  for at in 1..sorted.size {
+    if sorted[at].numbers.first <= sorted[at - 1].numbers.last {
+      fail Problem.repeated_piece(@name)
+    }
   }
 }
 

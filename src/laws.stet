@@ -30,6 +30,11 @@ pub spec fn compete(one: Session, other: Session) -> Bool {
   one.supervisor == other.supervisor and not are_apart(one.span, other.span)
 }
 
+// The pieces are back from their last use, and any `ready_at` has come.
+pub spec fn is_free(idle: Idle, moment: Moment) -> Bool {
+  idle.since <= moment and (idle.ready_at else moment) <= moment
+}
+
 // Listed procedures take the pieces from one status to the next, and end in `status` by the
 // deadline. Each has its wait since the last use, and its wait before whatever follows it.
 pub spec fn is_route(
@@ -39,14 +44,14 @@ pub spec fn is_route(
   status: Status,
   deadline: Moment,
 ) -> Bool {
-  claim if result { idle.since <= deadline and are_in_order(route) }
+  claim if result { is_free(idle, deadline) and are_in_order(route) }
   claim if result {
     every session in route {
-      idle.since <= session.span.start and session.span.end <= deadline
+      is_free(idle, session.span.start) and session.span.end <= deadline
     }
   }
 
-  last = route.last() else return idle.status == status and idle.since <= deadline
+  last = route.last() else return idle.status == status and is_free(idle, deadline)
   procedure = kitchen.rules.procedures.get(last.procedure) else return false
   procedure.to == status
     and last.span.start - idle.since >= procedure.wait_before
@@ -74,15 +79,26 @@ pub spec fn may_serve(kitchen: Kitchen, lot: Lot, id: NeedId, status: Status, sp
     and if lot.source is :rented(offered) { is_within(span, offered) } else { true }
 }
 
-pub spec fn idle_before(lot: Lot, bookings: [Booking], position: Int) -> Idle {
-  if bookings.get(position - 1) is some(previous) {
-    return Idle { status: previous.status, since: previous.span.end }
+// The state in which one piece comes into the plan: as its entry says, and otherwise as its lot
+// does.
+pub spec fn initial_state(lot: Lot, number: Int) -> Idle {
+  since = match lot.source {
+    :owned(last_used) => last_used
+    :rented(offered) => offered.start
   }
 
-  match lot.source {
-    :owned(last_used) => Idle { status: lot.status, since: last_used }
-    :rented(offered) => Idle { status: lot.status, since: offered.start }
+  entry = lot.pieces.first_where(entry => entry.numbers.first <= number <= entry.numbers.last)
+    else return Idle { status: lot.status, since }
+  Idle {
+    status: entry.status else lot.status,
+    since: entry.idle_since else since,
+    ready_at: entry.ready_at,
   }
+}
+
+pub spec fn idle_before(initial: Idle, bookings: [Booking], position: Int) -> Idle {
+  previous = bookings.get(position - 1) else return initial
+  Idle { status: previous.status, since: previous.span.end }
 }
 
 pub spec fn may_follow(kitchen: Kitchen, lot: Lot, idle: Idle, booking: Booking) -> Bool {
@@ -91,16 +107,15 @@ pub spec fn may_follow(kitchen: Kitchen, lot: Lot, idle: Idle, booking: Booking)
     and is_route(kitchen, idle, booking.route, booking.status, booking.span.start)
 }
 
-pub spec fn are_lawful(kitchen: Kitchen, lot: Lot, bookings: [Booking]) -> Bool {
+pub spec fn are_lawful(kitchen: Kitchen, lot: Lot, initial: Idle, bookings: [Booking]) -> Bool {
   every position, booking in bookings {
-    may_follow(kitchen, lot, idle_before(lot, bookings, position), booking)
+    may_follow(kitchen, lot, idle_before(initial, bookings, position), booking)
   }
 }
 
 // The new booking follows from the one before it, and the one after it follows from the new one.
 pub spec fn fits(kitchen: Kitchen, group: Group, fit: Fit, span: Span) -> Bool {
-  lot = kitchen.lots.get(group.lot) else return false
-  idle = idle_before(lot, group.bookings, fit.position)
+  idle = idle_before(group.initial, group.bookings, fit.position)
   back = Idle { status: fit.status, since: span.end }
   fit.position <= group.bookings.size
     and is_route(kitchen, idle, fit.route_in, fit.status, span.start)
@@ -121,7 +136,8 @@ pub spec fn may_insert(kitchen: Kitchen, group: Group, id: NeedId, fit: Fit) -> 
 }
 
 pub spec fn is_lawful(kitchen: Kitchen, group: Group) -> Bool {
-  kitchen.lots.get(group.lot) is some(lot) and are_lawful(kitchen, lot, group.bookings)
+  kitchen.lots.get(group.lot) is some(lot)
+    and are_lawful(kitchen, lot, group.initial, group.bookings)
 }
 
 pub spec fn size_of(range: Pieces) -> Int { range.last + 1 - range.first }
@@ -198,11 +214,24 @@ pub spec fn has_repeats(names: [Text]) -> Bool {
   }
 }
 
+// The entries name pieces of the lot, none of them twice, and give a rental no more than
+// `ready_at`.
+pub spec fn has_valid_pieces(lot: Lot) -> Bool {
+  every entry in lot.pieces {
+    entry.numbers.last <= lot.quantity
+      and (lot.source is :owned(_) or (entry.status is none and entry.idle_since is none))
+  }
+    and every number: Int {
+      lot.pieces.count(entry => entry.numbers.first <= number <= entry.numbers.last) <= 1
+    }
+}
+
 pub spec fn is_valid(kitchen: Kitchen) -> Bool {
   not has_repeats(kitchen.supervisors.map(supervisor => supervisor.name))
     and not has_repeats(kitchen.lots.map(lot => lot.name))
     and not has_repeats(kitchen.events.map(event => event.name))
     and every event in kitchen.events { kitchen.start <= event.span.start }
+    and every lot in kitchen.lots { has_valid_pieces(lot) }
 }
 
 pub spec fn is_available(supervisor: Supervisor, moment: Moment) -> Bool {

@@ -22,7 +22,7 @@ pub fn ready_fit(schedule: Schedule, index: Size, span: Span) -> Fit? {
   planned = group.route_to(position)
   done = planned.count(session => session.span.end <= span.start)
   status = if done == 0 {
-    group.idle_before(kitchen, position).status
+    group.idle_before(position).status
   } else {
     kitchen.rules.procedures[planned[done - 1].procedure].to
   }
@@ -134,14 +134,14 @@ pub fn might_add_fewer(
   kind = kitchen.lots[group.lot].kind
   span = kitchen.events[id.event].span
   position = group.position(span.start)
-  there = Leg { idle: group.idle_before(kitchen, position), to: status, deadline: span.start }
+  there = Leg { idle: group.idle_before(position), to: status, deadline: span.start }
   back = Leg {
     idle: Idle { status, since: span.end },
     to: group.bookings.get(position)?.status else status,
     deadline: group.bookings.get(position)?.span.start else span.end,
   }
 
-  if there.idle.since > there.deadline or back.idle.since > back.deadline { return false }
+  if there.idle.free_from() > there.deadline or back.idle.since > back.deadline { return false }
   planned = group.route_to(position)
   sizes = [
     routes.least_size(kitchen, kind, there.idle.status, status),
@@ -196,7 +196,7 @@ fn rerouted(
   group = schedule.groups[index]
   kind = kitchen.lots[group.lot].kind
   position = group.position(span.start)
-  idle = group.idle_before(kitchen, position)
+  idle = group.idle_before(position)
 
   prove every other: Fit {
     if would_do(schedule, group, other, span) { other.position == position }
@@ -205,7 +205,7 @@ fn rerouted(
   }
 
   // In a busy week most groups are out, and this saves copying the roster for them.
-  if idle.since > span.start { return none }
+  if idle.free_from() > span.start { return none }
   if group.bookings.get(position) is some(next) and next.span.start < span.end { return none }
 
   roster = schedule.vacated(index, position, count)

@@ -1,4 +1,4 @@
-import ./random_kitchens { random_kitchen, understaffed_kitchen }
+import ./random_kitchens { Sample }
 
 // Books a piece at a time in the last way that's found, which leaves many groups with like legs.
 fn check_estimates(edit schedule: Schedule, id: NeedId) {
@@ -19,14 +19,9 @@ fn check_estimates(edit schedule: Schedule, id: NeedId) {
 
 test "no conversion is ruled out as longer than it is" {
   set_time_limit(120s)
-  is_understaffed = each(false, true)
+  sample = each(Sample.all)
   for seed in 0..5000 {
-    kitchen = if is_understaffed {
-      understaffed_kitchen(u64(seed))
-    } else {
-      random_kitchen(u64(seed))
-    }
-
+    kitchen = sample.kitchen(u64(seed))
     var schedule = Schedule.new(kitchen.with_shifts_joined())
     for event in kitchen.serving_order() {
       for need in 0..kitchen.events[event].needs.size {

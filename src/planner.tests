@@ -1,8 +1,11 @@
-import ./kitchen { Lot, Need, Supervisor }
+import ./kitchen { Difference, Lot, Need, Supervisor }
 import ./plan { Selection }
-import ./random_kitchens { random_kitchen, understaffed_kitchen }
+import ./random_kitchens { Sample, mixed_kitchen }
+import ./audit { entry_for }
 import ./rules { Procedure }
-import ./samples { burn_out, event, hour, hours, kitchen_with, ovens, owned, permit, rented }
+import ./samples {
+  burn_out, event, hour, hours, kitchen_with, numbered, ovens, owned, permit, rented,
+}
 
 fn named(selection: Selection) -> Text {
   ranges = selection.numbers.map(range => {
@@ -283,6 +286,47 @@ test "the rest of a lot takes no detour while another lot needs just one procedu
   expect outcome(kitchen) == ["Katz: M1 N1-3"]
 }
 
+test "a piece can go out at its ready_at and no sooner, whether it's ours or rented" {
+  pieces = [
+    Difference { ..numbered(1, 1), ready_at: hour(11) },
+    Difference { ..numbered(2, 2), ready_at: hour(10) },
+  ]
+  lot = Lot { ..each(owned("A", :meat, 3), rented("A", :meat, 3)), pieces }
+  katz = event("Katz", 1, hours(10, 20), [ovens(:meat, 3)])
+  expect outcome(kitchen_with([lot], [katz])) == ["Katz: A2-3 (1 meat short)"]
+}
+
+test "a piece can be back before the rest of its lot" {
+  early = Difference { ..numbered(2, 2), idle_since: hour(0) }
+  lot = Lot { ..owned("A", :meat, 2), source: :owned(hour(99)), pieces: [early] }
+  katz = event("Katz", 1, hours(10, 20), [ovens(:meat, 2)])
+  expect outcome(kitchen_with([lot], [katz])) == ["Katz: A2 (1 meat short)"]
+}
+
+test "work waits for ready_at, but the wait before it counts from the last use" {
+  pieces = [
+    Difference { ..numbered(1, 1), ready_at: hour(25) },
+    Difference { ..numbered(2, 2), ready_at: hour(24) },
+  ]
+  katz = event("Katz", 1, hours(27, 40), [ovens(:dairy, 2)])
+  lot = Lot { ..owned("A", :meat, 2), pieces }
+  expect tasks(kitchen_with([lot], [katz], [burn_out(:meat, :dairy, batch: 2)]))
+    == ["24h to dairy by Levi: A2"]
+}
+
+test "it makes no difference how the entries divide a lot's numbers" (seed: u64) {
+  kitchen = mixed_kitchen(seed)
+  var one_by_one = copy kitchen
+  for edit lot in one_by_one.lots {
+    lot.pieces = List.filled_by(lot.quantity, index => {
+      blank = numbered(index + 1, index + 1)
+      Difference { ..entry_for(lot, index + 1) else blank, numbers: blank.numbers }
+    })
+  }
+
+  expect make_plan(one_by_one) == make_plan(kitchen)
+}
+
 // Looks at every conversion afresh after each booking, where the planner skips all that it can.
 fn convert_slowly(edit schedule: Schedule, goals: [Goal]) {
   while goals.filter_map(goal => cheapest_of_all(schedule, goal)).first() is some(batch) {
@@ -307,14 +351,9 @@ fn cheapest_of_all(schedule: Schedule, goal: Goal) -> Placement? {
 
 test "each conversion is the one that a fresh look at all of them would choose" {
   set_time_limit(120s)
-  is_understaffed = each(false, true)
+  sample = each(Sample.all)
   for seed in 0..5000 {
-    kitchen = if is_understaffed {
-      understaffed_kitchen(u64(seed))
-    } else {
-      random_kitchen(u64(seed))
-    }
-
+    kitchen = sample.kitchen(u64(seed))
     var schedule = Schedule.new(kitchen.with_shifts_joined())
     for turn in kitchen.serving_order() {
       goals = List.filled_by(kitchen.events[turn].needs.size, need => Goal {

@@ -1,8 +1,8 @@
 // Small, crowded kitchens for the tests that hold every plan to a rule.
 import random
-import ./kitchen { Kitchen, Lot, Need, Supervisor }
+import ./kitchen { Difference, Kitchen, Lot, Need, Supervisor }
 import ./rules { Food, PermittedUse, Procedure, Status }
-import ./samples { burn_out, event, hour, hours, kitchen_with, ovens, owned }
+import ./samples { burn_out, event, hour, hours, kitchen_with, numbered, ovens, owned }
 import ./span { Span }
 
 pub const kinds: List<Text> = ["oven", "dishes"]
@@ -69,6 +69,30 @@ pub fn random_kitchen(seed: u64) -> Kitchen {
   kitchen
 }
 
+// The same kitchen, but many of its pieces differ from their lots.
+pub fn mixed_kitchen(seed: u64) -> Kitchen {
+  var rng = random.new(~seed), kitchen = random_kitchen(seed)
+  for edit lot in kitchen.lots {
+    var first = 1 + rng.below(2)
+    while first <= lot.quantity {
+      last = min(first + rng.below(3), lot.quantity)
+      is_owned = lot.source is :owned(_)
+      lot.pieces.push(Difference {
+        ..numbered(first, last),
+        status: if is_owned and rng.below(2) == 0 { pick(edit rng, Status.all) } else { none },
+        idle_since: if is_owned and rng.below(2) == 0 { hour(rng.below(40) - 20) } else { none },
+        ready_at: if rng.below(2) == 0 { hour(rng.below(50) - 5) } else { none },
+      })
+
+      first = last + 1 + rng.below(2)
+    }
+
+    rng.shuffle(edit lot.pieces)
+  }
+
+  kitchen
+}
+
 // Ovens of every status, a procedure between every two, and a supervisor with time for only a few.
 // So the way to convert a lot's first piece often isn't open to the next.
 pub fn understaffed_kitchen(seed: u64) -> Kitchen {
@@ -92,4 +116,14 @@ pub fn understaffed_kitchen(seed: u64) -> Kitchen {
   }
 
   kitchen
+}
+
+pub type Sample = plain | mixed | understaffed
+
+pub fn Sample.kitchen(self, seed: u64) -> Kitchen {
+  match self {
+    :plain => random_kitchen(seed)
+    :mixed => mixed_kitchen(seed)
+    :understaffed => understaffed_kitchen(seed)
+  }
 }

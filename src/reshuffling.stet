@@ -18,8 +18,8 @@ pub fn make_room(edit schedule: Schedule, kind: Text, span: Span) {
   for moment in departures(schedule, kind, span) {
     groups = schedule.groups_of(kind)
     cuts = groups.map(group => Cut { group, position: schedule.groups[group].position(moment) })
-    returned = cuts.filter(cut => span.start < schedule.idle_at(cut).since <= moment)
-    for giver in cuts.filter(cut => schedule.idle_at(cut).since <= span.start) {
+    returned = cuts.filter(cut => span.start < schedule.idle_at(cut).free_from() <= moment)
+    for giver in cuts.filter(cut => schedule.idle_at(cut).free_from() <= span.start) {
       for taker in returned {
         if not leaves_at(schedule, giver, moment) { break }
         if not leaves_at(schedule, taker, moment) and schedule.can_trade(giver, taker) {

@@ -1,7 +1,7 @@
 import random
-import ./kitchen { Event, Lot }
+import ./kitchen { Difference, Event, Lot }
 import ./planner { make_plan }
-import ./samples { event, hours, kitchen_with, ovens, owned, rented }
+import ./samples { event, hour, hours, kitchen_with, numbered, ovens, owned, rented }
 
 // Which oven each of four events gets, when each overlaps the next in time.
 fn ovens_given(names: [Str]) -> List<Text> {
@@ -24,8 +24,16 @@ test "no booking is moved while there are enough free pieces" {
 }
 
 test "without conversions, an event gets all that a count of each hour says is left" {
+  are_some_late = each(false, true)
   for seed in 0..1000 {
     var rng = random.new(u64(seed)), left = List.filled(40, 9)
+    var late = List<Difference>()
+    for number in 1..=if are_some_late { 5 } else { 0 } {
+      ready = rng.below(30)
+      late.push(Difference { ..numbered(number, number), ready_at: hour(ready) })
+      for hour in 0..ready { left[hour] -= 1 }
+    }
+
     var events = List<Event>(), expected = List<Int>()
     for priority in 0..12 {
       start = rng.below(30)
@@ -40,9 +48,9 @@ test "without conversions, an event gets all that a count of each hour says is l
     }
 
     lots: List<Lot> = if seed % 4 == 0 {
-      [rented("R", :meat, 9)]
+      [Lot { ..rented("R", :meat, 9), pieces: late }]
     } else {
-      [owned("A", :meat, 4), owned("B", :meat, 5)]
+      [owned("A", :meat, 4), Lot { ..owned("B", :meat, 5), pieces: late }]
     }
 
     lists = make_plan(kitchen_with(lots, events)).lists

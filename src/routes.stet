@@ -23,6 +23,7 @@ spec fn is_step(
   procedure.from == idle.status
     and procedure.to == to
     and procedure.kinds.has(kind)
+    and laws.is_free(idle, session.span.start)
     and session.span.start - idle.since >= procedure.wait_before
     and deadline - session.span.end >= procedure.wait_after
     and roster.can_take(kitchen, session)
@@ -54,7 +55,7 @@ pub spec fn is_reachable(
   to: Status,
   deadline: Moment,
 ) -> Bool {
-  if idle.status == to { return idle.since <= deadline }
+  if idle.status == to { return laws.is_free(idle, deadline) }
   any only: Session { is_step(kitchen, roster, kind, idle, only, to, deadline) }
     or any via: Status, first: Session, second: Session {
       is_detour(kitchen, roster, kind, idle, first, via, second, to, deadline)
@@ -114,7 +115,7 @@ pub fn find(
     result is not none
   }
 
-  if idle.since > deadline { return none }
+  if idle.free_from() > deadline { return none }
   if idle.status == to { return [] }
   if choices(kitchen, roster, kind, idle, to, deadline).first() is some(only) { return [only] }
 
@@ -203,7 +204,7 @@ fn choices(
 
     if procedure.from != idle.status or procedure.to != to { continue }
     if not procedure.kinds.has(kind) { continue }
-    earliest = max(idle.since + procedure.wait_before, kitchen.start)
+    earliest = max(idle.since + procedure.wait_before, max(idle.free_from(), kitchen.start))
     window = Span.between(earliest, deadline - procedure.wait_after) else continue
     if roster.latest_to_join(kitchen, index, window) is some(session) { to_join.push(session) }
     if roster.latest_to_open(kitchen, index, window) is some(session) { to_open.push(session) }

@@ -24,17 +24,28 @@ pub spec fn lists_are_permitted(kitchen: Kitchen, plan: Plan) -> Bool {
 spec fn may_go_out(kitchen: Kitchen, item: Item, span: Span) -> Bool {
   laws.is_permitted(kitchen, item.selection.kind, item.status, item.food)
     and any lot in kitchen.lots {
-      is_from(item.selection, lot) and match lot.source {
-        :owned(since) => not item.is_rented and since <= span.start
-        :rented(offered) =>
-          item.is_rented and item.status == lot.status and laws.is_within(span, offered)
-      }
+      is_from(item.selection, lot)
+        and is_free_by(item.selection, lot, span.start)
+        and match lot.source {
+          :owned(_) => not item.is_rented
+          :rented(offered) =>
+            item.is_rented and item.status == lot.status and laws.is_within(span, offered)
+        }
     }
 }
 
 spec fn is_from(selection: Selection, lot: Lot) -> Bool {
   selection.lot == lot.name and selection.kind == lot.kind and every number: Int {
     if laws.has_number(selection.numbers, number) { 1 <= number <= lot.quantity }
+  }
+}
+
+// None of the pieces is still in the use that it came from, or has a `ready_at` that's yet to come.
+spec fn is_free_by(selection: Selection, lot: Lot, moment: Moment) -> Bool {
+  every number: Int {
+    if laws.has_number(selection.numbers, number) {
+      laws.is_free(laws.initial_state(lot, number), moment)
+    }
   }
 }
 
@@ -83,7 +94,11 @@ spec fn may_be_done(kitchen: Kitchen, task: Task) -> Bool {
         and every selection in task.selections { procedure.kinds.has(selection.kind) }
     }
     and every selection in task.selections {
-      any lot in kitchen.lots { lot.source is :owned(_) and is_from(selection, lot) }
+      any lot in kitchen.lots {
+        lot.source is :owned(_)
+          and is_from(selection, lot)
+          and is_free_by(selection, lot, task.span.start)
+      }
     }
 }
 
@@ -114,7 +129,9 @@ spec fn had_status(
   moment: Moment,
 ) -> Bool {
   any lot in kitchen.lots {
-    lot.name == name and laws.idle_before(lot, [], 0) == Idle { status, since: moment }
+    lot.name == name
+      and laws.initial_state(lot, number).status == status
+      and laws.initial_state(lot, number).since == moment
   }
     or any list in plan.lists {
       list.span.end == moment and any item in list.items {

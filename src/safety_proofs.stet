@@ -34,21 +34,20 @@ proof fn item_may_go_out(
       may_go_out(kitchen, item, kitchen.events[id.event].span)
     }
   } by {
-    bookings_follow_the_lot(schedule.kitchen, lot, group.bookings)
+    bookings_follow_the_lot(schedule.kitchen, lot, group.initial, group.bookings)
   }
 }
 
-proof fn bookings_follow_the_lot(kitchen: Kitchen, lot: Lot, bookings: [Booking]) {
-  require laws.are_lawful(kitchen, lot, bookings)
+proof fn bookings_follow_the_lot(kitchen: Kitchen, lot: Lot, initial: Idle, bookings: [Booking]) {
+  require laws.are_lawful(kitchen, lot, initial, bookings)
   claim every booking in bookings {
-    match lot.source {
-      :owned(since) => since <= booking.span.start
-      :rented(_) => booking.status == lot.status
-    }
+    laws.is_free(initial, booking.span.start)
+      and every session in booking.route { laws.is_free(initial, session.span.start) }
+      and (lot.source is :owned(_) or booking.status == initial.status)
   }
 
   if not bookings.is_empty() {
-    bookings_follow_the_lot(kitchen, lot, bookings[..bookings.size - 1])
+    bookings_follow_the_lot(kitchen, lot, initial, bookings[..bookings.size - 1])
   }
 }
 
@@ -98,6 +97,7 @@ proof fn two_lists_do_not_clash(
       timeline.bookings_are_in_order(
         schedule.kitchen,
         schedule.kitchen.lots[group.lot],
+        group.initial,
         group.bookings,
       )
     }
@@ -226,11 +226,13 @@ spec fn is_out(group: Group, span: Span, status: Status) -> Bool {
   any booking in group.bookings { booking.span == span and booking.status == status }
 }
 
-spec fn was_idle(kitchen: Kitchen, group: Group, idle: Idle) -> Bool {
-  lot = kitchen.lots.get(group.lot) else return false
-  any position in 0..=group.bookings.size {
-    laws.idle_before(lot, group.bookings, position) == idle
-  }
+spec fn was_idle(group: Group, idle: Idle) -> Bool {
+  any position in 0..=group.bookings.size { is_idle_before(group, position, idle) }
+}
+
+spec fn is_idle_before(group: Group, position: Int, idle: Idle) -> Bool {
+  found = laws.idle_before(group.initial, group.bookings, position)
+  found.status == idle.status and found.since == idle.since
 }
 
 spec fn converts(
@@ -279,17 +281,17 @@ proof fn status_is_on_record(
 
   require had_status(kitchen, plan, name, number, status, since)
 
-  claim was_idle(schedule.kitchen, group, Idle { status, since })
+  claim was_idle(group, Idle { status, since })
 
   prove every index, lot in kitchen.lots { lot.name != name or index == group.lot }
   prove every other in schedule.groups {
     if holds(schedule, other, name, number) { other == group }
   }
 
-  prove laws.idle_before(kitchen.lots[group.lot], group.bookings, 0)
-    == laws.idle_before(kitchen.lots[group.lot], [], 0)
+  prove laws.idle_before(group.initial, group.bookings, 0)
+    == laws.initial_state(kitchen.lots[group.lot], number)
   prove every position, booking in group.bookings {
-    laws.idle_before(kitchen.lots[group.lot], group.bookings, position + 1)
+    laws.idle_before(group.initial, group.bookings, position + 1)
       == Idle { status: booking.status, since: booking.span.end }
   }
 
@@ -309,21 +311,17 @@ proof fn change_has_a_session(
   span: Span,
   status: Status,
 ) {
-  require laws.is_lawful(kitchen, group),
-    was_idle(kitchen, group, idle),
-    is_out(group, span, status)
+  require laws.is_lawful(kitchen, group), was_idle(group, idle), is_out(group, span, status)
   require idle.since <= span.start, idle.status != status
   claim any session: Session {
     converts(kitchen, group, session, status, idle.since, span.start)
   }
 
   spec lot = kitchen.lots[group.lot]
-  timeline.bookings_are_in_order(kitchen, lot, group.bookings)
+  timeline.bookings_are_in_order(kitchen, lot, group.initial, group.bookings)
   prove every from in 0..=group.bookings.size {
     every to, booking in group.bookings {
-      if laws.idle_before(lot, group.bookings, from) == idle
-          and booking.span == span
-          and booking.status == status {
+      if is_idle_before(group, from, idle) and booking.span == span and booking.status == status {
         any session: Session {
           converts(kitchen, group, session, status, idle.since, span.start)
         }
@@ -338,7 +336,7 @@ proof fn last_change(kitchen: Kitchen, group: Group, from: Int, to: Int) {
   require laws.is_lawful(kitchen, group), 0 <= from <= to < group.bookings.size
 
   spec lot = kitchen.lots[group.lot]
-  spec idle = laws.idle_before(lot, group.bookings, from)
+  spec idle = laws.idle_before(group.initial, group.bookings, from)
   spec booking = group.bookings[to]
 
   require idle.status != booking.status
@@ -348,7 +346,7 @@ proof fn last_change(kitchen: Kitchen, group: Group, from: Int, to: Int) {
     converts(kitchen, group, session, booking.status, idle.since, booking.span.start)
   }
 
-  timeline.bookings_are_in_order(kitchen, lot, group.bookings)
+  timeline.bookings_are_in_order(kitchen, lot, group.initial, group.bookings)
   if booking.route.last() is some(last) {} else { last_change(kitchen, group, from, to - 1) }
 }
 

@@ -1,5 +1,6 @@
 // Short ways to describe a kitchen in a test. Times are hours from the plan's start.
-import ./kitchen { Event, Kitchen, Lot, Need, Supervisor }
+import ./kitchen { Difference, Event, Kitchen, Lot, Need, Supervisor }
+import ./pieces { Pieces }
 import ./rules { Food, PermittedUse, Procedure, Quantity, Rules, Status }
 import ./span { Span }
 
@@ -13,6 +14,11 @@ pub fn owned(name: Str, status: Status, quantity: Quantity = 1) -> Lot {
 
 pub fn rented(name: Str, status: Status, quantity: Quantity = 1) -> Lot {
   Lot { name, kind: "oven", status, quantity, source: :rented(hours(0, 1000)) }
+}
+
+// An entry for some of a lot's pieces, which says nothing about them yet.
+pub fn numbered(first: Quantity, last: Quantity) -> Difference {
+  Difference { numbers: Pieces { first, last } }
 }
 
 pub fn ovens(food: Food, quantity: Quantity = 1) -> Need { Need { kind: "oven", food, quantity } }

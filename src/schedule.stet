@@ -1,6 +1,7 @@
 // The bookings that have been made so far. Every change to them goes through this module.
 import ./kitchen { Kitchen, NeedId }
 import ./laws
+import ./lot_groups
 import ./pieces { Pieces }
 import ./roster { Roster, Session }
 import ./rules { Quantity }
@@ -51,10 +52,7 @@ pub data Cut { group: Size, position: Size }
 
 pub fn Schedule.new(take kitchen: Kitchen) -> Schedule {
   var groups = List<Group>()
-  for index, lot in kitchen.lots {
-    groups.push(Group { lot: index, pieces: Pieces { first: 1, last: lot.quantity } })
-  }
-
+  for index, lot in kitchen.lots { groups.append(lot_groups.of(index, lot)) }
   Schedule { kitchen, groups, roster: Roster.new(), booked: Map() }
 }
 
@@ -195,9 +193,7 @@ pub fn Schedule.book(edit self, placement: Placement) {
   @booked[need] = (@booked.get(need) else 0) + count
 }
 
-pub fn Schedule.idle_at(self, cut: Cut) -> Idle {
-  @groups[cut.group].idle_before(@kitchen, cut.position)
-}
+pub fn Schedule.idle_at(self, cut: Cut) -> Idle { @groups[cut.group].idle_before(cut.position) }
 
 // A rental's bookings stay in its own lot, so a trade never changes what an event has rented.
 pub fn Schedule.can_trade(self, one: Cut, other: Cut) -> Bool {
@@ -267,10 +263,11 @@ fn rebook(edit groups: List<Group>, index: Size, count: Quantity, take bookings:
 
   Pieces { first, last } = groups[index].pieces
   lot = groups[index].lot
+  initial = groups[index].initial
   if first + count > last {
     groups[index].bookings = bookings
   } else {
     groups[index].pieces = Pieces { first: first + count, last }
-    groups.push(Group { lot, pieces: Pieces { first, last: first + count - 1 }, bookings })
+    groups.push(Group { lot, pieces: Pieces { first, last: first + count - 1 }, initial, bookings })
   }
 }

@@ -1,10 +1,10 @@
 // Looks by brute force for a piece that an event could have had. Like the audit, it reads only the
 // kitchen and the plan. It searches forward, an hour at a time, where the planner works backward.
-import ./audit { are_apart, includes, is_permitted, procedure_of, received, size_of }
+import ./audit { are_apart, entry_for, includes, is_permitted, procedure_of, received, size_of }
 import ./kitchen { Event, Kitchen, Lot, Need }
 import ./plan { Plan, Task }
 import ./planner { make_plan }
-import ./random_kitchens { kinds, random_kitchen, understaffed_kitchen }
+import ./random_kitchens { kinds, mixed_kitchen, random_kitchen, understaffed_kitchen }
 import ./rules { Food, Procedure, Status }
 import ./samples { rented }
 import ./span { Span }
@@ -13,20 +13,21 @@ import ./span { Span }
 data State { status: Status, at: Moment }
 
 // The time between two of a piece's uses, and the tasks that it's in meanwhile.
-data Gap { lot: Lot, back: State, due: State?, tasks: List<Task> }
+data Gap { lot: Lot, ready_at: Moment?, back: State, due: State?, tasks: List<Task> }
 
 // The gap that a span falls in, or none if the piece is out or not on hand for any of the span.
 fn gap_around(planned: Plan, lot: Lot, number: Int, span: Span) -> Gap? {
-  var back = State { status: lot.status, at: span.start }, due: State? = none
+  entry = entry_for(lot, number)
+  var back = State { status: entry?.status else lot.status, at: span.start }, due: State? = none
   match lot.source {
-    :owned(since) => back.at = since
+    :owned(since) => back.at = entry?.idle_since else since
     :rented(offered) => {
       if offered.end < span.end { return none }
       back.at = offered.start
     }
   }
 
-  if back.at > span.start { return none }
+  if max(back.at, entry?.ready_at else back.at) > span.start { return none }
   for list in planned.lists {
     item = list.items.first_where(item => includes(item.selection, lot, number)) else continue
     if not are_apart(list.span, span) { return none }
@@ -42,7 +43,7 @@ fn gap_around(planned: Plan, lot: Lot, number: Int, span: Span) -> Gap? {
       and back.at <= task.span.start < (due?.at else back.at)
   })
 
-  Gap { lot, back, due, tasks }
+  Gap { lot, ready_at: entry?.ready_at, back, due, tasks }
 }
 
 // Whether the piece could serve with every task left where it is.
@@ -96,7 +97,7 @@ fn reachable(
   deadline: Moment,
 ) -> List<Status> {
   var ready_at = Map.of_pairs([(back.status, back.at)])
-  var start = max(back.at, kitchen.start)
+  var start = max(max(back.at, kitchen.start), gap.ready_at else back.at)
   while start < deadline {
     for procedure in kitchen.rules.procedures {
       since = ready_at.get(procedure.from) else continue
@@ -190,6 +191,11 @@ fn audit_each_event(kitchen: Kitchen) {
 test "no event converts, rents or goes short while a piece could have spared it that" {
   set_time_limit(120s)
   for seed in 0..5000 { audit_each_event(random_kitchen(u64(seed))) }
+}
+
+test "nor while a piece that differs from its lot could have" {
+  set_time_limit(120s)
+  for seed in 0..5000 { audit_each_event(mixed_kitchen(u64(seed))) }
 }
 
 // The same kitchen, but with plenty of one kind to rent, and none of any other.

@@ -6,9 +6,9 @@ import ./roster { Session }
 import ./rules { Status }
 import ./span { Span }
 
-// Pieces of one lot that have the same bookings, which are in order of time. Planning by groups
-// makes a thousand plates no more work than one oven.
-pub data Group { lot: Size, pieces: Pieces, bookings: List<Booking> = [] }
+// Pieces of one lot that begin in the same state and have the same bookings, which are in order of
+// time. Planning by groups makes a thousand plates no more work than one oven.
+pub data Group { lot: Size, pieces: Pieces, initial: Idle, bookings: List<Booking> = [] }
 
 // A trip to an event, and the status that the pieces have there. Its route is the sessions, if any,
 // that give them that status after their last use.
@@ -17,8 +17,12 @@ pub data Booking { need: NeedId, status: Status, span: Span, route: List<Session
 // A way to put a new booking among the others. `route_out` replaces the route of the next one.
 pub data Fit { position: Size, status: Status, route_in: List<Session>, route_out: List<Session> }
 
-// The state in which pieces came back from their last use.
-pub data Idle { status: Status, since: Moment }
+// The state that pieces are in after their last use. A `ready_at` holds them back, but doesn't
+// restart the wait before a procedure.
+pub data Idle { status: Status, since: Moment, ready_at: Moment? = none }
+
+// When the pieces can first go out or be worked on.
+pub fn Idle.free_from(self) -> Moment { max(@since, @ready_at else @since) }
 
 // Where a booking that starts at this moment would go among the others.
 pub fn Group.position(self, start: Moment) -> Size {
@@ -27,12 +31,8 @@ pub fn Group.position(self, start: Moment) -> Size {
   @bookings.partition_point(booking => booking.span.start < start)
 }
 
-pub fn Group.idle_before(self, kitchen: Kitchen, position: Size) -> Idle {
-  if position == 0 {
-    lot = kitchen.lots[@lot]
-    return Idle { status: lot.status, since: lot.free_from() }
-  }
-
+pub fn Group.idle_before(self, position: Size) -> Idle {
+  if position == 0 { return @initial }
   previous = @bookings[position - 1]
   Idle { status: previous.status, since: previous.span.end }
 }
@@ -44,7 +44,7 @@ pub fn Group.route_to(self, position: Size) -> [Session] {
 
 pub fn Group.has_time_for(self, kitchen: Kitchen, fit: Fit, span: Span) -> Bool {
   if not kitchen.lots[@lot].is_on_hand(span) { return false }
-  idle = @idle_before(kitchen, fit.position)
+  idle = @idle_before(fit.position)
   if not leads_to(kitchen, idle, fit.route_in, fit.status, span.start) { return false }
   next = @bookings.get(fit.position) else return fit.route_out.is_empty()
   back = Idle { status: fit.status, since: span.end }
@@ -53,7 +53,7 @@ pub fn Group.has_time_for(self, kitchen: Kitchen, fit: Fit, span: Span) -> Bool 
 
 pub fn Group.bookings_with(self, kitchen: Kitchen, need: NeedId, fit: Fit) -> List<Booking> {
   proved require laws.is_lawful(kitchen, self), laws.may_insert(kitchen, self, need, fit)
-  claim laws.are_lawful(kitchen, kitchen.lots[@lot], result)
+  claim laws.are_lawful(kitchen, kitchen.lots[@lot], @initial, result)
   claim every session: Session {
     laws.visits(result, session) + @route_to(fit.position).count_of(session)
       == laws.visits(@bookings, session) + (fit.route_in + fit.route_out).count_of(session)
@@ -90,7 +90,7 @@ pub fn leads_to(
     due = session.span.start
   }
 
-  idle.status == wanted and idle.since <= due
+  idle.status == wanted and idle.free_from() <= due
 }
 
 // There's only one place among a group's bookings where another could go.
@@ -100,16 +100,16 @@ pub proof fn position_is_forced(kitchen: Kitchen, group: Group, fit: Fit, span: 
     (booking.span.start < span.start) == (position < fit.position)
   }
 
-  bookings_are_in_order(kitchen, kitchen.lots[group.lot], group.bookings)
+  bookings_are_in_order(kitchen, kitchen.lots[group.lot], group.initial, group.bookings)
 }
 
-pub proof fn bookings_are_in_order(kitchen: Kitchen, lot: Lot, bookings: [Booking]) {
-  require laws.are_lawful(kitchen, lot, bookings)
+pub proof fn bookings_are_in_order(kitchen: Kitchen, lot: Lot, initial: Idle, bookings: [Booking]) {
+  require laws.are_lawful(kitchen, lot, initial, bookings)
   claim every later in 0..bookings.size {
     every earlier in 0..later { bookings[earlier].span.end <= bookings[later].span.start }
   }
 
   if not bookings.is_empty() {
-    bookings_are_in_order(kitchen, lot, bookings[..bookings.size - 1])
+    bookings_are_in_order(kitchen, lot, initial, bookings[..bookings.size - 1])
   }
 }
