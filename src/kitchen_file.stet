@@ -4,7 +4,8 @@ import time
 import tzdata
 import zone { Zone }
 import ./calendar { DayOff }
-import ./kitchen { Event, Kitchen, Lot, Need, Supervisor }
+import ./kitchen { Difference, Event, Kitchen, Lot, Need, Problem, Supervisor }
+import ./pieces { Pieces }
 import ./rules { PermittedUse, Procedure, Quantity, Rules, Status, Wait, WorkTime }
 import ./span { Span }
 
@@ -16,6 +17,7 @@ pub type Mistake =
   | clocks_change(Text)
   | cannot_be_shown(Text)
   | ends_too_soon(name: Text)
+  | last_below_first(lot: Text)
   | not_a_wait(Text)
   | not_a_work_time(Text)
   | outside_calendar
@@ -29,6 +31,7 @@ pub Mistake is Shown {
         "the clocks skip or repeat \"{text}\", so add an offset, such as -0500"
       :cannot_be_shown(text) => "\"{text}\" is outside the years 0 to 9999, locally or in UTC"
       :ends_too_soon(name) => "\"{name}\" has an `until` that isn't later than its `from`"
+      :last_below_first(lot) => "\"{lot}\" lists pieces whose `last` is below their `first`"
       :not_a_wait(text) => "\"{text}\" isn't a wait in whole minutes, such as 0m or 24h"
       :not_a_work_time(text) => "\"{text}\" isn't a time for work in whole minutes, such as 1h30m"
       :outside_calendar => "the plan reaches the edge of the years 0 to 9999"
@@ -68,7 +71,15 @@ data ProcedureEntry {
 
 data SupervisorEntry { name: Text, available: List<ShiftEntry> }
 data ShiftEntry { from: Text, until: Text }
-data OwnedEntry { name: Text, kind: Text, status: Status, quantity: Quantity, idle_since: Text? }
+
+data OwnedEntry {
+  name: Text,
+  kind: Text,
+  status: Status,
+  quantity: Quantity,
+  idle_since: Text?,
+  pieces: List<PiecesEntry> = [],
+}
 
 data RentalEntry {
   name: Text,
@@ -77,7 +88,11 @@ data RentalEntry {
   quantity: Quantity,
   from: Text,
   until: Text,
+  pieces: List<PiecesEntry> = [],
 }
+
+// The numbers are checked after they're read, so that a refusal can name the lot.
+data PiecesEntry { first: Int, last: Int?, status: Status?, idle_since: Text?, ready_at: Text? }
 
 data EventEntry { name: Text, priority: Int, from: Text, until: Text, needs: List<Need> }
 
@@ -125,12 +140,40 @@ fn SupervisorEntry.supervisor(self, local: Zone) -> Supervisor {
 // Unless the file says otherwise, the pieces may have been in use right up to the plan's start.
 fn OwnedEntry.lot(self, local: Zone, start: Moment) -> Lot {
   idle_since = if @idle_since is some(text) { parse_moment(local, text) } else { start }
-  Lot { name: @name, kind: @kind, status: @status, quantity: @quantity, source: :owned(idle_since) }
+  pieces = @pieces.map(entry => entry.difference(local, @name))
+  Lot {
+    name: @name,
+    kind: @kind,
+    status: @status,
+    quantity: @quantity,
+    source: :owned(idle_since),
+    pieces,
+  }
 }
 
 fn RentalEntry.lot(self, local: Zone) -> Lot {
   offered = parse_span(local, @name, @from, @until)
-  Lot { name: @name, kind: @kind, status: @status, quantity: @quantity, source: :rented(offered) }
+  pieces = @pieces.map(entry => entry.difference(local, @name))
+  Lot {
+    name: @name,
+    kind: @kind,
+    status: @status,
+    quantity: @quantity,
+    source: :rented(offered),
+    pieces,
+  }
+}
+
+fn PiecesEntry.difference(self, local: Zone, lot: Str) -> Difference {
+  first = Quantity.of(@first) else fail Problem.no_such_piece(lot)
+  last = Quantity.of(@last else @first) else fail Problem.no_such_piece(lot)
+  if last < first { fail Mistake.last_below_first(lot) }
+  Difference {
+    numbers: Pieces { first, last },
+    status: @status,
+    idle_since: if @idle_since is some(text) { parse_moment(local, text) } else { none },
+    ready_at: if @ready_at is some(text) { parse_moment(local, text) } else { none },
+  }
 }
 
 // An event's times are printed in the plan, where one that's off the calendar would be changed.

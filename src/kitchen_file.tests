@@ -1,5 +1,5 @@
 import random
-import ./random_kitchens { random_kitchen }
+import ./random_kitchens { mixed_kitchen, random_kitchen }
 import ./samples { hour }
 
 const week: [u8] = embed "../demo/week.json"
@@ -52,6 +52,18 @@ test "a time may lose any leading zero but that of its minutes, and means the sa
   } else {
     expect week_with(original, prefix + json.quote(written)) fails :not_a_time(written)
   }
+}
+
+test "a piece's times are held to the same spelling as any other" {
+  field = each("idle_since", "ready_at")
+  fields = `"quantity": 400, "pieces": [{"first": 1, "FIELD": "TIME"}]`.replace("FIELD", field)
+  expect week_with(`"quantity": 400`, fields.replace("TIME", "2027-01-11 16:3")) fails :not_a_time(
+    _
+  )
+  expect week_with(
+    `"quantity": 400`,
+    fields.replace("TIME", "2027-11-07 01:30"),
+  ) fails :clocks_change(_)
 }
 
 test "a shift or a rental can last to the end of 9999, even where that's 10000 in UTC" {
@@ -148,6 +160,16 @@ fn supervisor_json(supervisor: Supervisor) -> Text {
   object([text_field("name", supervisor.name), list_field("available", shifts)])
 }
 
+fn difference_json(entry: Difference) -> Text {
+  Pieces { first, last } = entry.numbers
+  var fields: List<Text> = ["\"first\": {first}"]
+  if last > first { fields.push("\"last\": {last}") }
+  if entry.status is some(status) { fields.push(text_field("status", status.name)) }
+  if entry.idle_since is some(since) { fields.push("\"idle_since\": {time_json(since)}") }
+  if entry.ready_at is some(ready) { fields.push("\"ready_at\": {time_json(ready)}") }
+  object(fields)
+}
+
 fn lot_json(lot: Lot, start: Moment) -> Text {
   var fields: List<Text> = [
     text_field("name", lot.name),
@@ -158,6 +180,10 @@ fn lot_json(lot: Lot, start: Moment) -> Text {
   match lot.source {
     :owned(since) => if since != start { fields.push("\"idle_since\": {time_json(since)}") }
     :rented(offered) => fields.push(span_fields(offered))
+  }
+
+  if not lot.pieces.is_empty() {
+    fields.push(list_field("pieces", lot.pieces.map(difference_json)))
   }
 
   object(fields)
@@ -220,8 +246,9 @@ fn kitchen_json(kitchen: Kitchen, holidays: [Holiday]) -> Text {
 }
 
 test "a kitchen is read just as it was written" {
+  is_mixed = each(false, true)
   for seed in 0..300 {
-    var kitchen = random_kitchen(u64(seed))
+    var kitchen = if is_mixed { mixed_kitchen(u64(seed)) } else { random_kitchen(u64(seed)) }
     kitchen.rules.no_work = []
     kitchen.lots.sort_by(lot => lot.source is :rented(_))
     expect parse(kitchen_json(kitchen, [])).kitchen == kitchen

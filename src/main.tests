@@ -219,3 +219,30 @@ test "an event's end is printed as it was written, or else it's past 9999 and is
   day = if local_hour < 0 { "Thu 9999-12-30" } else { "Fri 9999-12-31" }
   expect page.contains(" to {day} {local_hour.floor_mod(24).zero_pad(2)}:30\n")
 }
+
+test "a mistake in a lot's pieces is refused, by a message that names the lot" with scenarios {
+  (quantity, lot, entries) = each(
+    (
+      3,
+      "Convection oven",
+      `{"first": 1, "last": 3, "status": "dairy"}, {"first": 3, "ready_at": "2027-01-11 08:00"}`,
+    ),
+    (3, "Convection oven", `{"first": 0}`),
+    (3, "Convection oven", `{"first": -1, "last": 2}`),
+    (3, "Convection oven", `{"first": 4}`),
+    (3, "Convection oven", `{"first": 1, "last": 4294967296}`),
+    (3, "Convection oven", `{"first": 2, "last": 1}`),
+    (100, "Acme china", `{"first": 101}`),
+    (100, "Acme china", `{"first": 1, "status": "meat"}`),
+    (100, "Acme china", `{"first": 1, "idle_since": "2027-01-11 08:00"}`),
+  )
+
+  field = "\"meat\", \"quantity\": {quantity}"
+  (stock, events) = week.cut_text(`"events"`)
+  input = stock.replace(field, "{field}, \"pieces\": [{entries}]") + `"events"` + (events else "")
+  with_tool(() => {
+    outcome = run_command("", input)
+    expect outcome.exit_code == 2 and outcome.stdout.is_empty()
+    expect outcome.stderr.starts_with("kosher-plan: \"{lot}\" ")
+  })
+}
