@@ -5,12 +5,14 @@ pub module
 
 import zone { Zone }
 import ./src/calendar
+import ./src/handover
 import ./src/kitchen
 import ./src/pieces
 import ./src/plan
 import ./src/planner
 import ./src/rules
 import ./src/span
+import ./src/stock
 
 // What a plan is made from.
 pub type Kitchen = kitchen.Kitchen
@@ -44,12 +46,25 @@ pub type Task = plan.Task
 pub type Selection = plan.Selection
 pub type Pieces = pieces.Pieces
 pub type Shortage = plan.Shortage
+pub type Handover = handover.Handover
+pub type Stock = stock.Stock
+pub type StockLine = stock.StockLine
+pub type StockState = stock.StockState
+pub type OwnedState = stock.OwnedState
 
 // Fails if the kitchen isn't valid. A shortage is part of the plan.
 pub fn make_plan(kitchen: Kitchen) -> Plan fails Problem {
   claim same as planner.make_plan  // So all that's proved there holds here.
 
   planner.make_plan(kitchen)
+}
+
+// The same plan as make_plan's, with what it leaves once the events and tasks that begin before
+// `as_of` are carried out. Fails if the kitchen isn't valid, or starts after that.
+pub fn carry_forward(kitchen: Kitchen, as_of: Moment) -> Handover fails Problem {
+  claim same as handover.carry_forward
+
+  handover.carry_forward(kitchen, as_of)
 }
 
 // The times of no work from start to end, for a kitchen's rules. It's none if they touch the first

@@ -56,6 +56,7 @@ pub type Problem =
   | no_such_piece(lot: Text)
   | repeated_piece(lot: Text)
   | rental_differs(lot: Text)
+  | as_of_before_start
 
 pub Problem is Shown {
   fn text(self) -> Text {
@@ -66,6 +67,7 @@ pub Problem is Shown {
       :repeated_piece(lot) => "\"{lot}\" lists a piece twice"
       :rental_differs(lot) =>
         "\"{lot}\" is rented, so its pieces can't give `status` or `idle_since`"
+      :as_of_before_start => "the stock can't be taken before the plan starts"
     }
   }
 }

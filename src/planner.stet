@@ -40,7 +40,7 @@ pub fn make_plan(kitchen: Kitchen) -> Plan {
   planned
 }
 
-fn make_schedule(kitchen: Kitchen) -> Schedule {
+internal fn make_schedule(kitchen: Kitchen) -> Schedule {
   // So the claims on Schedule are about the rules, the equipment and the events that were given.
   claim identical(result.kitchen, kitchen)
   claim every event in 0..kitchen.events.size { guarantees.had_its_turn(result, event) }

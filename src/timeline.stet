@@ -42,6 +42,20 @@ pub fn Group.route_to(self, position: Size) -> [Session] {
   if position < @bookings.size { @bookings[position].route } else { [] }
 }
 
+// The state that the pieces are left in by the events and sessions that begin before a moment.
+pub fn Group.idle_as_of(self, kitchen: Kitchen, moment: Moment) -> Idle {
+  position = @position(moment)
+  var idle = @idle_before(position)
+  for session in @route_to(position) {
+    if session.span.start >= moment { break }
+    procedure = kitchen.rules.procedures[session.procedure]
+    idle.status = procedure.to
+    idle.ready_at = session.span.end + procedure.wait_after
+  }
+
+  idle
+}
+
 pub fn Group.has_time_for(self, kitchen: Kitchen, fit: Fit, span: Span) -> Bool {
   if not kitchen.lots[@lot].is_on_hand(span) { return false }
   idle = @idle_before(fit.position)

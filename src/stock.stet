@@ -1,0 +1,69 @@
+// The state of the equipment at a moment, read off a finished schedule. An event or a task that
+// begins before that moment counts as carried out in full, and the others don't count.
+import ./pieces { Pieces }
+import ./rules { Status }
+import ./schedule { Schedule }
+import ./kitchen { Kitchen }
+import ./timeline { Group }
+
+// It has every piece that we own, and then the rented ones that aren't ready. They're by lot as
+// listed, and then by number.
+pub data Stock { as_of: Moment, lines: List<StockLine> }
+
+// As many consecutive pieces of a lot as are in the same state.
+pub data StockLine { lot: Text, numbers: Pieces, state: StockState }
+
+pub type StockState = owned(OwnedState) | rented(ready_at: Moment)
+
+pub data OwnedState {
+  status: Status,
+  was: Status?,       // The status that the kitchen gave, if that was another.
+  idle_from: Moment,  // When the last use ended, or will end.
+  ready_at: Moment?,  // It's none unless it's after both `as_of` and `idle_from`.
+}
+
+internal fn Stock.of(schedule: Schedule, as_of: Moment) -> Stock {
+  kitchen = schedule.kitchen
+  groups = schedule.groups.sorted_by(
+    group => (not kitchen.lots[group.lot].is_owned(), group.lot, group.pieces.first)
+  )
+  var lines = List<StockLine>()
+  for group in groups {
+    state = state_of(kitchen, group, as_of) else continue
+    add_line(edit lines, StockLine {
+      lot: kitchen.lots[group.lot].name,
+      numbers: group.pieces,
+      state,
+    })
+  }
+
+  Stock { as_of, lines }
+}
+
+// It's none for rented pieces that are ready.
+fn state_of(kitchen: Kitchen, group: Group, as_of: Moment) -> StockState? {
+  idle = group.idle_as_of(kitchen, as_of)
+  if not kitchen.lots[group.lot].is_owned() {
+    has_gone_out = group.position(as_of) > 0
+    ready_at = if has_gone_out { idle.since } else { try idle.ready_at }
+    return if ready_at > as_of { :rented(ready_at) } else { none }
+  }
+
+  :owned(OwnedState {
+    status: idle.status,
+    was: if idle.status == group.initial.status { none } else { group.initial.status },
+    idle_from: idle.since,
+    ready_at: if idle.free_from() > max(as_of, idle.since) { idle.ready_at } else { none },
+  })
+}
+
+fn add_line(edit lines: List<StockLine>, take line: StockLine) {
+  if lines.last() is some(previous)
+      and previous.lot == line.lot
+      and previous.numbers.last + 1 == line.numbers.first
+      and previous.state == line.state {
+    lines[lines.size - 1].numbers.last = line.numbers.last
+  } else {
+    lines.push(line)
+  }
+}
