@@ -16,6 +16,7 @@ pub type Mistake =
   | not_a_time(Text)
   | clocks_change(Text)
   | cannot_be_shown(Text)
+  | before_start(Text)
   | ends_too_soon(name: Text)
   | last_below_first(lot: Text)
   | not_a_wait(Text)
@@ -30,6 +31,7 @@ pub Mistake is Shown {
       :clocks_change(text) =>
         "the clocks skip or repeat \"{text}\", so add an offset, such as -0500"
       :cannot_be_shown(text) => "\"{text}\" is outside the years 0 to 9999, locally or in UTC"
+      :before_start(text) => "--as-of \"{text}\" is before the plan starts"
       :ends_too_soon(name) => "\"{name}\" has an `until` that isn't later than its `from`"
       :last_below_first(lot) => "\"{lot}\" lists pieces whose `last` is below their `first`"
       :not_a_wait(text) => "\"{text}\" isn't a wait in whole minutes, such as 0m or 24h"
@@ -117,6 +119,13 @@ pub fn parse(source: [u8]) -> KitchenFile {
     kitchen: Kitchen { start, rules, supervisors, lots: owned + rentals, events },
     local,
   }
+}
+
+// Reads the time that the kitchen is to be carried forward to.
+pub fn KitchenFile.parse_as_of(self, text: Str) -> Moment {
+  as_of = parse_moment(@local, text)
+  if as_of < @kitchen.start { fail Mistake.before_start(text) }
+  as_of
 }
 
 fn ProcedureEntry.procedure(self) -> Procedure {

@@ -1,19 +1,22 @@
-// kosher-plan [FILE]
+// kosher-plan [FILE] [--as-of TIME]
 //
 // Reads a kitchen from a file or standard input, and prints its plan.
 import cli
 import io
 import system
-import ./kitchen_file
+import ./handover
+import ./kitchen_file { KitchenFile }
+import ./plan { Plan }
 import ./planner
 import ./report
 
 // Shares a kosher caterer's equipment among events. Exits with 1 if any event is left short.
 data Options {
   file: cli.File?,  // the kitchen, in JSON (default: standard input)
+  as_of: Text?,     // also print the stock at this time, such as "2027-01-15 12:00"
 }
 
-Options is cli.Cli { file as "FILE" }
+Options is cli.Cli { file as "FILE", as_of as "--as-of TIME" }
 
 const exit_shortage: u8 = 1
 const exit_bad_input: u8 = 2
@@ -25,12 +28,27 @@ fn main() -> u8 {
     return complain(exit_bad_input, "{e}")
   }
 
-  plan = planner.make_plan(file.kitchen) catch e { return complain(exit_bad_input, "{e}") }
-  io.write_stdout(report.text(plan, file.local)) catch e {
+  output = prepare(file, options) catch e { return complain(exit_bad_input, "{e}") }
+  io.write_stdout(output.page) catch e {
     return complain(exit_output_lost, "the output is incomplete: {e}")
   }
 
-  if plan.shortages.is_empty() { 0 } else { exit_shortage }
+  if output.has_shortage { exit_shortage } else { 0 }
+}
+
+data Output { page: Text, has_shortage: Bool }
+
+fn Output.of(plan: Plan, file: KitchenFile) -> Output {
+  Output { page: report.text(plan, file.local), has_shortage: not plan.shortages.is_empty() }
+}
+
+// Works out all of the output before any is written, so that bad input writes nothing.
+fn prepare(file: KitchenFile, options: Options) -> Output {
+  as_of = options.as_of else return Output.of(planner.make_plan(file.kitchen), file)
+  carried = handover.carry_forward(file.kitchen, file.parse_as_of(as_of))
+  var output = Output.of(carried.plan, file)
+  output.page.add("\n" + report.stock_text(carried.stock, file.local))
+  output
 }
 
 fn complain(exit_code: u8, message: Str) -> u8 {

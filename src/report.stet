@@ -5,6 +5,7 @@ import ./calendar
 import ./pieces { Pieces }
 import ./plan { EquipmentList, Plan, Selection, Shortage, Task }
 import ./span { Span }
+import ./stock { Stock, StockLine }
 
 pub fn text(plan: Plan, local: Zone) -> Text {
   sections = [
@@ -13,6 +14,39 @@ pub fn text(plan: Plan, local: Zone) -> Text {
     section("SHORTAGES", plan.shortages.map(shortage_text).join("")),
   ]
   sections.join("\n")
+}
+
+// The name of something that has a time for which there's no local date.
+pub data OffTheCalendar { name: Text }
+
+pub OffTheCalendar is Shown {
+  fn text(self) -> Text { "\"{@name}\" has a time outside the years 0 to 9999" }
+}
+
+pub fn stock_text(stock: Stock, local: Zone) -> Text {
+  body = stock.lines.map(pieces => line(stock_line_text(pieces, local))).join("")
+  section("STOCK at {moment_text(stock.as_of, local, "--as-of")}", body)
+}
+
+fn stock_line_text(pieces: StockLine, local: Zone) -> Text {
+  var shown = "{pieces.lot} {pieces_text(pieces.numbers)}: "
+  match pieces.state {
+    :rented(ready_at) => shown.add("rented, ready at {moment_text(ready_at, local, pieces.lot)}")
+    :owned(state) => {
+      shown.add(state.status.name)
+      if state.was is some(was) { shown.add(" (was {was.name})") }
+      shown.add(", idle from {moment_text(state.idle_from, local, pieces.lot)}")
+      if state.ready_at is some(ready_at) {
+        shown.add(", ready at {moment_text(ready_at, local, pieces.lot)}")
+      }
+    }
+  }
+
+  shown
+}
+
+fn moment_text(moment: Moment, local: Zone, name: Str) -> Text {
+  calendar.local_text(local, "%a %F", moment) else fail OffTheCalendar { name }
 }
 
 fn section(title: Str, body: Str) -> Text {
