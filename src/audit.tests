@@ -34,7 +34,7 @@ pub fn entry_for(lot: Lot, number: Int) -> Difference? {
 
 type Step = serve(Status, Food) | convert(Procedure)
 
-fn audit_piece(kitchen: Kitchen, planned: Plan, lot: Lot, number: Int) {
+pub fn audit_piece(kitchen: Kitchen, planned: Plan, lot: Lot, number: Int) {
   var steps = List<(Span, Step)>()
   for list in planned.lists {
     for item in list.items.filter(item => includes(item.selection, lot, number)) {
@@ -77,7 +77,7 @@ fn audit_piece(kitchen: Kitchen, planned: Plan, lot: Lot, number: Int) {
   }
 }
 
-fn audit_tasks(kitchen: Kitchen, planned: Plan) {
+pub fn audit_tasks(kitchen: Kitchen, planned: Plan) {
   for index, task in planned.tasks {
     procedure = procedure_of(kitchen, task)
     expect (task.from, task.to) == (procedure.from, procedure.to)
