@@ -42,5 +42,9 @@ None.
 - An event is refused if it reaches outside the years 0 to 9999, locally or in UTC, since it couldn't be printed. A shift or a rental can last until `9999-12-31 23:59` in any zone.
 - A lot's `pieces` can be in any order. A plan depends on what they say of each piece, and not on how the numbers are divided among them.
 - An event or a task that begins before `--as-of` counts as carried out in full. One that begins at that very moment doesn't count.
-- A shift or a rental is over if it ends at `--as-of` or earlier.
+- A shift or a rental is over if it ends at `--as-of` or earlier. One that has begun keeps its `from` in the saved input, except that a supervisor with a task under way is free from its end.
+- The saved input has an entry for each line of the stock, and a lot keeps its own `status` and `idle_since`. So to correct a piece, change its entry.
+- The file is saved before the plan is printed. If it can't be written there's no plan, and if the plan's output is lost the file stays.
+- Only a `ready_at` can have seconds, so that a task which is planned against a day off with seconds has its wait saved exactly. The stock shows them. If that task is under way, its supervisor is free from the next whole minute.
+- A time is saved in UTC if no local time can stand for it. `--as-of` is refused if the stock would have a time outside the local years 0 to 9999, and `--save` if the saved input would be refused.
 - Input is refused if it has an unknown field, an event that begins before `start`, a length of time that isn't whole minutes, a quantity outside 1 to 4,294,967,295, or two supervisors, lots or events whose names match, ignoring case.

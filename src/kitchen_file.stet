@@ -1,4 +1,6 @@
 // Reads a kitchen from JSON, with times as the local clocks show them. README.md has the format.
+part kitchen_writer
+
 import json { Json }
 import time
 import tzdata
@@ -9,7 +11,7 @@ import ./pieces { Pieces }
 import ./rules { PermittedUse, Procedure, Quantity, Rules, Status, Wait, WorkTime }
 import ./span { Span }
 
-pub data KitchenFile { kitchen: Kitchen, local: Zone }
+pub type KitchenFile { pub readonly kitchen: Kitchen, pub readonly local: Zone, source: List<u8> }
 
 pub type Mistake =
   | unknown_zone(Text)
@@ -51,7 +53,11 @@ data File {
   events: List<EventEntry>,
 }
 
-File is Json
+File is Json { is_saved = true }
+SupervisorEntry is Json
+OwnedEntry is Json
+RentalEntry is Json
+EventEntry is Json
 
 // `no_work` has no default, so that days off can't be forgotten.
 data RulesEntry {
@@ -118,6 +124,7 @@ pub fn parse(source: [u8]) -> KitchenFile {
   KitchenFile {
     kitchen: Kitchen { start, rules, supervisors, lots: owned + rentals, events },
     local,
+    source,
   }
 }
 
@@ -181,7 +188,7 @@ fn PiecesEntry.difference(self, local: Zone, lot: Str) -> Difference {
     numbers: Pieces { first, last },
     status: @status,
     idle_since: if @idle_since is some(text) { parse_moment(local, text) } else { none },
-    ready_at: if @ready_at is some(text) { parse_moment(local, text) } else { none },
+    ready_at: if @ready_at is some(text) { parse_moment(local, text, :any_time) } else { none },
   }
 }
 
@@ -198,10 +205,15 @@ fn parse_span(local: Zone, name: Str, from: Str, until: Str) -> Span {
     else fail Mistake.ends_too_soon(name)
 }
 
-fn parse_moment(local: Zone, text: Str) -> Moment {
+// A `ready_at` can have seconds, since a task that's planned against a day off with seconds does.
+// Rounding it would cut a wait short, or lengthen it.
+type Precision = whole_minutes | any_time
+
+fn parse_moment(local: Zone, text: Str, precision: Precision = :whole_minutes) -> Moment {
   if not has_two_digit_minutes(text) { fail Mistake.not_a_time(text) }
-  if zone.parse("%F %H:%M %z", text)?.moment() is some(moment) { return moment }
-  parsed = zone.parse("%F %H:%M", text) else fail Mistake.not_a_time(text)
+  pattern = if precision == :any_time and has_seconds(text) { "%F %T%.f" } else { "%F %H:%M" }
+  if zone.parse("{pattern} %z", text)?.moment() is some(moment) { return moment }
+  parsed = zone.parse(pattern, text) else fail Mistake.not_a_time(text)
   (earlier, later) = calendar.readings(local, parsed.local_time())
   if earlier != later { fail Mistake.clocks_change(text) }
   earlier
@@ -211,6 +223,12 @@ fn parse_moment(local: Zone, text: Str) -> Moment {
 fn has_two_digit_minutes(text: Str) -> Bool {
   (_, after_hour) = text.cut(':')
   after_hour?.get(1) is some(second) and second.is_digit()
+}
+
+// Whether the minutes are followed by two digits for the seconds.
+fn has_seconds(text: Str) -> Bool {
+  (_, after_hour) = text.cut(':')
+  after_hour?.get(2) == ':' and after_hour?.get(4) is some(second) and second.is_digit()
 }
 
 // A plan is printed to the minute, so it would show a wait with odd seconds as ending too soon.

@@ -1,4 +1,5 @@
 import random
+import ./handover { carry_forward }
 import ./random_kitchens { mixed_kitchen, random_kitchen }
 import ./samples { hour }
 
@@ -274,4 +275,89 @@ test "work stops on every listed day off, and at no other time, until the last e
       moment += 30m
     }
   }
+}
+
+test "a saved input reads back as the next kitchen, on either side of a change of the clocks" {
+  // The kitchens last three days. Lord Howe's clocks change by half an hour.
+  (name, begins) = each(
+    ("America/New_York", "2027-11-06T00:00:00Z"),
+    ("America/New_York", "2027-03-13T00:00:00Z"),
+    ("Australia/Lord_Howe", "2027-04-02T15:00:00Z"),
+    ("Africa/Monrovia", "1972-01-06T00:00:00Z"),
+  )
+
+  shift = at(begins) - hour(0)
+  file = parse(week.replace("America/New_York", name))
+  for seed in 0..200 {
+    var next = carry_forward(mixed_kitchen(u64(seed)), hour(seed % 60)).next
+    next.lots.sort_by(lot => lot.source is :rented(_))
+    delay(edit next, shift)
+    found = parse(file.text_for(next)).kitchen
+    expect found == Kitchen { ..next, rules: found.rules }
+  }
+}
+
+fn delayed(span: Span, length: Duration) -> Span {
+  Span { start: span.start + length, end: span.end + length }
+}
+
+fn delay(edit kitchen: Kitchen, length: Duration) {
+  kitchen.start += length
+  for edit event in kitchen.events { event.span = delayed(event.span, length) }
+  for edit supervisor in kitchen.supervisors {
+    supervisor.available = supervisor.available.map(shift => delayed(shift, length))
+  }
+
+  for edit lot in kitchen.lots {
+    lot.source = match lot.source {
+      :owned(since) => :owned(since + length)
+      :rented(offered) => :rented(delayed(offered, length))
+    }
+
+    for edit entry in lot.pieces {
+      entry.idle_since = entry.idle_since.map(since => since + length)
+      entry.ready_at = entry.ready_at.map(ready => ready + length)
+    }
+  }
+}
+
+fn saved(source: [u8], as_of: Str) -> Text {
+  file = parse(source)
+  file.text_for(carry_forward(file.kitchen, file.parse_as_of(as_of)).next)
+}
+
+test "a saved input is indented, has local times, and keeps the rules as they were written" {
+  text = saved(week.replace("2027-01-17 07:00", "2027-01-17 12:00 +0000"), "2027-01-15 12:00")
+  expect text.contains("\n  \"start\": \"2027-01-15 12:00\",\n")
+  expect text.contains(`"from": "2027-01-17 07:00"`)
+  expect json.parse(text).at("rules").tree() == json.parse(week).at("rules").tree()
+}
+
+test "a shift that lasts to the end of 9999 is saved as it was written" {
+  (name, until) = each(
+    ("America/New_York", "9999-12-31 23:59"),
+    ("Asia/Jerusalem", "9999-12-31 23:59"),
+    ("Asia/Jerusalem", "9999-12-31 23:59 +0000"),
+  )
+
+  source = week.replace("America/New_York", name).replace("2027-01-15 16:00", until)
+  expect saved(source, "2027-01-15 12:00").contains("\"until\": \"{until}\"")
+}
+
+test "nothing is saved that couldn't be read" {
+  expect saved(week, "9999-12-31 12:00") fails :outside_calendar
+}
+
+test "a wait that ends at odd seconds is saved exactly, and the supervisor is free from the next minute" {
+  next = parse(saved(week.replace("14:00", "14:00:30.250"), "2027-01-15 12:00")).kitchen
+  expect next.lots[0].pieces[0].ready_at == at("2027-01-15T18:45:30.250Z")
+  expect next.supervisors[0].available[0].start == at("2027-01-15T17:46:00Z")
+}
+
+test "only a ready_at can have seconds, and they need two digits" {
+  fields = `"quantity": 400, "pieces": [{"first": 1, "FIELD": "2027-01-11 16:30:SECONDS"}]`
+  (field, seconds) = each(("idle_since", "30"), ("ready_at", "3"), ("ready_at", "3 -0500"))
+  written = fields.replace("FIELD", field).replace("SECONDS", seconds)
+  expect week_with(`"quantity": 400`, written) fails :not_a_time(_)
+  expect week_with("2027-01-15 08:00", "2027-01-15 08:00:30") fails :not_a_time(_)
 }

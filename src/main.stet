@@ -1,6 +1,7 @@
-// kosher-plan [FILE] [--as-of TIME]
+// kosher-plan [FILE] [--as-of TIME [--save FILE]]
 //
-// Reads a kitchen from a file or standard input, and prints its plan.
+// Reads a kitchen from a file or standard input, and prints its plan. It can also print the stock
+// at a later time, and save the input for a plan that starts then.
 import cli
 import io
 import system
@@ -14,9 +15,12 @@ import ./report
 data Options {
   file: cli.File?,  // the kitchen, in JSON (default: standard input)
   as_of: Text?,     // also print the stock at this time, such as "2027-01-15 12:00"
-}
+  save: cli.File?,  // also write the next input, which starts at that time, to a new file
+} where save is none or as_of is not none, "--save needs --as-of"
 
-Options is cli.Cli { file as "FILE", as_of as "--as-of TIME" }
+Options is cli.Cli {
+  file as "FILE", as_of as "--as-of TIME", save as "--save FILE"
+}
 
 const exit_shortage: u8 = 1
 const exit_bad_input: u8 = 2
@@ -29,6 +33,12 @@ fn main() -> u8 {
   }
 
   output = prepare(file, options) catch e { return complain(exit_bad_input, "{e}") }
+  if options.save is some(target) and output.next_input is some(text) {
+    io.save_new(target.path(), text) catch e {
+      return complain(if e.reason is :exists { exit_bad_input } else { exit_output_lost }, "{e}")
+    }
+  }
+
   io.write_stdout(output.page) catch e {
     return complain(exit_output_lost, "the output is incomplete: {e}")
   }
@@ -36,7 +46,7 @@ fn main() -> u8 {
   if output.has_shortage { exit_shortage } else { 0 }
 }
 
-data Output { page: Text, has_shortage: Bool }
+data Output { page: Text, has_shortage: Bool, next_input: Text? = none }
 
 fn Output.of(plan: Plan, file: KitchenFile) -> Output {
   Output { page: report.text(plan, file.local), has_shortage: not plan.shortages.is_empty() }
@@ -48,6 +58,7 @@ fn prepare(file: KitchenFile, options: Options) -> Output {
   carried = handover.carry_forward(file.kitchen, file.parse_as_of(as_of))
   var output = Output.of(carried.plan, file)
   output.page.add("\n" + report.stock_text(carried.stock, file.local))
+  if options.save is not none { output.next_input = file.text_for(carried.next) }
   output
 }
 

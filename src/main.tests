@@ -1,5 +1,5 @@
 // These tests run the real main on a simulated machine.
-import server/scenarios { CommandResult, run_command, start_command }
+import server/scenarios { CommandResult, read_file, run_command, start_command, write_file }
 
 const week: Str = embed "../demo/week.json"
 const week_plan: Str = embed "../demo/week.txt"
@@ -302,7 +302,8 @@ fn Shop.json(self) -> Text {
 
 fn Shop.stock(self, as_of: Str) -> List<Text> {
   file = kitchen_file.parse(@json())
-  (_, stock) = prepare(file, Options { file: none, as_of }).page.cut_text("\n\nSTOCK at ")
+  (_, stock) =
+    prepare(file, Options { file: none, as_of, save: none }).page.cut_text("\n\nSTOCK at ")
   (stock else panic("there's a stock")).lines().map(line => "{line}")[1..]
 }
 
@@ -385,4 +386,151 @@ test "the end of 9999 is shown as it was written, and a time with no local date 
 
 test "a lot's name can't start a line of the stock" {
   expect oven_ready_at("2027-01-11 08:00", `Oven\nforged`).stock("2027-01-10 08:00").size == 1
+}
+
+const save_friday = "week.json --as-of '2027-01-15 12:00' --save next.json"
+
+test "the next plan finishes a conversion that was half done" with scenarios {
+  next_plan = """
+    EQUIPMENT
+    Stern brunch: Sun 2027-01-17 07:00 to 16:00
+        1 x  dairy oven      Convection oven #1
+        1 x  dairy warmer    Hot box #1
+      120 x  dairy dish set  Blue china #1-120
+
+    CONVERSIONS
+    Seal for dairy (neutral to dairy), Rabbi Levi: Fri 2027-01-15 13:45 to 14:00
+      1 x  oven    Convection oven #1
+      1 x  warmer  Hot box #1
+
+    SHORTAGES
+    none
+
+    """
+  with_tool(() => {
+    expect run_command(save_friday)
+      == CommandResult { exit_code: 1, stdout: "{week_plan}\n{friday_stock}" }
+    expect run_command("next.json") == CommandResult { exit_code: 0, stdout: next_plan }
+  })
+}
+
+test "the next plan has neither the pieces that are out nor the supervisor who is busy"
+    with scenarios {
+  shop = Shop {
+    procedures: `{"name": "Burn out", "kinds": ["oven"], "from": "meat", "to": "dairy",`
+      + `"work": "2h", "wait_before": "24h", "wait_after": "1h"},`
+      + `{"name": "Steam", "kinds": ["warmer"], "from": "meat", "to": "dairy",`
+      + `"work": "1h", "wait_before": "24h"}`,
+    shifts: `{"from": "2027-01-13 08:30", "until": "2027-01-13 10:30"}`,
+    owned: `{"name": "Oven", "kind": "oven", "status": "meat", "quantity": 1,`
+      + `"idle_since": "2027-01-07 20:00"},`
+      + `{"name": "Hot box", "kind": "warmer", "status": "meat", "quantity": 1},`
+      + `{"name": "Gold china", "kind": "dish set", "status": "meat", "quantity": 100}`,
+    rentals: `{"name": "Acme china", "kind": "dish set", "status": "meat", "quantity": 80,`
+      + `"from": "2027-01-10 08:00", "until": "2027-01-24 08:00"}`,
+    events: `{"name": "Katz wedding", "priority": 1,`
+      + `"from": "2027-01-12 12:00", "until": "2027-01-13 10:00",`
+      + `"needs": [{"kind": "dish set", "food": "meat", "quantity": 150}]},`
+      + `{"name": "Roth lunch", "priority": 2,`
+      + `"from": "2027-01-13 09:00", "until": "2027-01-13 16:00",`
+      + `"needs": [{"kind": "dish set", "food": "meat", "quantity": 60}]},`
+      + `{"name": "Stern brunch", "priority": 3,`
+      + `"from": "2027-01-14 07:00", "until": "2027-01-14 16:00",`
+      + `"needs": [{"kind": "oven", "food": "dairy", "quantity": 1},`
+      + `{"kind": "warmer", "food": "dairy", "quantity": 1}]}`,
+  }
+
+  first_page = """
+    EQUIPMENT
+    Katz wedding: Tue 2027-01-12 12:00 to Wed 2027-01-13 10:00
+      100 x  meat dish set         Gold china #1-100
+       50 x  rented meat dish set  Acme china #1-50
+    Roth lunch: Wed 2027-01-13 09:00 to 16:00
+      30 x  rented meat dish set  Acme china #51-80
+    Stern brunch: Thu 2027-01-14 07:00 to 16:00
+      1 x  dairy oven  Oven #1
+
+    CONVERSIONS
+    Burn out (meat to dairy), Levi: Wed 2027-01-13 08:30 to 10:30
+      1 x  oven  Oven #1
+
+    SHORTAGES
+    Roth lunch: 30 x dish set for meat food
+    Stern brunch: 1 x warmer for dairy food
+
+    STOCK at Wed 2027-01-13 09:00
+    Oven #1: dairy (was meat), idle from Thu 2027-01-07 20:00, ready at Wed 2027-01-13 11:30
+    Hot box #1: meat, idle from Sun 2027-01-10 08:00
+    Gold china #1-100: meat, idle from Wed 2027-01-13 10:00
+    Acme china #1-50: rented, ready at Wed 2027-01-13 10:00
+
+    """
+  second_page = """
+    EQUIPMENT
+    Roth lunch: Wed 2027-01-13 09:00 to 16:00
+      30 x  rented meat dish set  Acme china #51-80
+    Stern brunch: Thu 2027-01-14 07:00 to 16:00
+      1 x  dairy oven  Oven #1
+
+    CONVERSIONS
+    none
+
+    SHORTAGES
+    Roth lunch: 30 x dish set for meat food
+    Stern brunch: 1 x warmer for dairy food
+
+    STOCK at Wed 2027-01-13 16:00
+    Oven #1: dairy, idle from Thu 2027-01-07 20:00
+    Hot box #1: meat, idle from Sun 2027-01-10 08:00
+    Gold china #1-100: meat, idle from Wed 2027-01-13 10:00
+
+    """
+  with_tool(() => {
+    expect run_command("--as-of '2027-01-13 09:00' --save next.json", input: shop.json())
+      == CommandResult { exit_code: 1, stdout: first_page }
+    expect run_command("next.json --as-of '2027-01-13 16:00'")
+      == CommandResult { exit_code: 1, stdout: second_page }
+  })
+}
+
+test "a file that exists is never replaced, even if it's the input" with scenarios {
+  with_tool(() => {
+    write_file("fall.json", fall_wedding.json())
+    expect run_command("fall.json --as-of '2027-11-08 08:00' --save fall.json")
+      == CommandResult { exit_code: 2, stderr: "kosher-plan: \"fall.json\": it already exists\n" }
+    expect read_file("fall.json") == fall_wedding.json()
+  })
+}
+
+test "bad input saves nothing" with scenarios {
+  (options, input) = each(
+    ("", week),
+    ("--as-of '2027-01-10 07:59'", week),
+    ("--as-of '2027-01-15 12:00'", week.replace("Roth", "Katz")),
+  )
+
+  with_tool(() => {
+    outcome = run_command("{options} --save next.json", input)
+    expect outcome.exit_code == 2 and outcome.stdout.is_empty() and read_file("next.json") is none
+  })
+}
+
+test "a file that can't be written exits with 3, and leaves nothing" with scenarios {
+  with_tool(() => {
+    scenarios.set_disk_fault(:full)
+    outcome = run_command(save_friday)
+    expect outcome.exit_code == 3 and outcome.stdout.is_empty()
+    expect outcome.stderr.contains("next.json") and read_file("next.json") is none
+  })
+}
+
+test "a crash or a failing disk leaves the whole file or none of it" with scenarios {
+  with_tool(() => {
+    write_file("week.json", week.replace("220", "200"))
+    scenarios.check_all_or_nothing(save_friday)
+  })
+}
+
+test "of two runs that save to one file at once, only one does" with scenarios {
+  with_tool(() => scenarios.check_concurrent(save_friday, save_friday.replace("12:00", "13:00")))
 }
