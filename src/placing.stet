@@ -94,12 +94,15 @@ pub fn converted(
   }
 }
 
-// The way from pieces' last use to the status that they need for their next.
-data Leg { idle: Idle, to: Status, deadline: Moment }
+// The way from pieces' last use to the status that they need for their next. It's their first
+// if they haven't yet gone out in this plan.
+data Leg { idle: Idle, to: Status, deadline: Moment, is_first: Bool = false }
 
-// Which legs one session could cover. Thousands of groups can have the same legs, so the answers
-// are kept. They only hold for one kind of equipment, and until the schedule changes.
-pub type DirectLegs { known: Map<(Leg, Bool), Bool> }
+const long_ago = Moment.from_seconds(-576_460_752_303)  // The earliest that there is.
+
+// The sessions that could each cover a leg alone. Thousands of groups can have the same legs, so
+// the answers are kept. They only hold for one kind of equipment, and until the schedule changes.
+pub type DirectLegs { known: Map<(Leg, Bool), List<Session>> }
 
 pub fn DirectLegs.new() -> DirectLegs { DirectLegs { known: Map() } }
 
@@ -112,12 +115,18 @@ fn DirectLegs.might_include(
   leg: Leg,
   planned: [Session],
 ) -> Bool {
-  Leg { idle, to, deadline } = leg
+  Leg { idle, to, deadline, is_first } = leg
   frees_time = planned.any(own => idle.since < own.span.end and own.span.start < deadline)
-  @known.get_or_insert_by((leg, frees_time), () => {
+
+  // Every piece can come into the plan with times of its own. One search will do for them all,
+  // since it finds the latest sessions, and a piece that's too late for those is too late for any.
+  rested = if is_first { Idle { status: idle.status, since: long_ago } } else { idle }
+  latest = @known.get_or_insert_by((Leg { ..leg, idle: rested }, frees_time), () => {
     roster = if frees_time { Roster.new() } else { schedule.roster }
-    routes.has_direct_route(schedule.kitchen, roster, kind, idle, to, deadline)
+    routes.choices(schedule.kitchen, roster, kind, rested, to, deadline)
   })
+
+  latest.any(session => timeline.leads_to(schedule.kitchen, idle, [session], to, deadline))
 }
 
 // If this is false, `converted` wouldn't find a way that adds fewer procedures than `fewest`.
@@ -134,7 +143,13 @@ pub fn might_add_fewer(
   kind = kitchen.lots[group.lot].kind
   span = kitchen.events[id.event].span
   position = group.position(span.start)
-  there = Leg { idle: group.idle_before(position), to: status, deadline: span.start }
+  there = Leg {
+    idle: group.idle_before(position),
+    to: status,
+    deadline: span.start,
+    is_first: position == 0,
+  }
+
   back = Leg {
     idle: Idle { status, since: span.end },
     to: group.bookings.get(position)?.status else status,

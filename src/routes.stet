@@ -154,21 +154,9 @@ pub fn least_size(kitchen: Kitchen, kind: Text, from: Status, to: Status) -> Siz
   if is_direct { 1 } else { 2 }
 }
 
-// Whether one session could make the change alone, in the time that a roster leaves.
-pub fn has_direct_route(
-  kitchen: Kitchen,
-  roster: Roster,
-  kind: Text,
-  idle: Idle,
-  to: Status,
-  deadline: Moment,
-) -> Bool {
-  not choices(kitchen, roster, kind, idle, to, deadline).is_empty()
-}
-
 // Sessions that would each make the change alone. Those that are planned already come first, since
 // they cost no more of a supervisor's time.
-fn choices(
+pub fn choices(
   kitchen: Kitchen,
   roster: Roster,
   kind: Text,

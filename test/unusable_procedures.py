@@ -27,15 +27,16 @@ def event(day):
     return {"name": f"Day {day}", "priority": 1, "needs": needs, **hours(day, 0, 24)}
 
 
-def plan(procedures, shifts, no_work, earlier_day):
+def plan(procedures, shifts, no_work, earlier_day, pieces=()):
     """Returns the page for events on the 20th and an earlier day, which has to have no shortage."""
     uses = [{"kinds": ["plate"], "status": "dairy", "foods": ["dairy"]}]
+    lot = {"name": "China", "kind": "plate", "status": "meat", "quantity": PLATES, "pieces": pieces}
     kitchen = {
         "time_zone": "UTC",
         "start": "2027-01-01 00:00",
         "rules": {"uses": uses, "procedures": procedures, "no_work": no_work},
         "supervisors": [{"name": "Levi", "available": shifts}],
-        "owned": [{"name": "China", "kind": "plate", "status": "meat", "quantity": PLATES}],
+        "owned": [lot],
         "events": [event(20), event(earlier_day)],
     }
     return subprocess.run(
@@ -74,3 +75,11 @@ for wait, day in [("0m", 10), ("192h", 18)]:
 chain = [procedure("meat", "neutral"), procedure("neutral", "dairy")]
 plan(chain + [procedure("meat", "dairy", wait_before="300h")], MONTH, [], 10)
 plan(chain + [procedure("meat", "dairy", work="481m")], DAILY, [], 10)
+
+# Nor if every plate is ready at a time of its own.
+STAGGERED = [
+    {"first": number, "ready_at": f"2027-01-{1 + number // 1440:02} {number // 60 % 24}:{number % 60:02}"}
+    for number in range(1, PLATES + 1)
+]
+usual = plan(chain, DAILY, [], 10, STAGGERED)
+assert plan(chain + [procedure("meat", "dairy", work="17h")], DAILY, [], 10, STAGGERED) == usual
