@@ -37,6 +37,9 @@ pub proof fn no_change_without_a_supervisor(schedule: Schedule, index: Size, pos
       and session.span.end <= booking.span.start
       and schedule.roster.has_time_for(schedule.kitchen, session)
   }
+
+  prove every session in booking.route { laws.visits(group.bookings, session) > 0 }
+  prove every session in booking.route { schedule.roster.load(session) > 0 }
 }
 
 // An event only rents or goes short if none of our own pieces could have served it, when no events

@@ -138,6 +138,8 @@ internal fn Kitchen.validate(self) {
 }
 
 fn Lot.validate(self) {
+  claim succeeds == laws.has_valid_pieces(self)
+
   for entry in @pieces {
     if entry.numbers.last > @quantity { fail Problem.no_such_piece(@name) }
     if not @is_owned() and (entry.status is not none or entry.idle_since is not none) {
@@ -146,7 +148,16 @@ fn Lot.validate(self) {
   }
 
   sorted = @pieces.sorted_by(entry => entry.numbers.first)
+  prove every number: Int {
+    laws.mentions(sorted, number) == laws.mentions(@pieces, number)
+  }
+
+  proof laws.sorting_shows_repeats(sorted)
   for at in 1..sorted.size {
+    invariant every later in 0..min(at, sorted.size) {
+      every earlier in 0..later { sorted[earlier].numbers.last < sorted[later].numbers.first }
+    }
+
     if sorted[at].numbers.first <= sorted[at - 1].numbers.last {
       fail Problem.repeated_piece(@name)
     }

@@ -3,7 +3,7 @@
 // Some terms look like the planner's own helpers, such as `Rules.permits`. They're kept apart on
 // purpose, so that a slip in a helper can't change the rule that it's judged by.
 import unicode
-import ./kitchen { Kitchen, Lot, NeedId, Supervisor }
+import ./kitchen { Difference, Kitchen, Lot, NeedId, Supervisor }
 import ./pieces { Pieces }
 import ./roster { Session }
 import ./rules { Food, Status }
@@ -93,6 +93,12 @@ pub spec fn initial_state(lot: Lot, number: Int) -> Idle {
     status: entry.status else lot.status,
     since: entry.idle_since else since,
     ready_at: entry.ready_at,
+  }
+}
+
+pub spec fn begins_as_given(lot: Lot, group: Group) -> Bool {
+  every number in group.pieces.first..=group.pieces.last {
+    initial_state(lot, number) == group.initial
   }
 }
 
@@ -220,10 +226,42 @@ pub spec fn has_valid_pieces(lot: Lot) -> Bool {
   every entry in lot.pieces {
     entry.numbers.last <= lot.quantity
       and (lot.source is :owned(_) or (entry.status is none and entry.idle_since is none))
+  } and name_no_piece_twice(lot.pieces)
+}
+
+pub spec fn name_no_piece_twice(entries: [Difference]) -> Bool {
+  every number: Int { mentions(entries, number) <= 1 }
+}
+
+pub spec fn mentions(entries: [Difference], number: Int) -> Int {
+  entries.count(entry => entry.numbers.first <= number <= entry.numbers.last)
+}
+
+pub spec fn follow_each_other(entries: [Difference]) -> Bool {
+  every later in 0..entries.size {
+    every earlier in 0..later { entries[earlier].numbers.last < entries[later].numbers.first }
   }
-    and every number: Int {
-      lot.pieces.count(entry => entry.numbers.first <= number <= entry.numbers.last) <= 1
+}
+
+pub proof fn sorting_shows_repeats(sorted: [Difference]) {
+  require every later in 0..sorted.size {
+    every earlier in 0..later { sorted[earlier].numbers.first <= sorted[later].numbers.first }
+  }
+
+  claim name_no_piece_twice(sorted) == follow_each_other(sorted)
+
+  if sorted.last() is some(last) {
+    spec rest = sorted[..sorted.size - 1]
+    sorting_shows_repeats(rest)
+    prove every number: Int {
+      mentions(sorted, number)
+        == mentions(rest, number) + Int(last.numbers.first <= number <= last.numbers.last)
     }
+
+    prove every entry in rest {
+      entry.numbers.last < last.numbers.first or mentions(sorted, last.numbers.first) > 1
+    }
+  }
 }
 
 pub spec fn is_valid(kitchen: Kitchen) -> Bool {

@@ -41,6 +41,8 @@ pub fn make_plan(kitchen: Kitchen) -> Plan {
 }
 
 internal fn make_schedule(kitchen: Kitchen) -> Schedule {
+  proved require every lot in kitchen.lots { laws.has_valid_pieces(lot) }
+
   // So the claims on Schedule are about the rules, the equipment and the events that were given.
   claim identical(result.kitchen, kitchen)
   claim every event in 0..kitchen.events.size { guarantees.had_its_turn(result, event) }

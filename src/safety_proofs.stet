@@ -4,6 +4,7 @@ part of safety
 pub proof fn shown_lists_are_permitted(kitchen: Kitchen, schedule: Schedule, plan: Plan) {
   require laws.is_same_kitchen(schedule.kitchen, kitchen), showing.shows(schedule, plan)
   require every event in kitchen.events { kitchen.start <= event.span.start }
+  require every lot in kitchen.lots { laws.has_valid_pieces(lot) }
   claim lists_are_permitted(kitchen, plan)
 
   prove every id: NeedId, lot: Size, item: Item {
@@ -24,6 +25,7 @@ proof fn item_may_go_out(
 ) {
   require laws.is_same_kitchen(schedule.kitchen, kitchen),
     showing.is_item(schedule, id, index, item)
+  require laws.has_valid_pieces(kitchen.lots[index])
   claim may_go_out(kitchen, item, kitchen.events[id.event].span)
 
   spec lot = kitchen.lots[index]
@@ -31,10 +33,20 @@ proof fn item_may_go_out(
   prove is_from(item.selection, lot)
   prove every group in schedule.groups {
     if group.lot == index and showing.goes_to(group, id, item.status) {
+      laws.is_free(group.initial, kitchen.events[id.event].span.start)
+    }
+  } by {
+    bookings_follow_the_lot(schedule.kitchen, lot, group.initial, group.bookings)
+  }
+
+  prove is_free_by(item.selection, lot, kitchen.events[id.event].span.start)
+  prove every group in schedule.groups {
+    if group.lot == index and showing.goes_to(group, id, item.status) {
       may_go_out(kitchen, item, kitchen.events[id.event].span)
     }
   } by {
     bookings_follow_the_lot(schedule.kitchen, lot, group.initial, group.bookings)
+    prove group.initial == laws.initial_state(lot, group.pieces.first)
   }
 }
 
@@ -164,6 +176,23 @@ proof fn task_may_be_done(kitchen: Kitchen, schedule: Schedule, session: Session
     if task.span.start <= moment < task.span.end {
       laws.is_available(schedule.kitchen.supervisors[session.supervisor], moment)
         and laws.is_available(kitchen.supervisors[session.supervisor], moment)
+    }
+  }
+
+  prove every group in schedule.groups {
+    if showing.goes_through(group, session) { laws.is_free(group.initial, session.span.start) }
+  } by {
+    bookings_follow_the_lot(
+      schedule.kitchen,
+      kitchen.lots[group.lot],
+      group.initial,
+      group.bookings,
+    )
+  }
+
+  prove every lot: Size, selection: Selection {
+    if showing.is_batch(schedule, session, lot, selection) {
+      is_free_by(selection, kitchen.lots[lot], task.span.start)
     }
   }
 

@@ -16,6 +16,11 @@ pub type Schedule {
   // Pieces are only used as their status permits, and only listed procedures change it.
   claim every group in @groups { laws.is_lawful(@kitchen, group) }
 
+  // Each piece begins as its lot's entry says, or else as its lot does.
+  claim every group in @groups {
+    @kitchen.lots.get(group.lot) is some(lot) and laws.begins_as_given(lot, group)
+  }
+
   // Every conversion is on the roster, where it has a supervisor to itself and room for its pieces.
   claim every session: Session { @roster.load(session) == laws.pieces_in(@groups, session) }
   claim @roster.is_sound(@kitchen)
@@ -51,8 +56,32 @@ pub data Placement { group: Size, count: Quantity, need: NeedId, fit: Fit }
 pub data Cut { group: Size, position: Size }
 
 pub fn Schedule.new(take kitchen: Kitchen) -> Schedule {
+  proved require every lot in kitchen.lots { laws.has_valid_pieces(lot) }
+
   var groups = List<Group>()
-  for index, lot in kitchen.lots { groups.append(lot_groups.of(index, lot)) }
+  for index, lot in kitchen.lots {
+    invariant every group in groups {
+      group.lot < index
+        and group.bookings.is_empty()
+        and group.pieces.last <= kitchen.lots[group.lot].quantity
+        and laws.begins_as_given(kitchen.lots[group.lot], group)
+    }
+
+    invariant every done in 0..index { laws.pieces_of(groups, done) == kitchen.lots[done].quantity }
+    invariant every done: Int, number: Int {
+      groups.count(group => laws.is_in(group, done, number))
+        == Int(0 <= done < index and 1 <= number <= kitchen.lots[done].quantity)
+    }
+
+    added = lot_groups.of(index, lot)
+    prove laws.pieces_of(groups, index) == 0
+    prove every other: Int {
+      laws.pieces_of(added, other) == if other == index { lot.quantity } else { 0 }
+    }
+
+    groups.append(added)
+  }
+
   Schedule { kitchen, groups, roster: Roster.new(), booked: Map() }
 }
 
