@@ -1,4 +1,9 @@
 // Carries a kitchen forward, from its plan's start to a later moment.
+import ./carrying
+import ./laws
+import ./safety
+import ./showing
+import ./schedule { Schedule }
 import ./kitchen { Kitchen, Problem }
 import ./next_kitchen
 import ./plan { Plan }
@@ -15,10 +20,33 @@ pub data Handover {
 // It makes the plan itself. One that was passed in could be another kitchen's, and wouldn't say
 // which of two procedures with the same name a task's wait comes from.
 pub fn carry_forward(kitchen: Kitchen, as_of: Moment) -> Handover {
+  claim succeeds == (laws.is_valid(kitchen) and kitchen.start <= as_of)
+  claim if succeeds { result.plan == planner.make_plan(kitchen) }
+  claim if succeeds {
+    any schedule: Schedule {
+      laws.is_same_kitchen(schedule.kitchen, kitchen)
+        and showing.shows(schedule, result.plan)
+        and carrying.is_stock_of(result.stock, schedule)
+        and carrying.has_the_stock(result.next.lots, schedule, as_of)
+    }
+  }
+
+  claim if succeeds {
+    carrying.has_the_hours(result.next, kitchen, result.plan.tasks)
+  }
+
+  claim if succeeds {
+    result.stock.as_of == as_of
+      and result.next.start == as_of
+      and identical(result.next.rules, kitchen.rules)
+      and identical(result.next.events, kitchen.events.filter(event => event.span.start >= as_of))
+  }
+
   kitchen.validate()
   if as_of < kitchen.start { fail Problem.as_of_before_start }
   finished = planner.make_schedule(kitchen.with_shifts_joined())
   planned = Plan.of(finished)
+  proof safety.shown_tasks_are_supervised(kitchen, finished, planned)
   left = Stock.of(finished, as_of)
   next = next_kitchen.of(kitchen, planned.tasks, left)
   Handover { plan: planned, stock: left, next }

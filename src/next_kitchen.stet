@@ -1,26 +1,114 @@
 // Makes the kitchen that the next plan starts from.
+import ./carrying
+import ./laws
+import ./schedule { Schedule }
 import ./kitchen { Difference, Kitchen, Lot, Supervisor }
 import ./plan { Task }
+import ./timeline { Group }
 import ./span { Span }
 import ./stock { Stock, StockLine }
 
 pub fn of(kitchen: Kitchen, tasks: [Task], stock: Stock) -> Kitchen {
+  proved require are_one_at_a_time(tasks)
+  claim result.start == stock.as_of and identical(result.rules, kitchen.rules)
+  claim identical(result.events, kitchen.events.filter(event => event.span.start >= stock.as_of))
+  claim carrying.has_the_hours(result, kitchen, tasks)
+  claim every schedule: Schedule {
+    if identical(schedule.kitchen.lots, kitchen.lots)
+        and laws.are_distinct(kitchen.lots.map(lot => lot.name))
+        and carrying.is_stock_of(stock, schedule) {
+      carrying.has_the_stock(result.lots, schedule, stock.as_of)
+    }
+  }
+
   start = stock.as_of
-  lines = stock.lines.group_by(line => line.lot)
-  under_way = tasks.filter(task => task.span.start < start < task.span.end)
   Kitchen {
     start,
     rules: kitchen.rules,
-    supervisors: kitchen.supervisors.map(supervisor => hours_left(supervisor, under_way, start)),
-    lots: kitchen.lots
-      .filter(lot => not is_over(lot, start))
-      .map(lot => Lot { ..lot, pieces: (lines.get(lot.name) else []).map(entry_for) }),
+    supervisors: kitchen.supervisors.map(supervisor => hours_left(supervisor, tasks, start)),
+    lots: lots_left(kitchen.lots, stock),
     events: kitchen.events.filter(event => event.span.start >= start),
+  }
+}
+
+fn lots_left(lots: [Lot], stock: Stock) -> List<Lot> {
+  claim every schedule: Schedule {
+    if identical(schedule.kitchen.lots, lots)
+        and laws.are_distinct(lots.map(lot => lot.name))
+        and carrying.is_stock_of(stock, schedule) {
+      carrying.has_the_stock(result, schedule, stock.as_of)
+    }
+  }
+
+  lines = stock.lines.group_by(line => line.lot)
+  prove every name: Text, line: StockLine {
+    (lines.get(name) else []).has(line) == (stock.lines.has(line) and line.lot == name)
+  }
+
+  prove every schedule: Schedule {
+    every group in schedule.groups {
+      if carrying.is_stock_of(stock, schedule) {
+        describe(
+          lines.get(schedule.kitchen.lots[group.lot].name) else [],
+          schedule.kitchen,
+          group,
+          stock.as_of,
+        )
+      }
+    }
+  }
+
+  var left = List<Lot>()
+  for at, lot in lots {
+    invariant carrying.are_still_had(left, lots[..at], stock.as_of)
+    invariant every schedule: Schedule {
+      if identical(schedule.kitchen.lots, lots)
+          and laws.are_distinct(lots.map(other => other.name))
+          and carrying.is_stock_of(stock, schedule) {
+        every done in left { carrying.has_its_pieces(done, schedule, stock.as_of) }
+      }
+    }
+
+    if is_over(lot, stock.as_of) { continue }
+    carried = with_lines(lot, lines.get(lot.name) else [])
+    prove laws.are_distinct(lots.map(other => other.name)) == false
+      or every index, other in lots { other.name != lot.name or index == at }
+    left.push(carried)
+  }
+
+  left
+}
+
+pub spec fn are_one_at_a_time(tasks: [Task]) -> Bool {
+  every later in 0..tasks.size {
+    every earlier in 0..later {
+      tasks[earlier].supervisor != tasks[later].supervisor
+        or laws.are_apart(tasks[earlier].span, tasks[later].span)
+    }
   }
 }
 
 fn is_over(lot: Lot, start: Moment) -> Bool {
   lot.source is :rented(offered) and offered.end <= start
+}
+
+fn with_lines(lot: Lot, lines: [StockLine]) -> Lot {
+  claim identical(result, Lot { ..lot, pieces: result.pieces })
+  claim every kitchen: Kitchen, group: Group, as_of: Moment {
+    if kitchen.lots.get(group.lot) == lot and describe(lines, kitchen, group, as_of) {
+      carrying.carries(result, kitchen, group, as_of)
+    }
+  }
+
+  Lot { ..lot, pieces: lines.map(entry_for) }
+}
+
+// The lines, which are all of one lot, give the state of each of a group's pieces.
+spec fn describe(lines: [StockLine], kitchen: Kitchen, group: Group, as_of: Moment) -> Bool {
+  every number in group.pieces.first..=group.pieces.last {
+    line = lines.first_where(line => line.numbers.first <= number <= line.numbers.last)
+    carrying.is_state(line?.state, kitchen, group, as_of)
+  }
 }
 
 fn entry_for(line: StockLine) -> Difference {
@@ -36,8 +124,14 @@ fn entry_for(line: StockLine) -> Difference {
 }
 
 // What comes before a task that's under way is over, so only the hours after it are left.
-fn hours_left(supervisor: Supervisor, under_way: [Task], start: Moment) -> Supervisor {
-  available = if under_way.first_where(task => task.supervisor == supervisor.name) is some(task) {
+fn hours_left(supervisor: Supervisor, tasks: [Task], start: Moment) -> Supervisor {
+  proved require are_one_at_a_time(tasks)
+  claim carrying.are_hours_left(result, supervisor, tasks, start)
+
+  under_way = tasks.first_where(
+    task => task.span.start < start < task.span.end and task.supervisor == supervisor.name
+  )
+  available = if under_way is some(task) {
     supervisor.available.filter_map(
       shift => Span.between(max(shift.start, task.span.end), shift.end)
     )

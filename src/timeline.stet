@@ -1,4 +1,5 @@
 // What happens to a piece of equipment over time.
+import ./carrying
 import ./kitchen { Kitchen, Lot, NeedId }
 import ./laws
 import ./pieces { Pieces }
@@ -44,16 +45,29 @@ pub fn Group.route_to(self, position: Size) -> [Session] {
 
 // The state that the pieces are left in by the events and sessions that begin before a moment.
 pub fn Group.idle_as_of(self, kitchen: Kitchen, moment: Moment) -> Idle {
-  position = @position(moment)
-  var idle = @idle_before(position)
-  for session in @route_to(position) {
-    if session.span.start >= moment { break }
-    procedure = kitchen.rules.procedures[session.procedure]
-    idle.status = procedure.to
-    idle.ready_at = session.span.end + procedure.wait_after
-  }
+  proved require laws.is_lawful(kitchen, self)
+  claim carrying.has_its_waits(result, kitchen, self, moment)
+  claim carrying.has_its_status(result, kitchen, self, moment)
+  claim carrying.has_its_last_use(result, self, moment)
 
-  idle
+  position = @position(moment)
+  idle = @idle_before(position)
+  route = @route_to(position)
+  proof bookings_are_in_order(kitchen, kitchen.lots[@lot], @initial, @bookings)
+  prove every at, booking in @bookings { (booking.span.start < moment) == (at < position) }
+  proof carrying.position_divides(kitchen, self, position)
+  prove position == 0 or carrying.begins(self, @bookings[position - 1].span.start)
+  prove every session in route { carrying.begins(self, session.span.start) }
+  last = route.last_where(session => session.span.start < moment) else return idle
+  proof carrying.waits_are_kept(
+    kitchen,
+    idle,
+    route,
+    @bookings[position].status,
+    @bookings[position].span.start,
+  )
+  procedure = kitchen.rules.procedures[last.procedure]
+  Idle { status: procedure.to, since: idle.since, ready_at: last.span.end + procedure.wait_after }
 }
 
 pub fn Group.has_time_for(self, kitchen: Kitchen, fit: Fit, span: Span) -> Bool {
