@@ -1,6 +1,7 @@
 // Shares a kosher caterer's equipment among events. This is all that other projects can import.
 //
-// Pass a Kitchen to make_plan, and read the Plan. demo/one_oven.stet is a whole example.
+// Pass a Kitchen to make_plan, and read the Plan. carry_forward also gives the stock at a later
+// moment, and the kitchen for the next plan. demo/one_oven.stet is a whole example.
 pub module
 
 import zone { Zone }

@@ -12,4 +12,6 @@ diff - printed <<END
 take 1 x Oven
 Burn out at 2027-01-11T14:00:00.000Z
 short 1 x oven
+Oven is left dairy
+0 events remain
 END
