@@ -9,7 +9,7 @@ No rule of kashrut is built in. The supervisor lists what is permitted, and the 
     stet build
     tmp/main demo/week.json
 
-That plans [demo/week.json](demo/week.json) and prints [demo/week.txt](demo/week.txt). With no file, it reads standard input. It exits with 0 if every need is met, 1 if the plan has a shortage, 2 for bad input and 3 if output was lost.
+That plans [demo/week.json](demo/week.json) and prints [demo/week.txt](demo/week.txt). With no file, it reads standard input. It exits with 0 if every need is met, 1 if the plan has a shortage, 2 for bad input and 3 if output was lost or the next input couldn't be saved.
 
 | Field | What it holds (? marks what can be left out) |
 |-|-|
@@ -19,19 +19,46 @@ That plans [demo/week.json](demo/week.json) and prints [demo/week.txt](demo/week
 | `rules.procedures`? | `name`, `kinds`, the statuses `from` and `to`, time out of use (`wait_before`?), supervised time (`work`), time left alone (`wait_after`?), and the most pieces in a task (`batch`?, or 1). List them in the supervisor's order of preference: a new task uses the first that fits |
 | `rules.no_work` | A `day` (a weekday or a date), when work stops on the day before (`from_eve`), and when it resumes (`until`, see below) |
 | `supervisors`? | `name`, and when they're `available`, as a list of `from` and `until` |
-| `owned`? | Lots of like pieces: `name`, `kind`, `status`, `quantity`, and when their last use ends (`idle_since`?, or `start`) |
-| `rentals`? | Lots on offer: `name`, `kind`, `status`, `quantity`, `from` and `until` |
+| `owned`? | Lots of like pieces: `name`, `kind`, `status`, `quantity`, when their last use ends (`idle_since`?, or `start`), and any `pieces`? that differ |
+| `rentals`? | Lots on offer: `name`, `kind`, `status`, `quantity`, `from`, `until` and `pieces`? |
 | `events` | `name`, `priority` (lowest first), when equipment leaves (`from`) and is back and clean (`until`), and `needs`, each a `kind`, a `food` and a `quantity` |
 
 A status or a food is `meat`, `dairy` or `neutral`. A kind is any name, spelled the same way everywhere. A time is `2027-01-12 18:30`, with two digits for the minutes, and a length of time is `24h` or `1h30m`.
 
 A day off's `until` that's before 12:00 falls on the next date. So `00:00` is the midnight that ends the day, and a Saturday until `00:30` ends on Sunday at 00:30. From 12:00 on, it's on the day itself. A day off therefore can't end on its own morning: for a shorter break, leave that time out of the supervisors' hours.
 
-**The next plan's input has to give each converted piece's new status.** A piece isn't converted back after its last event, and the plan doesn't list final statuses, so work them out from its tasks. If you reuse the old file, a converted oven is planned in its old status.
+### Pieces that differ from their lot
+
+A lot's `pieces` is a list of entries. Each has `first`, `last`? (or `first`), and any of `status`, `idle_since` and `ready_at`. What's left out is as for the lot.
+
+    "pieces": [{"first": 2, "last": 3, "status": "dairy"}, {"first": 5, "ready_at": "2027-01-20 08:00"}]
+
+Before its `ready_at`, a piece can't go out or be worked on, though `wait_before` still counts from `idle_since`. A rental's entry can't give `status` or `idle_since`. Entries can't overlap, or have numbers outside the lot.
+
+### From one plan to the next
+
+A piece isn't converted back after its last event, so each plan has to start from what the last one left.
+
+1. **Save from the unedited input.** It's planned again to see what was done, and after any edit that may not be the plan that the kitchen followed.
+
+       tmp/main demo/week.json --as-of "2027-01-15 12:00" --save next.json
+
+2. **Correct whatever wasn't done as planned,** in next.json. If an oven's task was skipped, put its `status` back. If it came back late, move its `idle_since`. Change the piece's entry in `pieces`, which overrides the lot.
+3. **Then add new bookings** and shifts, and plan with `tmp/main next.json`. The remaining events are planned afresh, so their lists may change.
+
+`--as-of TIME` prints the same plan, and then the stock. An event or a task that begins before TIME counts as carried out in full, and the others don't count. TIME can't be before `start`.
+
+    STOCK at Fri 2027-01-15 12:00
+    Convection oven #1: neutral (was meat), idle from Wed 2027-01-13 10:00, ready at Fri 2027-01-15 13:45
+    Convection oven #2: meat, idle from Wed 2027-01-13 10:00
+
+It has every owned piece, and then the rented ones that aren't back or ready. `was` is the status in the input, `idle from` is the end of the last use, and `ready at` is when a task's wait or a `ready_at` ends, if that's later than both TIME and `idle from`.
+
+`--save FILE` also writes a complete input that starts at TIME, even if there are shortages. It has the stock in its lots' `pieces`. It leaves out the events that began, the shifts and rentals that are over, and the hours of a task that's under way. A FILE that exists is never replaced, and is bad input.
 
 ## The library
 
-In your own project, run `stet add DIR caterer/kosher_plan`, where DIR is this folder, and write `import caterer/kosher_plan`. Pass a `Kitchen` to `make_plan`, and read the `Plan`. `no_work` turns days off into spans of time. [kosher_plan.stet](kosher_plan.stet) lists the types, and [demo/one_oven.stet](demo/one_oven.stet) is a whole example.
+In your own project, run `stet add DIR caterer/kosher_plan`, where DIR is this folder, and write `import caterer/kosher_plan`. Pass a `Kitchen` to `make_plan`, and read the `Plan`. A `Lot` can list `pieces` that differ from it. `carry_forward(kitchen, as_of)` returns the same `plan`, with the `stock` at that moment and the `next` kitchen. `no_work` turns days off into spans of time. The next kitchen keeps the spans that it was given, so extend them when you add later events. [kosher_plan.stet](kosher_plan.stet) lists the types, and [demo/one_oven.stet](demo/one_oven.stet) is a whole example.
 
 ## How sure it is
 
@@ -40,26 +67,35 @@ In your own project, run `stet add DIR caterer/kosher_plan`, where DIR is this f
 - A status only changes by procedures listed for that kind, with all their waits, and each of those is among the plan's tasks. A rental's never changes.
 - Every piece that's named exists in its lot. None is at two events that overlap, and a rental is only out while it's on offer.
 - Every task has a supervisor who is available and has no other task for all of its work. It's outside the times of no work, and within its batch size.
-- No task or event is before the start.
+- No task or event is before the start. No piece goes out or is worked on before its own `idle_since` or `ready_at`.
 - Each event has one list. For each kind and food, what's on it and what's reported short add up to just what the event asked for.
 - Events are served by priority. Serving one never changes how many owned pieces, or how many rentals, another has.
 - An event only rents or goes short if, at its turn, no owned piece could have been added, as it was or through any procedures at any times. This takes the other bookings and the other pieces' tasks as they stood, and doesn't say that no better arrangement exists.
-- A kitchen is refused only if two supervisors, lots or events share a name, or an event is before the start, and always for those.
+- A kitchen is refused only if two supervisors, lots or events share a name, an event is before the start, or a lot's entries overlap, go outside it or give a rental a status or a last use, and always for those.
 
-The proofs begin at the `Kitchen` and end at the `Plan`. They cover calls that return, and don't say that the planner finishes or never panics. The claims are on `make_plan` (src/planner.stet) and `Schedule` (src/schedule.stet), in terms that src/laws.stet, src/showing.stet, src/safety.stet and src/guarantees.stet define.
+Those all hold for pieces that differ from their lot. And of what `carry_forward` returns:
+- The plan is the one that `make_plan` gives. It refuses the same kitchens, and a time before the start, and nothing else.
+- The next kitchen has the same lots in the same order, but for rentals that are over. It has the same rules, and just the events that haven't begun.
+- In the stock and in the next kitchen, each owned piece has the status and the last use that its begun events and tasks leave it with. Every piece is free just when those and their waits are over and its `ready_at` has come, no sooner and no later.
+- From then on, each supervisor has just the hours that they had, less a task that's under way.
 
-**Checked on every call:** a booking that would give an event more than it asked for stops the planner with a panic.
+The proofs begin at the `Kitchen` and end at the `Plan`, the stock and the next `Kitchen`. They cover calls that return, and don't say that the planner finishes or never panics. The claims are on `make_plan` (src/planner.stet), `carry_forward` (src/handover.stet) and `Schedule` (src/schedule.stet), in terms that src/laws.stet, src/showing.stet, src/safety.stet, src/guarantees.stet and src/carrying.stet define.
+
+**Checked on every call:** a booking that would give an event more than it asked for stops the planner with a panic. The next input is read back before it's saved, to see that it's well formed.
 
 **Only tested:**
 - Reading the file, and turning days off into times. Random kitchens are written as JSON and read back, and random days off are held to the clocks of six time zones as they change.
+- That what was carried out and the plans after it are, taken together, as safe as one plan. 3,000 random kitchens are each carried forward twelve times, with urgent bookings added, and audited as one plan.
+- The stock's `was`, its order, which pieces share a line and when `ready at` is shown. 6,000 random stocks are compared with a replay of the plan.
+- Writing the next input, which is read back around changes of the clocks, and that a crash, a failing disk or a second run never leaves part of a file or replaces one.
 - That a time is planned and printed as it was written, or else refused.
 - Printing. Random plans are read back from their pages, and test/year.py replays the page for a year of 1,000 events a piece at a time.
-- That owned pieces are used as they are before any is converted, and that no rental is overlooked. A brute-force search tries every piece for every event of 5,000 random kitchens.
+- That owned pieces are used as they are before any is converted, and that no rental is overlooked. A brute-force search tries every piece for every event of 10,000 random kitchens, half of them with pieces that differ.
 - That an event of lower priority has no say in how much the others are given at their turns.
 - That conversions go first to what can't be rented, and that each adds the fewest procedures.
 - The other choices among pieces, procedures and times, trading bookings to free a piece, and that a task can run on across a supervisor's spans that touch.
 
-An independent audit also replays 5,000 random plans a piece at a time.
+An independent audit also replays 10,000 random plans a piece at a time.
 
 The planner doesn't try every arrangement. It moves a piece's own conversions, and trades bookings between like pieces so that one can go out as it is, but it won't move another piece's task to free a supervisor. So a tight week may show a rental or a shortage that a person could plan away. NOTES.md has examples.
 
