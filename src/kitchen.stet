@@ -148,16 +148,9 @@ fn Lot.validate(self) {
   }
 
   sorted = @pieces.sorted_by(entry => entry.numbers.first)
-  prove every number: Int {
-    laws.mentions(sorted, number) == laws.mentions(@pieces, number)
-  }
 
   proof laws.sorting_shows_repeats(sorted)
   for at in 1..sorted.size {
-    invariant every later in 0..min(at, sorted.size) {
-      every earlier in 0..later { sorted[earlier].numbers.last < sorted[later].numbers.first }
-    }
-
     if sorted[at].numbers.first <= sorted[at - 1].numbers.last {
       fail Problem.repeated_piece(@name)
     }

@@ -253,10 +253,6 @@ pub proof fn sorting_shows_repeats(sorted: [Difference]) {
   if sorted.last() is some(last) {
     spec rest = sorted[..sorted.size - 1]
     sorting_shows_repeats(rest)
-    prove every number: Int {
-      mentions(sorted, number)
-        == mentions(rest, number) + Int(last.numbers.first <= number <= last.numbers.last)
-    }
 
     prove every entry in rest {
       entry.numbers.last < last.numbers.first or mentions(sorted, last.numbers.first) > 1

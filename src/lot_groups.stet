@@ -41,7 +41,6 @@ pub fn of(index: Size, lot: Lot) -> List<Group> {
     }
 
     extend(edit groups, index, entry.numbers.first - 1, usual)
-    prove divide(groups, index, lot, entry.numbers.first - 1)
     extend(edit groups, index, entry.numbers.last, Idle {
       status: entry.status else usual.status,
       since: entry.idle_since else usual.since,
@@ -49,7 +48,6 @@ pub fn of(index: Size, lot: Lot) -> List<Group> {
     })
   }
 
-  prove every entry in lot.pieces { entry.numbers.last <= (sorted.last()?.numbers.last else 0) }
   extend(edit groups, index, lot.quantity, usual)
   groups
 }

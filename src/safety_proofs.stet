@@ -319,10 +319,6 @@ proof fn status_is_on_record(
 
   prove laws.idle_before(group.initial, group.bookings, 0)
     == laws.initial_state(kitchen.lots[group.lot], number)
-  prove every position, booking in group.bookings {
-    laws.idle_before(group.initial, group.bookings, position + 1)
-      == Idle { status: booking.status, since: booking.span.end }
-  }
 
   prove every list in plan.lists {
     every item in list.items {

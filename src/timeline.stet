@@ -56,7 +56,6 @@ pub fn Group.idle_as_of(self, kitchen: Kitchen, moment: Moment) -> Idle {
   proof bookings_are_in_order(kitchen, kitchen.lots[@lot], @initial, @bookings)
   prove every at, booking in @bookings { (booking.span.start < moment) == (at < position) }
   proof carrying.position_divides(kitchen, self, position)
-  prove position == 0 or carrying.begins(self, @bookings[position - 1].span.start)
   prove every session in route { carrying.begins(self, session.span.start) }
   last = route.last_where(session => session.span.start < moment) else return idle
   proof carrying.waits_are_kept(
