@@ -76,8 +76,8 @@ In your own project, run `stet add DIR caterer/kosher_plan`, where DIR is this f
 Those all hold for pieces that differ from their lot. And of what `carry_forward` returns:
 - The plan is the one that `make_plan` gives. It refuses the same kitchens, and a time before the start, and nothing else.
 - The next kitchen has the same lots in the same order, but for rentals that are over. It has the same rules, and just the events that haven't begun.
-- In the stock and in the next kitchen, each owned piece has the status and the last use that its begun events and tasks leave it with. Every piece is free just when those and their waits are over and its `ready_at` has come, no sooner and no later.
-- From then on, each supervisor has just the hours that they had, less a task that's under way.
+- In the stock and in the next kitchen, each owned piece has the status and the last use that its begun events and tasks leave it with. From then on, every piece is free just when those and their waits are over and its `ready_at` has come, no sooner and no later.
+- Each supervisor has just the hours that they had from then on, less a task that's under way.
 
 The proofs begin at the `Kitchen` and end at the `Plan`, the stock and the next `Kitchen`. They cover calls that return, and don't say that the planner finishes or never panics. The claims are on `make_plan` (src/planner.stet), `carry_forward` (src/handover.stet) and `Schedule` (src/schedule.stet), in terms that src/laws.stet, src/showing.stet, src/safety.stet, src/guarantees.stet and src/carrying.stet define.
 
@@ -86,6 +86,7 @@ The proofs begin at the `Kitchen` and end at the `Plan`, the stock and the next 
 **Only tested:**
 - Reading the file, and turning days off into times. Random kitchens are written as JSON and read back, and random days off are held to the clocks of six time zones as they change.
 - That what was carried out and the plans after it are, taken together, as safe as one plan. 3,000 random kitchens are each carried forward twelve times, with urgent bookings added, and audited as one plan.
+- That the next kitchen is always one that `make_plan` accepts.
 - The stock's `was`, its order, which pieces share a line and when `ready at` is shown. 6,000 random stocks are compared with a replay of the plan.
 - Writing the next input, which is read back around changes of the clocks, and that a crash, a failing disk or a second run never leaves part of a file or replaces one.
 - That a time is planned and printed as it was written, or else refused.

@@ -1,13 +1,13 @@
 // Carries a kitchen forward, from its plan's start to a later moment.
 import ./carrying
-import ./laws
-import ./safety
-import ./showing
-import ./schedule { Schedule }
 import ./kitchen { Kitchen, Problem }
+import ./laws
 import ./next_kitchen
 import ./plan { Plan }
 import ./planner
+import ./safety
+import ./schedule { Schedule }
+import ./showing
 import ./stock { Stock }
 
 // A plan, and what it leaves once the events and tasks that begin before some moment are done.

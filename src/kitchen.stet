@@ -82,6 +82,7 @@ internal fn Lot.free_from(self) -> Moment {
   }
 }
 
+// Our own pieces always are. When each is free is up to its group.
 internal fn Lot.is_on_hand(self, span: Span) -> Bool {
   match @source {
     :owned(_) => true

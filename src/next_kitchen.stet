@@ -1,12 +1,12 @@
 // Makes the kitchen that the next plan starts from.
 import ./carrying
-import ./laws
-import ./schedule { Schedule }
 import ./kitchen { Difference, Kitchen, Lot, Supervisor }
+import ./laws
 import ./plan { Task }
-import ./timeline { Group }
+import ./schedule { Schedule }
 import ./span { Span }
 import ./stock { Stock, StockLine }
+import ./timeline { Group }
 
 pub fn of(kitchen: Kitchen, tasks: [Task], stock: Stock) -> Kitchen {
   proved require are_one_at_a_time(tasks)
@@ -71,7 +71,7 @@ fn lots_left(lots: [Lot], stock: Stock) -> List<Lot> {
 
     if is_over(lot, stock.as_of) { continue }
     carried = with_lines(lot, lines.get(lot.name) else [])
-    prove laws.are_distinct(lots.map(other => other.name)) == false
+    prove not laws.are_distinct(lots.map(other => other.name))
       or every index, other in lots { other.name != lot.name or index == at }
     left.push(carried)
   }

@@ -1,7 +1,7 @@
+import ./audit { entry_for }
 import ./kitchen { Difference, Lot, Need, Supervisor }
 import ./plan { Selection }
 import ./random_kitchens { Sample, mixed_kitchen }
-import ./audit { entry_for }
 import ./rules { Procedure }
 import ./samples {
   burn_out, event, hour, hours, kitchen_with, numbered, ovens, owned, permit, rented,

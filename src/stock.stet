@@ -1,11 +1,11 @@
 // The state of the equipment at a moment, read off a finished schedule. An event or a task that
 // begins before that moment counts as carried out in full, and the others don't count.
+import ./carrying
+import ./kitchen { Kitchen }
+import ./laws
 import ./pieces { Pieces }
 import ./rules { Status }
 import ./schedule { Schedule }
-import ./carrying
-import ./laws
-import ./kitchen { Kitchen }
 import ./timeline { Group }
 
 // It has every piece that we own, and then the rented ones that aren't ready. They're by lot as
