@@ -41,6 +41,8 @@ None.
 - A time's minutes need two digits. Its hour, day and month can have one, except in a day off.
 - An event is refused if it reaches outside the years 0 to 9999, locally or in UTC, since it couldn't be printed. A shift or a rental can last until `9999-12-31 23:59` in any zone.
 - A lot's `pieces` can be in any order. A plan depends on what they say of each piece, and not on how the numbers are divided among them.
+- A `ready_at` that has passed, or is no later than `idle_since`, can still change which pieces are chosen. It isn't saved.
+- A rental that's over is in the stock while it has a later `ready_at`, but isn't saved.
 - An event or a task that begins before `--as-of` counts as carried out in full. One that begins at that very moment doesn't count.
 - A shift or a rental is over if it ends at `--as-of` or earlier. One that has begun keeps its `from` in the saved input, except that a supervisor with a task under way is free from its end.
 - The saved input has an entry for each line of the stock, and a lot keeps its own `status` and `idle_since`. So to correct a piece, change its entry.

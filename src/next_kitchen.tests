@@ -2,8 +2,9 @@ import ./audit { audit_piece, audit_tasks }
 import ./handover { Handover, carry_forward }
 import ./kitchen { Event }
 import ./plan { Plan }
+import ./planner { make_plan }
 import ./random_kitchens { Sample }
-import ./samples { burn_out, event, hour, hours, kitchen_with, ovens, owned, rented }
+import ./samples { burn_out, event, hour, hours, kitchen_with, numbered, ovens, owned, rented }
 
 // Adds the events and tasks of a plan that begin before a moment.
 fn carry_out(edit done: Plan, planned: Plan, as_of: Moment) {
@@ -68,9 +69,46 @@ test "the rest of a plan could still be carried out from the next kitchen" {
   }
 }
 
+// A ready_at that holds nothing back isn't saved. That makes more pieces alike, which can change
+// the planner's choice among them.
+fn without_spent_waits(take kitchen: Kitchen) -> Kitchen {
+  start = kitchen.start
+  for edit lot in kitchen.lots {
+    last_used = if lot.source is :owned(since) { since } else { start }
+    for edit entry in lot.pieces {
+      if (entry.ready_at else start) <= max(start, entry.idle_since else last_used) {
+        entry.ready_at = none
+      }
+    }
+  }
+
+  kitchen
+}
+
+fn check_carrying_to_the_start(kitchen: Kitchen) {
+  carried = carry_forward(kitchen, hour(0))
+
+  // A rental that's over is dropped, even if the stock shows a ready_at for it.
+  over = kitchen.lots.filter(lot => lot.source is :rented(offered) and offered.end <= hour(0))
+  var expected = Handover { ..carried, plan: make_plan(without_spent_waits(kitchen)) }
+  expected.stock.lines.retain(line => not over.any(lot => lot.name == line.lot))
+  expect carry_forward(carried.next, hour(0)) == expected
+}
+
 test "carrying a kitchen forward to its own start changes no plan" (seed: u64) {
-  carried = carry_forward(each(Sample.all).kitchen(seed), hour(0))
-  expect carry_forward(carried.next, hour(0)) == carried
+  check_carrying_to_the_start(each(Sample.all).kitchen(seed))
+}
+
+test "nor does it with a rental that's over, or a ready_at that has passed" {
+  check_carrying_to_the_start(Sample.mixed.kitchen(each(12895097332720369956, 7490565904908815470)))
+}
+
+test "a rental that's over is in the stock while it isn't ready, but not in the next kitchen" {
+  late = Difference { ..numbered(1, 1), ready_at: hour(18) }
+  lot = Lot { ..rented("R", :meat), source: :rented(hours(-10, 0)), pieces: [late] }
+  carried = carry_forward(kitchen_with([lot], []), hour(0))
+  expect carried.stock.lines.map(line => line.state) == [:rented(hour(18))]
+  expect carried.next.lots.is_empty()
 }
 
 test "events that began and rentals that are over are dropped, and the rest keep their order" {
