@@ -15,6 +15,8 @@ None.
 9. A piece doesn't go out, and isn't worked on, before its `ready_at`. Every other rule holds for a piece that differs from its lot.
 10. What was carried out before `--as-of`, followed by any plan from the saved input, is as safe as one plan: no wrong status, no wait cut short, and no piece or supervisor in two places.
 11. Saving loses no piece, lengthens no wait, never replaces a file and never leaves part of one. Bad input prints no plan and writes nothing.
+12. Weekly hours give just the plan that the same shifts would give if typed date by date.
+13. No part of a task falls in its supervisor's time away.
 
 ## Other rules
 - A neutral piece stays neutral whatever it serves.
@@ -36,15 +38,19 @@ None.
 - If moving one piece's task frees a supervisor, the event that's being served can use that time for any of its needs.
 - A piece joins a planned task that has room. Otherwise a new task goes as late as it can, by the first listed procedure that fits.
 - When two procedures are chained, both count `wait_before` from the piece's last use.
-- One supervisor sees a task through, with no handover. Their own spans count as one if they touch.
-- Waits are elapsed time, whatever the clocks do. A time that the clocks skip or repeat needs an offset, as in `2027-11-07 01:30 -0500`, except at the edge of a day off, which takes the longer reading.
-- A time's minutes need two digits. Its hour, day and month can have one, except in a day off.
+- One supervisor sees a task through, with no handover. Their own spans count as one if they touch, whether they're weekly or dated.
+- Waits are elapsed time, whatever the clocks do. A time that the clocks skip or repeat needs an offset, as in `2027-11-07 01:30 -0500`, except at the edge of a day off, which takes the longer reading, or of a weekly shift, which takes the shorter.
+- Each weekly shift is shortened by itself, so two that meet at a time which the clocks skip or repeat have a break between them that night.
+- A time's minutes need two digits. Its hour, day and month can have one, except in a day off or a weekly shift.
 - An event is refused if it reaches outside the years 0 to 9999, locally or in UTC, since it couldn't be printed. A shift or a rental can last until `9999-12-31 23:59` in any zone.
 - A lot's `pieces` can be in any order. A plan depends on what they say of each piece, and not on how the numbers are divided among them.
 - A `ready_at` that has passed, or is no later than `idle_since`, can still change which pieces are chosen. It isn't saved.
 - A rental that's over is in the stock while it has a later `ready_at`, but isn't saved.
 - An event or a task that begins before `--as-of` counts as carried out in full. One that begins at that very moment doesn't count.
-- A shift or a rental is over if it ends at `--as-of` or earlier. One that has begun keeps its `from` in the saved input, except that a supervisor with a task under way is free from its end.
+- A shift, a time away or a rental is over if it ends at `--as-of` or earlier. One that has begun keeps its `from` in the saved input, except that a supervisor with a task under way is free from its end.
+- Saving keeps `weekly` as it was written. So if weekly hours overlap what's left of a task that's under way, that time is saved as an `away`, from `--as-of` until the task ends.
+- A saved `available` has no weekly shifts in it, and no time away cut out of it. It's written even if it's empty, and an empty `away` is left out.
+- A supervisor with neither `available` nor `weekly` has no hours, and isn't an error.
 - The saved input has an entry for each line of the stock, and a lot keeps its own `status` and `idle_since`. So to correct a piece, change its entry.
 - The file is saved before the plan is printed. If it can't be written there's no plan, and if the plan's output is lost the file stays.
 - Only a `ready_at` can have seconds, so that a task which is planned against a day off with seconds has its wait saved exactly. The stock shows them. If that task is under way, its supervisor is free from the next whole minute.
