@@ -3,7 +3,7 @@
 import ./kitchen { Difference, Kitchen, Lot }
 import ./plan { Plan, Selection, Task }
 import ./planner { make_plan }
-import ./random_kitchens { kinds, mixed_kitchen, random_kitchen }
+import ./random_kitchens { kinds, mixed_kitchen, random_kitchen, Sample }
 import ./rules { Food, Procedure, Status }
 import ./span { Span }
 
@@ -95,6 +95,7 @@ pub fn audit_tasks(kitchen: Kitchen, planned: Plan) {
       expect kitchen.supervisors.any(supervisor => {
         supervisor.name == task.supervisor
           and supervisor.available.any(shift => shift.start <= now < shift.end)
+          and supervisor.away.all(absence => are_apart(absence, task.span))
       })
     }
   }
@@ -132,10 +133,10 @@ fn audit_lists(kitchen: Kitchen, planned: Plan) {
 }
 
 test "every plan passes the audit" {
-  is_mixed = each(false, true)
+  sample = each(Sample.plain, Sample.mixed, Sample.rostered)
   var task_count = 0
   for seed in 0..5000 {
-    kitchen = if is_mixed { mixed_kitchen(u64(seed)) } else { random_kitchen(u64(seed)) }
+    kitchen = sample.kitchen(u64(seed))
     planned = make_plan(kitchen)
     audit_lists(kitchen, planned)
     audit_tasks(kitchen, planned)

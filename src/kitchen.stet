@@ -3,7 +3,7 @@ import unicode
 import ./laws
 import ./pieces { Pieces }
 import ./rules { Food, Quantity, Rules, Status }
-import ./span { Span, joined }
+import ./span { Span, without }
 
 pub data Kitchen {
   start: Moment,  // Nothing is planned before this.
@@ -13,7 +13,11 @@ pub data Kitchen {
   events: List<Event>,
 }
 
-pub data Supervisor { name: Text, available: List<Span> }
+pub data Supervisor {
+  name: Text,
+  available: List<Span> = [],
+  away: List<Span> = [],  // They can't work then, whatever their other hours say.
+}
 
 // Like pieces, numbered from 1. Any piece of a kind can stand in for any other.
 pub data Lot {
@@ -111,11 +115,16 @@ internal fn Kitchen.serving_order(self) -> List<Size> {
   order.sorted_by(index => @events[index].priority)
 }
 
-// Work can run on from one of a supervisor's spans into the next, if there's no break between them.
+// Leaves each supervisor with just the spans in which they can work. Work can run on from one span
+// into the next, if there's no break between them.
 internal fn Kitchen.with_shifts_joined(take self) -> Kitchen {
   claim laws.is_same_kitchen(result, old self)
 
-  for edit supervisor in @supervisors { supervisor.available = joined(supervisor.available) }
+  for edit supervisor in @supervisors {
+    available = without(supervisor.available, supervisor.away)
+    supervisor = Supervisor { name: supervisor.name, available }
+  }
+
   self
 }
 

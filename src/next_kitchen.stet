@@ -139,5 +139,6 @@ fn hours_left(supervisor: Supervisor, tasks: [Task], start: Moment) -> Superviso
     supervisor.available.filter(shift => shift.end > start)
   }
 
-  Supervisor { name: supervisor.name, available }
+  away = supervisor.away.filter(absence => absence.end > start)
+  Supervisor { name: supervisor.name, available, away }
 }

@@ -146,3 +146,10 @@ test "a supervisor loses the shifts that are over and a task that's under way, a
   expect carry_forward(kitchen, hour(24)).next.supervisors[0].available
     == [hours(50, 60), hours(25, 26), hours(20, 25), hours(22, 30)]
 }
+
+test "time away is kept as it was given, unless it's over" {
+  var kitchen = kitchen_with([], [])
+  kitchen.supervisors[0].away = [hours(50, 60), hours(0, 10), hours(5, 11)]
+  expect carry_forward(kitchen, hour(10)).next.supervisors
+    == [Supervisor { ..kitchen.supervisors[0], away: [hours(50, 60), hours(5, 11)] }]
+}

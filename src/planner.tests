@@ -132,7 +132,7 @@ test "owned pieces come first, then conversions, then rentals" {
   expect tasks(kitchen).join("") == if quantity == 1 { "" } else { "47h to dairy by Levi: M1" }
 }
 
-type Obstacle = no_supervisor | short_shift | day_off | no_procedure | not_ours
+type Obstacle = no_supervisor | short_shift | away | day_off | no_procedure | not_ours
 
 test "nothing is converted if anything stands in the way" {
   katz = event("Katz", 1, hours(50, 60), [ovens(:dairy)])
@@ -140,6 +140,7 @@ test "nothing is converted if anything stands in the way" {
   match each(Obstacle.all) {
     :no_supervisor => kitchen.supervisors = []
     :short_shift => kitchen.supervisors[0].available = [hours(30, 31), hours(32, 33)]
+    :away => kitchen.supervisors[0].away = [hours(25, 48)]
     :day_off => kitchen.rules.no_work = [hours(25, 48)]
     :no_procedure => kitchen.rules.procedures = []
     :not_ours => kitchen.lots = [rented("M", :meat)]
@@ -152,6 +153,13 @@ test "work can span two shifts that touch" {
   katz = event("Katz", 1, hours(50, 60), [ovens(:dairy)])
   var kitchen = kitchen_with([owned("M", :meat)], [katz], both_ways)
   kitchen.supervisors[0].available = [hours(31, 32), hours(30, 31)]
+  expect tasks(kitchen) == ["30h to dairy by Levi: M1"]
+}
+
+test "work can begin just as time away ends, and end just as it begins" {
+  katz = event("Katz", 1, hours(50, 60), [ovens(:dairy, 2)])
+  var kitchen = kitchen_with([owned("M", :meat, 2)], [katz], both_ways)
+  kitchen.supervisors[0].away = [hours(32, 70), hours(0, 30)]
   expect tasks(kitchen) == ["30h to dairy by Levi: M1"]
 }
 

@@ -118,12 +118,23 @@ pub fn understaffed_kitchen(seed: u64) -> Kitchen {
   kitchen
 }
 
-pub type Sample = plain | mixed | understaffed
+// The same as a random kitchen, but its supervisors have time away.
+pub fn rostered_kitchen(seed: u64) -> Kitchen {
+  var rng = random.new(~seed), kitchen = random_kitchen(seed)
+  for edit supervisor in kitchen.supervisors {
+    supervisor.away = List.filled_by(rng.below(4), _ => some_hours(edit rng, 8))
+  }
+
+  kitchen
+}
+
+pub type Sample = plain | mixed | understaffed | rostered
 
 pub fn Sample.kitchen(self, seed: u64) -> Kitchen {
   match self {
     :plain => random_kitchen(seed)
     :mixed => mixed_kitchen(seed)
     :understaffed => understaffed_kitchen(seed)
+    :rostered => rostered_kitchen(seed)
   }
 }

@@ -55,3 +55,22 @@ pub fn joined(spans: [Span]) -> List<Span> {
 
   merged
 }
+
+// The time that's in some span and in no gap, joined and in order.
+pub fn without(spans: [Span], gaps: [Span]) -> List<Span> {
+  breaks = joined(gaps)
+  var left = List<Span>(), next: Size = 0
+  for span in joined(spans) {
+    var from = span.start
+    while breaks.get(next) is some(gap) and gap.start < span.end {
+      if Span.between(from, gap.start) is some(part) { left.push(part) }
+      from = max(from, gap.end)
+      if gap.end > span.end { break }  // It may reach into the next span too.
+      next += 1
+    }
+
+    if Span.between(from, span.end) is some(part) { left.push(part) }
+  }
+
+  left
+}
