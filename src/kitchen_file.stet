@@ -54,7 +54,7 @@ data File {
 }
 
 File is Json { is_saved = true }
-SupervisorEntry is Json
+SupervisorEntry is Json { null_is_none = false }
 OwnedEntry is Json
 RentalEntry is Json
 EventEntry is Json
@@ -77,7 +77,8 @@ data ProcedureEntry {
   batch: Quantity = 1,
 }
 
-data SupervisorEntry { name: Text, available: List<ShiftEntry> }
+// `away` is optional so that it's only saved for those who have any.
+data SupervisorEntry { name: Text, available: List<ShiftEntry> = [], away: List<ShiftEntry>? }
 data ShiftEntry { from: Text, until: Text }
 
 data OwnedEntry {
@@ -150,7 +151,8 @@ fn ProcedureEntry.procedure(self) -> Procedure {
 
 fn SupervisorEntry.supervisor(self, local: Zone) -> Supervisor {
   available = @available.map(shift => parse_span(local, @name, shift.from, shift.until))
-  Supervisor { name: @name, available }
+  away = (@away else []).map(absence => parse_span(local, @name, absence.from, absence.until))
+  Supervisor { name: @name, available, away }
 }
 
 // Unless the file says otherwise, the pieces may have been in use right up to the plan's start.

@@ -1,6 +1,6 @@
 import random
 import ./handover { carry_forward }
-import ./random_kitchens { mixed_kitchen, random_kitchen }
+import ./random_kitchens { Sample, random_kitchen }
 import ./samples { hour }
 
 const week: [u8] = embed "../demo/week.json"
@@ -158,7 +158,11 @@ fn procedure_json(procedure: Procedure) -> Text {
 
 fn supervisor_json(supervisor: Supervisor) -> Text {
   shifts = supervisor.available.map(shift => object([span_fields(shift)]))
-  object([text_field("name", supervisor.name), list_field("available", shifts)])
+  absences = supervisor.away.map(absence => object([span_fields(absence)]))
+  var fields: List<Text> = [text_field("name", supervisor.name)]
+  if not shifts.is_empty() { fields.push(list_field("available", shifts)) }
+  if not absences.is_empty() { fields.push(list_field("away", absences)) }
+  object(fields)
 }
 
 fn difference_json(entry: Difference) -> Text {
@@ -247,9 +251,9 @@ fn kitchen_json(kitchen: Kitchen, holidays: [Holiday]) -> Text {
 }
 
 test "a kitchen is read just as it was written" {
-  is_mixed = each(false, true)
+  sample = each(Sample.all)
   for seed in 0..300 {
-    var kitchen = if is_mixed { mixed_kitchen(u64(seed)) } else { random_kitchen(u64(seed)) }
+    var kitchen = sample.kitchen(u64(seed))
     kitchen.rules.no_work = []
     kitchen.lots.sort_by(lot => lot.source is :rented(_))
     expect parse(kitchen_json(kitchen, [])).kitchen == kitchen
@@ -286,10 +290,11 @@ test "a saved input reads back as the next kitchen, on either side of a change o
     ("Africa/Monrovia", "1972-01-06T00:00:00Z"),
   )
 
+  sample = each(Sample.mixed, Sample.rostered)
   shift = at(begins) - hour(0)
   file = parse(week.replace("America/New_York", name))
   for seed in 0..200 {
-    var next = carry_forward(mixed_kitchen(u64(seed)), hour(seed % 60)).next
+    var next = carry_forward(sample.kitchen(u64(seed)), hour(seed % 60)).next
     next.lots.sort_by(lot => lot.source is :rented(_))
     delay(edit next, shift)
     found = parse(file.text_for(next)).kitchen
@@ -306,6 +311,7 @@ fn delay(edit kitchen: Kitchen, length: Duration) {
   for edit event in kitchen.events { event.span = delayed(event.span, length) }
   for edit supervisor in kitchen.supervisors {
     supervisor.available = supervisor.available.map(shift => delayed(shift, length))
+    supervisor.away = supervisor.away.map(absence => delayed(absence, length))
   }
 
   for edit lot in kitchen.lots {
@@ -360,4 +366,29 @@ test "only a ready_at can have seconds, and they need two digits" {
   written = fields.replace("FIELD", field).replace("SECONDS", seconds)
   expect week_with(`"quantity": 400`, written) fails :not_a_time(_)
   expect week_with("2027-01-15 08:00", "2027-01-15 08:00:30") fails :not_a_time(_)
+}
+
+// The demo, with more fields for its supervisor.
+fn levi_with(fields: Str) -> Text {
+  week.replace(`"available"`, fields + `, "available"`).utf8_lossy()
+}
+
+fn saved_supervisor(source: [u8], as_of: Str) -> json.Tree {
+  json.parse(saved(source, as_of)).at("supervisors").item(0).tree()
+}
+
+test "time away is held to the same rules as a shift" {
+  away = `"away": [{"from": "2027-01-15 08:00", "until": "UNTIL"}]`
+  expect parse(levi_with(away.replace("UNTIL", "2027-01-15 08:00"))) fails :ends_too_soon(
+    "Rabbi Levi"
+  )
+  expect parse(levi_with(away.replace("UNTIL", "2027-01-15 16:3"))) fails :not_a_time(_)
+  expect parse(levi_with(away.replace("UNTIL", "2027-11-07 01:30"))) fails :clocks_change(_)
+  expect parse(levi_with(`"away": null`)) fails json.Error { .. }
+}
+
+test "a supervisor with no time away left is saved with just a name and shifts" {
+  over = levi_with(`"away": [{"from": "2027-01-16 08:00", "until": "2027-01-16 12:00"}]`)
+  expect saved_supervisor(each(week.utf8_lossy(), over), "2027-01-16 12:00")
+    == json.parse(`{"name": "Rabbi Levi", "available": []}`).root().tree()
 }

@@ -68,13 +68,19 @@ fn SupervisorEntry.of(supervisor: Supervisor, local: Zone) -> SupervisorEntry {
     is_exact = spelling(local, shift.start, :whole_minutes) is not none
     start = if is_exact { shift.start } else { shift.start.round_up(1m) }
     if start >= shift.end { continue }
-    available.push(ShiftEntry {
-      from: write_moment(local, start),
-      until: write_moment(local, shift.end),
-    })
+    available.push(ShiftEntry.of(start, shift.end, local))
   }
 
-  SupervisorEntry { name: supervisor.name, available }
+  away = supervisor.away.map(absence => ShiftEntry.of(absence.start, absence.end, local))
+  SupervisorEntry {
+    name: supervisor.name,
+    available,
+    away: if away.is_empty() { none } else { away },
+  }
+}
+
+fn ShiftEntry.of(start: Moment, end: Moment, local: Zone) -> ShiftEntry {
+  ShiftEntry { from: write_moment(local, start), until: write_moment(local, end) }
 }
 
 fn EventEntry.of(event: Event, local: Zone) -> EventEntry {
