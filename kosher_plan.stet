@@ -18,6 +18,7 @@ import ./src/stock
 // What a plan is made from.
 pub type Kitchen = kitchen.Kitchen
 pub type Supervisor = kitchen.Supervisor
+pub type WeeklyShift = calendar.WeeklyShift
 pub type Lot = kitchen.Lot
 pub type Difference = kitchen.Difference
 pub type Source = kitchen.Source
@@ -72,4 +73,10 @@ pub fn carry_forward(kitchen: Kitchen, as_of: Moment) -> Handover fails Problem 
 // or the last day that a Date can hold.
 pub fn no_work(local: Zone, days_off: [DayOff], start: Moment, end: Moment) -> List<Span>? {
   calendar.no_work(local, days_off, start, end)
+}
+
+// A supervisor's weekly hours from start to end, as spans of time. It's none if they touch the
+// first or the last day that a Date can hold.
+pub fn weekly_hours(local: Zone, shifts: [WeeklyShift], start: Moment, end: Moment) -> List<Span>? {
+  calendar.weekly_hours(local, shifts, start, end)
 }

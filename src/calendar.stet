@@ -1,7 +1,7 @@
-// Turns the supervisor's days of no work into spans of time.
+// Turns the supervisor's days of no work, and weekly hours, into spans of time.
 import time { Date, TimeOfDay }
 import zone { LocalTime, Zone }
-import ./span { Span }
+import ./span { Span, joined }
 
 // These are in the order in which Date.weekday numbers them.
 pub type Weekday = monday | tuesday | wednesday | thursday | friday | saturday | sunday
@@ -11,6 +11,9 @@ pub type Day = weekly(Weekday) | once(Date)
 // A day off begins on the day before. The supervisor gives both times, and no sunset is worked out.
 // An `until` before 12:00 falls on the next date, so 00:00 is the midnight that ends the day.
 pub data DayOff { day: Day, from_eve: TimeOfDay, until: TimeOfDay }
+
+// A shift that begins on this weekday, every week. An `until` before `from` falls on the next date.
+pub data WeeklyShift { day: Weekday, from: TimeOfDay, until: TimeOfDay } where from != until
 
 pub Day is Shown {
   fn text(self) -> Text {
@@ -51,6 +54,30 @@ pub fn no_work(local: Zone, days_off: [DayOff], start: Moment, end: Moment) -> L
   }
 
   spans
+}
+
+// All of the weekly hours from start to end, and perhaps some just after, joined and in order. It's
+// none if they touch the first or the last day that a Date can hold.
+pub fn weekly_hours(local: Zone, shifts: [WeeklyShift], start: Moment, end: Moment) -> List<Span>? {
+  // Yesterday's shift may not be over yet.
+  first = try local.to_local(start).date.plus_days(-1)
+  last = local.to_local(end).date
+  var spans = List<Span>()
+  for shift in shifts {
+    days_to_go = (Int(shift.day) + 1 - first.weekday()).floor_mod(7)
+    for days in days_to_go..=time.days_between(first, last) by 7 {
+      date = try first.plus_days(days)
+      end_date = if shift.until < shift.from { try date.plus_days(1) } else { date }
+
+      // If a clock change leaves a time in doubt, the shift begins at the later and ends at the
+      // earlier.
+      (_, begins) = readings(local, LocalTime { date, time: shift.from })
+      (ends, _) = readings(local, LocalTime { date: end_date, time: shift.until })
+      if Span.between(max(begins, start), ends) is some(span) { spans.push(span) }
+    }
+  }
+
+  joined(spans)
 }
 
 // The earliest and the latest moment that a local time could mean. They differ if the clocks skip
