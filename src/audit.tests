@@ -94,7 +94,9 @@ pub fn audit_tasks(kitchen: Kitchen, planned: Plan) {
       now = task.span.start + 1h * elapsed
       expect kitchen.supervisors.any(supervisor => {
         supervisor.name == task.supervisor
-          and supervisor.available.any(shift => shift.start <= now < shift.end)
+          and (supervisor.available + supervisor.weekly).any(
+            shift => shift.start <= now < shift.end
+          )
           and supervisor.away.all(absence => are_apart(absence, task.span))
       })
     }

@@ -16,7 +16,8 @@ pub data Kitchen {
 pub data Supervisor {
   name: Text,
   available: List<Span> = [],
-  away: List<Span> = [],  // They can't work then, whatever their other hours say.
+  weekly: List<Span> = [],  // These add to `available`, and are carried forward unchanged.
+  away: List<Span> = [],    // They can't work then, whatever their other hours say.
 }
 
 // Like pieces, numbered from 1. Any piece of a kind can stand in for any other.
@@ -121,7 +122,7 @@ internal fn Kitchen.with_shifts_joined(take self) -> Kitchen {
   claim laws.is_same_kitchen(result, old self)
 
   for edit supervisor in @supervisors {
-    available = without(supervisor.available, supervisor.away)
+    available = without(supervisor.available + supervisor.weekly, supervisor.away)
     supervisor = Supervisor { name: supervisor.name, available }
   }
 

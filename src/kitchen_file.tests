@@ -255,6 +255,7 @@ test "a kitchen is read just as it was written" {
   for seed in 0..300 {
     var kitchen = sample.kitchen(u64(seed))
     kitchen.rules.no_work = []
+    for edit supervisor in kitchen.supervisors { supervisor.weekly = [] }
     kitchen.lots.sort_by(lot => lot.source is :rented(_))
     expect parse(kitchen_json(kitchen, [])).kitchen == kitchen
   }
@@ -296,6 +297,9 @@ test "a saved input reads back as the next kitchen, on either side of a change o
   for seed in 0..200 {
     var next = carry_forward(sample.kitchen(u64(seed)), hour(seed % 60)).next
     next.lots.sort_by(lot => lot.source is :rented(_))
+
+    // The file has none to copy.
+    for edit supervisor in next.supervisors { supervisor.weekly = [] }
     delay(edit next, shift)
     found = parse(file.text_for(next)).kitchen
     expect found == Kitchen { ..next, rules: found.rules }

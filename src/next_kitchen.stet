@@ -139,6 +139,14 @@ fn hours_left(supervisor: Supervisor, tasks: [Task], start: Moment) -> Superviso
     supervisor.available.filter(shift => shift.end > start)
   }
 
-  away = supervisor.away.filter(absence => absence.end > start)
-  Supervisor { name: supervisor.name, available, away }
+  var away = supervisor.away.filter(absence => absence.end > start)
+
+  // Weekly hours are worked out afresh for each plan, so a task that was cut out of them would be
+  // forgotten.
+  if under_way is some(task) {
+    busy = Span { start, end: task.span.end }
+    if supervisor.weekly.any(shift => shift.overlaps(busy)) { away.push(busy) }
+  }
+
+  Supervisor { ..supervisor, available, away }
 }

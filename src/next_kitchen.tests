@@ -153,3 +153,21 @@ test "time away is kept as it was given, unless it's over" {
   expect carry_forward(kitchen, hour(10)).next.supervisors
     == [Supervisor { ..kitchen.supervisors[0], away: [hours(50, 60), hours(5, 11)] }]
 }
+
+test "weekly hours are kept, and a task that's under way in them becomes time away" {
+  katz = event("Katz", 1, hours(27, 40), [ovens(:dairy)])
+  var kitchen = kitchen_with([owned("M", :meat)], [katz], [burn_out(:meat, :dairy)])
+
+  // Levi's task is from 24 to 26.
+  (weekly, as_of, away) = each<(Span, Int, List<Span>)>(
+    (hours(20, 30), 25, [hours(25, 26)]),
+    (hours(20, 30), 24, []),
+    (hours(20, 30), 26, []),
+    (hours(20, 25), 25, []),
+    (hours(26, 30), 25, []),
+  )
+
+  kitchen.supervisors[0].weekly = [weekly]
+  levi = carry_forward(kitchen, hour(as_of)).next.supervisors[0]
+  expect levi.weekly == [weekly] and levi.away == away
+}

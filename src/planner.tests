@@ -156,6 +156,15 @@ test "work can span two shifts that touch" {
   expect tasks(kitchen) == ["30h to dairy by Levi: M1"]
 }
 
+test "work can span a weekly shift and a dated one" {
+  katz = event("Katz", 1, hours(50, 60), [ovens(:dairy)])
+  var kitchen = kitchen_with([owned("M", :meat)], [katz], both_ways)
+  kitchen.supervisors = [
+    Supervisor { name: "Levi", available: [hours(31, 32)], weekly: [hours(30, 31)] },
+  ]
+  expect tasks(kitchen) == ["30h to dairy by Levi: M1"]
+}
+
 test "work can begin just as time away ends, and end just as it begins" {
   katz = event("Katz", 1, hours(50, 60), [ovens(:dairy, 2)])
   var kitchen = kitchen_with([owned("M", :meat, 2)], [katz], both_ways)

@@ -118,10 +118,11 @@ pub fn understaffed_kitchen(seed: u64) -> Kitchen {
   kitchen
 }
 
-// The same as a random kitchen, but its supervisors have time away.
+// The same as a random kitchen, but its supervisors have weekly hours and time away.
 pub fn rostered_kitchen(seed: u64) -> Kitchen {
   var rng = random.new(~seed), kitchen = random_kitchen(seed)
   for edit supervisor in kitchen.supervisors {
+    supervisor.weekly = List.filled_by(rng.below(4), _ => some_hours(edit rng, 25))
     supervisor.away = List.filled_by(rng.below(4), _ => some_hours(edit rng, 8))
   }
 
