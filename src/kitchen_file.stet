@@ -2,16 +2,21 @@
 part kitchen_writer
 
 import json { Json }
-import time
+import time { TimeOfDay }
 import tzdata
 import zone { Zone }
-import ./calendar { DayOff }
+import ./calendar { Day, DayOff, WeeklyShift }
 import ./kitchen { Difference, Event, Kitchen, Lot, Need, Problem, Supervisor }
 import ./pieces { Pieces }
 import ./rules { PermittedUse, Procedure, Quantity, Rules, Status, Wait, WorkTime }
 import ./span { Span }
 
-pub type KitchenFile { pub readonly kitchen: Kitchen, pub readonly local: Zone, source: List<u8> }
+pub type KitchenFile {
+  pub readonly kitchen: Kitchen,
+  pub readonly local: Zone,
+  source: List<u8>,
+  weekly: Map<Text, List<WeeklyEntry>>,  // As they were written, by the supervisor's name.
+}
 
 pub type Mistake =
   | unknown_zone(Text)
@@ -20,6 +25,9 @@ pub type Mistake =
   | cannot_be_shown(Text)
   | before_start(Text)
   | ends_too_soon(name: Text)
+  | not_a_weekday(Text)
+  | not_a_clock_time(Text)
+  | equal_times(supervisor: Text)
   | last_below_first(lot: Text)
   | not_a_wait(Text)
   | not_a_work_time(Text)
@@ -35,6 +43,9 @@ pub Mistake is Shown {
       :cannot_be_shown(text) => "\"{text}\" is outside the years 0 to 9999, locally or in UTC"
       :before_start(text) => "--as-of \"{text}\" is before the plan starts"
       :ends_too_soon(name) => "\"{name}\" has an `until` that isn't later than its `from`"
+      :not_a_weekday(text) => "\"{text}\" isn't a weekday, such as tuesday"
+      :not_a_clock_time(text) => "\"{text}\" isn't a time of day from 00:00 to 23:59, such as 09:00"
+      :equal_times(name) => "\"{name}\" has a weekly shift whose `until` is the same as its `from`"
       :last_below_first(lot) => "\"{lot}\" lists pieces whose `last` is below their `first`"
       :not_a_wait(text) => "\"{text}\" isn't a wait in whole minutes, such as 0m or 24h"
       :not_a_work_time(text) => "\"{text}\" isn't a time for work in whole minutes, such as 1h30m"
@@ -77,9 +88,16 @@ data ProcedureEntry {
   batch: Quantity = 1,
 }
 
-// `away` is optional so that it's only saved for those who have any.
-data SupervisorEntry { name: Text, available: List<ShiftEntry> = [], away: List<ShiftEntry>? }
+// `weekly` and `away` are optional so that they're only saved for those who have them.
+data SupervisorEntry {
+  name: Text,
+  available: List<ShiftEntry> = [],
+  weekly: List<WeeklyEntry>?,
+  away: List<ShiftEntry>?,
+}
+
 data ShiftEntry { from: Text, until: Text }
+data WeeklyEntry { day: Text, from: Text, until: Text }
 
 data OwnedEntry {
   name: Text,
@@ -119,13 +137,14 @@ pub fn parse(source: [u8]) -> KitchenFile {
       else fail Mistake.outside_calendar,
   }
 
-  supervisors = file.supervisors.map(entry => entry.supervisor(local))
+  supervisors = file.supervisors.map(entry => entry.supervisor(local, start, last_departure))
   owned = file.owned.map(entry => entry.lot(local, start))
   rentals = file.rentals.map(entry => entry.lot(local))
   KitchenFile {
     kitchen: Kitchen { start, rules, supervisors, lots: owned + rentals, events },
     local,
     source,
+    weekly: Map.of_pairs(file.supervisors.filter_map(entry => (entry.name, try entry.weekly))),
   }
 }
 
@@ -149,10 +168,27 @@ fn ProcedureEntry.procedure(self) -> Procedure {
   }
 }
 
-fn SupervisorEntry.supervisor(self, local: Zone) -> Supervisor {
+// All work is done before some event leaves, so weekly hours aren't needed after the last one has.
+fn SupervisorEntry.supervisor(
+  self,
+  local: Zone,
+  start: Moment,
+  last_departure: Moment,
+) -> Supervisor {
   available = @available.map(shift => parse_span(local, @name, shift.from, shift.until))
+  shifts = (@weekly else []).map(entry => entry.shift(@name))
+  weekly =
+    calendar.weekly_hours(local, shifts, start, last_departure) else fail Mistake.outside_calendar
   away = (@away else []).map(absence => parse_span(local, @name, absence.from, absence.until))
-  Supervisor { name: @name, available, away }
+  Supervisor { name: @name, available, weekly, away }
+}
+
+fn WeeklyEntry.shift(self, supervisor: Str) -> WeeklyShift {
+  some(:weekly(day)) = Day.read(@day) else fail Mistake.not_a_weekday(@day)
+  from = parse_clock_time(@from) else fail Mistake.not_a_clock_time(@from)
+  until = parse_clock_time(@until) else fail Mistake.not_a_clock_time(@until)
+  if from == until { fail Mistake.equal_times(supervisor) }
+  WeeklyShift { day, from, until }
 }
 
 // Unless the file says otherwise, the pieces may have been in use right up to the plan's start.
@@ -231,6 +267,11 @@ fn has_two_digit_minutes(text: Str) -> Bool {
 fn has_seconds(text: Str) -> Bool {
   (_, after_hour) = text.cut(':')
   after_hour?.get(2) == ':' and after_hour?.get(4) is some(second) and second.is_digit()
+}
+
+// TimeOfDay.parse would take seconds too.
+fn parse_clock_time(text: Str) -> TimeOfDay? {
+  if text.size == "00:00".size { TimeOfDay.parse(text) } else { none }
 }
 
 // A plan is printed to the minute, so it would show a wait with odd seconds as ending too soon.

@@ -374,7 +374,8 @@ test "only a ready_at can have seconds, and they need two digits" {
 
 // The demo, with more fields for its supervisor.
 fn levi_with(fields: Str) -> Text {
-  week.replace(`"available"`, fields + `, "available"`).utf8_lossy()
+  end_of_shifts = `"2027-01-15 16:00"}]`
+  week.replace(end_of_shifts, "{end_of_shifts}, {fields}").utf8_lossy()
 }
 
 fn saved_supervisor(source: [u8], as_of: Str) -> json.Tree {
@@ -395,4 +396,39 @@ test "a supervisor with no time away left is saved with just a name and shifts" 
   over = levi_with(`"away": [{"from": "2027-01-16 08:00", "until": "2027-01-16 12:00"}]`)
   expect saved_supervisor(each(week.utf8_lossy(), over), "2027-01-16 12:00")
     == json.parse(`{"name": "Rabbi Levi", "available": []}`).root().tree()
+}
+
+fn weekly_field(day: Str, from: Str, until: Str) -> Text {
+  entry = object([text_field("day", day), text_field("from", from), text_field("until", until)])
+  list_field("weekly", [entry])
+}
+
+test "a weekly shift's times have two digits each for the hour and the minutes, and no more" {
+  written =
+    each("9:00", "09:0", "0900", "24:00", "09:60", "09:00:00", " 9:00", "+9:00", "09.00", "")
+  (from, until) = each((written, "13:00"), ("13:00", written))
+  expect parse(levi_with(weekly_field("tuesday", from, until))) fails :not_a_clock_time(written)
+}
+
+test "a weekly shift needs a weekday, and two times that differ" {
+  day = each("2027-01-12", "tue", "")
+  expect parse(levi_with(weekly_field(day, "09:00", "13:00"))) fails :not_a_weekday(day)
+  expect parse(levi_with(weekly_field("tuesday", "00:00", "00:00"))) fails :equal_times(
+    "Rabbi Levi"
+  )
+  expect parse(levi_with(`"weekly": null`)) fails json.Error { .. }
+}
+
+test "weekly hours are saved as they were written, apart from the shifts and the time away" {
+  fields = weekly_field("MONDAY", "23:59", "00:00")
+    + `, "away": [{"from": "2027-01-15 09:00", "until": "2027-01-15 10:00"}]`
+  expect saved_supervisor(levi_with(fields), "2027-01-11 08:00")
+    == json.parse(levi_with(fields)).at("supervisors").item(0).tree()
+}
+
+test "a task that's under way in weekly hours is saved as time away, up to a whole minute" {
+  (stops, free_from) = each(("14:00", "2027-01-15T17:45:00Z"), ("14:00:30", "2027-01-15T17:46:00Z"))
+  source = levi_with(weekly_field("friday", "08:00", "16:00")).replace("14:00", stops)
+  expect parse(saved(source, "2027-01-15 12:00")).kitchen.supervisors[0].away
+    == [Span { start: at("2027-01-15T17:00:00Z"), end: at(free_from) }]
 }

@@ -1,15 +1,19 @@
 // Writes the input for the next plan.
 part of kitchen_file
 
-// The rules are copied as they were written, since a kitchen only has the days off that its events
-// reach.
+// The rules and the weekly hours are copied as they were written, since a kitchen only has the days
+// off and the weekly shifts that its events reach.
 pub fn KitchenFile.text_for(self, next: Kitchen) -> Text {
   original = json.parse(@source)
+  supervisors = next.supervisors.map(
+    supervisor => SupervisorEntry.of(supervisor, @weekly.get(supervisor.name), @local)
+  )
+
   compact = json.object()
     .put("time_zone", original.at("time_zone").tree())
     .put("start", write_moment(@local, next.start))
     .put("rules", original.at("rules").tree())
-    .put("supervisors", next.supervisors.map(supervisor => SupervisorEntry.of(supervisor, @local)))
+    .put("supervisors", supervisors)
     .put("owned", next.lots.filter_map(lot => OwnedEntry.of(lot, @local)))
     .put("rentals", next.lots.filter_map(lot => RentalEntry.of(lot, @local)))
     .put("events", next.events.map(event => EventEntry.of(event, @local)))
@@ -61,22 +65,32 @@ fn PiecesEntry.of(entry: Difference, local: Zone) -> PiecesEntry {
   }
 }
 
-fn SupervisorEntry.of(supervisor: Supervisor, local: Zone) -> SupervisorEntry {
+fn SupervisorEntry.of(
+  supervisor: Supervisor,
+  weekly: List<WeeklyEntry>?,
+  local: Zone,
+) -> SupervisorEntry {
   var available = List<ShiftEntry>()
   for shift in supervisor.available {
-    // A task that was under way can end at odd seconds, which a shift can't begin at.
-    is_exact = spelling(local, shift.start, :whole_minutes) is not none
-    start = if is_exact { shift.start } else { shift.start.round_up(1m) }
+    start = up_to_the_minute(local, shift.start)
     if start >= shift.end { continue }
     available.push(ShiftEntry.of(start, shift.end, local))
   }
 
-  away = supervisor.away.map(absence => ShiftEntry.of(absence.start, absence.end, local))
+  away = supervisor.away.map(
+    absence => ShiftEntry.of(absence.start, up_to_the_minute(local, absence.end), local)
+  )
   SupervisorEntry {
     name: supervisor.name,
     available,
+    weekly,
     away: if away.is_empty() { none } else { away },
   }
+}
+
+// A task that was under way can end at odd seconds, which a supervisor's hours can't have.
+fn up_to_the_minute(local: Zone, moment: Moment) -> Moment {
+  if spelling(local, moment, :whole_minutes) is none { moment.round_up(1m) } else { moment }
 }
 
 fn ShiftEntry.of(start: Moment, end: Moment, local: Zone) -> ShiftEntry {
