@@ -1,5 +1,6 @@
 import random
 import ./handover { carry_forward }
+import ./planner { make_plan }
 import ./random_kitchens { Sample, random_kitchen }
 import ./samples { hour }
 
@@ -431,4 +432,74 @@ test "a task that's under way in weekly hours is saved as time away, up to a who
   source = levi_with(weekly_field("friday", "08:00", "16:00")).replace("14:00", stops)
   expect parse(saved(source, "2027-01-15 12:00")).kitchen.supervisors[0].away
     == [Span { start: at("2027-01-15T17:00:00Z"), end: at(free_from) }]
+}
+
+// A weekly shift, in days from Thursday 1 January 1970 and in hours of the local clock.
+data Duty { day: Int, from: Int, length: Int }
+
+fn duty_json(duty: Duty) -> Text {
+  object([
+    text_field("day", zone.format("%A", hour(24 * duty.day))),
+    text_field("from", "{duty.from.zero_pad(2)}:00"),
+    text_field("until", "{((duty.from + duty.length) % 24).zero_pad(2)}:00"),
+  ])
+}
+
+fn Duty.in_week(self, number: Int) -> Span {
+  start = hour(24 * (@day + 7 * number) + @from) - darwin_offset
+  Span { start, end: start + 1h * @length }
+}
+
+// The same kitchen, with random weekly hours and with those shifts typed for two months.
+fn weekly_and_typed(kitchen: Kitchen, edit rng: random.Rng) -> (Text, Text) {
+  var weekly = kitchen_json(kitchen, []), typed = copy kitchen
+  for edit supervisor in typed.supervisors {
+    duties = List.filled_by(rng.below(6), _ => Duty {
+      day: rng.below(7),
+      from: rng.below(24),
+      length: 1 + rng.below(23),
+    })
+
+    name = text_field("name", supervisor.name)
+    weekly = weekly.replace(name, "{name}, {list_field("weekly", duties.map(duty_json))}")
+    for number in -1..9 {
+      supervisor.available.append(duties.map(duty => duty.in_week(number)))
+    }
+  }
+
+  (weekly, kitchen_json(typed, []))
+}
+
+// The input that's saved at a moment, with a new booking.
+fn saved_with(source: Str, as_of: Moment, booking: Event) -> Text {
+  file = parse(source)
+  text = file.text_for(carry_forward(file.kitchen, as_of).next)
+  comma = if text.contains(`"events": []`) { "" } else { "," }
+  text.replace(`"events": [`, `"events": [` + event_json(booking) + comma)
+}
+
+test "weekly hours give the plan that typed shifts do, and so does each input that's saved" {
+  set_time_limit(120s)
+  sample = each(Sample.understaffed, Sample.rostered)
+  var cut_count = 0
+  for seed in 0..500 {
+    var rng = random.new(u64(seed) + 1_000_000)
+    kitchen = sample.kitchen(u64(seed))
+    var (weekly, typed) = weekly_and_typed(kitchen, edit rng)
+    for round, event in kitchen.events.first_items(4) {
+      (regular, dated) = (parse(weekly).kitchen, parse(typed).kitchen)
+      plan = make_plan(regular)
+      expect plan == make_plan(dated)
+
+      // The booking is either urgent, or after every event that the weekly hours have reached.
+      as_of = (plan.tasks.first()?.span.start else regular.start) + 30m
+      cut_count += plan.tasks.count(task => task.span.start < as_of)
+      leaves = as_of + 1h * rng.below(if rng.below(2) == 0 { 8 } else { 300 })
+      span = Span { start: leaves, end: leaves + 2h }
+      booking = Event { ..event, name: "new {round}", priority: -round, span }
+      (weekly, typed) = (saved_with(weekly, as_of, booking), saved_with(typed, as_of, booking))
+    }
+  }
+
+  expect cut_count > 200
 }
