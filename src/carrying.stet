@@ -152,7 +152,7 @@ pub spec fn has_its_last_use(state: Idle, group: Group, as_of: Moment) -> Bool {
 }
 
 // From the next start on, each supervisor has just the hours that they had, less any task under
-// way.
+// way. That holds with their weekly hours unchanged, so those can be worked out afresh.
 pub spec fn has_the_hours(next: Kitchen, kitchen: Kitchen, tasks: [Task]) -> Bool {
   next.supervisors.size == kitchen.supervisors.size
     and every index, supervisor in kitchen.supervisors {
@@ -166,14 +166,20 @@ pub spec fn are_hours_left(
   tasks: [Task],
   as_of: Moment,
 ) -> Bool {
-  left.name == given.name and every moment: Moment {
-    if moment >= as_of {
-      laws.is_available(left, moment)
-        == (laws.is_available(given, moment) and every task in tasks {
-          not (task.supervisor == given.name and task.span.start < as_of and moment < task.span.end)
-        })
+  left.name == given.name
+    and left.weekly == given.weekly
+    and every absence in left.away { absence.end > as_of }
+    and every absence in given.away { absence.end <= as_of or left.away.has(absence) }
+    and every moment: Moment {
+      if moment >= as_of {
+        laws.is_available(left, moment)
+          == (laws.is_available(given, moment) and every task in tasks {
+            not (task.supervisor == given.name
+              and task.span.start < as_of
+              and moment < task.span.end)
+          })
+      }
     }
-  }
 }
 
 // Each session's wait is over before the next begins, and the last one's by the deadline.

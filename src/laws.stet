@@ -269,16 +269,25 @@ pub spec fn is_valid(kitchen: Kitchen) -> Bool {
 }
 
 pub spec fn is_available(supervisor: Supervisor, moment: Moment) -> Bool {
-  any shift in supervisor.available { shift.start <= moment < shift.end }
+  (is_during(supervisor.available, moment) or is_during(supervisor.weekly, moment))
+    and not is_during(supervisor.away, moment)
 }
 
-// They differ at most in how each supervisor's time is cut into spans.
+spec fn is_during(spans: [Span], moment: Moment) -> Bool {
+  any span in spans { span.start <= moment < span.end }
+}
+
+// They differ at most in how each supervisor's time is cut into spans. In the first, `available`
+// alone says when they can work.
 pub spec fn is_same_kitchen(one: Kitchen, other: Kitchen) -> Bool {
   identical(one, Kitchen { ..other, supervisors: one.supervisors })
     and one.supervisors.size == other.supervisors.size
     and every index, supervisor in one.supervisors {
-      supervisor.name == other.supervisors[index].name and every moment: Moment {
-        is_available(supervisor, moment) == is_available(other.supervisors[index], moment)
-      }
+      supervisor.name == other.supervisors[index].name
+        and supervisor.weekly.is_empty()
+        and supervisor.away.is_empty()
+        and every moment: Moment {
+          is_available(supervisor, moment) == is_available(other.supervisors[index], moment)
+        }
     }
 }

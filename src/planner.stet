@@ -29,6 +29,7 @@ pub fn make_plan(kitchen: Kitchen) -> Plan {
   claim if succeeds { safety.changes_have_tasks(kitchen, result) }
   claim if succeeds { safety.no_piece_is_out_twice(result) }
   claim if succeeds { safety.tasks_are_supervised(kitchen, result) }
+  claim if succeeds { safety.nobody_works_while_away(kitchen, result) }
 
   kitchen.validate()
   finished = make_schedule(kitchen.with_shifts_joined())
@@ -37,6 +38,7 @@ pub fn make_plan(kitchen: Kitchen) -> Plan {
   proof safety.shown_changes_have_tasks(kitchen, finished, planned)
   proof safety.shown_lists_do_not_clash(finished, planned)
   proof safety.shown_tasks_are_supervised(kitchen, finished, planned)
+  proof safety.supervised_tasks_avoid_time_away(kitchen, planned)
   planned
 }
 

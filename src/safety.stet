@@ -79,6 +79,16 @@ pub spec fn tasks_are_supervised(kitchen: Kitchen, plan: Plan) -> Bool {
   }
 }
 
+// No part of a task falls in its supervisor's time away.
+pub spec fn nobody_works_while_away(kitchen: Kitchen, plan: Plan) -> Bool {
+  every task in plan.tasks {
+    every supervisor in kitchen.supervisors {
+      supervisor.name != task.supervisor
+        or every absence in supervisor.away { laws.are_apart(absence, task.span) }
+    }
+  }
+}
+
 spec fn may_be_done(kitchen: Kitchen, task: Task) -> Bool {
   kitchen.start <= task.span.start
     and every closed in kitchen.rules.no_work { laws.are_apart(closed, task.span) }

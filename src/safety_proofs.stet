@@ -166,6 +166,22 @@ pub proof fn shown_tasks_are_supervised(kitchen: Kitchen, schedule: Schedule, pl
   }
 }
 
+pub proof fn supervised_tasks_avoid_time_away(kitchen: Kitchen, plan: Plan) {
+  require tasks_are_supervised(kitchen, plan)
+  require laws.are_distinct(kitchen.supervisors.map(supervisor => supervisor.name))
+  claim nobody_works_while_away(kitchen, plan)
+
+  prove every task in plan.tasks {
+    every supervisor in kitchen.supervisors {
+      every absence in supervisor.away {
+        if supervisor.name == task.supervisor and not laws.are_apart(absence, task.span) {
+          laws.is_available(supervisor, max(absence.start, task.span.start))
+        }
+      }
+    }
+  }
+}
+
 proof fn task_may_be_done(kitchen: Kitchen, schedule: Schedule, session: Session, task: Task) {
   require laws.is_same_kitchen(schedule.kitchen, kitchen), showing.is_task(schedule, session, task)
   require schedule.roster.load(session) > 0

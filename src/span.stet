@@ -27,13 +27,20 @@ pub fn Span.intersection(self, other: Span) -> Span? {
   Span.between(max(@start, other.start), min(@end, other.end))
 }
 
+// Each span ends before any later one starts, so none touch.
+pub spec fn are_in_order(spans: [Span]) -> Bool {
+  every later in 0..spans.size {
+    every earlier in 0..later { spans[earlier].end < spans[later].start }
+  }
+}
+
 // Sorts spans, and joins those that overlap or touch.
 pub fn joined(spans: [Span]) -> List<Span> {
   claim every moment: Moment {
     result.any(span => span.has(moment)) == spans.any(span => span.has(moment))
   }
 
-  claim every at in 1..result.size { result[at - 1].end < result[at].start }
+  claim are_in_order(result)
 
   var merged = List<Span>()
   sorted = spans.sorted_by(span => span.start)
@@ -58,11 +65,39 @@ pub fn joined(spans: [Span]) -> List<Span> {
 
 // The time that's in some span and in no gap, joined and in order.
 pub fn without(spans: [Span], gaps: [Span]) -> List<Span> {
+  claim every moment: Moment {
+    result.any(span => span.has(moment))
+      == (spans.any(span => span.has(moment)) and not gaps.any(gap => gap.has(moment)))
+  }
+
+  claim are_in_order(result)
+
   breaks = joined(gaps)
+  whole = joined(spans)
   var left = List<Span>(), next: Size = 0
-  for span in joined(spans) {
+  for at, span in whole {
+    invariant next <= breaks.size and are_in_order(left)
+    invariant every later in whole[at..] {
+      every done in left { done.end < later.start }
+        and every passed in breaks[..next] { passed.end <= later.start }
+    }
+
+    invariant every moment: Moment {
+      left.any(done => done.has(moment))
+        == (whole[..at].any(done => done.has(moment)) and not breaks.any(gap => gap.has(moment)))
+    }
+
     var from = span.start
     while breaks.get(next) is some(gap) and gap.start < span.end {
+      invariant next <= breaks.size and are_in_order(left) and span.start <= from <= span.end
+      invariant every done in left { done.end < from }
+      invariant every passed in breaks[..next] { passed.end <= from }
+      invariant every moment: Moment {
+        left.any(done => done.has(moment))
+          == ((whole[..at].any(done => done.has(moment)) or span.start <= moment < from)
+            and not breaks.any(other => other.has(moment)))
+      }
+
       if Span.between(from, gap.start) is some(part) { left.push(part) }
       from = max(from, gap.end)
       if gap.end > span.end { break }  // It may reach into the next span too.
