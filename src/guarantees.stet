@@ -2,6 +2,7 @@
 // the program.
 import ./kitchen { Kitchen, Lot, NeedId }
 import ./laws
+import ./planner
 import ./schedule { Schedule }
 import ./timeline { Booking, Group, Idle }
 
@@ -40,6 +41,26 @@ pub proof fn no_change_without_a_supervisor(schedule: Schedule, index: Size, pos
 
   prove every session in booking.route { laws.visits(group.bookings, session) > 0 }
   prove every session in booking.route { schedule.roster.load(session) > 0 }
+}
+
+// It makes no difference to the plan whether a shift is among the weekly hours or is listed by
+// date.
+pub proof fn weekly_hours_are_as_if_typed(kitchen: Kitchen, typed: Kitchen) {
+  require identical(typed, Kitchen { ..kitchen, supervisors: typed.supervisors })
+  require typed.supervisors.size == kitchen.supervisors.size
+  require every index, given in kitchen.supervisors {
+    dated = typed.supervisors[index]
+    dated.name == given.name
+      and dated.available == given.available + given.weekly
+      and dated.weekly.is_empty()
+      and dated.away == given.away
+  }
+
+  claim if planner.make_plan(kitchen) returns plan {
+    if planner.make_plan(typed) returns other { plan == other }
+  }
+
+  prove identical(typed.with_shifts_joined(), kitchen.with_shifts_joined())
 }
 
 // An event only rents or goes short if none of our own pieces could have served it, when no events

@@ -120,6 +120,9 @@ internal fn Kitchen.serving_order(self) -> List<Size> {
 // into the next, if there's no break between them.
 internal fn Kitchen.with_shifts_joined(take self) -> Kitchen {
   claim laws.is_same_kitchen(result, old self)
+  claim every index, given in old @supervisors {
+    result.supervisors[index].available == without(given.available + given.weekly, given.away)
+  }
 
   for edit supervisor in @supervisors {
     available = without(supervisor.available + supervisor.weekly, supervisor.away)
