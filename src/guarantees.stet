@@ -59,8 +59,6 @@ pub proof fn weekly_hours_are_as_if_typed(kitchen: Kitchen, typed: Kitchen) {
   claim if planner.make_plan(kitchen) returns plan {
     if planner.make_plan(typed) returns other { plan == other }
   }
-
-  prove identical(typed.with_shifts_joined(), kitchen.with_shifts_joined())
 }
 
 // An event only rents or goes short if none of our own pieces could have served it, when no events

@@ -336,6 +336,7 @@ proof fn status_is_on_record(
   prove laws.idle_before(group.initial, group.bookings, 0)
     == laws.initial_state(kitchen.lots[group.lot], number)
 
+  // Wherever the plan lists this piece, its group is booked in that status.
   prove every list in plan.lists {
     every item in list.items {
       if includes(item.selection, name, number) { is_out(group, list.span, item.status) }

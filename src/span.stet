@@ -82,15 +82,9 @@ pub fn without(spans: [Span], gaps: [Span]) -> List<Span> {
         and every passed in breaks[..next] { passed.end <= later.start }
     }
 
-    invariant every moment: Moment {
-      left.any(done => done.has(moment))
-        == (whole[..at].any(done => done.has(moment)) and not breaks.any(gap => gap.has(moment)))
-    }
-
     var from = span.start
     while breaks.get(next) is some(gap) and gap.start < span.end {
       invariant next <= breaks.size and are_in_order(left) and span.start <= from <= span.end
-      invariant every done in left { done.end < from }
       invariant every passed in breaks[..next] { passed.end <= from }
       invariant every moment: Moment {
         left.any(done => done.has(moment))
