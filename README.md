@@ -18,7 +18,7 @@ That plans [demo/week.json](demo/week.json) and prints [demo/week.txt](demo/week
 | `rules.uses` | For some `kinds` in one `status`, the `foods` that they may serve |
 | `rules.procedures`? | `name`, `kinds`, the statuses `from` and `to`, time out of use (`wait_before`?), supervised time (`work`), time left alone (`wait_after`?), and the most pieces in a task (`batch`?, or 1). List them in the supervisor's order of preference: a new task uses the first that fits |
 | `rules.no_work` | A `day` (a weekday or a date), when work stops on the day before (`from_eve`), and when it resumes (`until`, see below) |
-| `supervisors`? | `name`, and when they're `available`, as a list of `from` and `until` |
+| `supervisors`? | `name`, their `weekly`? shifts (see below), and when they're also `available`? or are `away`?, each as a list of `from` and `until` |
 | `owned`? | Lots of like pieces: `name`, `kind`, `status`, `quantity`, when their last use ends (`idle_since`?, or `start`), and any `pieces`? that differ |
 | `rentals`? | Lots on offer: `name`, `kind`, `status`, `quantity`, `from`, `until` and `pieces`? |
 | `events` | `name`, `priority` (lowest first), when equipment leaves (`from`) and is back and clean (`until`), and `needs`, each a `kind`, a `food` and a `quantity` |
@@ -26,6 +26,19 @@ That plans [demo/week.json](demo/week.json) and prints [demo/week.txt](demo/week
 A status or a food is `meat`, `dairy` or `neutral`. A kind is any name, spelled the same way everywhere. A time is `2027-01-12 18:30`, with two digits for the minutes, and a length of time is `24h` or `1h30m`.
 
 A day off's `until` that's before 12:00 falls on the next date. So `00:00` is the midnight that ends the day, and a Saturday until `00:30` ends on Sunday at 00:30. From 12:00 on, it's on the day itself. A day off therefore can't end on its own morning: for a shorter break, leave that time out of the supervisors' hours.
+
+### Weekly hours and time away
+
+    {"name": "Rabbi Levi",
+     "weekly": [{"day": "tuesday", "from": "09:00", "until": "13:00"}],
+     "available": [{"from": "2027-01-26 14:00", "until": "2027-01-26 17:00"}],
+     "away": [{"from": "2027-01-26 12:00", "until": "2027-01-26 18:00"}]}
+
+Each `weekly` entry is a shift that begins on that weekday, every week, without end. One that began before `start` counts from `start`. Its times have two digits each for the hour and the minutes, from `00:00` to `23:59`, and can't be equal. An `until` that's earlier than `from` falls on the next date.
+
+The hours follow the local clocks all year. If the clocks skip or repeat an edge of a shift, it takes the reading that makes it shorter, and is dropped if nothing is left.
+
+Weekly shifts add to `available`, and hours that touch or overlap count as one. While a supervisor is `away` they can't work, whatever their other hours say. A task may end just as that time begins, or begin just as it ends.
 
 ### Pieces that differ from their lot
 
@@ -44,7 +57,7 @@ A piece isn't converted back after its last event, so each plan has to start fro
        tmp/main demo/week.json --as-of "2027-01-15 12:00" --save next.json
 
 2. **Correct whatever wasn't done as planned,** in next.json. If an oven's task was skipped, put its `status` back. If it came back late, move its `idle_since`. Change the piece's entry in `pieces`, which overrides the lot.
-3. **Then add new bookings** and shifts, and plan with `tmp/main next.json`. The remaining events are planned afresh, so their lists may change.
+3. **Then add new bookings,** extra shifts and time away, and plan with `tmp/main next.json`. The remaining events are planned afresh, so their lists may change.
 
 `--as-of TIME` prints the same plan, and then the stock. An event or a task that begins before TIME counts as carried out in full, and the others don't count. TIME can't be before `start`.
 
@@ -54,11 +67,11 @@ A piece isn't converted back after its last event, so each plan has to start fro
 
 It has every owned piece, and then the rented ones that aren't back or ready. `was` is the status in the input, `idle from` is the end of the last use, and `ready at` is when a task's wait or a `ready_at` ends, if that's later than both TIME and `idle from`.
 
-`--save FILE` also writes a complete input that starts at TIME, even if there are shortages. It has the stock in its lots' `pieces`. It leaves out the events that began, the shifts and rentals that are over, and the hours of a task that's under way. A FILE that exists is never replaced, and is bad input.
+`--save FILE` also writes a complete input that starts at TIME, even if there are shortages. It has the stock in its lots' `pieces`. It leaves out the events that began, the dated shifts, time away and rentals that are over, and the hours of a task that's under way. It keeps `weekly` as it was, so a task that's under way in those hours is saved as an `away` until it ends. A FILE that exists is never replaced, and is bad input.
 
 ## The library
 
-In your own project, run `stet add DIR caterer/kosher_plan`, where DIR is this folder, and write `import caterer/kosher_plan`. Pass a `Kitchen` to `make_plan`, and read the `Plan`. A `Lot` can list `pieces` that differ from it. `carry_forward(kitchen, as_of)` returns the same `plan`, with the `stock` at that moment and the `next` kitchen. `no_work` turns days off into spans of time. The next kitchen keeps the spans that it was given, so extend them when you add later events. [kosher_plan.stet](kosher_plan.stet) lists the types, and [demo/one_oven.stet](demo/one_oven.stet) is a whole example.
+In your own project, run `stet add DIR caterer/kosher_plan`, where DIR is this folder, and write `import caterer/kosher_plan`. Pass a `Kitchen` to `make_plan`, and read the `Plan`. A `Lot` can list `pieces` that differ from it. `carry_forward(kitchen, as_of)` returns the same `plan`, with the `stock` at that moment and the `next` kitchen. `no_work` turns days off into spans of time, and `weekly_hours` turns `WeeklyShift`s into spans for a `Supervisor`'s `weekly`. The next kitchen keeps both as they were given, so extend them when you add later events. [kosher_plan.stet](kosher_plan.stet) lists the types, and [demo/one_oven.stet](demo/one_oven.stet) is a whole example.
 
 ## How sure it is
 
@@ -67,6 +80,8 @@ In your own project, run `stet add DIR caterer/kosher_plan`, where DIR is this f
 - A status only changes by procedures listed for that kind, with all their waits, and each of those is among the plan's tasks. A rental's never changes.
 - Every piece that's named exists in its lot. None is at two events that overlap, and a rental is only out while it's on offer.
 - Every task has a supervisor who is available and has no other task for all of its work. It's outside the times of no work, and within its batch size.
+- No part of a task falls in its supervisor's time away.
+- The plan is the same whether a span is in a supervisor's `weekly` or in their `available`. Working out those spans from weekdays is only tested.
 - No task or event is before the start. No piece goes out or is worked on before its own `idle_since` or `ready_at`.
 - Each event has one list. For each kind and food, what's on it and what's reported short add up to just what the event asked for.
 - Events are served by priority. Serving one never changes how many owned pieces, or how many rentals, another has.
@@ -77,17 +92,18 @@ Those all hold for pieces that differ from their lot. And of what `carry_forward
 - The plan is the one that `make_plan` gives. It refuses the same kitchens, and a time before the start, and nothing else.
 - The next kitchen has the same lots in the same order, but for rentals that are over. It has the same rules, and just the events that haven't begun.
 - In the stock and in the next kitchen, each owned piece has the status and the last use that its begun events and tasks leave it with. From then on, every piece is free just when those and their waits are over and its `ready_at` has come, no sooner and no later.
-- Each supervisor has just the hours that they had from then on, less a task that's under way.
+- Each supervisor has just the hours that they had from then on, less a task that's under way. Their weekly spans are unchanged, their time away that's over is dropped, and the rest of it is kept.
 
-The proofs begin at the `Kitchen` and end at the `Plan`, the stock and the next `Kitchen`. They cover calls that return, and don't say that the planner finishes or never panics. The claims are on `make_plan` (src/planner.stet), `carry_forward` (src/handover.stet) and `Schedule` (src/schedule.stet), in terms that src/laws.stet, src/showing.stet, src/safety.stet, src/guarantees.stet and src/carrying.stet define.
+The proofs begin at the `Kitchen` and end at the `Plan`, the stock and the next `Kitchen`. They cover calls that return, and don't say that the planner finishes or never panics. The claims are on `make_plan` (src/planner.stet), `carry_forward` (src/handover.stet) and `Schedule` (src/schedule.stet), and in src/guarantees.stet, in terms that src/laws.stet, src/showing.stet, src/safety.stet, src/guarantees.stet and src/carrying.stet define.
 
 **Checked on every call:** a booking that would give an event more than it asked for stops the planner with a panic. The next input is read back before it's saved, to see that it's well formed.
 
 **Only tested:**
-- Reading the file, and turning days off into times. Random kitchens are written as JSON and read back, and random days off are held to the clocks of six time zones as they change.
-- That what was carried out and the plans after it are, taken together, as safe as one plan. 3,000 random kitchens are each carried forward twelve times, with urgent bookings added, and audited as one plan.
+- Reading the file, and turning days off and weekly hours into times. Random kitchens are written as JSON and read back, and random days off and weekly shifts are held to the clocks of six time zones as they change.
+- That a file's weekly hours give the plan that typed shifts would, even after saving. 1,000 random kitchens are written both ways, and each is saved up to four times, with new bookings added.
+- That what was carried out and the plans after it are, taken together, as safe as one plan. 4,000 random kitchens are each carried forward twelve times, with urgent bookings added, and audited as one plan.
 - That the next kitchen is always one that `make_plan` accepts.
-- The stock's `was`, its order, which pieces share a line and when `ready at` is shown. 6,000 random stocks are compared with a replay of the plan.
+- The stock's `was`, its order, which pieces share a line and when `ready at` is shown. 8,000 random stocks are compared with a replay of the plan.
 - Writing the next input, which is read back around changes of the clocks, and that a crash, a failing disk or a second run never leaves part of a file or replaces one.
 - That a time is planned and printed as it was written, or else refused.
 - Printing. Random plans are read back from their pages, and test/year.py replays the page for a year of 1,000 events a piece at a time.
@@ -96,8 +112,10 @@ The proofs begin at the `Kitchen` and end at the `Plan`, the stock and the next 
 - That conversions go first to what can't be rented, and that each adds the fewest procedures.
 - The other choices among pieces, procedures and times, trading bookings to free a piece, and that a task can run on across a supervisor's spans that touch.
 
-An independent audit also replays 10,000 random plans a piece at a time.
+An independent audit also replays 15,000 random plans a piece at a time.
 
 The planner doesn't try every arrangement. It moves a piece's own conversions, and trades bookings between like pieces so that one can go out as it is, but it won't move another piece's task to free a supervisor. So a tight week may show a rental or a shortage that a person could plan away. NOTES.md has examples.
 
 A usual week takes milliseconds, 6,000 tasks for one event a few seconds, and an overbooked year of 1,000 events about fifteen. Listing a procedure that can't be used adds little to that. Moving thousands of tasks can still take minutes if a direct procedure would fit but for other tasks, and the pieces' own tasks are in the same stretch of time.
+
+Weekly hours are worked out up to the last event, so time and memory grow with how far off it is. Daily shifts up to the year 9999 take about a second for each supervisor. If days off block all of someone's shifts, an event a thousand years off takes seconds, and one in 9999 over a minute.
