@@ -75,26 +75,33 @@ In your own project, run `stet add DIR caterer/kosher_plan`, where DIR is this f
 
 ## How sure it is
 
-**Proved,** of every `Plan` that `make_plan` returns, against the `Kitchen` that it was given:
+**Proved,** of every `Plan` that `make_plan` returns, also for pieces that differ from their lot:
 - A piece only serves food that its status at the time permits.
 - A status only changes by procedures listed for that kind, with all their waits, and each of those is among the plan's tasks. A rental's never changes.
 - Every piece that's named exists in its lot. None is at two events that overlap, and a rental is only out while it's on offer.
 - Every task has a supervisor who is available and has no other task for all of its work. It's outside the times of no work, and within its batch size.
 - No part of a task falls in its supervisor's time away.
-- The plan is the same whether a span is in a supervisor's `weekly` or in their `available`. Working out those spans from weekdays is only tested.
+- The plan is the same whether a span of time is in a supervisor's `weekly` or in their `available`.
 - No task or event is before the start. No piece goes out or is worked on before its own `idle_since` or `ready_at`.
-- Each event has one list. For each kind and food, what's on it and what's reported short add up to just what the event asked for.
+- Each event has one list. For each kind and food, what's on it and what's reported short add up to just what the event asked for. That no piece is on one list twice is only tested.
 - Events are served by priority. Serving one never changes how many owned pieces, or how many rentals, another has.
-- An event only rents or goes short if, at its turn, no owned piece could have been added, as it was or through any procedures at any times. This takes the other bookings and the other pieces' tasks as they stood, and doesn't say that no better arrangement exists.
-- A kitchen is refused only if two supervisors, lots or events share a name, an event is before the start, or a lot's entries overlap, go outside it or give a rental a status or a last use, and always for those.
+- An event only rents or goes short if, at its turn, no owned piece was free for it or could be converted in time. That's without moving another piece's task or another event's booking, so a better plan may exist.
+- A kitchen is refused for these faults, and no others: two supervisors, lots or events have the same name, ignoring case; an event is before the start; or a lot's entries overlap, go outside it, or give a rental a status or a last use. The command also refuses a file that it can't read as a kitchen.
 
-Those all hold for pieces that differ from their lot. And of what `carry_forward` returns:
+**Proved,** of what `carry_forward` returns for a given time:
 - The plan is the one that `make_plan` gives. It refuses the same kitchens, and a time before the start, and nothing else.
 - The next kitchen has the same lots in the same order, but for rentals that are over. It has the same rules, and just the events that haven't begun.
-- In the stock and in the next kitchen, each owned piece has the status and the last use that its begun events and tasks leave it with. From then on, every piece is free just when those and their waits are over and its `ready_at` has come, no sooner and no later.
-- Each supervisor has just the hours that they had from then on, less a task that's under way. Their weekly spans are unchanged, their time away that's over is dropped, and the rest of it is kept.
+- In the stock and in the next kitchen, each owned piece has the status and the last use that it's left with by the events and tasks that have begun.
+- A piece is free again just when those events and tasks are over, their waits have passed and its `ready_at` has come.
+- Each supervisor keeps just the hours that they had from that time on, less a task that's under way. Their weekly spans are unchanged. Their time away is kept unless it's over.
 
-The proofs begin at the `Kitchen` and end at the `Plan`, the stock and the next `Kitchen`. They cover calls that return, and don't say that the planner finishes or never panics. The claims are on `make_plan` (src/planner.stet), `carry_forward` (src/handover.stet) and `Schedule` (src/schedule.stet), and in src/guarantees.stet, in terms that src/laws.stet, src/showing.stet, src/safety.stet, src/guarantees.stet and src/carrying.stet define.
+**Where the proofs stop:**
+- They're about one plan at a time. The next plan starts afresh, so it can leave an event short that the last one served in full, even the event of highest priority. Check the shortages again after each save.
+- They take days off and weekly hours as the spans of time that the `Kitchen` lists. Working those out from weekdays and dates is only tested. In the library, work can be planned on a day off that those spans don't reach.
+- They take different names to be different supervisors or lots, even if the names look the same when printed.
+- They don't cover reading, printing or saving, and don't say that the planner finishes or never panics.
+
+The main claims are on `make_plan` and `serve` (src/planner.stet), `carry_forward` (src/handover.stet) and `Schedule` (src/schedule.stet), and in src/guarantees.stet. Their terms are defined there and in src/laws.stet, src/showing.stet, src/safety.stet and src/carrying.stet.
 
 **Checked on every call:** a booking that would give an event more than it asked for stops the planner with a panic. The next input is read back before it's saved, to see that it's well formed.
 
@@ -108,7 +115,7 @@ The proofs begin at the `Kitchen` and end at the `Plan`, the stock and the next 
 - That a time is planned and printed as it was written, or else refused.
 - Printing. Random plans are read back from their pages, and test/year.py replays the page for a year of 1,000 events a piece at a time.
 - That owned pieces are used as they are before any is converted, and that no rental is overlooked. A brute-force search tries every piece for every event of 10,000 random kitchens, half of them with pieces that differ.
-- That an event of lower priority has no say in how much the others are given at their turns.
+- That, within one plan, an event of lower priority has no say in how much the others are given at their turns.
 - That conversions go first to what can't be rented, and that each adds the fewest procedures.
 - The other choices among pieces, procedures and times, trading bookings to free a piece, and that a task can run on across a supervisor's spans that touch.
 
