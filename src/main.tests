@@ -414,6 +414,19 @@ test "the next plan finishes a conversion that was half done" with scenarios {
   })
 }
 
+test "china whose lot is corrected to meat in a saved file doesn't go out for dairy"
+    with scenarios {
+  with_tool(() => {
+    _ = run_command(save_friday)
+    saved = read_file("next.json") else panic("it was saved")
+    blue = "\"status\": \"dairy\",\n      \"quantity\": 150"
+    expect saved.contains(blue)
+
+    outcome = run_command("", input: saved.replace(blue, blue.replace("dairy", "meat")))
+    expect outcome.stdout.ends_with("SHORTAGES\nStern brunch: 120 x dish set for dairy food\n")
+  })
+}
+
 test "the next plan has neither the pieces that are out nor the supervisor who is busy"
     with scenarios {
   shop = Shop {
