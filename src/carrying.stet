@@ -1,6 +1,6 @@
 // What it means to carry a kitchen forward to a moment. A booking or a session counts, in full, if
 // it begins before that moment. None of this is built into the program.
-import ./kitchen { Kitchen, Lot, Supervisor }
+import ./kitchen { Difference, Kitchen, Lot, Supervisor }
 import ./laws
 import ./plan { Task }
 import ./roster { Session }
@@ -43,6 +43,15 @@ pub spec fn carries(lot: Lot, kitchen: Kitchen, group: Group, as_of: Moment) -> 
       } else {
         laws.initial_state(lot, number).status == lot.status
       }
+  }
+}
+
+// Each entry says something, and nothing that its lot says already.
+pub spec fn gives_only_differences(lot: Lot) -> Bool {
+  every entry in lot.pieces {
+    entry != Difference { numbers: entry.numbers }
+      and entry.status != lot.status
+      and not (lot.source is :owned(since) and entry.idle_since == since)
   }
 }
 

@@ -1,8 +1,10 @@
 // The harm that no schedule can do. These follow from the claims on Schedule, and aren't built into
 // the program.
+import ./carrying
 import ./kitchen { Kitchen, Lot, NeedId }
 import ./laws
 import ./planner
+import ./rules { Status }
 import ./schedule { Schedule }
 import ./timeline { Booking, Group, Idle }
 
@@ -59,6 +61,17 @@ pub proof fn weekly_hours_are_as_if_typed(kitchen: Kitchen, typed: Kitchen) {
   claim if planner.make_plan(kitchen) returns plan {
     if planner.make_plan(typed) returns other { plan == other }
   }
+}
+
+// Correcting a lot of the next kitchen corrects every piece that didn't differ from it.
+pub proof fn corrections_reach_the_pieces(lot: Lot, status: Status, since: Moment, number: Int) {
+  require carrying.gives_only_differences(lot)
+
+  spec saved = laws.initial_state(lot, number)
+  spec corrected = laws.initial_state(Lot { ..lot, status, source: :owned(since) }, number)
+
+  claim if saved.status == lot.status { corrected.status == status }
+  claim if lot.source == :owned(saved.since) { corrected.since == since }
 }
 
 // An event only rents or goes short if none of our own pieces could have served it, when no events

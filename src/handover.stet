@@ -32,6 +32,10 @@ pub fn carry_forward(kitchen: Kitchen, as_of: Moment) -> Handover {
   }
 
   claim if succeeds {
+    every lot in result.next.lots { carrying.gives_only_differences(lot) }
+  }
+
+  claim if succeeds {
     carrying.has_the_hours(result.next, kitchen, result.plan.tasks)
   }
 
