@@ -51,7 +51,7 @@ None.
 - Saving keeps `weekly` as it was written. So if weekly hours overlap what's left of a task that's under way, that time is saved as an `away`, from `--as-of` until the task ends.
 - A saved `available` has no weekly shifts in it, and no time away cut out of it. It's written even if it's empty, and an empty `away` is left out.
 - A supervisor with neither `available` nor `weekly` has no hours, and isn't an error.
-- The saved input has an entry for each line of the stock, and a lot keeps its own `status` and `idle_since`. So to correct a piece, change its entry.
+- A saved lot's entries follow the lines of the stock, so two that touch can say the same.
 - The file is saved before the plan is printed. If it can't be written there's no plan, and if the plan's output is lost the file stays.
 - Only a `ready_at` can have seconds, so that a task which is planned against a day off with seconds has its wait saved exactly. The stock shows them. If that task is under way, its supervisor is free from the next whole minute.
 - A time is saved in UTC if no local time can stand for it. `--as-of` is refused if the stock would have a time outside the local years 0 to 9999, and `--save` if the saved input would be refused.

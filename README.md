@@ -56,7 +56,7 @@ A piece isn't converted back after its last event, so each plan has to start fro
 
        tmp/main demo/week.json --as-of "2027-01-15 12:00" --save next.json
 
-2. **Correct whatever wasn't done as planned,** in next.json. If an oven's task was skipped, put its `status` back. If it came back late, move its `idle_since`. Change the piece's entry in `pieces`, which overrides the lot.
+2. **Correct whatever wasn't done as planned,** in next.json. If an oven's task was skipped, put its `status` back. If it came back late, move its `idle_since`. Change or add the piece's entry in `pieces`, which overrides the lot. An entry only gives what differs from the lot, so correcting the lot's own `status` or `idle_since` corrects every piece that doesn't differ. In a file from an older version, delete what the entries repeat first.
 3. **Then add new bookings,** extra shifts and time away, and plan with `tmp/main next.json`. The remaining events are planned afresh, so their lists may change.
 
 `--as-of TIME` prints the same plan, and then the stock. An event or a task that begins before TIME counts as carried out in full, and the others don't count. TIME can't be before `start`.
@@ -67,7 +67,7 @@ A piece isn't converted back after its last event, so each plan has to start fro
 
 It has every owned piece, and then the rented ones that aren't back or ready. `was` is the status in the input, `idle from` is the end of the last use, and `ready at` is when a task's wait or a `ready_at` ends, if that's later than both TIME and `idle from`.
 
-`--save FILE` also writes a complete input that starts at TIME, even if there are shortages. It has the stock in its lots' `pieces`. It leaves out the events that began, the dated shifts, time away and rentals that are over, and the hours of a task that's under way. It keeps `weekly` as it was, so a task that's under way in those hours is saved as an `away` until it ends. A FILE that exists is never replaced, and is bad input.
+`--save FILE` also writes a complete input that starts at TIME, even if there are shortages. Each lot keeps its own values, and lists in `pieces` those that the stock shows to differ. It leaves out the events that began, the dated shifts, time away and rentals that are over, and the hours of a task that's under way. It keeps `weekly` as it was, so a task that's under way in those hours is saved as an `away` until it ends. A FILE that exists is never replaced, and is bad input.
 
 ## The library
 
@@ -92,6 +92,7 @@ In your own project, run `stet add DIR caterer/kosher_plan`, where DIR is this f
 - The plan is the one that `make_plan` gives. It refuses the same kitchens, and a time before the start, and nothing else.
 - The next kitchen has the same lots in the same order, but for rentals that are over. It has the same rules, and just the events that haven't begun.
 - In the stock and in the next kitchen, each owned piece has the status and the last use that it's left with by the events and tasks that have begun.
+- The next kitchen's entries give only what differs from their lot, and none is empty. So correcting a lot's status or last use corrects every piece that had the same.
 - A piece is free again just when those events and tasks are over, their waits have passed and its `ready_at` has come.
 - Each supervisor keeps just the hours that they had from that time on, less a task that's under way. Their weekly spans are unchanged. Their time away is kept unless it's over.
 

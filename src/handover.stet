@@ -14,7 +14,7 @@ import ./stock { Stock }
 pub data Handover {
   plan: Plan,
   stock: Stock,
-  next: Kitchen,  // It starts at that moment, with the stock in its lots' pieces.
+  next: Kitchen,  // It starts at that moment, with the stock in its lots and their pieces.
 }
 
 // It makes the plan itself. One that was passed in could be another kitchen's, and wouldn't say

@@ -344,6 +344,22 @@ test "a saved input is indented, has local times, and keeps the rules as they we
   expect json.parse(text).at("rules").tree() == json.parse(week).at("rules").tree()
 }
 
+test "a saved lot keeps its own values, and its entries give only what differs" {
+  lots = json.parse(saved(week, "2027-01-15 12:00"))
+  hot_box = `{"name": "Hot box", "kind": "warmer", "status": "meat", "quantity": 4,`
+    + `"idle_since": "2027-01-10 08:00", "pieces": [`
+    + `{"first": 1, "status": "neutral", "idle_since": "2027-01-13 10:00",`
+    + `"ready_at": "2027-01-15 13:45"},`
+    + `{"first": 2, "last": 3, "idle_since": "2027-01-13 10:00"}]}`
+  expect lots.at("owned").item(1).tree() == json.parse(hot_box).root().tree()
+}
+
+test "entries that repeat their lot, as in older saved files, give the same plan" {
+  entries = `[{"first": 1, "last": 150, "status": "dairy", "idle_since": "2027-01-10 08:00"}]`
+  older = week_with(`"quantity": 150`, "\"quantity\": 150, \"pieces\": {entries}")
+  expect make_plan(older) == make_plan(parse(week).kitchen)
+}
+
 test "a shift that lasts to the end of 9999 is saved as it was written" {
   (name, until) = each(
     ("America/New_York", "9999-12-31 23:59"),

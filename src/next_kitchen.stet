@@ -13,6 +13,7 @@ pub fn of(kitchen: Kitchen, tasks: [Task], stock: Stock) -> Kitchen {
   claim result.start == stock.as_of and identical(result.rules, kitchen.rules)
   claim identical(result.events, kitchen.events.filter(event => event.span.start >= stock.as_of))
   claim carrying.has_the_hours(result, kitchen, tasks)
+  claim every lot in result.lots { carrying.gives_only_differences(lot) }
   claim every schedule: Schedule {
     if identical(schedule.kitchen.lots, kitchen.lots)
         and laws.are_distinct(kitchen.lots.map(lot => lot.name))
@@ -32,6 +33,7 @@ pub fn of(kitchen: Kitchen, tasks: [Task], stock: Stock) -> Kitchen {
 }
 
 fn lots_left(lots: [Lot], stock: Stock) -> List<Lot> {
+  claim every lot in result { carrying.gives_only_differences(lot) }
   claim every schedule: Schedule {
     if identical(schedule.kitchen.lots, lots)
         and laws.are_distinct(lots.map(lot => lot.name))
@@ -94,33 +96,42 @@ fn is_over(lot: Lot, start: Moment) -> Bool {
 
 fn with_lines(lot: Lot, lines: [StockLine]) -> Lot {
   claim identical(result, Lot { ..lot, pieces: result.pieces })
+  claim carrying.gives_only_differences(result)
   claim every kitchen: Kitchen, group: Group, as_of: Moment {
     if kitchen.lots.get(group.lot) == lot and describe(lines, kitchen, group, as_of) {
       carrying.carries(result, kitchen, group, as_of)
     }
   }
 
-  Lot { ..lot, pieces: lines.map(entry_for) }
+  Lot { ..lot, pieces: lines.filter_map(line => entry_for(line, lot)) }
 }
 
 // The lines, which are all of one lot, give the state of each of a group's pieces.
 spec fn describe(lines: [StockLine], kitchen: Kitchen, group: Group, as_of: Moment) -> Bool {
   every number in group.pieces.first..=group.pieces.last {
-    line = lines.first_where(line => line.numbers.first <= number <= line.numbers.last)
-    carrying.is_state(line?.state, kitchen, group, as_of)
+    (carrying.is_state(none, kitchen, group, as_of)
+        or any line in lines { line.numbers.first <= number <= line.numbers.last })
+      and every line in lines {
+        if line.numbers.first <= number <= line.numbers.last {
+          carrying.is_state(line.state, kitchen, group, as_of)
+        }
+      }
   }
 }
 
-fn entry_for(line: StockLine) -> Difference {
-  match line.state {
+// What's the same as the lot is left out, or it would override a correction to the lot.
+fn entry_for(line: StockLine, lot: Lot) -> Difference? {
+  entry = match line.state {
     :owned(state) => Difference {
       numbers: line.numbers,
-      status: state.status,
-      idle_since: state.idle_from,
+      status: if state.status == lot.status { none } else { state.status },
+      idle_since: if lot.source == :owned(state.idle_from) { none } else { state.idle_from },
       ready_at: state.ready_at,
     }
     :rented(ready_at) => Difference { numbers: line.numbers, ready_at }
   }
+
+  if entry == Difference { numbers: line.numbers } { none } else { entry }
 }
 
 // What comes before a task that's under way is over, so only the hours after it are left.
