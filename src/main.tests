@@ -759,3 +759,165 @@ test "a weekly shift with equal times, or on a date, is refused" with scenarios 
       == CommandResult { exit_code: 2, stderr: "kosher-plan: {message}\n" }
   })
 }
+
+// Ovens in New York, with no days off. Each status serves its own food, and the lists are in JSON.
+data Bakery {
+  start: Text = "2027-01-10 08:00",
+  procedures: Text = seals_and_burn_out,
+  supervisors: List<Text> = ["\{\"name\": \"Levi\", {tuesdays}}"],
+  ovens: Text = `"status": "neutral", "quantity": 2`,
+  rentals: Text = "",
+  events: List<Text>,
+}
+
+const seals_and_burn_out =
+  `{"name": "Seal for meat", "kinds": ["oven"], "from": "neutral", "to": "meat", "work": "1h"},`
+    + `{"name": "Seal for dairy", "kinds": ["oven"], "from": "neutral", "to": "dairy",`
+    + `"work": "1h"},`
+    + `{"name": "Burn out", "kinds": ["oven"], "from": "meat", "to": "neutral",`
+    + `"wait_before": "24h", "work": "2h", "wait_after": "1h"}`
+
+fn Bakery.json(self) -> Text {
+  """
+    \{"time_zone": "America/New_York", "start": "{@start}",
+     "rules": \{
+       "uses": [\{"kinds": ["oven"], "status": "meat", "foods": ["meat"]},
+                \{"kinds": ["oven"], "status": "dairy", "foods": ["dairy"]}],
+       "procedures": [{@procedures}], "no_work": []},
+     "supervisors": [{@supervisors.join(", ")}],
+     "owned": [\{"name": "Oven", "kind": "oven", {@ovens}}],
+     "rentals": [{@rentals}], "events": [{@events.join(", ")}]}
+    """
+}
+
+// The times are a day of January 2027 and a time of day, as in "20 12:00".
+fn january(from: Str, until: Str) -> Text {
+  "\"from\": \"2027-01-{from}\", \"until\": \"2027-01-{until}\""
+}
+
+fn booking(name: Str, priority: Int, span: Str, food: Str, ovens: Int = 1) -> Text {
+  """
+    \{"name": "{name}", "priority": {priority}, {span},
+     "needs": [\{"kind": "oven", "food": "{food}", "quantity": {ovens}}]}
+    """
+}
+
+fn levi_during(spans: [Text]) -> Text {
+  "\{\"name\": \"Levi\", \"available\": [{spans.map(span => "\{{span}}").join(", ")}]}"
+}
+
+const lent_oven = Bakery {
+  events: [
+    booking("Wedding", 1, january("20 12:00", "20 23:00"), "dairy", 2),
+    booking("Lunch", 2, january("13 10:00", "13 16:00"), "meat"),
+  ],
+}
+
+const lent_oven_plan = """
+  EQUIPMENT
+  Wedding: Wed 2027-01-20 12:00 to 23:00
+    2 x  dairy oven  Oven #1-2
+  Lunch: Wed 2027-01-13 10:00 to 16:00
+    1 x  meat oven  Oven #1
+
+  CONVERSIONS
+  Seal for meat (neutral to meat), Levi: Tue 2027-01-12 12:00 to 13:00
+    1 x  oven  Oven #1
+  Burn out (meat to neutral), Levi: Tue 2027-01-19 09:00 to 11:00
+    1 x  oven  Oven #1
+  Seal for dairy (neutral to dairy), Levi: Tue 2027-01-19 11:00 to 12:00
+    1 x  oven  Oven #2
+  Seal for dairy (neutral to dairy), Levi: Tue 2027-01-19 12:00 to 13:00
+    1 x  oven  Oven #1
+
+  SHORTAGES
+  none
+
+  """
+
+test "a save that would cost the wedding an oven says so, and is still made" with scenarios {
+  stock = """
+    STOCK at Fri 2027-01-15 12:00
+    Oven #1: meat (was neutral), idle from Wed 2027-01-13 16:00
+    Oven #2: neutral, idle from Sun 2027-01-10 08:00
+
+    """
+  loss = "Wedding: 1 x oven for dairy food\n"
+  with_tool(() => {
+    expect run_command("--as-of '2027-01-15 12:00'", input: lent_oven.json())
+      == CommandResult { exit_code: 0, stdout: "{lent_oven_plan}\n{stock}" }
+    expect run_command("--as-of '2027-01-15 12:00' --save next.json", input: lent_oven.json())
+      == CommandResult {
+        exit_code: 0,
+        stdout: "{lent_oven_plan}\n{stock}\nSHORTER IF PLANNED AGAIN\n{loss}",
+      }
+
+    expect run_command("next.json").stdout.ends_with("SHORTAGES\n{loss}")
+  })
+}
+
+test "a later save costs the wedding nothing, and has no warning" with scenarios {
+  stock = """
+    STOCK at Tue 2027-01-19 11:30
+    Oven #1: neutral, idle from Wed 2027-01-13 16:00, ready at Tue 2027-01-19 12:00
+    Oven #2: dairy (was neutral), idle from Sun 2027-01-10 08:00, ready at Tue 2027-01-19 12:00
+
+    """
+  next_plan = """
+    EQUIPMENT
+    Wedding: Wed 2027-01-20 12:00 to 23:00
+      2 x  dairy oven  Oven #1-2
+
+    CONVERSIONS
+    Seal for dairy (neutral to dairy), Levi: Tue 2027-01-19 12:00 to 13:00
+      1 x  oven  Oven #1
+
+    SHORTAGES
+    none
+
+    """
+  with_tool(() => {
+    expect run_command("--as-of '2027-01-19 11:30' --save next.json", input: lent_oven.json())
+      == CommandResult { exit_code: 0, stdout: "{lent_oven_plan}\n{stock}" }
+    expect run_command("next.json") == CommandResult { exit_code: 0, stdout: next_plan }
+  })
+}
+
+test "an event that's short already is shown with just how many more it would lack" with scenarios {
+  bakery = Bakery {
+    supervisors: [levi_during([january("12 09:00", "12 10:00"), january("14 09:00", "14 10:00")])],
+    events: [
+      booking("Wedding", 1, january("14 12:00", "15 02:00"), "dairy"),
+      booking("Lunch", 2, january("13 10:00", "14 16:00"), "dairy", 2),
+    ],
+  }
+
+  page = """
+    EQUIPMENT
+    Wedding: Thu 2027-01-14 12:00 to Fri 2027-01-15 02:00
+      1 x  dairy oven  Oven #1
+    Lunch: Wed 2027-01-13 10:00 to Thu 2027-01-14 16:00
+      1 x  dairy oven  Oven #2
+
+    CONVERSIONS
+    Seal for dairy (neutral to dairy), Levi: Tue 2027-01-12 09:00 to 10:00
+      1 x  oven  Oven #2
+    Seal for dairy (neutral to dairy), Levi: Thu 2027-01-14 09:00 to 10:00
+      1 x  oven  Oven #1
+
+    SHORTAGES
+    Lunch: 1 x oven for dairy food
+
+    STOCK at Tue 2027-01-12 09:30
+    Oven #1: neutral, idle from Sun 2027-01-10 08:00
+    Oven #2: dairy (was neutral), idle from Sun 2027-01-10 08:00, ready at Tue 2027-01-12 10:00
+
+    SHORTER IF PLANNED AGAIN
+    Lunch: 1 x oven for dairy food
+
+    """
+  with_tool(() => {
+    expect run_command("--as-of '2027-01-12 09:30' --save next.json", input: bakery.json())
+      == CommandResult { exit_code: 1, stdout: page }
+  })
+}
