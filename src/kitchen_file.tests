@@ -211,7 +211,7 @@ fn event_json(event: Event) -> Text {
 }
 
 // A day off, in days from Thursday 1 January 1970 and in hours of the local clock.
-data Holiday { day: Int, is_weekly: Bool, from_eve: Int, until: Int }
+pub data Holiday { day: Int, is_weekly: Bool, from_eve: Int, until: Int }
 
 fn holiday_json(holiday: Holiday) -> Text {
   noon = hour(24 * holiday.day + 12)
@@ -231,7 +231,7 @@ fn Holiday.includes(self, moment: Moment) -> Bool {
   })
 }
 
-fn kitchen_json(kitchen: Kitchen, holidays: [Holiday]) -> Text {
+pub fn kitchen_json(kitchen: Kitchen, holidays: [Holiday]) -> Text {
   rules = object([
     list_field("uses", kitchen.rules.uses.map(use_json)),
     list_field("procedures", kitchen.rules.procedures.map(procedure_json)),

@@ -1,5 +1,9 @@
 // These tests run the real main on a simulated machine.
 import server/scenarios { CommandResult, read_file, run_command, start_command, write_file }
+import ./audit { received }
+import ./kitchen { Event, Need }
+import ./kitchen_file { kitchen_json }
+import ./random_kitchens { Sample }
 
 const week: Str = embed "../demo/week.json"
 const week_plan: Str = embed "../demo/week.txt"
@@ -919,5 +923,53 @@ test "an event that's short already is shown with just how many more it would la
   with_tool(() => {
     expect run_command("--as-of '2027-01-12 09:30' --save next.json", input: bakery.json())
       == CommandResult { exit_code: 1, stdout: page }
+  })
+}
+
+// How many pieces are on an event's list for a need's kind and food.
+fn supplied(plan: Plan, event: Event, need: Need) -> Int {
+  position = plan.lists.find_where(list => list.event == event.name) else panic("it has a list")
+  [false, true].sum(is_rented => received(plan, position, need.kind, need.food, is_rented))
+}
+
+// The lines that a page owes its reader, for what's on the first plan's lists and not the next's.
+fn owed_lines(source: Str, saved: Str) -> List<Text> {
+  next = kitchen_file.parse(saved).kitchen
+  (first, again) = (planner.make_plan(kitchen_file.parse(source).kitchen), planner.make_plan(next))
+  var lines = List<Text>()
+  for event in next.events.sorted_by(event => event.priority) {
+    for need in event.needs {
+      lost = supplied(first, event, need) - supplied(again, event, need)
+      if lost <= 0 { continue }
+      lines.push_unique("{event.name}: {lost} x {need.kind} for {need.food.name} food\n")
+    }
+  }
+
+  lines
+}
+
+test "a save shows all that would be gone from the lists if its file were planned, and no more"
+    with scenarios {
+  set_time_limit(120s)
+  sample = each(Sample.all)
+  with_tool(() => {
+    var loss_count = 0
+    for seed in 0..500 {
+      input = kitchen_json(sample.kitchen(u64(seed)), [])
+      as_of = "--as-of '1970-01-0{1 + seed % 2} {10 + seed % 13}:30'"
+      outcome = run_command("{as_of} --save {seed}.json", input)
+      lines = owed_lines(input, read_file("{seed}.json") else panic("it was saved"))
+
+      var expected = run_command(as_of, input)
+      if not lines.is_empty() {
+        expected.stdout.add("\nSHORTER IF PLANNED AGAIN\n" + lines.join(""))
+      }
+
+      expect outcome == expected
+      loss_count += lines.size
+    }
+
+    // Kitchens that never lost anything would show nothing.
+    expect loss_count > 0
   })
 }
