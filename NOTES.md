@@ -9,7 +9,7 @@ None.
 3. We never have more pieces out at once than we own or have rented.
 4. Every conversion has a supervisor who is available, and busy with nothing else, for all of its work.
 5. No conversion work is done on a day of no work, right up to its end, even when that's after midnight.
-6. An event never loses equipment to an event of lower priority.
+6. Within one plan, an event never loses equipment to an event of lower priority.
 7. An event gets our own equipment as it is before any is converted, and converted before any is rented. Whatever it still lacks is reported.
 8. A time in the input is either planned as it was written or refused.
 9. A piece doesn't go out, and isn't worked on, before its `ready_at`. Every other rule holds for a piece that differs from its lot.
@@ -17,6 +17,7 @@ None.
 11. Saving loses no piece, lengthens no wait, never replaces a file and never leaves part of one. Bad input prints no plan and writes nothing.
 12. Weekly hours give just the plan that the same shifts would give if typed date by date.
 13. No part of a task falls in its supervisor's time away.
+14. An unedited saved file describes the same pieces and free hours as before, and any loss in planning it is shown when it's saved.
 
 ## Other rules
 - A neutral piece stays neutral whatever it serves.

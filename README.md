@@ -69,9 +69,16 @@ It has every owned piece, and then the rented ones that aren't back or ready. `w
 
 `--save FILE` also writes a complete input that starts at TIME, even if there are shortages. Each lot keeps its own values, and lists in `pieces` those that the stock shows to differ. It leaves out the events that began, the dated shifts, time away and rentals that are over, and the hours of a task that's under way. It keeps `weekly` as it was, so a task that's under way in those hours is saved as an `away` until it ends. A FILE that exists is never replaced, and is bad input.
 
+The next plan starts afresh, and the planner doesn't try every arrangement. So even unedited, the saved file can leave an event shorter than this plan does, whatever its priority. `--save` plans that file too, which can take as long again, and if any event would lose, the page ends with how many more it would lack:
+
+    SHORTER IF PLANNED AGAIN
+    Wedding: 1 x oven for dairy food
+
+The file is still written, and the exit code is still this plan's. To avoid the loss, keep to this plan for now, and save with a later `--as-of`, once the tasks that the event depends on have begun.
+
 ## The library
 
-In your own project, run `stet add DIR caterer/kosher_plan`, where DIR is this folder, and write `import caterer/kosher_plan`. Pass a `Kitchen` to `make_plan`, and read the `Plan`. A `Lot` can list `pieces` that differ from it. `carry_forward(kitchen, as_of)` returns the same `plan`, with the `stock` at that moment and the `next` kitchen. `no_work` turns days off into spans of time, and `weekly_hours` turns `WeeklyShift`s into spans for a `Supervisor`'s `weekly`. The next kitchen keeps both as they were given, so extend them when you add later events. [kosher_plan.stet](kosher_plan.stet) lists the types, and [demo/one_oven.stet](demo/one_oven.stet) is a whole example.
+In your own project, run `stet add DIR caterer/kosher_plan`, where DIR is this folder, and write `import caterer/kosher_plan`. Pass a `Kitchen` to `make_plan`, and read the `Plan`. A `Lot` can list `pieces` that differ from it. `carry_forward(kitchen, as_of)` returns the same `plan`, with the `stock` at that moment and the `next` kitchen. It doesn't warn of losses, so pass `next` to `make_plan`, and compare the two plans' `shortages` yourself. `no_work` turns days off into spans of time, and `weekly_hours` turns `WeeklyShift`s into spans for a `Supervisor`'s `weekly`. The next kitchen keeps both as they were given, so extend them when you add later events. [kosher_plan.stet](kosher_plan.stet) lists the types, and [demo/one_oven.stet](demo/one_oven.stet) is a whole example.
 
 ## How sure it is
 
@@ -97,7 +104,7 @@ In your own project, run `stet add DIR caterer/kosher_plan`, where DIR is this f
 - Each supervisor keeps just the hours that they had from that time on, less a task that's under way. Their weekly spans are unchanged. Their time away is kept unless it's over.
 
 **Where the proofs stop:**
-- They're about one plan at a time. The next plan starts afresh, so it can leave an event short that the last one served in full, even the event of highest priority. Check the shortages again after each save.
+- They're about one plan at a time. The next plan starts afresh, so it can leave an event short that the last one served in full, even the event of highest priority. The command's warning of that is only tested.
 - They take days off and weekly hours as the spans of time that the `Kitchen` lists. Working those out from weekdays and dates is only tested. In the library, work can be planned on a day off that those spans don't reach.
 - They take different names to be different supervisors or lots, even if the names look the same when printed.
 - They don't cover reading, printing or saving, and don't say that the planner finishes or never panics.
@@ -110,6 +117,7 @@ The main claims are on `make_plan` and `serve` (src/planner.stet), `carry_forwar
 - Reading the file, and turning days off and weekly hours into times. Random kitchens are written as JSON and read back, and random days off and weekly shifts are held to the clocks of six time zones as they change.
 - That a file's weekly hours give the plan that typed shifts would, even after saving. 1,000 random kitchens are written both ways, and each is saved up to four times, with new bookings added.
 - That what was carried out and the plans after it are, taken together, as safe as one plan. 4,000 random kitchens are each carried forward twelve times, with urgent bookings added, and audited as one plan.
+- That a save shows just what planning its file would lose. 2,000 random kitchens are saved, and the two plans' lists compared.
 - That the next kitchen is always one that `make_plan` accepts.
 - The stock's `was`, its order, which pieces share a line and when `ready at` is shown. 8,000 random stocks are compared with a replay of the plan.
 - Writing the next input, which is read back around changes of the clocks, and that a crash, a failing disk or a second run never leaves part of a file or replaces one.

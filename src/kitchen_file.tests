@@ -302,7 +302,7 @@ test "a saved input reads back as the next kitchen, on either side of a change o
     // The file has none to copy.
     for edit supervisor in next.supervisors { supervisor.weekly = [] }
     delay(edit next, shift)
-    found = parse(file.text_for(next)).kitchen
+    found = parse(file.input_for(next).text).kitchen
     expect found == Kitchen { ..next, rules: found.rules }
   }
 }
@@ -334,7 +334,7 @@ fn delay(edit kitchen: Kitchen, length: Duration) {
 
 fn saved(source: [u8], as_of: Str) -> Text {
   file = parse(source)
-  file.text_for(carry_forward(file.kitchen, file.parse_as_of(as_of)).next)
+  file.input_for(carry_forward(file.kitchen, file.parse_as_of(as_of)).next).text
 }
 
 test "a saved input is indented, has local times, and keeps the rules as they were written" {
@@ -489,7 +489,7 @@ fn weekly_and_typed(kitchen: Kitchen, edit rng: random.Rng) -> (Text, Text) {
 // The input that's saved at a moment, with a new booking.
 fn saved_with(source: Str, as_of: Moment, booking: Event) -> Text {
   file = parse(source)
-  text = file.text_for(carry_forward(file.kitchen, as_of).next)
+  text = file.input_for(carry_forward(file.kitchen, as_of).next).text
   comma = if text.contains(`"events": []`) { "" } else { "," }
   text.replace(`"events": [`, `"events": [` + event_json(booking) + comma)
 }

@@ -1,9 +1,12 @@
 // Writes the input for the next plan.
 part of kitchen_file
 
+// The text to save, and the kitchen that reading it will give.
+pub data NextInput { text: Text, kitchen: Kitchen }
+
 // The rules and the weekly hours are copied as they were written, since a kitchen only has the days
 // off and the weekly shifts that its events reach.
-pub fn KitchenFile.text_for(self, next: Kitchen) -> Text {
+pub fn KitchenFile.input_for(self, next: Kitchen) -> NextInput {
   original = json.parse(@source)
   supervisors = next.supervisors.map(
     supervisor => SupervisorEntry.of(supervisor, @weekly.get(supervisor.name), @local)
@@ -20,8 +23,8 @@ pub fn KitchenFile.text_for(self, next: Kitchen) -> Text {
     .finish()
 
   // A file that would be refused, as for a start at the edge of the calendar, is refused now.
-  _ = parse(compact)
-  json.pretty(compact) + "\n"
+  kitchen = parse(compact).kitchen
+  NextInput { text: json.pretty(compact) + "\n", kitchen }
 }
 
 // `idle_since` is never left out, since its default would move with the start.

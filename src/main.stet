@@ -7,6 +7,7 @@ import io
 import system
 import ./handover
 import ./kitchen_file { KitchenFile }
+import ./losses
 import ./plan { Plan }
 import ./planner
 import ./report
@@ -58,7 +59,12 @@ fn prepare(file: KitchenFile, options: Options) -> Output {
   carried = handover.carry_forward(file.kitchen, file.parse_as_of(as_of))
   var output = Output.of(carried.plan, file)
   output.page.add("\n" + report.stock_text(carried.stock, file.local))
-  if options.save is not none { output.next_input = file.text_for(carried.next) }
+  if options.save is none { return output }
+
+  next = file.input_for(carried.next)
+  lost = losses.between(carried.plan, planner.make_plan(next.kitchen), next.kitchen)
+  if not lost.is_empty() { output.page.add("\n" + report.losses_text(lost)) }
+  output.next_input = next.text
   output
 }
 

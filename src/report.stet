@@ -2,8 +2,10 @@
 import unicode
 import zone { Zone }
 import ./calendar
+import ./losses { Loss }
 import ./pieces { Pieces }
 import ./plan { EquipmentList, Plan, Selection, Shortage, Task }
+import ./rules { Food }
 import ./span { Span }
 import ./stock { Stock, StockLine }
 
@@ -14,6 +16,11 @@ pub fn text(plan: Plan, local: Zone) -> Text {
     section("SHORTAGES", plan.shortages.map(shortage_text).join("")),
   ]
   sections.join("\n")
+}
+
+pub fn losses_text(lost: [Loss]) -> Text {
+  lines = lost.map(loss => lack_text(loss.event, loss.quantity, loss.kind, loss.food))
+  section("SHORTER IF PLANNED AGAIN", lines.join(""))
 }
 
 // The name of something that has a time for which there's no local date.
@@ -70,7 +77,11 @@ fn task_text(task: Task, local: Zone) -> Text {
 }
 
 fn shortage_text(shortage: Shortage) -> Text {
-  line("{shortage.event}: {shortage.quantity} x {shortage.kind} for {shortage.food.name} food")
+  lack_text(shortage.event, shortage.quantity, shortage.kind, shortage.food)
+}
+
+fn lack_text(event: Str, quantity: Int, kind: Str, food: Food) -> Text {
+  line("{event}: {quantity} x {kind} for {food.name} food")
 }
 
 fn row(selection: Selection, description: Str) -> List<Text> {
