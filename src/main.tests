@@ -781,6 +781,8 @@ const seals_and_burn_out =
     + `{"name": "Burn out", "kinds": ["oven"], "from": "meat", "to": "neutral",`
     + `"wait_before": "24h", "work": "2h", "wait_after": "1h"}`
 
+const kasher = `{"name": "Kasher", "kinds": ["oven"], "from": "meat", "to": "dairy", "work": "1h"}`
+
 fn Bakery.json(self) -> Text {
   """
     \{"time_zone": "America/New_York", "start": "{@start}",
@@ -971,5 +973,24 @@ test "a save shows all that would be gone from the lists if its file were planne
 
     // Kitchens that never lost anything would show nothing.
     expect loss_count > 0
+  })
+}
+
+test "weekly hours that are added to a saved file can't give a busy supervisor a second task"
+    with scenarios {
+  bakery = Bakery {
+    procedures: kasher.replace("1h", "3h"),
+    supervisors: [levi_during([january("12 10:00", "12 13:00")])],
+    ovens: `"status": "meat", "quantity": 2`,
+    events: [booking("Brunch", 1, january("13 08:00", "13 14:00"), "dairy", 2)],
+  }
+
+  with_tool(() => {
+    first = run_command("--as-of '2027-01-12 10:30' --save next.json", input: bakery.json())
+    expect first.stdout.contains("Levi: Tue 2027-01-12 10:00 to 13:00\n")
+
+    saved = read_file("next.json") else panic("it was saved")
+    input = saved.replace(`"Levi",`, "\"Levi\", {tuesdays.replace("13:00", "14:00")},")
+    expect input != saved and run_command("", input).stdout.contains("CONVERSIONS\nnone\n")
   })
 }
