@@ -169,6 +169,19 @@ pub spec fn has_the_hours(next: Kitchen, kitchen: Kitchen, tasks: [Task]) -> Boo
     }
 }
 
+// A supervisor is away for the rest of a task that's under way, which no added hours can override.
+pub spec fn shows_who_is_busy(next: Kitchen, tasks: [Task]) -> Bool {
+  every supervisor in next.supervisors { is_away_while_busy(supervisor, tasks, next.start) }
+}
+
+pub spec fn is_away_while_busy(left: Supervisor, tasks: [Task], as_of: Moment) -> Bool {
+  every task in tasks {
+    if task.supervisor == left.name and task.span.start < as_of < task.span.end {
+      any absence in left.away { absence.start == as_of and absence.end == task.span.end }
+    }
+  }
+}
+
 pub spec fn are_hours_left(
   left: Supervisor,
   given: Supervisor,

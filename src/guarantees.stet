@@ -3,6 +3,7 @@
 import ./carrying
 import ./kitchen { Kitchen, Lot, NeedId }
 import ./laws
+import ./plan { Task }
 import ./planner
 import ./rules { Status }
 import ./schedule { Schedule }
@@ -72,6 +73,29 @@ pub proof fn corrections_reach_the_pieces(lot: Lot, status: Status, since: Momen
 
   claim if saved.status == lot.status { corrected.status == status }
   claim if lot.source == :owned(saved.since) { corrected.since == since }
+}
+
+// Whatever hours and bookings the next kitchen is given, its plan has no task for a supervisor
+// during one that they had begun.
+pub proof fn added_hours_book_nobody_twice(next: Kitchen, tasks: [Task], edited: Kitchen) {
+  require carrying.shows_who_is_busy(next, tasks), edited.start == next.start
+  require every task in tasks {
+    any supervisor in next.supervisors { supervisor.name == task.supervisor }
+  }
+
+  require every saved in next.supervisors {
+    any kept in edited.supervisors { kept.name == saved.name and kept.away == saved.away }
+  }
+
+  claim if planner.make_plan(edited) returns plan {
+    every begun in tasks {
+      every task in plan.tasks {
+        if begun.span.start < next.start and task.supervisor == begun.supervisor {
+          laws.are_apart(begun.span, task.span)
+        }
+      }
+    }
+  }
 }
 
 // An event only rents or goes short if none of our own pieces could have served it, when no events

@@ -35,6 +35,7 @@ pub fn carry_forward(kitchen: Kitchen, as_of: Moment) -> Handover {
     every lot in result.next.lots { carrying.gives_only_differences(lot) }
   }
 
+  claim if succeeds { carrying.shows_who_is_busy(result.next, result.plan.tasks) }
   claim if succeeds {
     carrying.has_the_hours(result.next, kitchen, result.plan.tasks)
   }
