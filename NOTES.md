@@ -18,6 +18,7 @@ None.
 12. Weekly hours give just the plan that the same shifts would give if typed date by date.
 13. No part of a task falls in its supervisor's time away.
 14. An unedited saved file describes the same pieces and free hours as before, and any loss in planning it is shown when it's saved.
+15. Whatever hours are added to a saved file, no supervisor has two tasks at once.
 
 ## Other rules
 - A neutral piece stays neutral whatever it serves.
@@ -48,8 +49,8 @@ None.
 - A `ready_at` that has passed, or is no later than `idle_since`, can still change which pieces are chosen. It isn't saved.
 - A rental that's over is in the stock while it has a later `ready_at`, but isn't saved.
 - An event or a task that begins before `--as-of` counts as carried out in full. One that begins at that very moment doesn't count.
-- A shift, a time away or a rental is over if it ends at `--as-of` or earlier. One that has begun keeps its `from` in the saved input, except that a supervisor with a task under way is free from its end.
-- Saving keeps `weekly` as it was written. So if weekly hours overlap what's left of a task that's under way, that time is saved as an `away`, from `--as-of` until the task ends.
+- A shift, a time away or a rental is over if it ends at `--as-of` or earlier. One that has begun keeps its `from` in the saved input.
+- The `away` for a task that's under way is saved after the supervisor's others.
 - A saved `available` has no weekly shifts in it, and no time away cut out of it. It's written even if it's empty, and an empty `away` is left out.
 - A supervisor with neither `available` nor `weekly` has no hours, and isn't an error.
 - A saved lot's entries follow the lines of the stock, so two that touch can say the same.

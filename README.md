@@ -56,7 +56,7 @@ A piece isn't converted back after its last event, so each plan has to start fro
 
        tmp/main demo/week.json --as-of "2027-01-15 12:00" --save next.json
 
-2. **Correct whatever wasn't done as planned,** in next.json. If an oven's task was skipped, put its `status` back. If it came back late, move its `idle_since`. Change or add the piece's entry in `pieces`, which overrides the lot. An entry only gives what differs from the lot, so correcting the lot's own `status` or `idle_since` corrects every piece that doesn't differ. In a file from an older version, delete what the entries repeat first.
+2. **Correct whatever wasn't done as planned,** in next.json. If an oven's task was skipped, put its `status` back, and if that task would be under way, delete its `away` to free the supervisor. If it came back late, move its `idle_since`. Change or add the piece's entry in `pieces`, which overrides the lot. An entry only gives what differs from the lot, so correcting the lot's own `status` or `idle_since` corrects every piece that doesn't differ. In a file from an older version, delete what the entries repeat first.
 3. **Then add new bookings,** extra shifts and time away, and plan with `tmp/main next.json`. The remaining events are planned afresh, so their lists may change.
 
 `--as-of TIME` prints the same plan, and then the stock. An event or a task that begins before TIME counts as carried out in full, and the others don't count. TIME can't be before `start`.
@@ -67,7 +67,7 @@ A piece isn't converted back after its last event, so each plan has to start fro
 
 It has every owned piece, and then the rented ones that aren't back or ready. `was` is the status in the input, `idle from` is the end of the last use, and `ready at` is when a task's wait or a `ready_at` ends, if that's later than both TIME and `idle from`.
 
-`--save FILE` also writes a complete input that starts at TIME, even if there are shortages. Each lot keeps its own values, and lists in `pieces` those that the stock shows to differ. It leaves out the events that began, the dated shifts, time away and rentals that are over, and the hours of a task that's under way. It keeps `weekly` as it was, so a task that's under way in those hours is saved as an `away` until it ends. A FILE that exists is never replaced, and is bad input.
+`--save FILE` also writes a complete input that starts at TIME, even if there are shortages. Each lot keeps its own values, and lists in `pieces` those that the stock shows to differ. It leaves out the events that began, and the dated shifts, time away and rentals that are over. It keeps `weekly` and the other shifts as they were. A task that's under way is saved as an `away`, from TIME until it ends. A FILE that exists is never replaced, and is bad input.
 
 The next plan starts afresh, and the planner doesn't try every arrangement. So even unedited, the saved file can leave an event shorter than this plan does, whatever its priority. `--save` plans that file too, which can take as long again, and if any event would lose, the page ends with how many more it would lack:
 
@@ -101,7 +101,8 @@ In your own project, run `stet add DIR caterer/kosher_plan`, where DIR is this f
 - In the stock and in the next kitchen, each owned piece has the status and the last use that it's left with by the events and tasks that have begun.
 - The next kitchen's entries give only what differs from their lot, and none is empty. So correcting a lot's status or last use corrects every piece that had the same.
 - A piece is free again just when those events and tasks are over, their waits have passed and its `ready_at` has come.
-- Each supervisor keeps just the hours that they had from that time on, less a task that's under way. Their weekly spans are unchanged. Their time away is kept unless it's over.
+- Each supervisor keeps just the hours that they had from that time on, less a task that's under way. Their weekly spans are unchanged. Their dated spans and time away are kept unless they're over.
+- The rest of a task that's under way is time away. So whatever hours are added to the next kitchen, its plan gives that supervisor no other task then.
 
 **Where the proofs stop:**
 - They're about one plan at a time. The next plan starts afresh, so it can leave an event short that the last one served in full, even the event of highest priority. The command's warning of that is only tested.

@@ -190,6 +190,7 @@ pub spec fn are_hours_left(
 ) -> Bool {
   left.name == given.name
     and left.weekly == given.weekly
+    and left.available == given.available.filter(shift => shift.end > as_of)
     and every absence in left.away { absence.end > as_of }
     and every absence in given.away { absence.end <= as_of or left.away.has(absence) }
     and every moment: Moment {

@@ -378,7 +378,7 @@ test "nothing is saved that couldn't be read" {
 test "a wait that ends at odd seconds is saved exactly, and the supervisor is free from the next minute" {
   next = parse(saved(week.replace("14:00", "14:00:30.250"), "2027-01-15 12:00")).kitchen
   expect next.lots[0].pieces[0].ready_at == at("2027-01-15T18:45:30.250Z")
-  expect next.supervisors[0].available[0].start == at("2027-01-15T17:46:00Z")
+  expect next.supervisors[0].away[0].end == at("2027-01-15T17:46:00Z")
 }
 
 test "only a ready_at can have seconds, and they need two digits" {
@@ -441,6 +441,13 @@ test "weekly hours are saved as they were written, apart from the shifts and the
     + `, "away": [{"from": "2027-01-15 09:00", "until": "2027-01-15 10:00"}]`
   expect saved_supervisor(levi_with(fields), "2027-01-11 08:00")
     == json.parse(levi_with(fields)).at("supervisors").item(0).tree()
+}
+
+test "a task that's under way is saved as time away, and its shift is left whole" {
+  levi = `{"name": "Rabbi Levi",`
+    + `"available": [{"from": "2027-01-15 08:00", "until": "2027-01-15 16:00"}],`
+    + `"away": [{"from": "2027-01-15 12:00", "until": "2027-01-15 12:45"}]}`
+  expect saved_supervisor(week, "2027-01-15 12:00") == json.parse(levi).root().tree()
 }
 
 test "a task that's under way in weekly hours is saved as time away, up to a whole minute" {

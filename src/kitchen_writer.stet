@@ -73,13 +73,7 @@ fn SupervisorEntry.of(
   weekly: List<WeeklyEntry>?,
   local: Zone,
 ) -> SupervisorEntry {
-  var available = List<ShiftEntry>()
-  for shift in supervisor.available {
-    start = up_to_the_minute(local, shift.start)
-    if start >= shift.end { continue }
-    available.push(ShiftEntry.of(start, shift.end, local))
-  }
-
+  available = supervisor.available.map(shift => ShiftEntry.of(shift.start, shift.end, local))
   away = supervisor.away.map(
     absence => ShiftEntry.of(absence.start, up_to_the_minute(local, absence.end), local)
   )
@@ -91,7 +85,7 @@ fn SupervisorEntry.of(
   }
 }
 
-// A task that was under way can end at odd seconds, which a supervisor's hours can't have.
+// A task that was under way can end at odd seconds, which time away can't have.
 fn up_to_the_minute(local: Zone, moment: Moment) -> Moment {
   if spelling(local, moment, :whole_minutes) is none { moment.round_up(1m) } else { moment }
 }

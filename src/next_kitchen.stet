@@ -12,7 +12,7 @@ pub fn of(kitchen: Kitchen, tasks: [Task], stock: Stock) -> Kitchen {
   proved require are_one_at_a_time(tasks)
   claim result.start == stock.as_of and identical(result.rules, kitchen.rules)
   claim identical(result.events, kitchen.events.filter(event => event.span.start >= stock.as_of))
-  claim carrying.has_the_hours(result, kitchen, tasks)
+  claim carrying.has_the_hours(result, kitchen, tasks), carrying.shows_who_is_busy(result, tasks)
   claim every lot in result.lots { carrying.gives_only_differences(lot) }
   claim every schedule: Schedule {
     if identical(schedule.kitchen.lots, kitchen.lots)
@@ -134,30 +134,18 @@ fn entry_for(line: StockLine, lot: Lot) -> Difference? {
   if entry == Difference { numbers: line.numbers } { none } else { entry }
 }
 
-// What comes before a task that's under way is over, so only the hours after it are left.
+// A task that's under way becomes time away, which holds whatever hours are added later.
 fn hours_left(supervisor: Supervisor, tasks: [Task], start: Moment) -> Supervisor {
   proved require are_one_at_a_time(tasks)
   claim carrying.are_hours_left(result, supervisor, tasks, start)
+  claim carrying.is_away_while_busy(result, tasks, start)
 
+  var away = supervisor.away.filter(absence => absence.end > start)
   under_way = tasks.first_where(
     task => task.span.start < start < task.span.end and task.supervisor == supervisor.name
   )
-  available = if under_way is some(task) {
-    supervisor.available.filter_map(
-      shift => Span.between(max(shift.start, task.span.end), shift.end)
-    )
-  } else {
-    supervisor.available.filter(shift => shift.end > start)
-  }
+  if under_way is some(task) { away.push(Span { start, end: task.span.end }) }
 
-  var away = supervisor.away.filter(absence => absence.end > start)
-
-  // Weekly hours are worked out afresh for each plan, so a task that was cut out of them would be
-  // forgotten.
-  if under_way is some(task) {
-    busy = Span { start, end: task.span.end }
-    if supervisor.weekly.any(shift => shift.overlaps(busy)) { away.push(busy) }
-  }
-
+  available = supervisor.available.filter(shift => shift.end > start)
   Supervisor { ..supervisor, available, away }
 }

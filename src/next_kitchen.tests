@@ -141,8 +141,11 @@ test "a supervisor loses the shifts that are over and a task that's under way, a
 
   // Levi's task is from 24 to 26.
   begun = carry_forward(kitchen, hour(25)).next.supervisors
-  expect begun[0].available == [hours(50, 60), hours(26, 30)]
-  expect begun[1].available == [hours(50, 60), hours(25, 26), hours(22, 30)]
+  left = [hours(50, 60), hours(25, 26), hours(22, 30)]
+  expect begun == [
+    Supervisor { name: "Levi", available: left, away: [hours(25, 26)] },
+    Supervisor { name: "Stern", available: left },
+  ]
   expect carry_forward(kitchen, hour(24)).next.supervisors[0].available
     == [hours(50, 60), hours(25, 26), hours(20, 25), hours(22, 30)]
 }
@@ -154,7 +157,7 @@ test "time away is kept as it was given, unless it's over" {
     == [Supervisor { ..kitchen.supervisors[0], away: [hours(50, 60), hours(5, 11)] }]
 }
 
-test "weekly hours are kept, and a task that's under way in them becomes time away" {
+test "weekly hours are kept, and a task that's under way becomes time away, in them or not" {
   katz = event("Katz", 1, hours(27, 40), [ovens(:dairy)])
   var kitchen = kitchen_with([owned("M", :meat)], [katz], [burn_out(:meat, :dairy)])
 
@@ -163,8 +166,8 @@ test "weekly hours are kept, and a task that's under way in them becomes time aw
     (hours(20, 30), 25, [hours(25, 26)]),
     (hours(20, 30), 24, []),
     (hours(20, 30), 26, []),
-    (hours(20, 25), 25, []),
-    (hours(26, 30), 25, []),
+    (hours(20, 25), 25, [hours(25, 26)]),
+    (hours(26, 30), 25, [hours(25, 26)]),
   )
 
   kitchen.supervisors[0].weekly = [weekly]
