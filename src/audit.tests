@@ -114,7 +114,7 @@ pub fn received(planned: Plan, position: Size, kind: Text, food: Food, is_rented
     .sum(item => if item.is_rented == is_rented { size_of(item.selection) } else { 0 })
 }
 
-fn audit_lists(kitchen: Kitchen, planned: Plan) {
+pub fn audit_lists(kitchen: Kitchen, planned: Plan) {
   expect planned.lists.size == kitchen.events.size
   for position, booked in kitchen.events.sorted_by(booked => booked.priority) {
     list = planned.lists[position]

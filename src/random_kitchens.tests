@@ -129,6 +129,39 @@ pub fn rostered_kitchen(seed: u64) -> Kitchen {
   kitchen
 }
 
+// Ovens that come back at many different times, and small events that keep some being converted. So
+// a task or a booking is often on an oven that's back early, though a later one would do.
+pub fn staggered_kitchen(seed: u64) -> Kitchen {
+  var rng = random.new(seed), kitchen = kitchen_with([], [])
+  for from in Status.all {
+    for to in Status.all.filter(to => to != from and rng.below(4) > 0) {
+      kitchen.rules.procedures.push(Procedure {
+        ..burn_out(from, to, batch: 1 + rng.below(3)),
+        name: "{from.name} to {to.name}",
+        wait_before: 1h * pick(edit rng, [0, 0, 3, 12]),
+      })
+    }
+  }
+
+  for index in 0..2 + rng.below(5) {
+    quantity = pick(edit rng, [1, 1, 2, 3])
+    late = Difference { ..numbered(1, quantity), ready_at: hour(rng.below(40)) }
+    kitchen.lots.push(Lot {
+      ..owned("lot {index}", pick<Status>(edit rng, [:meat, :meat, :meat, :dairy]), quantity),
+      source: :owned(hour(rng.below(15 + 5 * index) - 10)),
+      pieces: if rng.below(4) == 0 { [late] } else { [] },
+    })
+  }
+
+  kitchen.supervisors[0].available = List.filled_by(2 + rng.below(5), _ => some_hours(edit rng, 12))
+  for index in 0..2 + rng.below(7) {
+    need = ovens(pick<Food>(edit rng, [:meat, :dairy]), 1 + rng.below(2))
+    kitchen.events.push(event("event {index}", index, some_hours(edit rng, 8, 5), [need]))
+  }
+
+  kitchen
+}
+
 pub type Sample = plain | mixed | understaffed | rostered
 
 pub fn Sample.kitchen(self, seed: u64) -> Kitchen {
