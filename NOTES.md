@@ -19,6 +19,7 @@ None.
 13. No part of a task falls in its supervisor's time away.
 14. An unedited saved file describes the same pieces and free hours as before, and any loss in planning it is shown when it's saved.
 15. Whatever hours are added to a saved file, no supervisor has two tasks at once.
+16. A trade takes nothing from any event, and cuts no wait short.
 
 ## Other rules
 - A neutral piece stays neutral whatever it serves.
@@ -28,13 +29,14 @@ None.
 - The planner doesn't search whole plans, so each of these gives a shortage that a person could plan away:
   - One oven takes the only hour at which a second is rested, though an earlier hour would have done for the first.
   - A neutral event takes the only meat oven where a dairy one was permitted too, and a meat event of lower priority goes without.
-  - Two ovens would be enough if they traded bookings, but they're in different rental lots, or the trade would only make time for a conversion.
+  - Two ovens would be enough if they traded bookings, but they're in different rental lots, or the trade would only make time for a conversion, or it would leave one with a task and no later event.
   - A slow procedure that's listed first uses up time in which another would have converted more.
 - Of events with the same priority, the one that's listed first is served first.
 - Any piece of a kind can stand in for any other. China patterns that mustn't be mixed need kinds of their own.
 - A need for a kind that no rule or lot names is a shortage, and not an error.
 - A piece can go out again at the very moment that it's back.
 - Among ready pieces, one that's designated for the food comes before a permitted substitute, and then lots go in the order listed.
+- Two of our own pieces of a kind, from any lots, trade all of their events and tasks from some point on if that frees one as it is. A task before that point stays with its piece. A piece that the event can already use is never given up for another.
 - An event's conversions go first to what it couldn't rent, of any kind, and then to saving rentals. Within each of those, kinds go in the order that the event first lists them.
 - For each need, the conversion that adds the fewest procedures is chosen, a batch at a time, counting any that bring a piece back for its next event.
 - If moving one piece's task frees a supervisor, the event that's being served can use that time for any of its needs.

@@ -91,7 +91,7 @@ In your own project, run `stet add DIR caterer/kosher_plan`, where DIR is this f
 - The plan is the same whether a span of time is in a supervisor's `weekly` or in their `available`.
 - No task or event is before the start. No piece goes out or is worked on before its own `idle_since` or `ready_at`.
 - Each event has one list. For each kind and food, what's on it and what's reported short add up to just what the event asked for. That no piece is on one list twice is only tested.
-- Events are served by priority. Serving one never changes how many owned pieces, or how many rentals, another has.
+- Events are served by priority. Serving one, with any trades that it makes, never changes how many owned pieces, or how many rentals, another has.
 - An event only rents or goes short if, at its turn, no owned piece was free for it or could be converted in time. That's without moving another piece's task or another event's booking, so a better plan may exist.
 - A kitchen is refused for these faults, and no others: two supervisors, lots or events have the same name, ignoring case; an event is before the start; or a lot's entries overlap, go outside it, or give a rental a status or a last use. The command also refuses a file that it can't read as a kitchen.
 
@@ -127,11 +127,12 @@ The main claims are on `make_plan` and `serve` (src/planner.stet), `carry_forwar
 - That owned pieces are used as they are before any is converted, and that no rental is overlooked. A brute-force search tries every piece for every event of 10,000 random kitchens, half of them with pieces that differ.
 - That, within one plan, an event of lower priority has no say in how much the others are given at their turns.
 - That conversions go first to what can't be rented, and that each adds the fewest procedures.
-- The other choices among pieces, procedures and times, trading bookings to free a piece, and that a task can run on across a supervisor's spans that touch.
+- That no event converts or goes short while a trade between two of our pieces would free one. A brute-force search tries every such trade in 20,000 random kitchens.
+- The other choices among pieces, procedures and times, trades among rented pieces, and that a task can run on across a supervisor's spans that touch.
 
 An independent audit also replays 15,000 random plans a piece at a time.
 
-The planner doesn't try every arrangement. It moves a piece's own conversions, and trades bookings between like pieces so that one can go out as it is, but it won't move another piece's task to free a supervisor. So a tight week may show a rental or a shortage that a person could plan away. NOTES.md has examples.
+The planner doesn't try every arrangement. It moves a piece's own conversions. Before it converts, rents or goes short, it has like pieces trade their later bookings, with the tasks at the same times, if that lets one go out as it is. But it won't move another piece's task to free a supervisor. So a tight week may show a rental or a shortage that a person could plan away. NOTES.md has examples.
 
 A usual week takes milliseconds, 6,000 tasks for one event a few seconds, and an overbooked year of 1,000 events about fifteen. Listing a procedure that can't be used adds little to that. Moving thousands of tasks can still take minutes if a direct procedure would fit but for other tasks, and the pieces' own tasks are in the same stretch of time.
 

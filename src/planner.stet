@@ -4,7 +4,7 @@ import ./kitchen { Kitchen, Need, NeedId }
 import ./laws
 import ./placing
 import ./plan { Plan }
-import ./reshuffling
+import ./reshuffling { Wish }
 import ./rules { Quantity, Status }
 import ./safety
 import ./schedule { Placement, Schedule }
@@ -130,9 +130,7 @@ fn book_owned(edit schedule: Schedule, event: Size, orders: [Order]) {
     }
 
     // Reshuffling scatters the piece numbers on other events' lists, so it waits until it's needed.
-    if not owns_enough(schedule, order) {
-      reshuffling.make_room(edit schedule, order.kind, schedule.kitchen.events[event].span)
-    }
+    if not owns_enough(schedule, order) { trade_for(edit schedule, order) }
 
     on_offer = book_ready(edit schedule, order, may_rent: false)
     for index in 0..order.needs.size {
@@ -174,10 +172,52 @@ fn demands_of(schedule: Schedule, order: Order) -> List<Demand> {
 }
 
 fn owns_enough(schedule: Schedule, order: Order) -> Bool {
-  owned = ready_supplies(schedule, order).filter(supply => not supply.is_rented)
+  needed = demands_of(schedule, order).sum(demand => demand.missing)
+  met_by(schedule, order, owned_supplies(schedule, order)) == needed
+}
+
+fn owned_supplies(schedule: Schedule, order: Order) -> List<Supply> {
+  ready_supplies(schedule, order).filter(supply => not supply.is_rented)
+}
+
+// How many of an order's missing pieces some supplies could make up.
+fn met_by(schedule: Schedule, order: Order, supplies: [Supply]) -> Int {
   demands = demands_of(schedule, order)
-  shares = sharing.share_out(schedule.kitchen.rules, order.kind, owned, demands)
-  shares.sum(share => share.count) == demands.sum(demand => demand.missing)
+  sharing.share_out(schedule.kitchen.rules, order.kind, supplies, demands).sum(share => share.count)
+}
+
+// How many more pieces in a status an order could use, beyond our own that are ready.
+fn use_for(schedule: Schedule, order: Order, status: Status) -> Int {
+  owned = owned_supplies(schedule, order)
+  plenty = demands_of(schedule, order).filter_map(demand => Supply {
+    status,
+    is_rented: false,
+    count: try Quantity.of(demand.missing),
+    groups: [],
+  })
+
+  met_by(schedule, order, owned + plenty) - met_by(schedule, order, owned)
+}
+
+// Trades bookings to free pieces as they are. Those that are designated for a food come first.
+fn trade_for(edit schedule: Schedule, order: Order) {
+  claim identical(schedule.kitchen, old schedule.kitchen)
+  claim every id: NeedId, is_rented: Bool {
+    schedule.given(id, is_rented) == (old schedule).given(id, is_rented)
+  }
+
+  kind = order.kind
+  span = schedule.kitchen.events[order.event].span
+  reshuffling.make_room(edit schedule, kind, span)
+
+  foods = demands_of(schedule, order).map(demand => demand.food)
+  usable = Status.all
+    .filter(status => foods.any(food => schedule.kitchen.rules.permits(kind, status, food)))
+    .sorted_by(status => not foods.any(food => sharing.is_designated(status, food)))
+  wish = Wish { kind, span, usable }
+  for status in wish.usable {
+    reshuffling.free_more(edit schedule, wish, status, use_for(schedule, order, status))
+  }
 }
 
 // Books pieces that need no conversion. Returns how many rentals it held back from each need.

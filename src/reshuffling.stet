@@ -4,6 +4,8 @@
 // which leaves neither for an event that lasts both days. If the two trade all their bookings from
 // Tuesday on, the second is free, and every event still has an oven in the same status.
 import ./kitchen { NeedId }
+import ./openings { Opening }
+import ./rules { Quantity, Status }
 import ./schedule { Cut, Schedule }
 import ./span { Span }
 
@@ -45,4 +47,83 @@ fn departures(schedule: Schedule, kind: Text, span: Span) -> List<Moment> {
 
 fn leaves_at(schedule: Schedule, cut: Cut, moment: Moment) -> Bool {
   schedule.groups[cut.group].bookings.get(cut.position) is some(next) and next.span.start == moment
+}
+
+// When an event needs a kind of equipment, and in which statuses it can use it.
+pub data Wish { kind: Text, span: Span, usable: List<Status> }
+
+// Tries to free `count` more of our own pieces in a status, where `make_room` left off. That only
+// goes by when pieces leave, but tasks and the waits before them can be in the way too. Here a
+// trade is only made if it leads to a free piece, since one that's held up by its tasks alone may
+// yet have them moved.
+pub fn free_more(edit schedule: Schedule, wish: Wish, status: Status, count: Int) {
+  claim identical(schedule.kitchen, old schedule.kitchen)
+  claim every id: NeedId, is_rented: Bool {
+    schedule.given(id, is_rented) == (old schedule).given(id, is_rented)
+  }
+
+  var freed = 0, stuck = Set<Cut>()
+  while freed < count {
+    chain = next_chain(schedule, wish, status, edit stuck) else return
+    freed += trade_along(edit schedule, chain)
+  }
+}
+
+// Trades that would free a piece. A giver would do for the event but for what comes next, and a
+// taker is no use to it anyway. Whole bookings are tried first, and givers that were `stuck` last.
+fn next_chain(schedule: Schedule, wish: Wish, status: Status, edit stuck: Set<Cut>) -> List<Cut>? {
+  span = wish.span
+  all = openings.around(schedule, wish.kind, span)
+  givers = all.filter(opening => opening.at_event == status and not opening.is_clear_of(span))
+  takers = all
+    .filter(opening => not (opening.at_event is some(found) and wish.usable.has(found)))
+    .sorted_by(taker => (max(span.end - (taker.next?.back_by else span.end), 0s), taker.cut.done))
+  for giver in givers.sorted_by(giver => (stuck.has(giver.cut), giver.cut.done)) {
+    if find_chain(giver, takers, span) is some(chain) { return chain.map(link => link.cut) }
+    stuck.add(giver.cut)
+  }
+
+  none
+}
+
+// The giver, and then as few takers as will do, each from another group. Each can take over from
+// the one before it, and the last is clear of the span. It's quick if the clearest come first.
+fn find_chain(giver: Opening, takers: [Opening], span: Span) -> List<Opening>? {
+  var chains: List<List<Opening>> = [[giver]], at: Size = 0
+  while at < chains.size {
+    last = chains[at][chains[at].size - 1]
+    for taker in takers {
+      if not taker.can_take_over(last) or not giver.can_take_over(taker) { continue }
+      if chains[at].any(link => link.cut.group == taker.cut.group) { continue }
+      if taker.is_clear_of(span) { return chains[at] + [taker] }
+      if chains.all(chain => taker.may_be_easier(chain[chain.size - 1])) {
+        chains.push(chains[at] + [taker])
+      }
+    }
+
+    at += 1
+  }
+
+  none
+}
+
+// The giver trades with each taker in turn, for as many pieces as they all have. Returns how many.
+fn trade_along(edit schedule: Schedule, chain: [Cut]) -> Quantity {
+  claim identical(schedule.kitchen, old schedule.kitchen)
+  claim every id: NeedId, is_rented: Bool {
+    schedule.given(id, is_rented) == (old schedule).given(id, is_rented)
+  }
+
+  count = chain.map(cut => schedule.groups[cut.group].pieces.count()).min()
+    else panic("a chain has a giver")
+  giver = Cut { ..chain[0], group: schedule.set_apart(chain[0].group, count) }
+  for taker in chain[1..] {
+    if not schedule.can_trade(giver, taker) {
+      panic("a trade leaves the other takers as they were")
+    }
+
+    schedule.trade(giver, taker)
+  }
+
+  count
 }

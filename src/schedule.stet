@@ -52,8 +52,8 @@ pub type Schedule {
 // A new booking for some of a group's pieces.
 pub data Placement { group: Size, count: Quantity, need: NeedId, fit: Fit }
 
-// A point between two of a group's bookings.
-pub data Cut { group: Size, position: Size }
+// A point between two of a group's bookings, and after the first `done` sessions between them.
+pub data Cut { group: Size, position: Size, done: Size = 0 }
 
 pub fn Schedule.new(take kitchen: Kitchen) -> Schedule {
   proved require every lot in kitchen.lots { laws.has_valid_pieces(lot) }
@@ -222,7 +222,16 @@ pub fn Schedule.book(edit self, placement: Placement) {
   @booked[need] = (@booked.get(need) else 0) + count
 }
 
+// The state that pieces are in after their last use before a cut.
 pub fn Schedule.idle_at(self, cut: Cut) -> Idle { @groups[cut.group].idle_before(cut.position) }
+
+pub fn Schedule.sessions_before(self, cut: Cut) -> [Session] {
+  @groups[cut.group].route_to(cut.position)[..cut.done]
+}
+
+pub fn Schedule.sessions_after(self, cut: Cut) -> [Session] {
+  @groups[cut.group].route_to(cut.position)[cut.done..]
+}
 
 // A rental's bookings stay in its own lot, so a trade never changes what an event has rented.
 pub fn Schedule.can_trade(self, one: Cut, other: Cut) -> Bool {
@@ -236,12 +245,51 @@ pub fn Schedule.can_trade(self, one: Cut, other: Cut) -> Bool {
     and @can_take_over(other, one)
 }
 
+// The taker keeps its sessions before the cut, so it needs a booking for them to lead to.
 fn Schedule.can_take_over(self, taker: Cut, giver: Cut) -> Bool {
-  next = @groups[giver.group].bookings.get(giver.position) else return true
-  leads_to(@kitchen, @idle_at(taker), next.route, next.status, next.span.start)
+  next = @groups[giver.group].bookings.get(giver.position) else return taker.done == 0
+  route = @sessions_before(taker) + @sessions_after(giver)
+  leads_to(@kitchen, @idle_at(taker), route, next.status, next.span.start)
 }
 
-// Exchanges the bookings after two cuts, for as many pieces as the smaller group has.
+fn Schedule.has_cut(self, cut: Cut) -> Bool {
+  group = @groups.get(cut.group) else return false
+  cut.position <= group.bookings.size and cut.done <= group.route_to(cut.position).size
+}
+
+spec fn Schedule.visits_before(self, cut: Cut, session: Session) -> Int {
+  laws.visits(@groups[cut.group].bookings[..cut.position], session)
+    + @sessions_before(cut).count_of(session)
+}
+
+spec fn Schedule.visits_after(self, cut: Cut, session: Session) -> Int {
+  laws.visits(@groups[cut.group].bookings, session) - @visits_before(cut, session)
+}
+
+// The taker's bookings up to its cut, and then the giver's.
+fn Schedule.taken_over(self, taker: Cut, giver: Cut) -> List<Booking> {
+  proved require @can_take_over(taker, giver)
+  require @has_cut(taker), @has_cut(giver)
+  claim every id: NeedId {
+    laws.trips(result, id)
+      == laws.trips(@groups[taker.group].bookings[..taker.position], id)
+        + laws.trips(@groups[giver.group].bookings[giver.position..], id)
+  }
+
+  claim every session: Session {
+    laws.visits(result, session) == @visits_before(taker, session) + @visits_after(giver, session)
+  }
+
+  kept = @groups[taker.group].bookings[..taker.position]
+  given = @groups[giver.group].bookings
+  next = given.get(giver.position) else return kept
+  route = @sessions_before(taker) + @sessions_after(giver)
+  prove given == given[..giver.position] + [next] + given[giver.position + 1..]
+  prove next.route == @sessions_before(giver) + @sessions_after(giver)
+  kept + [Booking { ..next, route }] + given[giver.position + 1..]
+}
+
+// Exchanges the bookings and sessions after two cuts, for as many pieces as the smaller group has.
 pub fn Schedule.trade(edit self, one: Cut, other: Cut) {
   proved require @can_trade(one, other)
   claim identical(@kitchen, old @kitchen)
@@ -250,13 +298,19 @@ pub fn Schedule.trade(edit self, one: Cut, other: Cut) {
   }
 
   count = min(@groups[one.group].pieces.count(), @groups[other.group].pieces.count())
-  ours = copy @groups[one.group].bookings
-  theirs = copy @groups[other.group].bookings
-  new_ours = ours[..one.position] + theirs[other.position..]
-  new_theirs = theirs[..other.position] + ours[one.position..]
+  spec ours = @groups[one.group].bookings
+  spec theirs = @groups[other.group].bookings
+  new_ours = @taken_over(one, other)
+  new_theirs = @taken_over(other, one)
   prove every id: NeedId {
     count * (laws.trips(new_ours, id) - laws.trips(ours, id))
         + count * (laws.trips(new_theirs, id) - laws.trips(theirs, id))
+      == 0
+  }
+
+  prove every session: Session {
+    count * (laws.visits(new_ours, session) - laws.visits(ours, session))
+        + count * (laws.visits(new_theirs, session) - laws.visits(theirs, session))
       == 0
   }
 
@@ -269,6 +323,18 @@ pub fn Schedule.trade(edit self, one: Cut, other: Cut) {
     laws.pieces_for(@kitchen, @groups, id, is_rented)
       == laws.pieces_for(@kitchen, old @groups, id, is_rented)
   }
+}
+
+// Makes a group of another's first `count` pieces, and returns its position.
+pub fn Schedule.set_apart(edit self, index: Size, count: Quantity) -> Size {
+  claim identical(@kitchen, old @kitchen)
+  claim every id: NeedId, is_rented: Bool {
+    @given(id, is_rented) == (old self).given(id, is_rented)
+  }
+
+  if count == @groups[index].pieces.count() { return index }
+  rebook(edit @groups, index, count, @groups[index].bookings)
+  @groups.size - 1
 }
 
 // Gives new bookings to a group's first `count` pieces. Any others keep the group's position, so a

@@ -51,7 +51,7 @@ pub fn share_out(rules: Rules, kind: Text, supplies: [Supply], demands: [Demand]
   shares
 }
 
-table is_designated(status: Status, food: Food) -> Bool {
+pub table is_designated(status: Status, food: Food) -> Bool {
   :meat    | :meat    => true
   :dairy   | :dairy   => true
   :neutral | :neutral => true
