@@ -1053,3 +1053,19 @@ test "two trades in a row save the wedding a rental" {
 
     """
 }
+
+test "a name that differs by a direction mark is a repeat, and one that shows nothing is refused"
+    with scenarios {
+  (names, message) =
+    each<(List<Text>, Text)>(([`Levi`, `Levi\u200f`], "twice"), ([` \u200f`], "name"))
+  bakery = Bakery {
+    start: "2027-01-17 08:00",
+    supervisors: names.map(name => "\{\"name\": \"{name}\", {tuesdays.replace("13:00", "10:00")}}"),
+    events: lent_oven.events[..1],
+  }
+
+  with_tool(() => {
+    outcome = run_command("", input: bakery.json())
+    expect outcome.exit_code == 2 and outcome.stdout.is_empty() and outcome.stderr.contains(message)
+  })
+}
