@@ -59,4 +59,5 @@ None.
 - The file is saved before the plan is printed. If it can't be written there's no plan, and if the plan's output is lost the file stays.
 - Only a `ready_at` can have seconds, so that a task which is planned against a day off with seconds has its wait saved exactly. The stock shows them. If that task is under way, its supervisor is free from the next whole minute.
 - A time is saved in UTC if no local time can stand for it. `--as-of` is refused if the stock would have a time outside the local years 0 to 9999, and `--save` if the saved input would be refused.
-- Input is refused if it has an unknown field, an event that begins before `start`, a length of time that isn't whole minutes, a quantity outside 1 to 4,294,967,295, or two supervisors, lots or events whose names match, ignoring case.
+- Input is refused if it has an unknown field, an event that begins before `start`, a length of time that isn't whole minutes, a quantity outside 1 to 4,294,967,295, or two supervisors, lots or events whose names match, as README.md describes.
+- In a name, the invisible characters are Unicode's format, control and default ignorable ones, but a tab or a line break is a space. Accents and Hebrew vowel points count. Procedures can share a name.

@@ -25,6 +25,8 @@ That plans [demo/week.json](demo/week.json) and prints [demo/week.txt](demo/week
 
 A status or a food is `meat`, `dairy` or `neutral`. A kind is any name, spelled the same way everywhere. A time is `2027-01-12 18:30`, with two digits for the minutes, and a length of time is `24h` or `1h30m`.
 
+No two supervisors, lots or events can have the same name. That ignores case and invisible characters, such as the direction marks in pasted Hebrew, and counts any run of spaces as one. Look-alike letters, such as a Latin and a Cyrillic `a`, aren't caught. A supervisor, lot, event or procedure whose name shows nothing is refused too.
+
 A day off's `until` that's before 12:00 falls on the next date. So `00:00` is the midnight that ends the day, and a Saturday until `00:30` ends on Sunday at 00:30. From 12:00 on, it's on the day itself. A day off therefore can't end on its own morning: for a shorter break, leave that time out of the supervisors' hours.
 
 ### Weekly hours and time away
@@ -93,7 +95,7 @@ In your own project, run `stet add DIR caterer/kosher_plan`, where DIR is this f
 - Each event has one list. For each kind and food, what's on it and what's reported short add up to just what the event asked for. That no piece is on one list twice is only tested.
 - Events are served by priority. Serving one, with any trades that it makes, never changes how many owned pieces, or how many rentals, another has.
 - An event only rents or goes short if, at its turn, no owned piece was free for it or could be converted in time. That's without moving another piece's task or another event's booking, so a better plan may exist.
-- A kitchen is refused for these faults, and no others: two supervisors, lots or events have the same name, ignoring case; an event is before the start; or a lot's entries overlap, go outside it, or give a rental a status or a last use. The command also refuses a file that it can't read as a kitchen.
+- A kitchen is refused for these faults, and no others: two supervisors, lots or events have the same name; one of those, or a procedure, has a blank name; an event is before the start; or a lot's entries overlap, go outside it, or give a rental a status or a last use. The command also refuses a file that it can't read as a kitchen.
 
 **Proved,** of what `carry_forward` returns for a given time:
 - The plan is the one that `make_plan` gives. It refuses the same kitchens, and a time before the start, and nothing else.
@@ -107,7 +109,7 @@ In your own project, run `stet add DIR caterer/kosher_plan`, where DIR is this f
 **Where the proofs stop:**
 - They're about one plan at a time. The next plan starts afresh, so it can leave an event short that the last one served in full, even the event of highest priority. The command's warning of that is only tested.
 - They take days off and weekly hours as the spans of time that the `Kitchen` lists. Working those out from weekdays and dates is only tested. In the library, work can be planned on a day off that those spans don't reach.
-- They take different names to be different supervisors or lots, even if the names look the same when printed.
+- Which names count as the same, or as blank, is only tested. Any others are taken to be different supervisors or lots, even if look-alike letters make them print the same.
 - They don't cover reading, printing or saving, and don't say that the planner finishes or never panics.
 
 The main claims are on `make_plan` and `serve` (src/planner.stet), `carry_forward` (src/handover.stet) and `Schedule` (src/schedule.stet), and in src/guarantees.stet. Their terms are defined there and in src/laws.stet, src/showing.stet, src/safety.stet and src/carrying.stet.

@@ -1,6 +1,6 @@
 // Everything that a plan is made from: the rules, the supervisors, the equipment and the events.
-import unicode
 import ./laws
+import ./naming
 import ./pieces { Pieces }
 import ./rules { Food, Quantity, Rules, Status }
 import ./span { Span, without }
@@ -56,6 +56,7 @@ pub data Need { kind: Text, food: Food, quantity: Quantity }
 pub data NeedId { event: Size, need: Size }
 
 pub type Problem =
+  | blank_name(of: Text)  // such as "a lot"
   | repeated_name(Text)
   | event_before_start(Text)
   | no_such_piece(lot: Text)
@@ -66,6 +67,7 @@ pub type Problem =
 pub Problem is Shown {
   fn text(self) -> Text {
     match self {
+      :blank_name(of) => "{of} has a name that shows nothing"
       :repeated_name(name) => "\"{name}\" is listed twice"
       :event_before_start(name) => "\"{name}\" begins before the plan starts"
       :no_such_piece(lot) => "\"{lot}\" lists a piece whose number is outside the lot"
@@ -141,6 +143,10 @@ internal fn Kitchen.validate(self) {
       and laws.are_distinct(@events.map(event => event.name))
   }
 
+  reject_blanks("a supervisor", @supervisors.map(supervisor => supervisor.name))
+  reject_blanks("a lot", @lots.map(lot => lot.name))
+  reject_blanks("an event", @events.map(event => event.name))
+  reject_blanks("a procedure", @rules.procedures.map(procedure => procedure.name))
   reject_repeats(@supervisors.map(supervisor => supervisor.name))
   reject_repeats(@lots.map(lot => lot.name))
   reject_repeats(@events.map(event => event.name))
@@ -171,12 +177,18 @@ fn Lot.validate(self) {
   }
 }
 
+fn reject_blanks(of: Str, names: [Text]) {
+  claim fails == laws.has_blanks(names)
+
+  if names.any(name => naming.key(name).is_empty()) { fail Problem.blank_name(of) }
+}
+
 fn reject_repeats(names: [Text]) {
   claim if succeeds { laws.are_distinct(names) }
   claim fails == laws.has_repeats(names)
 
   var seen = Set<Text>()
   for name in names {
-    if not seen.add(unicode.name_key(name)) { fail Problem.repeated_name(name) }
+    if not seen.add(naming.key(name)) { fail Problem.repeated_name(name) }
   }
 }

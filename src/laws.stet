@@ -2,8 +2,8 @@
 //
 // Some terms look like the planner's own helpers, such as `Rules.permits`. They're kept apart on
 // purpose, so that a slip in a helper can't change the rule that it's judged by.
-import unicode
 import ./kitchen { Difference, Kitchen, Lot, NeedId, Supervisor }
+import ./naming
 import ./pieces { Pieces }
 import ./roster { Session }
 import ./rules { Food, Status }
@@ -212,11 +212,13 @@ pub spec fn are_distinct(names: [Text]) -> Bool {
   }
 }
 
+pub spec fn has_blanks(names: [Text]) -> Bool {
+  any name in names { naming.key(name).is_empty() }
+}
+
 pub spec fn has_repeats(names: [Text]) -> Bool {
   any later in 0..names.size {
-    any earlier in 0..later {
-      unicode.name_key(names[earlier]) == unicode.name_key(names[later])
-    }
+    any earlier in 0..later { naming.key(names[earlier]) == naming.key(names[later]) }
   }
 }
 
@@ -261,7 +263,11 @@ pub proof fn sorting_shows_repeats(sorted: [Difference]) {
 }
 
 pub spec fn is_valid(kitchen: Kitchen) -> Bool {
-  not has_repeats(kitchen.supervisors.map(supervisor => supervisor.name))
+  not has_blanks(kitchen.supervisors.map(supervisor => supervisor.name))
+    and not has_blanks(kitchen.lots.map(lot => lot.name))
+    and not has_blanks(kitchen.events.map(event => event.name))
+    and not has_blanks(kitchen.rules.procedures.map(procedure => procedure.name))
+    and not has_repeats(kitchen.supervisors.map(supervisor => supervisor.name))
     and not has_repeats(kitchen.lots.map(lot => lot.name))
     and not has_repeats(kitchen.events.map(event => event.name))
     and every event in kitchen.events { kitchen.start <= event.span.start }

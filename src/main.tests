@@ -1069,3 +1069,14 @@ test "a name that differs by a direction mark is a repeat, and one that shows no
     expect outcome.exit_code == 2 and outcome.stdout.is_empty() and outcome.stderr.contains(message)
   })
 }
+
+test "a name that's accepted is saved as it was typed, and kinds still match exactly" {
+  bakery = Bakery {
+    events: [booking(`Katz\u200f  bris`, 1, january("20 12:00", "20 23:00"), "meat")],
+  }
+
+  file = kitchen_file.parse(bakery.json().replace(`"oven", "food"`, `"oven\u200f", "food"`))
+  carried = handover.carry_forward(file.kitchen, file.kitchen.start)
+  expect carried.plan.shortages.map(shortage => shortage.kind) == ["oven\u{200f}"]
+  expect file.input_for(carried.next).kitchen.events[0].name == "Katz\u{200f}  bris"
+}
