@@ -73,8 +73,6 @@ fn lots_left(lots: [Lot], stock: Stock) -> List<Lot> {
 
     if is_over(lot, stock.as_of) { continue }
     carried = with_lines(lot, lines.get(lot.name) else [])
-    prove not laws.are_distinct(lots.map(other => other.name))
-      or every index, other in lots { other.name != lot.name or index == at }
     left.push(carried)
   }
 

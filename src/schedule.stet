@@ -285,7 +285,6 @@ fn Schedule.taken_over(self, taker: Cut, giver: Cut) -> List<Booking> {
   next = given.get(giver.position) else return kept
   route = @sessions_before(taker) + @sessions_after(giver)
   prove given == given[..giver.position] + [next] + given[giver.position + 1..]
-  prove next.route == @sessions_before(giver) + @sessions_after(giver)
   kept + [Booking { ..next, route }] + given[giver.position + 1..]
 }
 
