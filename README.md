@@ -114,7 +114,7 @@ In your own project, run `stet add DIR caterer/kosher_plan`, where DIR is this f
 
 The main claims are on `make_plan` and `serve` (src/planner.stet), `carry_forward` (src/handover.stet) and `Schedule` (src/schedule.stet), and in src/guarantees.stet. Their terms are defined there and in src/laws.stet, src/showing.stet, src/safety.stet and src/carrying.stet.
 
-**Checked on every call:** a booking that would give an event more than it asked for stops the planner with a panic. The next input is read back before it's saved, to see that it's well formed.
+**Checked on every call:** a booking that would give an event more than it asked for stops the planner with a panic. So would a trade that was chosen though a piece couldn't make its new bookings, with all their waits. The next input is read back before it's saved, to see that it's well formed.
 
 **Only tested:**
 - Reading the file, and turning days off and weekly hours into times. Random kitchens are written as JSON and read back, and random days off and weekly shifts are held to the clocks of six time zones as they change.
@@ -136,6 +136,6 @@ An independent audit also replays 15,000 random plans a piece at a time.
 
 The planner doesn't try every arrangement. It moves a piece's own conversions. Before it converts, rents or goes short, it has like pieces trade their later bookings, with the tasks at the same times, if that lets one go out as it is. But it won't move another piece's task to free a supervisor. So a tight week may show a rental or a shortage that a person could plan away. NOTES.md has examples.
 
-A usual week takes milliseconds, 6,000 tasks for one event a few seconds, and an overbooked year of 1,000 events about fifteen. Listing a procedure that can't be used adds little to that. Moving thousands of tasks can still take minutes if a direct procedure would fit but for other tasks, and the pieces' own tasks are in the same stretch of time.
+A usual week takes milliseconds, 6,000 tasks or 3,000 trades for one event a few seconds, and an overbooked year of 1,000 events about fifteen. Listing a procedure that can't be used adds little to that. Moving thousands of tasks can still take minutes if a direct procedure would fit but for other tasks, and the pieces' own tasks are in the same stretch of time.
 
 Weekly hours are worked out up to the last event, so time and memory grow with how far off it is. Daily shifts up to the year 9999 take about a second for each supervisor. If days off block all of someone's shifts, an event a thousand years off takes seconds, and one in 9999 over a minute.
