@@ -37,7 +37,10 @@ def shortages(returns):
         "rules": {"uses": uses, "procedures": [immerse], "no_work": []},
         "supervisors": [{"name": "Levi", "available": [span(10_000, 10_000 + PLATES)]}],
         "owned": [{"name": "Early", **lot}, {"name": "Late", **lot, "pieces": late}],
-        "events": [event("Brunch", 1, "dairy", 30_000, 31_000), event("Wedding", 2, "meat", 0, 20_000)],
+        "events": [
+            event("Brunch", 1, "dairy", 30_000, 31_000),
+            event("Wedding", 2, "meat", 0, 20_000),
+        ],
     }
     run = subprocess.run(
         [os.environ["PROGRAM"]],
