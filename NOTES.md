@@ -5,21 +5,18 @@ None.
 
 ## Rules that must always hold
 1. A piece only serves food that the supervisor permits for the status that it has at the time.
-2. Only the supervisor's listed procedures change a status, and no waiting time is cut short.
+2. Only the supervisor's listed procedures change a status, and no waiting time is cut short, even by a trade.
 3. We never have more pieces out at once than we own or have rented.
-4. Every conversion has a supervisor who is available, and busy with nothing else, for all of its work.
+4. For all of its work, a conversion has a supervisor who is available, isn't away and has no other task, whatever hours are added to a saved file.
 5. No conversion work is done on a day of no work, right up to its end, even when that's after midnight.
-6. Within one plan, an event never loses equipment to an event of lower priority.
+6. Within one plan, an event never loses equipment to an event of lower priority, and a trade takes nothing from any event.
 7. An event gets our own equipment as it is before any is converted, and converted before any is rented. Whatever it still lacks is reported.
 8. A time in the input is either planned as it was written or refused.
-9. A piece doesn't go out, and isn't worked on, before its `ready_at`. Every other rule holds for a piece that differs from its lot.
-10. What was carried out before `--as-of`, followed by any plan from the saved input, is as safe as one plan: no wrong status, no wait cut short, and no piece or supervisor in two places.
-11. Saving loses no piece, lengthens no wait, never replaces a file and never leaves part of one. Bad input prints no plan and writes nothing.
-12. Weekly hours give just the plan that the same shifts would give if typed date by date.
-13. No part of a task falls in its supervisor's time away.
-14. An unedited saved file describes the same pieces and free hours as before, and any loss in planning it is shown when it's saved.
-15. Whatever hours are added to a saved file, no supervisor has two tasks at once.
-16. A trade takes nothing from any event, and cuts no wait short.
+9. A piece doesn't go out, and isn't worked on, before its `ready_at`.
+10. Weekly hours give just the plan that the same shifts would give if typed date by date.
+11. What was carried out before `--as-of`, followed by any plan from the saved input, is as safe as one plan: no wrong status, no wait cut short, and no piece or supervisor in two places.
+12. Saving loses no piece and no free hour, and lengthens no wait. Whatever an event would lose in planning the unedited file is shown when it's saved.
+13. Saving never replaces a file, and never leaves part of one. Bad input prints no plan and writes nothing.
 
 ## Other rules
 - A neutral piece stays neutral whatever it serves.
