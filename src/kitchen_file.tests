@@ -1,5 +1,6 @@
 import random
 import ./handover { carry_forward }
+import ./inputs { DayOffInput, EventInput, Input, SupervisorInput, WeeklyInput, darwin_offset }
 import ./planner { make_plan }
 import ./random_kitchens { Sample, random_kitchen }
 import ./samples { hour }
@@ -113,113 +114,15 @@ test "a refusal names the text that's at fault" {
   panic("the mistake was accepted")
 }
 
-// The rest of this file writes kitchens as README.md describes them, with none of the reader's
-// types. They're in Darwin, whose clocks are always nine and a half hours ahead.
-const darwin_offset = 570m
-
-fn time_json(moment: Moment) -> Text { json.quote(zone.format("%F %H:%M", moment + darwin_offset)) }
-
-fn span_fields(span: Span) -> Text {
-  `"from": ` + time_json(span.start) + `, "until": ` + time_json(span.end)
-}
-
-fn object(fields: [Text]) -> Text { "\{" + fields.join(", ") + "}" }
-
-fn list_field(name: Str, items: [Text]) -> Text { "\"{name}\": [{items.join(", ")}]" }
-
-fn text_field(name: Str, value: Str) -> Text { "\"{name}\": \"{value}\"" }
-
-fn use_json(use: PermittedUse) -> Text {
-  object([
-    list_field("kinds", use.kinds.map(kind => json.quote(kind))),
-    text_field("status", use.status.name),
-    list_field("foods", use.foods.map(food => json.quote(food.name))),
-  ])
-}
-
-// A field that has its default is left out, so that the defaults are tried too.
-fn procedure_json(procedure: Procedure) -> Text {
-  var fields: List<Text> = [
-    text_field("name", procedure.name),
-    list_field("kinds", procedure.kinds.map(kind => json.quote(kind))),
-    text_field("from", procedure.from.name),
-    text_field("to", procedure.to.name),
-    text_field("work", "{procedure.work / 1m}m"),
-  ]
-  for (name, wait) in [
-    ("wait_before", procedure.wait_before),
-    ("wait_after", procedure.wait_after),
-  ] {
-    if wait > 0s { fields.push(text_field(name, "{wait / 1h}h")) }
-  }
-
-  if procedure.batch > 1 { fields.push("\"batch\": {procedure.batch}") }
-  object(fields)
-}
-
-fn supervisor_json(supervisor: Supervisor) -> Text {
-  shifts = supervisor.available.map(shift => object([span_fields(shift)]))
-  absences = supervisor.away.map(absence => object([span_fields(absence)]))
-  var fields: List<Text> = [text_field("name", supervisor.name)]
-  if not shifts.is_empty() { fields.push(list_field("available", shifts)) }
-  if not absences.is_empty() { fields.push(list_field("away", absences)) }
-  object(fields)
-}
-
-fn difference_json(entry: Difference) -> Text {
-  Pieces { first, last } = entry.numbers
-  var fields: List<Text> = ["\"first\": {first}"]
-  if last > first { fields.push("\"last\": {last}") }
-  if entry.status is some(status) { fields.push(text_field("status", status.name)) }
-  if entry.idle_since is some(since) { fields.push("\"idle_since\": {time_json(since)}") }
-  if entry.ready_at is some(ready) { fields.push("\"ready_at\": {time_json(ready)}") }
-  object(fields)
-}
-
-fn lot_json(lot: Lot, start: Moment) -> Text {
-  var fields: List<Text> = [
-    text_field("name", lot.name),
-    text_field("kind", lot.kind),
-    text_field("status", lot.status.name),
-    "\"quantity\": {lot.quantity}",
-  ]
-  match lot.source {
-    :owned(since) => if since != start { fields.push("\"idle_since\": {time_json(since)}") }
-    :rented(offered) => fields.push(span_fields(offered))
-  }
-
-  if not lot.pieces.is_empty() {
-    fields.push(list_field("pieces", lot.pieces.map(difference_json)))
-  }
-
-  object(fields)
-}
-
-fn event_json(event: Event) -> Text {
-  needs = event.needs.map(need => object([
-    text_field("kind", need.kind),
-    text_field("food", need.food.name),
-    "\"quantity\": {need.quantity}",
-  ]))
-
-  object([
-    text_field("name", event.name),
-    "\"priority\": {event.priority}",
-    span_fields(event.span),
-    list_field("needs", needs),
-  ])
-}
-
 // A day off, in days from Thursday 1 January 1970 and in hours of the local clock.
-pub data Holiday { day: Int, is_weekly: Bool, from_eve: Int, until: Int }
+data Holiday { day: Int, is_weekly: Bool, from_eve: Int, until: Int }
 
-fn holiday_json(holiday: Holiday) -> Text {
-  noon = hour(24 * holiday.day + 12)
-  object([
-    text_field("day", zone.format(if holiday.is_weekly { "%A" } else { "%F" }, noon)),
-    text_field("from_eve", "{holiday.from_eve.zero_pad(2)}:00"),
-    text_field("until", "{holiday.until.zero_pad(2)}:00"),
-  ])
+fn Holiday.input(self) -> DayOffInput {
+  DayOffInput {
+    day: zone.format(if @is_weekly { "%A" } else { "%F" }, hour(24 * @day + 12)),
+    from_eve: "{@from_eve.zero_pad(2)}:00",
+    until: "{@until.zero_pad(2)}:00",
+  }
 }
 
 fn Holiday.includes(self, moment: Moment) -> Bool {
@@ -231,26 +134,6 @@ fn Holiday.includes(self, moment: Moment) -> Bool {
   })
 }
 
-pub fn kitchen_json(kitchen: Kitchen, holidays: [Holiday]) -> Text {
-  rules = object([
-    list_field("uses", kitchen.rules.uses.map(use_json)),
-    list_field("procedures", kitchen.rules.procedures.map(procedure_json)),
-    list_field("no_work", holidays.map(holiday_json)),
-  ])
-
-  owned = kitchen.lots.filter(lot => lot.source is :owned(_))
-  rentals = kitchen.lots.filter(lot => lot.source is :rented(_))
-  object([
-    text_field("time_zone", "Australia/Darwin"),
-    "\"start\": {time_json(kitchen.start)}",
-    "\"rules\": {rules}",
-    list_field("supervisors", kitchen.supervisors.map(supervisor_json)),
-    list_field("owned", owned.map(lot => lot_json(lot, kitchen.start))),
-    list_field("rentals", rentals.map(lot => lot_json(lot, kitchen.start))),
-    list_field("events", kitchen.events.map(event_json)),
-  ])
-}
-
 test "a kitchen is read just as it was written" {
   sample = each(Sample.all)
   for seed in 0..300 {
@@ -258,7 +141,7 @@ test "a kitchen is read just as it was written" {
     kitchen.rules.no_work = []
     for edit supervisor in kitchen.supervisors { supervisor.weekly = [] }
     kitchen.lots.sort_by(lot => lot.source is :rented(_))
-    expect parse(kitchen_json(kitchen, [])).kitchen == kitchen
+    expect parse(Input.of(kitchen).json()).kitchen == kitchen
   }
 }
 
@@ -273,7 +156,8 @@ test "work stops on every listed day off, and at no other time, until the last e
     })
 
     kitchen = random_kitchen(u64(seed))
-    no_work = parse(kitchen_json(kitchen, holidays)).kitchen.rules.no_work
+    input = Input { ..Input.of(kitchen), no_work: holidays.map(holiday => holiday.input()) }
+    no_work = parse(input.json()).kitchen.rules.no_work
     var moment = kitchen.start
     while kitchen.events.any(event => moment <= event.span.start) {
       expect no_work.any(closed => closed.start <= moment < closed.end)
@@ -416,8 +300,7 @@ test "a supervisor with no time away left is saved with just a name and shifts" 
 }
 
 fn weekly_field(day: Str, from: Str, until: Str) -> Text {
-  entry = object([text_field("day", day), text_field("from", from), text_field("until", until)])
-  list_field("weekly", [entry])
+  `"weekly": ` + json.encode([WeeklyInput { day, from, until }])
 }
 
 test "a weekly shift's times have two digits each for the hour and the minutes, and no more" {
@@ -460,12 +343,12 @@ test "a task that's under way in weekly hours is saved as time away, up to a who
 // A weekly shift, in days from Thursday 1 January 1970 and in hours of the local clock.
 data Duty { day: Int, from: Int, length: Int }
 
-fn duty_json(duty: Duty) -> Text {
-  object([
-    text_field("day", zone.format("%A", hour(24 * duty.day))),
-    text_field("from", "{duty.from.zero_pad(2)}:00"),
-    text_field("until", "{((duty.from + duty.length) % 24).zero_pad(2)}:00"),
-  ])
+fn Duty.input(self) -> WeeklyInput {
+  WeeklyInput {
+    day: zone.format("%A", hour(24 * @day)),
+    from: "{@from.zero_pad(2)}:00",
+    until: "{((@from + @length) % 24).zero_pad(2)}:00",
+  }
 }
 
 fn Duty.in_week(self, number: Int) -> Span {
@@ -475,7 +358,7 @@ fn Duty.in_week(self, number: Int) -> Span {
 
 // The same kitchen, with random weekly hours and with those shifts typed for two months.
 fn weekly_and_typed(kitchen: Kitchen, edit rng: random.Rng) -> (Text, Text) {
-  var weekly = kitchen_json(kitchen, []), typed = copy kitchen
+  var regulars = List<SupervisorInput>(), typed = copy kitchen
   for edit supervisor in typed.supervisors {
     duties = List.filled_by(rng.below(6), _ => Duty {
       day: rng.below(7),
@@ -483,14 +366,14 @@ fn weekly_and_typed(kitchen: Kitchen, edit rng: random.Rng) -> (Text, Text) {
       length: 1 + rng.below(23),
     })
 
-    name = text_field("name", supervisor.name)
-    weekly = weekly.replace(name, "{name}, {list_field("weekly", duties.map(duty_json))}")
+    weekly = duties.map(duty => duty.input())
+    regulars.push(SupervisorInput { ..SupervisorInput.of(supervisor), weekly })
     for number in -1..9 {
       supervisor.available.append(duties.map(duty => duty.in_week(number)))
     }
   }
 
-  (weekly, kitchen_json(typed, []))
+  (Input { ..Input.of(kitchen), supervisors: regulars }.json(), Input.of(typed).json())
 }
 
 // The input that's saved at a moment, with a new booking.
@@ -498,7 +381,7 @@ fn saved_with(source: Str, as_of: Moment, booking: Event) -> Text {
   file = parse(source)
   text = file.input_for(carry_forward(file.kitchen, as_of).next).text
   comma = if text.contains(`"events": []`) { "" } else { "," }
-  text.replace(`"events": [`, `"events": [` + event_json(booking) + comma)
+  text.replace(`"events": [`, `"events": [` + json.encode(EventInput.of(booking)) + comma)
 }
 
 test "weekly hours give the plan that typed shifts do, and so does each input that's saved" {

@@ -1,8 +1,8 @@
 // These tests run the real main on a simulated machine.
 import server/scenarios { CommandResult, read_file, run_command, start_command, write_file }
 import ./audit { received }
+import ./inputs { Input }
 import ./kitchen { Event, Need }
-import ./kitchen_file { kitchen_json }
 import ./random_kitchens { Sample }
 
 const week: Str = embed "../demo/week.json"
@@ -957,7 +957,7 @@ test "a save shows all that would be gone from the lists if its file were planne
   with_tool(() => {
     var loss_count = 0
     for seed in 0..500 {
-      input = kitchen_json(sample.kitchen(u64(seed)), [])
+      input = Input.of(sample.kitchen(u64(seed))).json()
       as_of = "--as-of '1970-01-0{1 + seed % 2} {10 + seed % 13}:30'"
       outcome = run_command("{as_of} --save {seed}.json", input)
       lines = owed_lines(input, read_file("{seed}.json") else panic("it was saved"))
