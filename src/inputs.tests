@@ -92,6 +92,21 @@ fn serves_its_own(status: Status) -> UseInput {
   UseInput { kinds: ["oven", "warmer", "dish set"], status, foods: [status.name] }
 }
 
+pub const sabbath = DayOffInput { day: "saturday", from_eve: "14:00", until: "18:00" }
+
+// The times are a day of January 2027 and a time of day, as in "20 12:00".
+pub fn january(from: Str, until: Str) -> Period {
+  Period { from: "2027-01-{from}", until: "2027-01-{until}" }
+}
+
+pub fn need(quantity: Int, food: Food, kind: Str = "oven") -> NeedInput {
+  NeedInput { kind, food, quantity }
+}
+
+pub fn booking(name: Str, priority: Int, period: Period, needs: [NeedInput]) -> EventInput {
+  EventInput { name, priority, from: period.from, until: period.until, needs }
+}
+
 // Random kitchens are written for Darwin, whose clocks are always nine and a half hours ahead.
 pub const darwin_offset = 570m
 
@@ -184,8 +199,6 @@ fn PiecesInput.of(entry: Difference) -> PiecesInput {
 }
 
 pub fn EventInput.of(event: Event) -> EventInput {
-  Period { from, until } = Period.of(event.span)
-  needs =
-    event.needs.map(need => NeedInput { kind: need.kind, food: need.food, quantity: need.quantity })
-  EventInput { name: event.name, priority: event.priority, from, until, needs }
+  needs = event.needs.map(asked => need(asked.quantity, asked.food, asked.kind))
+  booking(event.name, event.priority, Period.of(event.span), needs)
 }

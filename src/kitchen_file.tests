@@ -1,8 +1,8 @@
 import random
 import ./handover { carry_forward }
-import ./inputs { DayOffInput, EventInput, Input, SupervisorInput, WeeklyInput, darwin_offset }
+import ./inputs { EventInput, Input, SupervisorInput, WeeklyInput, darwin_offset }
 import ./planner { make_plan }
-import ./random_kitchens { Sample, random_kitchen }
+import ./random_kitchens { Sample }
 import ./samples { hour }
 
 const week: [u8] = embed "../demo/week.json"
@@ -114,26 +114,6 @@ test "a refusal names the text that's at fault" {
   panic("the mistake was accepted")
 }
 
-// A day off, in days from Thursday 1 January 1970 and in hours of the local clock.
-data Holiday { day: Int, is_weekly: Bool, from_eve: Int, until: Int }
-
-fn Holiday.input(self) -> DayOffInput {
-  DayOffInput {
-    day: zone.format(if @is_weekly { "%A" } else { "%F" }, hour(24 * @day + 12)),
-    from_eve: "{@from_eve.zero_pad(2)}:00",
-    until: "{@until.zero_pad(2)}:00",
-  }
-}
-
-fn Holiday.includes(self, moment: Moment) -> Bool {
-  weeks: List<Int> = if @is_weekly { [-2, -1, 0, 1] } else { [0] }
-  end_hour = if @until < 12 { 24 + @until } else { @until }
-  weeks.any(weeks_later => {
-    midnight = hour(24 * (@day + 7 * weeks_later)) - darwin_offset
-    midnight - 24h + 1h * @from_eve <= moment < midnight + 1h * end_hour
-  })
-}
-
 test "a kitchen is read just as it was written" {
   sample = each(Sample.all)
   for seed in 0..300 {
@@ -142,28 +122,6 @@ test "a kitchen is read just as it was written" {
     for edit supervisor in kitchen.supervisors { supervisor.weekly = [] }
     kitchen.lots.sort_by(lot => lot.source is :rented(_))
     expect parse(Input.of(kitchen).json()).kitchen == kitchen
-  }
-}
-
-test "work stops on every listed day off, and at no other time, until the last event leaves" {
-  for seed in 0..300 {
-    var rng = random.new(u64(seed))
-    holidays = List.filled_by(rng.below(5), _ => Holiday {
-      day: rng.below(12) - 1,
-      is_weekly: rng.below(2) == 0,
-      from_eve: rng.below(24),
-      until: rng.below(24),
-    })
-
-    kitchen = random_kitchen(u64(seed))
-    input = Input { ..Input.of(kitchen), no_work: holidays.map(holiday => holiday.input()) }
-    no_work = parse(input.json()).kitchen.rules.no_work
-    var moment = kitchen.start
-    while kitchen.events.any(event => moment <= event.span.start) {
-      expect no_work.any(closed => closed.start <= moment < closed.end)
-        == holidays.any(holiday => holiday.includes(moment))
-      moment += 30m
-    }
   }
 }
 

@@ -44,7 +44,7 @@ test "lost output exits with 3" with scenarios {
   })
 }
 
-fn printed(source: [u8]) -> Text {
+pub fn printed(source: [u8]) -> Text {
   file = kitchen_file.parse(source)
   report.text(planner.make_plan(file.kitchen), file.local)
 }
@@ -131,55 +131,6 @@ fn Weekend.json(self) -> Text {
      "events": [\{"name": "Brunch", "priority": 1, "from": "{@brunch.0}", "until": "{@brunch.1}",
                  "needs": [\{"kind": "oven", "food": "dairy", "quantity": {@ovens}}]}]}
     """
-}
-
-// When each task is, as the page shows it.
-fn Weekend.task_times(self) -> List<Text> {
-  page = printed(@json())
-  page.lines().filter_map(line => line.strip_prefix("Burn out (meat to dairy), Levi: "))
-}
-
-test "work is done before a Sabbath that ends after midnight, and not on it" {
-  weekend = Weekend {
-    resumes: each("00:00", "00:30", "08:30"),
-    shift: ("2027-06-18 08:00", "2027-06-19 18:00"),
-  }
-
-  expect weekend.task_times() == ["Fri 2027-06-18 12:00 to 14:00"]
-}
-
-test "work resumes just as a Sabbath ends after midnight" {
-  weekend = Weekend { shift: ("2027-06-19 20:00", "2027-06-20 02:30"), ovens: 2 }
-  expect weekend.task_times() == ["Sun 2027-06-20 00:30 to 02:30"]
-}
-
-test "a plan that starts after midnight keeps the rest of the Sabbath" {
-  weekend = Weekend { start: "2027-06-20 00:00", shift: ("2027-06-20 00:00", "2027-06-20 02:00") }
-  expect weekend.task_times().is_empty()
-}
-
-test "a day off that ends in the hour that the clocks repeat ends the second time" {
-  weekend = Weekend {
-    zone: "America/New_York",
-    start: "2027-11-04 08:00",
-    day_off: "2027-11-06",
-    resumes: "01:30",
-    shift: ("2027-11-07 00:00", "2027-11-07 03:30"),
-    work: "1h",
-    ovens: 3,
-    brunch: ("2027-11-07 09:00", "2027-11-07 16:00"),
-  }
-
-  expect weekend.task_times()
-    == ["Sun 2027-11-07 01:30 -0500 to 02:30", "Sun 2027-11-07 02:30 to 03:30"]
-}
-
-test "a day off that's until 11:59 ends on the next date, and one until 12:00 on its own" {
-  before_noon = Weekend { resumes: "11:59", shift: ("2027-06-19 10:00", "2027-06-20 08:00") }
-  expect before_noon.task_times().is_empty()
-
-  noon = Weekend { resumes: "12:00", shift: ("2027-06-19 10:00", "2027-06-19 14:00"), ovens: 2 }
-  expect noon.task_times() == ["Sat 2027-06-19 12:00 to 14:00"]
 }
 
 test "a time that would be changed is refused, and quoted" with scenarios {
