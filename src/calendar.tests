@@ -1,7 +1,6 @@
 import random
 import tzdata
-
-fn at(text: Str) -> Moment { time.parse(text) else panic("that's a timestamp") }
+import ./samples { at }
 
 fn between(start: Str, end: Str) -> Span { Span { start: at(start), end: at(end) } }
 

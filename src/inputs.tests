@@ -92,6 +92,10 @@ fn serves_its_own(status: Status) -> UseInput {
   UseInput { kinds: ["oven", "warmer", "dish set"], status, foods: [status.name] }
 }
 
+// A test of one field, or of JSON that no Input could give, edits the demo's text.
+pub const week: Str = embed "../demo/week.json"
+
+pub const tuesdays = WeeklyInput { day: "tuesday", from: "09:00", until: "13:00" }
 pub const sabbath = DayOffInput { day: "saturday", from_eve: "14:00", until: "18:00" }
 
 // The times are a day of January 2027 and a time of day, as in "20 12:00".

@@ -1,18 +1,13 @@
-import random
 import ./handover { carry_forward }
-import ./inputs { EventInput, Input, SupervisorInput, WeeklyInput, darwin_offset }
+import ./inputs { Input, week }
 import ./planner { make_plan }
 import ./random_kitchens { Sample }
-import ./samples { hour }
-
-const week: [u8] = embed "../demo/week.json"
+import ./samples { at, hour }
 
 fn week_with(original: Str, replacement: Str) -> Kitchen {
   expect week.contains(original)
   parse(week.replace(original, replacement)).kitchen
 }
-
-fn at(text: Str) -> Moment { time.parse(text) else panic("that's a timestamp") }
 
 test "the demo is read in its own time zone" {
   kitchen = parse(week).kitchen
@@ -174,7 +169,7 @@ fn delay(edit kitchen: Kitchen, length: Duration) {
   }
 }
 
-fn saved(source: [u8], as_of: Str) -> Text {
+pub fn saved(source: [u8], as_of: Str) -> Text {
   file = parse(source)
   file.input_for(carry_forward(file.kitchen, file.parse_as_of(as_of)).next).text
 }
@@ -229,141 +224,4 @@ test "only a ready_at can have seconds, and they need two digits" {
   written = fields.replace("FIELD", field).replace("SECONDS", seconds)
   expect week_with(`"quantity": 400`, written) fails :not_a_time(_)
   expect week_with("2027-01-15 08:00", "2027-01-15 08:00:30") fails :not_a_time(_)
-}
-
-// The demo, with more fields for its supervisor.
-fn levi_with(fields: Str) -> Text {
-  end_of_shifts = `"2027-01-15 16:00"}]`
-  week.replace(end_of_shifts, "{end_of_shifts}, {fields}").utf8_lossy()
-}
-
-fn saved_supervisor(source: [u8], as_of: Str) -> json.Tree {
-  json.parse(saved(source, as_of)).at("supervisors").item(0).tree()
-}
-
-test "time away is held to the same rules as a shift" {
-  away = `"away": [{"from": "2027-01-15 08:00", "until": "UNTIL"}]`
-  expect parse(levi_with(away.replace("UNTIL", "2027-01-15 08:00"))) fails :ends_too_soon(
-    "Rabbi Levi"
-  )
-  expect parse(levi_with(away.replace("UNTIL", "2027-01-15 16:3"))) fails :not_a_time(_)
-  expect parse(levi_with(away.replace("UNTIL", "2027-11-07 01:30"))) fails :clocks_change(_)
-  expect parse(levi_with(`"away": null`)) fails json.Error { .. }
-}
-
-test "a supervisor with no time away left is saved with just a name and shifts" {
-  over = levi_with(`"away": [{"from": "2027-01-16 08:00", "until": "2027-01-16 12:00"}]`)
-  expect saved_supervisor(each(week.utf8_lossy(), over), "2027-01-16 12:00")
-    == json.parse(`{"name": "Rabbi Levi", "available": []}`).root().tree()
-}
-
-fn weekly_field(day: Str, from: Str, until: Str) -> Text {
-  `"weekly": ` + json.encode([WeeklyInput { day, from, until }])
-}
-
-test "a weekly shift's times have two digits each for the hour and the minutes, and no more" {
-  written =
-    each("9:00", "09:0", "0900", "24:00", "09:60", "09:00:00", " 9:00", "+9:00", "09.00", "")
-  (from, until) = each((written, "13:00"), ("13:00", written))
-  expect parse(levi_with(weekly_field("tuesday", from, until))) fails :not_a_clock_time(written)
-}
-
-test "a weekly shift needs a weekday, and two times that differ" {
-  day = each("2027-01-12", "tue", "")
-  expect parse(levi_with(weekly_field(day, "09:00", "13:00"))) fails :not_a_weekday(day)
-  expect parse(levi_with(weekly_field("tuesday", "00:00", "00:00"))) fails :equal_times(
-    "Rabbi Levi"
-  )
-  expect parse(levi_with(`"weekly": null`)) fails json.Error { .. }
-}
-
-test "weekly hours are saved as they were written, apart from the shifts and the time away" {
-  fields = weekly_field("MONDAY", "23:59", "00:00")
-    + `, "away": [{"from": "2027-01-15 09:00", "until": "2027-01-15 10:00"}]`
-  expect saved_supervisor(levi_with(fields), "2027-01-11 08:00")
-    == json.parse(levi_with(fields)).at("supervisors").item(0).tree()
-}
-
-test "a task that's under way is saved as time away, and its shift is left whole" {
-  levi = `{"name": "Rabbi Levi",`
-    + `"available": [{"from": "2027-01-15 08:00", "until": "2027-01-15 16:00"}],`
-    + `"away": [{"from": "2027-01-15 12:00", "until": "2027-01-15 12:45"}]}`
-  expect saved_supervisor(week, "2027-01-15 12:00") == json.parse(levi).root().tree()
-}
-
-test "a task that's under way in weekly hours is saved as time away, up to a whole minute" {
-  (stops, free_from) = each(("14:00", "2027-01-15T17:45:00Z"), ("14:00:30", "2027-01-15T17:46:00Z"))
-  source = levi_with(weekly_field("friday", "08:00", "16:00")).replace("14:00", stops)
-  expect parse(saved(source, "2027-01-15 12:00")).kitchen.supervisors[0].away
-    == [Span { start: at("2027-01-15T17:00:00Z"), end: at(free_from) }]
-}
-
-// A weekly shift, in days from Thursday 1 January 1970 and in hours of the local clock.
-data Duty { day: Int, from: Int, length: Int }
-
-fn Duty.input(self) -> WeeklyInput {
-  WeeklyInput {
-    day: zone.format("%A", hour(24 * @day)),
-    from: "{@from.zero_pad(2)}:00",
-    until: "{((@from + @length) % 24).zero_pad(2)}:00",
-  }
-}
-
-fn Duty.in_week(self, number: Int) -> Span {
-  start = hour(24 * (@day + 7 * number) + @from) - darwin_offset
-  Span { start, end: start + 1h * @length }
-}
-
-// The same kitchen, with random weekly hours and with those shifts typed for two months.
-fn weekly_and_typed(kitchen: Kitchen, edit rng: random.Rng) -> (Text, Text) {
-  var regulars = List<SupervisorInput>(), typed = copy kitchen
-  for edit supervisor in typed.supervisors {
-    duties = List.filled_by(rng.below(6), _ => Duty {
-      day: rng.below(7),
-      from: rng.below(24),
-      length: 1 + rng.below(23),
-    })
-
-    weekly = duties.map(duty => duty.input())
-    regulars.push(SupervisorInput { ..SupervisorInput.of(supervisor), weekly })
-    for number in -1..9 {
-      supervisor.available.append(duties.map(duty => duty.in_week(number)))
-    }
-  }
-
-  (Input { ..Input.of(kitchen), supervisors: regulars }.json(), Input.of(typed).json())
-}
-
-// The input that's saved at a moment, with a new booking.
-fn saved_with(source: Str, as_of: Moment, booking: Event) -> Text {
-  file = parse(source)
-  text = file.input_for(carry_forward(file.kitchen, as_of).next).text
-  comma = if text.contains(`"events": []`) { "" } else { "," }
-  text.replace(`"events": [`, `"events": [` + json.encode(EventInput.of(booking)) + comma)
-}
-
-test "weekly hours give the plan that typed shifts do, and so does each input that's saved" {
-  set_time_limit(120s)
-  sample = each(Sample.understaffed, Sample.rostered)
-  var cut_count = 0
-  for seed in 0..500 {
-    var rng = random.new(u64(seed) + 1_000_000)
-    kitchen = sample.kitchen(u64(seed))
-    var (weekly, typed) = weekly_and_typed(kitchen, edit rng)
-    for round, event in kitchen.events.first_items(4) {
-      (regular, dated) = (parse(weekly).kitchen, parse(typed).kitchen)
-      plan = make_plan(regular)
-      expect plan == make_plan(dated)
-
-      // The booking is either urgent, or after every event that the weekly hours have reached.
-      as_of = (plan.tasks.first()?.span.start else regular.start) + 30m
-      cut_count += plan.tasks.count(task => task.span.start < as_of)
-      leaves = as_of + 1h * rng.below(if rng.below(2) == 0 { 8 } else { 300 })
-      span = Span { start: leaves, end: leaves + 2h }
-      booking = Event { ..event, name: "new {round}", priority: -round, span }
-      (weekly, typed) = (saved_with(weekly, as_of, booking), saved_with(typed, as_of, booking))
-    }
-  }
-
-  expect cut_count > 200
 }

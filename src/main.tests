@@ -1,14 +1,13 @@
 // These tests run the real main on a simulated machine.
 import server/scenarios { CommandResult, read_file, run_command, start_command, write_file }
 import ./audit { received }
-import ./inputs { Input }
+import ./inputs { Input, week }
 import ./kitchen { Event, Need }
 import ./random_kitchens { Sample }
 
-const week: Str = embed "../demo/week.json"
-const week_plan: Str = embed "../demo/week.txt"
+pub const week_plan: Str = embed "../demo/week.txt"
 
-fn with_tool(scene: fn()) {
+pub fn with_tool(scene: fn()) {
   scenarios.run(main, autostart: false, files: [("week.json", week)], scene)
 }
 
@@ -503,217 +502,7 @@ test "of two runs that save to one file at once, only one does" with scenarios {
   with_tool(() => scenarios.check_concurrent(save_friday, save_friday.replace("12:00", "13:00")))
 }
 
-// Rabbi Levi makes meat ovens dairy, in New York. His hours and the events are in JSON.
-data Regular {
-  start: Text = "2027-01-10 08:00",
-  hours: Text,
-  ovens: Text = `"quantity": 2`,
-  events: List<Text>,
-}
-
-fn Regular.json(self) -> Text {
-  """
-    \{"time_zone": "America/New_York", "start": "{@start}",
-     "rules": \{
-       "uses": [\{"kinds": ["oven"], "status": "meat", "foods": ["meat"]},
-                \{"kinds": ["oven"], "status": "dairy", "foods": ["dairy"]}],
-       "procedures": [\{"name": "Burn out", "kinds": ["oven"], "from": "meat", "to": "dairy",
-                       "wait_before": "24h", "work": "2h"}],
-       "no_work": [\{"day": "saturday", "from_eve": "14:00", "until": "18:00"}]},
-     "supervisors": [\{"name": "Rabbi Levi", {@hours}}],
-     "owned": [\{"name": "Oven", "kind": "oven", "status": "meat", {@ovens}}],
-     "events": [{@events.join(", ")}]}
-    """
-}
-
-fn dairy_event(date: Str, ovens: Int, name: Str = "Brunch", priority: Int = 1) -> Text {
-  """
-    \{"name": "{name}", "priority": {priority}, "from": "{date} 07:00", "until": "{date} 16:00",
-     "needs": [\{"kind": "oven", "food": "dairy", "quantity": {ovens}}]}
-    """
-}
-
 const tuesdays = `"weekly": [{"day": "tuesday", "from": "09:00", "until": "13:00"}]`
-
-test "time away overrides both weekly and dated hours" with scenarios {
-  regular = Regular {
-    hours: tuesdays
-      + `, "available": [{"from": "2027-01-26 14:00", "until": "2027-01-26 17:00"}]`
-      + `, "away": [{"from": "2027-01-26 12:00", "until": "2027-01-26 18:00"}]`,
-    events: [dairy_event("2027-01-27", 2)],
-  }
-
-  page = """
-    EQUIPMENT
-    Brunch: Wed 2027-01-27 07:00 to 16:00
-      2 x  dairy oven  Oven #1-2
-
-    CONVERSIONS
-    Burn out (meat to dairy), Rabbi Levi: Tue 2027-01-19 11:00 to 13:00
-      1 x  oven  Oven #2
-    Burn out (meat to dairy), Rabbi Levi: Tue 2027-01-26 10:00 to 12:00
-      1 x  oven  Oven #1
-
-    SHORTAGES
-    none
-
-    """
-  with_tool(() => {
-    expect run_command("", input: regular.json()) == CommandResult { exit_code: 0, stdout: page }
-  })
-}
-
-test "a weekly shift can run past midnight, and gives way to a day off" with scenarios {
-  regular = Regular {
-    hours: `"weekly": [{"day": "saturday", "from": "17:00", "until": "01:00"}]`,
-    ovens: `"quantity": 4`,
-    events: [dairy_event("2027-01-17", 4)],
-  }
-
-  page = """
-    EQUIPMENT
-    Brunch: Sun 2027-01-17 07:00 to 16:00
-      3 x  dairy oven  Oven #1-3
-
-    CONVERSIONS
-    Burn out (meat to dairy), Rabbi Levi: Sat 2027-01-16 19:00 to 21:00
-      1 x  oven  Oven #3
-    Burn out (meat to dairy), Rabbi Levi: Sat 2027-01-16 21:00 to 23:00
-      1 x  oven  Oven #2
-    Burn out (meat to dairy), Rabbi Levi: Sat 2027-01-16 23:00 to Sun 2027-01-17 01:00
-      1 x  oven  Oven #1
-
-    SHORTAGES
-    Brunch: 1 x oven for dairy food
-
-    """
-  with_tool(() => {
-    expect run_command("", input: regular.json()) == CommandResult { exit_code: 1, stdout: page }
-  })
-}
-
-test "a weekly shift counts from the start, and joins a dated one" with scenarios {
-  regular = Regular {
-    start: "2027-01-10 00:00",
-    hours: `"weekly": [{"day": "Saturday", "from": "20:00", "until": "03:00"},`
-      + `{"day": "monday", "from": "09:00", "until": "10:00"}],`
-      + `"available": [{"from": "2027-01-11 10:00", "until": "2027-01-11 11:00"}]`,
-    ovens: `"quantity": 3, "idle_since": "2027-01-07 12:00"`,
-    events: [dairy_event("2027-01-12", 3)],
-  }
-
-  page = """
-    EQUIPMENT
-    Brunch: Tue 2027-01-12 07:00 to 16:00
-      2 x  dairy oven  Oven #1-2
-
-    CONVERSIONS
-    Burn out (meat to dairy), Rabbi Levi: Sun 2027-01-10 01:00 to 03:00
-      1 x  oven  Oven #2
-    Burn out (meat to dairy), Rabbi Levi: Mon 2027-01-11 09:00 to 11:00
-      1 x  oven  Oven #1
-
-    SHORTAGES
-    Brunch: 1 x oven for dairy food
-
-    """
-  with_tool(() => {
-    expect run_command("", input: regular.json()) == CommandResult { exit_code: 1, stdout: page }
-  })
-}
-
-test "a weekly shift that ends in the hour that the clocks repeat ends the first time"
-    with scenarios {
-  regular = Regular {
-    start: "2027-11-01 08:00",
-    hours: `"weekly": [{"day": "saturday", "from": "23:30", "until": "01:30"}]`,
-    events: [dairy_event("2027-11-14", 2)],
-  }
-
-  page = """
-    EQUIPMENT
-    Brunch: Sun 2027-11-14 07:00 to 16:00
-      2 x  dairy oven  Oven #1-2
-
-    CONVERSIONS
-    Burn out (meat to dairy), Rabbi Levi: Sat 2027-11-06 23:30 to Sun 2027-11-07 01:30 -0400
-      1 x  oven  Oven #2
-    Burn out (meat to dairy), Rabbi Levi: Sat 2027-11-13 23:30 to Sun 2027-11-14 01:30
-      1 x  oven  Oven #1
-
-    SHORTAGES
-    none
-
-    """
-  with_tool(() => {
-    expect run_command("", input: regular.json()) == CommandResult { exit_code: 0, stdout: page }
-  })
-}
-
-test "the next plan has the same weekly hours, and the time away that's to come" with scenarios {
-  regular = Regular {
-    hours: tuesdays
-      + `, "away": [{"from": "2027-01-12 09:00", "until": "2027-01-12 11:00"},`
-      + `{"from": "2027-01-25 08:00", "until": "2027-01-28 08:00"}]`,
-    events: [dairy_event("2027-01-13", 1), dairy_event("2027-01-28", 2, "Bris", priority: 2)],
-  }
-
-  first_page = """
-    EQUIPMENT
-    Brunch: Wed 2027-01-13 07:00 to 16:00
-      1 x  dairy oven  Oven #1
-    Bris: Thu 2027-01-28 07:00 to 16:00
-      2 x  dairy oven  Oven #1-2
-
-    CONVERSIONS
-    Burn out (meat to dairy), Rabbi Levi: Tue 2027-01-12 11:00 to 13:00
-      1 x  oven  Oven #1
-    Burn out (meat to dairy), Rabbi Levi: Tue 2027-01-19 11:00 to 13:00
-      1 x  oven  Oven #2
-
-    SHORTAGES
-    none
-
-    STOCK at Sun 2027-01-17 08:00
-    Oven #1: dairy (was meat), idle from Wed 2027-01-13 16:00
-    Oven #2: meat, idle from Sun 2027-01-10 08:00
-
-    """
-  second_page = """
-    EQUIPMENT
-    Bris: Thu 2027-01-28 07:00 to 16:00
-      2 x  dairy oven  Oven #1-2
-
-    CONVERSIONS
-    Burn out (meat to dairy), Rabbi Levi: Tue 2027-01-19 11:00 to 13:00
-      1 x  oven  Oven #2
-
-    SHORTAGES
-    none
-
-    """
-  with_tool(() => {
-    expect run_command("--as-of '2027-01-17 08:00' --save next.json", input: regular.json())
-      == CommandResult { exit_code: 0, stdout: first_page }
-    expect run_command("next.json") == CommandResult { exit_code: 0, stdout: second_page }
-  })
-}
-
-test "a weekly shift with equal times, or on a date, is refused" with scenarios {
-  (hours, message) = each(
-    (
-      tuesdays.replace("13:00", "09:00"),
-      "\"Rabbi Levi\" has a weekly shift whose `until` is the same as its `from`",
-    ),
-    (tuesdays.replace("tuesday", "2027-01-12"), `"2027-01-12" isn't a weekday, such as tuesday`),
-  )
-
-  regular = Regular { hours, ovens: `"quantity": 1`, events: [dairy_event("2027-01-13", 1)] }
-  with_tool(() => {
-    expect run_command("", input: regular.json())
-      == CommandResult { exit_code: 2, stderr: "kosher-plan: {message}\n" }
-  })
-}
 
 // Ovens in New York, with no days off. Each status serves its own food, and the lists are in JSON.
 data Bakery {

@@ -1,4 +1,5 @@
 // Short ways to describe a kitchen in a test. Times are hours from the plan's start.
+import time
 import ./kitchen { Difference, Event, Kitchen, Lot, Need, Supervisor }
 import ./pieces { Pieces }
 import ./rules { Food, PermittedUse, Procedure, Quantity, Rules, Status }
@@ -7,6 +8,8 @@ import ./span { Span }
 pub fn hour(count: Int) -> Moment { Moment.epoch() + 1h * count }
 
 pub fn hours(start: Int, end: Int) -> Span { Span { start: hour(start), end: hour(end) } }
+
+pub fn at(text: Str) -> Moment { time.parse(text) else panic("that's a timestamp") }
 
 pub fn owned(name: Str, status: Status, quantity: Quantity = 1) -> Lot {
   Lot { name, kind: "oven", status, quantity, source: :owned(hour(0)) }
