@@ -4,6 +4,7 @@ import ./audit { received }
 import ./inputs { Input, week }
 import ./kitchen { Event, Need }
 import ./random_kitchens { Sample }
+import ./stock { friday_stock }
 
 pub const week_plan: Str = embed "../demo/week.txt"
 
@@ -46,6 +47,10 @@ test "lost output exits with 3" with scenarios {
 pub fn printed(source: [u8]) -> Text {
   file = kitchen_file.parse(source)
   report.text(planner.make_plan(file.kitchen), file.local)
+}
+
+pub fn printed_as_of(source: [u8], as_of: Str) -> Text {
+  prepare(kitchen_file.parse(source), Options { file: none, as_of, save: none }).page
 }
 
 test "a list says what a substitute is for" {
@@ -201,36 +206,6 @@ test "a mistake in a lot's pieces is refused, by a message that names the lot" w
   })
 }
 
-const friday_stock = """
-  STOCK at Fri 2027-01-15 12:00
-  Convection oven #1: neutral (was meat), idle from Wed 2027-01-13 10:00, ready at Fri 2027-01-15 13:45
-  Convection oven #2: meat, idle from Wed 2027-01-13 10:00
-  Convection oven #3: meat, idle from Thu 2027-01-14 09:00
-  Hot box #1: neutral (was meat), idle from Wed 2027-01-13 10:00, ready at Fri 2027-01-15 13:45
-  Hot box #2-3: meat, idle from Wed 2027-01-13 10:00
-  Hot box #4: meat, idle from Sun 2027-01-10 08:00
-  Gold china #1-300: meat, idle from Wed 2027-01-13 10:00
-  Gold china #301-400: meat, idle from Thu 2027-01-14 09:00
-  Blue china #1-150: dairy, idle from Sun 2027-01-10 08:00
-
-  """
-
-test "the stock follows the same plan, with the same exit code" with scenarios {
-  with_tool(() => {
-    expect run_command("week.json --as-of '2027-01-15 12:00'")
-      == CommandResult { exit_code: 1, stdout: "{week_plan}\n{friday_stock}" }
-  })
-}
-
-test "a time for the stock that's too early, misspelled or in doubt is refused" with scenarios {
-  written = each("2027-01-10 07:59", "2027-01-15", "2027-01-15 12:3", "2027-11-07 01:30")
-  with_tool(() => {
-    outcome = run_command("week.json --as-of '{written}'")
-    expect outcome.exit_code == 2 and outcome.stdout.is_empty()
-    expect outcome.stderr.contains("\"{written}\"")
-  })
-}
-
 // A kitchen in New York, where each status serves its own food. The lists are in JSON.
 data Shop {
   start: Text = "2027-01-10 08:00",
@@ -254,92 +229,12 @@ fn Shop.json(self) -> Text {
     """
 }
 
-fn Shop.stock(self, as_of: Str) -> List<Text> {
-  file = kitchen_file.parse(@json())
-  (_, stock) =
-    prepare(file, Options { file: none, as_of, save: none }).page.cut_text("\n\nSTOCK at ")
-  (stock else panic("there's a stock")).lines().map(line => "{line}")[1..]
-}
-
-test "pieces that differ from their lot are planned and shown as they are" with scenarios {
-  shop = Shop {
-    procedures: `{"name": "Burn out", "kinds": ["oven"], "from": "meat", "to": "dairy",`
-      + `"work": "2h", "wait_before": "24h", "batch": 3}`,
-    shifts: `{"from": "2027-01-10 08:00", "until": "2027-01-10 11:00"}`,
-    owned: `{"name": "Oven", "kind": "oven", "status": "meat", "quantity": 5, "pieces": [`
-      + `{"first": 4, "idle_since": "2027-01-08 12:00", "ready_at": "2027-01-10 09:00"},`
-      + `{"first": 2, "status": "dairy"},`
-      + `{"first": 3, "idle_since": "2027-01-08 12:00", "ready_at": "2027-01-10 09:01"},`
-      + `{"first": 5, "ready_at": "2027-01-20 08:00"}]}`,
-    events: `{"name": "Stern brunch", "priority": 1, "from": "2027-01-10 12:00",`
-      + `"until": "2027-01-10 18:00", "needs": [{"kind": "oven", "food": "dairy", "quantity": 3}]},`
-      + `{"name": "Katz wedding", "priority": 2, "from": "2027-01-10 12:00",`
-      + `"until": "2027-01-11 10:00", "needs": [{"kind": "oven", "food": "meat", "quantity": 3}]}`,
-  }
-
-  page = """
-    EQUIPMENT
-    Stern brunch: Sun 2027-01-10 12:00 to 18:00
-      2 x  dairy oven  Oven #2, #4
-    Katz wedding: Sun 2027-01-10 12:00 to Mon 2027-01-11 10:00
-      2 x  meat oven  Oven #1, #3
-
-    CONVERSIONS
-    Burn out (meat to dairy), Levi: Sun 2027-01-10 09:00 to 11:00
-      1 x  oven  Oven #4
-
-    SHORTAGES
-    Stern brunch: 1 x oven for dairy food
-    Katz wedding: 1 x oven for meat food
-
-    STOCK at Sun 2027-01-10 09:00
-    Oven #1: meat, idle from Sun 2027-01-10 08:00
-    Oven #2: dairy, idle from Sun 2027-01-10 08:00
-    Oven #3: meat, idle from Fri 2027-01-08 12:00, ready at Sun 2027-01-10 09:01
-    Oven #4: meat, idle from Fri 2027-01-08 12:00
-    Oven #5: meat, idle from Sun 2027-01-10 08:00, ready at Wed 2027-01-20 08:00
-
-    """
-  with_tool(() => {
-    expect run_command("--as-of '2027-01-10 09:00'", input: shop.json())
-      == CommandResult { exit_code: 1, stdout: page }
-  })
-}
-
 const fall_wedding = Shop {
   start: "2027-11-05 08:00",
   owned: `{"name": "Gold china", "kind": "dish set", "status": "meat", "quantity": 4294967295}`,
   events: `{"name": "Katz wedding", "priority": 1, "from": "2027-11-06 19:00",`
     + `"until": "2027-11-07 01:30 -0500",`
     + `"needs": [{"kind": "dish set", "food": "meat", "quantity": 200}]}`,
-}
-
-test "the largest lot takes two lines, and a time that the clocks show twice has its offset" {
-  expect fall_wedding.stock("2027-11-08 08:00") == [
-    "Gold china #1-200: meat, idle from Sun 2027-11-07 01:30 -0500",
-    "Gold china #201-4294967295: meat, idle from Fri 2027-11-05 08:00",
-  ]
-}
-
-test "a stock with no lines says none" { expect Shop {}.stock("2027-01-10 08:00") == ["none"] }
-
-fn oven_ready_at(time: Str, name: Str = "Oven") -> Shop {
-  lot = `{"name": "NAME", "kind": "oven", "status": "meat", "quantity": 1,`
-    + `"pieces": [{"first": 1, "ready_at": "TIME"}]}`
-  Shop { owned: lot.replace("NAME", name).replace("TIME", time) }
-}
-
-test "the end of 9999 is shown as it was written, and a time with no local date is refused" {
-  expect oven_ready_at("9999-12-31 23:59").stock("2027-01-10 08:00")
-    == ["Oven #1: meat, idle from Sun 2027-01-10 08:00, ready at Fri 9999-12-31 23:59"]
-
-  owned = `{"name": "Oven", "kind": "oven", "status": "meat", "quantity": 1,`
-    + `"idle_since": "0000-01-01 00:00 +0000"}`
-  expect Shop { owned }.stock("2027-01-10 08:00") fails report.OffTheCalendar { name: "Oven" }
-}
-
-test "a lot's name can't start a line of the stock" {
-  expect oven_ready_at("2027-01-11 08:00", `Oven\nforged`).stock("2027-01-10 08:00").size == 1
 }
 
 const save_friday = "week.json --as-of '2027-01-15 12:00' --save next.json"

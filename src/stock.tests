@@ -1,9 +1,17 @@
+// The stock, as the library returns it and then as the command prints it.
+import server/scenarios { CommandResult, run_command }
 import ./audit { entry_for, includes, procedure_of }
 import ./handover { carry_forward }
+import ./inputs {
+  Input, LotInput, Period, PiecesInput, ProcedureInput, SupervisorInput, booking, january, need,
+  sabbath,
+}
 import ./kitchen { Difference, Lot }
+import ./main { printed_as_of, week_plan, with_tool }
 import ./plan { Plan }
 import ./planner { make_plan }
 import ./random_kitchens { Sample }
+import ./report
 import ./rules { Procedure }
 import ./samples { burn_out, event, hour, hours, kitchen_with, numbered, ovens, owned, rented }
 
@@ -93,4 +101,118 @@ test "a rental that's not yet on offer is only shown for its ready_at" {
 test "the stock can be taken at the start, but no earlier" {
   expect states(kitchen_with([], []), 0).is_empty()
   expect states(kitchen_with([], []), -1) fails :as_of_before_start
+}
+
+pub const friday_stock = """
+  STOCK at Fri 2027-01-15 12:00
+  Convection oven #1: neutral (was meat), idle from Wed 2027-01-13 10:00, ready at Fri 2027-01-15 13:45
+  Convection oven #2: meat, idle from Wed 2027-01-13 10:00
+  Convection oven #3: meat, idle from Thu 2027-01-14 09:00
+  Hot box #1: neutral (was meat), idle from Wed 2027-01-13 10:00, ready at Fri 2027-01-15 13:45
+  Hot box #2-3: meat, idle from Wed 2027-01-13 10:00
+  Hot box #4: meat, idle from Sun 2027-01-10 08:00
+  Gold china #1-300: meat, idle from Wed 2027-01-13 10:00
+  Gold china #301-400: meat, idle from Thu 2027-01-14 09:00
+  Blue china #1-150: dairy, idle from Sun 2027-01-10 08:00
+
+  """
+
+test "the stock follows the same plan, with the same exit code" with scenarios {
+  with_tool(() => {
+    expect run_command("week.json --as-of '2027-01-15 12:00'")
+      == CommandResult { exit_code: 1, stdout: "{week_plan}\n{friday_stock}" }
+  })
+}
+
+test "a time for the stock that's too early, misspelled or in doubt is refused" with scenarios {
+  written = each("2027-01-10 07:59", "2027-01-15", "2027-01-15 12:3", "2027-11-07 01:30")
+  with_tool(() => {
+    outcome = run_command("week.json --as-of '{written}'")
+    expect outcome.exit_code == 2 and outcome.stdout.is_empty()
+    expect outcome.stderr.contains("\"{written}\"")
+  })
+}
+
+test "pieces that differ from their lot are planned and shown as they are" with scenarios {
+  pieces = [
+    PiecesInput { first: 4, idle_since: "2027-01-08 12:00", ready_at: "2027-01-10 09:00" },
+    PiecesInput { first: 2, status: :dairy },
+    PiecesInput { first: 3, idle_since: "2027-01-08 12:00", ready_at: "2027-01-10 09:01" },
+    PiecesInput { first: 5, ready_at: "2027-01-20 08:00" },
+  ]
+  input = Input {
+    procedures: [ProcedureInput { name: "Burn out", wait_before: "24h", work: "2h", batch: 3 }],
+    no_work: [sabbath],
+    supervisors: [SupervisorInput { available: [january("10 08:00", "10 11:00")] }],
+    owned: [LotInput { quantity: 5, pieces }],
+    events: [
+      booking("Stern brunch", 1, january("10 12:00", "10 18:00"), [need(3, :dairy)]),
+      booking("Katz wedding", 2, january("10 12:00", "11 10:00"), [need(3, :meat)]),
+    ],
+  }
+
+  page = """
+    EQUIPMENT
+    Stern brunch: Sun 2027-01-10 12:00 to 18:00
+      2 x  dairy oven  Oven #2, #4
+    Katz wedding: Sun 2027-01-10 12:00 to Mon 2027-01-11 10:00
+      2 x  meat oven  Oven #1, #3
+
+    CONVERSIONS
+    Burn out (meat to dairy), Levi: Sun 2027-01-10 09:00 to 11:00
+      1 x  oven  Oven #4
+
+    SHORTAGES
+    Stern brunch: 1 x oven for dairy food
+    Katz wedding: 1 x oven for meat food
+
+    STOCK at Sun 2027-01-10 09:00
+    Oven #1: meat, idle from Sun 2027-01-10 08:00
+    Oven #2: dairy, idle from Sun 2027-01-10 08:00
+    Oven #3: meat, idle from Fri 2027-01-08 12:00, ready at Sun 2027-01-10 09:01
+    Oven #4: meat, idle from Fri 2027-01-08 12:00
+    Oven #5: meat, idle from Sun 2027-01-10 08:00, ready at Wed 2027-01-20 08:00
+
+    """
+  with_tool(() => {
+    expect run_command("--as-of '2027-01-10 09:00'", input: input.json())
+      == CommandResult { exit_code: 1, stdout: page }
+  })
+}
+
+fn stock_lines(input: Input, as_of: Str = "2027-01-10 08:00") -> List<Text> {
+  (_, stock) = printed_as_of(input.json(), as_of).cut_text("\n\nSTOCK at ")
+  (stock else panic("there's a stock")).lines().map(line => "{line}")[1..]
+}
+
+test "the largest lot takes two lines, and a time that the clocks show twice has its offset" {
+  night = Period { from: "2027-11-06 19:00", until: "2027-11-07 01:30 -0500" }
+  input = Input {
+    start: "2027-11-05 08:00",
+    owned: [LotInput { name: "Gold china", kind: "dish set", quantity: 4_294_967_295 }],
+    events: [booking("Katz wedding", 1, night, [need(200, :meat, "dish set")])],
+  }
+
+  expect stock_lines(input, "2027-11-08 08:00") == [
+    "Gold china #1-200: meat, idle from Sun 2027-11-07 01:30 -0500",
+    "Gold china #201-4294967295: meat, idle from Fri 2027-11-05 08:00",
+  ]
+}
+
+test "a stock with no lines says none" { expect stock_lines(Input {}) == ["none"] }
+
+fn oven_ready_at(ready_at: Str, name: Str = "Oven") -> Input {
+  Input { owned: [LotInput { name, pieces: [PiecesInput { first: 1, ready_at }] }] }
+}
+
+test "the end of 9999 is shown as it was written, and a time with no local date is refused" {
+  expect stock_lines(oven_ready_at("9999-12-31 23:59"))
+    == ["Oven #1: meat, idle from Sun 2027-01-10 08:00, ready at Fri 9999-12-31 23:59"]
+
+  input = Input { owned: [LotInput { idle_since: "0000-01-01 00:00 +0000" }] }
+  expect stock_lines(input) fails report.OffTheCalendar { name: "Oven" }
+}
+
+test "a lot's name can't start a line of the stock" {
+  expect stock_lines(oven_ready_at("2027-01-11 08:00", "Oven\nforged")).size == 1
 }
