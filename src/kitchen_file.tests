@@ -1,10 +1,9 @@
-import ./handover { carry_forward }
 import ./inputs { Input, week }
-import ./planner { make_plan }
 import ./random_kitchens { Sample }
-import ./samples { at, hour }
+import ./samples { at }
+import ./saving { saved }
 
-fn week_with(original: Str, replacement: Str) -> Kitchen {
+pub fn week_with(original: Str, replacement: Str) -> Kitchen {
   expect week.contains(original)
   parse(week.replace(original, replacement)).kitchen
 }
@@ -120,83 +119,6 @@ test "a kitchen is read just as it was written" {
   }
 }
 
-test "a saved input reads back as the next kitchen, on either side of a change of the clocks" {
-  // The kitchens last three days. Lord Howe's clocks change by half an hour.
-  (name, begins) = each(
-    ("America/New_York", "2027-11-06T00:00:00Z"),
-    ("America/New_York", "2027-03-13T00:00:00Z"),
-    ("Australia/Lord_Howe", "2027-04-02T15:00:00Z"),
-    ("Africa/Monrovia", "1972-01-06T00:00:00Z"),
-  )
-
-  sample = each(Sample.mixed, Sample.rostered)
-  shift = at(begins) - hour(0)
-  file = parse(week.replace("America/New_York", name))
-  for seed in 0..200 {
-    var next = carry_forward(sample.kitchen(u64(seed)), hour(seed % 60)).next
-    next.lots.sort_by(lot => lot.source is :rented(_))
-
-    // The file has none to copy.
-    for edit supervisor in next.supervisors { supervisor.weekly = [] }
-    delay(edit next, shift)
-    found = parse(file.input_for(next).text).kitchen
-    expect found == Kitchen { ..next, rules: found.rules }
-  }
-}
-
-fn delayed(span: Span, length: Duration) -> Span {
-  Span { start: span.start + length, end: span.end + length }
-}
-
-fn delay(edit kitchen: Kitchen, length: Duration) {
-  kitchen.start += length
-  for edit event in kitchen.events { event.span = delayed(event.span, length) }
-  for edit supervisor in kitchen.supervisors {
-    supervisor.available = supervisor.available.map(shift => delayed(shift, length))
-    supervisor.away = supervisor.away.map(absence => delayed(absence, length))
-  }
-
-  for edit lot in kitchen.lots {
-    lot.source = match lot.source {
-      :owned(since) => :owned(since + length)
-      :rented(offered) => :rented(delayed(offered, length))
-    }
-
-    for edit entry in lot.pieces {
-      entry.idle_since = entry.idle_since.map(since => since + length)
-      entry.ready_at = entry.ready_at.map(ready => ready + length)
-    }
-  }
-}
-
-pub fn saved(source: [u8], as_of: Str) -> Text {
-  file = parse(source)
-  file.input_for(carry_forward(file.kitchen, file.parse_as_of(as_of)).next).text
-}
-
-test "a saved input is indented, has local times, and keeps the rules as they were written" {
-  text = saved(week.replace("2027-01-17 07:00", "2027-01-17 12:00 +0000"), "2027-01-15 12:00")
-  expect text.contains("\n  \"start\": \"2027-01-15 12:00\",\n")
-  expect text.contains(`"from": "2027-01-17 07:00"`)
-  expect json.parse(text).at("rules").tree() == json.parse(week).at("rules").tree()
-}
-
-test "a saved lot keeps its own values, and its entries give only what differs" {
-  lots = json.parse(saved(week, "2027-01-15 12:00"))
-  hot_box = `{"name": "Hot box", "kind": "warmer", "status": "meat", "quantity": 4,`
-    + `"idle_since": "2027-01-10 08:00", "pieces": [`
-    + `{"first": 1, "status": "neutral", "idle_since": "2027-01-13 10:00",`
-    + `"ready_at": "2027-01-15 13:45"},`
-    + `{"first": 2, "last": 3, "idle_since": "2027-01-13 10:00"}]}`
-  expect lots.at("owned").item(1).tree() == json.parse(hot_box).root().tree()
-}
-
-test "entries that repeat their lot, as in older saved files, give the same plan" {
-  entries = `[{"first": 1, "last": 150, "status": "dairy", "idle_since": "2027-01-10 08:00"}]`
-  older = week_with(`"quantity": 150`, "\"quantity\": 150, \"pieces\": {entries}")
-  expect make_plan(older) == make_plan(parse(week).kitchen)
-}
-
 test "a shift that lasts to the end of 9999 is saved as it was written" {
   (name, until) = each(
     ("America/New_York", "9999-12-31 23:59"),
@@ -206,10 +128,6 @@ test "a shift that lasts to the end of 9999 is saved as it was written" {
 
   source = week.replace("America/New_York", name).replace("2027-01-15 16:00", until)
   expect saved(source, "2027-01-15 12:00").contains("\"until\": \"{until}\"")
-}
-
-test "nothing is saved that couldn't be read" {
-  expect saved(week, "9999-12-31 12:00") fails :outside_calendar
 }
 
 test "a wait that ends at odd seconds is saved exactly, and the supervisor is free from the next minute" {

@@ -1,10 +1,9 @@
 // These tests run the real main on a simulated machine.
-import server/scenarios { CommandResult, read_file, run_command, start_command, write_file }
+import server/scenarios { CommandResult, read_file, run_command, start_command }
 import ./audit { received }
 import ./inputs { Input, week }
 import ./kitchen { Event, Need }
 import ./random_kitchens { Sample }
-import ./stock { friday_stock }
 
 pub const week_plan: Str = embed "../demo/week.txt"
 
@@ -204,197 +203,6 @@ test "a mistake in a lot's pieces is refused, by a message that names the lot" w
     expect outcome.exit_code == 2 and outcome.stdout.is_empty()
     expect outcome.stderr.starts_with("kosher-plan: \"{lot}\" ")
   })
-}
-
-// A kitchen in New York, where each status serves its own food. The lists are in JSON.
-data Shop {
-  start: Text = "2027-01-10 08:00",
-  procedures: Text = "",
-  shifts: Text = "",
-  owned: Text = "",
-  rentals: Text = "",
-  events: Text = "",
-}
-
-fn Shop.json(self) -> Text {
-  """
-    \{"time_zone": "America/New_York", "start": "{@start}",
-     "rules": \{
-       "uses": [\{"kinds": ["oven", "warmer", "dish set"], "status": "meat", "foods": ["meat"]},
-                \{"kinds": ["oven", "warmer", "dish set"], "status": "dairy", "foods": ["dairy"]}],
-       "procedures": [{@procedures}],
-       "no_work": [\{"day": "saturday", "from_eve": "14:00", "until": "18:00"}]},
-     "supervisors": [\{"name": "Levi", "available": [{@shifts}]}],
-     "owned": [{@owned}], "rentals": [{@rentals}], "events": [{@events}]}
-    """
-}
-
-const fall_wedding = Shop {
-  start: "2027-11-05 08:00",
-  owned: `{"name": "Gold china", "kind": "dish set", "status": "meat", "quantity": 4294967295}`,
-  events: `{"name": "Katz wedding", "priority": 1, "from": "2027-11-06 19:00",`
-    + `"until": "2027-11-07 01:30 -0500",`
-    + `"needs": [{"kind": "dish set", "food": "meat", "quantity": 200}]}`,
-}
-
-const save_friday = "week.json --as-of '2027-01-15 12:00' --save next.json"
-
-test "the next plan finishes a conversion that was half done" with scenarios {
-  next_plan = """
-    EQUIPMENT
-    Stern brunch: Sun 2027-01-17 07:00 to 16:00
-        1 x  dairy oven      Convection oven #1
-        1 x  dairy warmer    Hot box #1
-      120 x  dairy dish set  Blue china #1-120
-
-    CONVERSIONS
-    Seal for dairy (neutral to dairy), Rabbi Levi: Fri 2027-01-15 13:45 to 14:00
-      1 x  oven    Convection oven #1
-      1 x  warmer  Hot box #1
-
-    SHORTAGES
-    none
-
-    """
-  with_tool(() => {
-    expect run_command(save_friday)
-      == CommandResult { exit_code: 1, stdout: "{week_plan}\n{friday_stock}" }
-    expect run_command("next.json") == CommandResult { exit_code: 0, stdout: next_plan }
-  })
-}
-
-test "china whose lot is corrected to meat in a saved file doesn't go out for dairy"
-    with scenarios {
-  with_tool(() => {
-    _ = run_command(save_friday)
-    saved = read_file("next.json") else panic("it was saved")
-    blue = "\"status\": \"dairy\",\n      \"quantity\": 150"
-    expect saved.contains(blue)
-
-    outcome = run_command("", input: saved.replace(blue, blue.replace("dairy", "meat")))
-    expect outcome.stdout.ends_with("SHORTAGES\nStern brunch: 120 x dish set for dairy food\n")
-  })
-}
-
-test "the next plan has neither the pieces that are out nor the supervisor who is busy"
-    with scenarios {
-  shop = Shop {
-    procedures: `{"name": "Burn out", "kinds": ["oven"], "from": "meat", "to": "dairy",`
-      + `"work": "2h", "wait_before": "24h", "wait_after": "1h"},`
-      + `{"name": "Steam", "kinds": ["warmer"], "from": "meat", "to": "dairy",`
-      + `"work": "1h", "wait_before": "24h"}`,
-    shifts: `{"from": "2027-01-13 08:30", "until": "2027-01-13 10:30"}`,
-    owned: `{"name": "Oven", "kind": "oven", "status": "meat", "quantity": 1,`
-      + `"idle_since": "2027-01-07 20:00"},`
-      + `{"name": "Hot box", "kind": "warmer", "status": "meat", "quantity": 1},`
-      + `{"name": "Gold china", "kind": "dish set", "status": "meat", "quantity": 100}`,
-    rentals: `{"name": "Acme china", "kind": "dish set", "status": "meat", "quantity": 80,`
-      + `"from": "2027-01-10 08:00", "until": "2027-01-24 08:00"}`,
-    events: `{"name": "Katz wedding", "priority": 1,`
-      + `"from": "2027-01-12 12:00", "until": "2027-01-13 10:00",`
-      + `"needs": [{"kind": "dish set", "food": "meat", "quantity": 150}]},`
-      + `{"name": "Roth lunch", "priority": 2,`
-      + `"from": "2027-01-13 09:00", "until": "2027-01-13 16:00",`
-      + `"needs": [{"kind": "dish set", "food": "meat", "quantity": 60}]},`
-      + `{"name": "Stern brunch", "priority": 3,`
-      + `"from": "2027-01-14 07:00", "until": "2027-01-14 16:00",`
-      + `"needs": [{"kind": "oven", "food": "dairy", "quantity": 1},`
-      + `{"kind": "warmer", "food": "dairy", "quantity": 1}]}`,
-  }
-
-  first_page = """
-    EQUIPMENT
-    Katz wedding: Tue 2027-01-12 12:00 to Wed 2027-01-13 10:00
-      100 x  meat dish set         Gold china #1-100
-       50 x  rented meat dish set  Acme china #1-50
-    Roth lunch: Wed 2027-01-13 09:00 to 16:00
-      30 x  rented meat dish set  Acme china #51-80
-    Stern brunch: Thu 2027-01-14 07:00 to 16:00
-      1 x  dairy oven  Oven #1
-
-    CONVERSIONS
-    Burn out (meat to dairy), Levi: Wed 2027-01-13 08:30 to 10:30
-      1 x  oven  Oven #1
-
-    SHORTAGES
-    Roth lunch: 30 x dish set for meat food
-    Stern brunch: 1 x warmer for dairy food
-
-    STOCK at Wed 2027-01-13 09:00
-    Oven #1: dairy (was meat), idle from Thu 2027-01-07 20:00, ready at Wed 2027-01-13 11:30
-    Hot box #1: meat, idle from Sun 2027-01-10 08:00
-    Gold china #1-100: meat, idle from Wed 2027-01-13 10:00
-    Acme china #1-50: rented, ready at Wed 2027-01-13 10:00
-
-    """
-  second_page = """
-    EQUIPMENT
-    Roth lunch: Wed 2027-01-13 09:00 to 16:00
-      30 x  rented meat dish set  Acme china #51-80
-    Stern brunch: Thu 2027-01-14 07:00 to 16:00
-      1 x  dairy oven  Oven #1
-
-    CONVERSIONS
-    none
-
-    SHORTAGES
-    Roth lunch: 30 x dish set for meat food
-    Stern brunch: 1 x warmer for dairy food
-
-    STOCK at Wed 2027-01-13 16:00
-    Oven #1: dairy, idle from Thu 2027-01-07 20:00
-    Hot box #1: meat, idle from Sun 2027-01-10 08:00
-    Gold china #1-100: meat, idle from Wed 2027-01-13 10:00
-
-    """
-  with_tool(() => {
-    expect run_command("--as-of '2027-01-13 09:00' --save next.json", input: shop.json())
-      == CommandResult { exit_code: 1, stdout: first_page }
-    expect run_command("next.json --as-of '2027-01-13 16:00'")
-      == CommandResult { exit_code: 1, stdout: second_page }
-  })
-}
-
-test "a file that exists is never replaced, even if it's the input" with scenarios {
-  with_tool(() => {
-    write_file("fall.json", fall_wedding.json())
-    expect run_command("fall.json --as-of '2027-11-08 08:00' --save fall.json")
-      == CommandResult { exit_code: 2, stderr: "kosher-plan: \"fall.json\": it already exists\n" }
-    expect read_file("fall.json") == fall_wedding.json()
-  })
-}
-
-test "bad input saves nothing" with scenarios {
-  (options, input) = each(
-    ("", week),
-    ("--as-of '2027-01-10 07:59'", week),
-    ("--as-of '2027-01-15 12:00'", week.replace("Roth", "Katz")),
-  )
-
-  with_tool(() => {
-    outcome = run_command("{options} --save next.json", input)
-    expect outcome.exit_code == 2 and outcome.stdout.is_empty() and read_file("next.json") is none
-  })
-}
-
-test "a file that can't be written exits with 3, and leaves nothing" with scenarios {
-  with_tool(() => {
-    scenarios.set_disk_fault(:full)
-    outcome = run_command(save_friday)
-    expect outcome.exit_code == 3 and outcome.stdout.is_empty()
-    expect outcome.stderr.contains("next.json") and read_file("next.json") is none
-  })
-}
-
-test "a crash or a failing disk leaves the whole file or none of it" with scenarios {
-  with_tool(() => {
-    write_file("week.json", week.replace("220", "200"))
-    scenarios.check_all_or_nothing(save_friday)
-  })
-}
-
-test "of two runs that save to one file at once, only one does" with scenarios {
-  with_tool(() => scenarios.check_concurrent(save_friday, save_friday.replace("12:00", "13:00")))
 }
 
 const tuesdays = `"weekly": [{"day": "tuesday", "from": "09:00", "until": "13:00"}]`
@@ -608,25 +416,6 @@ test "a save shows all that would be gone from the lists if its file were planne
 
     // Kitchens that never lost anything would show nothing.
     expect loss_count > 0
-  })
-}
-
-test "weekly hours that are added to a saved file can't give a busy supervisor a second task"
-    with scenarios {
-  bakery = Bakery {
-    procedures: kasher.replace("1h", "3h"),
-    supervisors: [levi_during([january("12 10:00", "12 13:00")])],
-    ovens: `"status": "meat", "quantity": 2`,
-    events: [booking("Brunch", 1, january("13 08:00", "13 14:00"), "dairy", 2)],
-  }
-
-  with_tool(() => {
-    first = run_command("--as-of '2027-01-12 10:30' --save next.json", input: bakery.json())
-    expect first.stdout.contains("Levi: Tue 2027-01-12 10:00 to 13:00\n")
-
-    saved = read_file("next.json") else panic("it was saved")
-    input = saved.replace(`"Levi",`, "\"Levi\", {tuesdays.replace("13:00", "14:00")},")
-    expect input != saved and run_command("", input).stdout.contains("CONVERSIONS\nnone\n")
   })
 }
 

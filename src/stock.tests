@@ -185,15 +185,16 @@ fn stock_lines(input: Input, as_of: Str = "2027-01-10 08:00") -> List<Text> {
   (stock else panic("there's a stock")).lines().map(line => "{line}")[1..]
 }
 
-test "the largest lot takes two lines, and a time that the clocks show twice has its offset" {
-  night = Period { from: "2027-11-06 19:00", until: "2027-11-07 01:30 -0500" }
-  input = Input {
-    start: "2027-11-05 08:00",
-    owned: [LotInput { name: "Gold china", kind: "dish set", quantity: 4_294_967_295 }],
-    events: [booking("Katz wedding", 1, night, [need(200, :meat, "dish set")])],
-  }
+pub const fall_wedding = Input {
+  start: "2027-11-05 08:00",
+  owned: [LotInput { name: "Gold china", kind: "dish set", quantity: 4_294_967_295 }],
+  events: [booking("Katz wedding", 1, fall_night, [need(200, :meat, "dish set")])],
+}
 
-  expect stock_lines(input, "2027-11-08 08:00") == [
+const fall_night = Period { from: "2027-11-06 19:00", until: "2027-11-07 01:30 -0500" }
+
+test "the largest lot takes two lines, and a time that the clocks show twice has its offset" {
+  expect stock_lines(fall_wedding, "2027-11-08 08:00") == [
     "Gold china #1-200: meat, idle from Sun 2027-11-07 01:30 -0500",
     "Gold china #201-4294967295: meat, idle from Fri 2027-11-05 08:00",
   ]

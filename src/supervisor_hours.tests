@@ -2,18 +2,19 @@
 import json
 import random
 import zone
-import server/scenarios { CommandResult, run_command }
+import server/scenarios { CommandResult, read_file, run_command }
 import ./handover { carry_forward }
 import ./inputs {
   EventInput, Input, LotInput, Period, ProcedureInput, SupervisorInput, WeeklyInput, booking,
   darwin_offset, january, need, sabbath, tuesdays, week,
 }
 import ./kitchen { Event, Kitchen }
-import ./kitchen_file { parse, saved }
+import ./kitchen_file { parse }
 import ./main { with_tool }
 import ./planner { make_plan }
 import ./random_kitchens { Sample }
 import ./samples { at, hour }
+import ./saving { saved }
 import ./span { Span }
 
 fn on_shifts(weekly: [WeeklyInput]) -> SupervisorInput {
@@ -276,6 +277,25 @@ test "a task that's under way in weekly hours is saved as time away, up to a who
   source = levi_with(weekly_field("friday", "08:00", "16:00")).replace("14:00", stops)
   expect parse(saved(source, "2027-01-15 12:00")).kitchen.supervisors[0].away
     == [Span { start: at("2027-01-15T17:00:00Z"), end: at(free_from) }]
+}
+
+test "weekly hours that are added to a saved file can't give a busy supervisor a second task"
+    with scenarios {
+  input = Input {
+    procedures: [ProcedureInput { name: "Kasher", work: "3h" }],
+    supervisors: [SupervisorInput { available: [january("12 10:00", "12 13:00")] }],
+    owned: [LotInput { quantity: 2 }],
+    events: [booking("Brunch", 1, january("13 08:00", "13 14:00"), [need(2, :dairy)])],
+  }
+
+  with_tool(() => {
+    first = run_command("--as-of '2027-01-12 10:30' --save next.json", input: input.json())
+    expect first.stdout.contains("Levi: Tue 2027-01-12 10:00 to 13:00\n")
+
+    text = read_file("next.json") else panic("it was saved")
+    edited = text.replace(`"Levi",`, `"Levi", ` + weekly_field("tuesday", "09:00", "14:00") + ",")
+    expect edited != text and run_command("", input: edited).stdout.contains("CONVERSIONS\nnone\n")
+  })
 }
 
 // A weekly shift, in days from Thursday 1 January 1970 and in hours of the local clock.
