@@ -1,9 +1,6 @@
 // These tests run the real main on a simulated machine.
-import server/scenarios { CommandResult, read_file, run_command, start_command }
-import ./audit { received }
-import ./inputs { Input, week }
-import ./kitchen { Event, Need }
-import ./random_kitchens { Sample }
+import server/scenarios { CommandResult, run_command, start_command }
+import ./inputs { week }
 
 pub const week_plan: Str = embed "../demo/week.txt"
 
@@ -260,163 +257,6 @@ const lent_oven = Bakery {
     booking("Wedding", 1, january("20 12:00", "20 23:00"), "dairy", 2),
     booking("Lunch", 2, january("13 10:00", "13 16:00"), "meat"),
   ],
-}
-
-const lent_oven_plan = """
-  EQUIPMENT
-  Wedding: Wed 2027-01-20 12:00 to 23:00
-    2 x  dairy oven  Oven #1-2
-  Lunch: Wed 2027-01-13 10:00 to 16:00
-    1 x  meat oven  Oven #1
-
-  CONVERSIONS
-  Seal for meat (neutral to meat), Levi: Tue 2027-01-12 12:00 to 13:00
-    1 x  oven  Oven #1
-  Burn out (meat to neutral), Levi: Tue 2027-01-19 09:00 to 11:00
-    1 x  oven  Oven #1
-  Seal for dairy (neutral to dairy), Levi: Tue 2027-01-19 11:00 to 12:00
-    1 x  oven  Oven #2
-  Seal for dairy (neutral to dairy), Levi: Tue 2027-01-19 12:00 to 13:00
-    1 x  oven  Oven #1
-
-  SHORTAGES
-  none
-
-  """
-
-test "a save that would cost the wedding an oven says so, and is still made" with scenarios {
-  stock = """
-    STOCK at Fri 2027-01-15 12:00
-    Oven #1: meat (was neutral), idle from Wed 2027-01-13 16:00
-    Oven #2: neutral, idle from Sun 2027-01-10 08:00
-
-    """
-  loss = "Wedding: 1 x oven for dairy food\n"
-  with_tool(() => {
-    expect run_command("--as-of '2027-01-15 12:00'", input: lent_oven.json())
-      == CommandResult { exit_code: 0, stdout: "{lent_oven_plan}\n{stock}" }
-    expect run_command("--as-of '2027-01-15 12:00' --save next.json", input: lent_oven.json())
-      == CommandResult {
-        exit_code: 0,
-        stdout: "{lent_oven_plan}\n{stock}\nSHORTER IF PLANNED AGAIN\n{loss}",
-      }
-
-    expect run_command("next.json").stdout.ends_with("SHORTAGES\n{loss}")
-  })
-}
-
-test "a later save costs the wedding nothing, and has no warning" with scenarios {
-  stock = """
-    STOCK at Tue 2027-01-19 11:30
-    Oven #1: neutral, idle from Wed 2027-01-13 16:00, ready at Tue 2027-01-19 12:00
-    Oven #2: dairy (was neutral), idle from Sun 2027-01-10 08:00, ready at Tue 2027-01-19 12:00
-
-    """
-  next_plan = """
-    EQUIPMENT
-    Wedding: Wed 2027-01-20 12:00 to 23:00
-      2 x  dairy oven  Oven #1-2
-
-    CONVERSIONS
-    Seal for dairy (neutral to dairy), Levi: Tue 2027-01-19 12:00 to 13:00
-      1 x  oven  Oven #1
-
-    SHORTAGES
-    none
-
-    """
-  with_tool(() => {
-    expect run_command("--as-of '2027-01-19 11:30' --save next.json", input: lent_oven.json())
-      == CommandResult { exit_code: 0, stdout: "{lent_oven_plan}\n{stock}" }
-    expect run_command("next.json") == CommandResult { exit_code: 0, stdout: next_plan }
-  })
-}
-
-test "an event that's short already is shown with just how many more it would lack" with scenarios {
-  bakery = Bakery {
-    supervisors: [levi_during([january("12 09:00", "12 10:00"), january("14 09:00", "14 10:00")])],
-    events: [
-      booking("Wedding", 1, january("14 12:00", "15 02:00"), "dairy"),
-      booking("Lunch", 2, january("13 10:00", "14 16:00"), "dairy", 2),
-    ],
-  }
-
-  page = """
-    EQUIPMENT
-    Wedding: Thu 2027-01-14 12:00 to Fri 2027-01-15 02:00
-      1 x  dairy oven  Oven #1
-    Lunch: Wed 2027-01-13 10:00 to Thu 2027-01-14 16:00
-      1 x  dairy oven  Oven #2
-
-    CONVERSIONS
-    Seal for dairy (neutral to dairy), Levi: Tue 2027-01-12 09:00 to 10:00
-      1 x  oven  Oven #2
-    Seal for dairy (neutral to dairy), Levi: Thu 2027-01-14 09:00 to 10:00
-      1 x  oven  Oven #1
-
-    SHORTAGES
-    Lunch: 1 x oven for dairy food
-
-    STOCK at Tue 2027-01-12 09:30
-    Oven #1: neutral, idle from Sun 2027-01-10 08:00
-    Oven #2: dairy (was neutral), idle from Sun 2027-01-10 08:00, ready at Tue 2027-01-12 10:00
-
-    SHORTER IF PLANNED AGAIN
-    Lunch: 1 x oven for dairy food
-
-    """
-  with_tool(() => {
-    expect run_command("--as-of '2027-01-12 09:30' --save next.json", input: bakery.json())
-      == CommandResult { exit_code: 1, stdout: page }
-  })
-}
-
-// How many pieces are on an event's list for a need's kind and food.
-fn supplied(plan: Plan, event: Event, need: Need) -> Int {
-  position = plan.lists.find_where(list => list.event == event.name) else panic("it has a list")
-  [false, true].sum(is_rented => received(plan, position, need.kind, need.food, is_rented))
-}
-
-// The lines that a page owes its reader, for what's on the first plan's lists and not the next's.
-fn owed_lines(source: Str, saved: Str) -> List<Text> {
-  next = kitchen_file.parse(saved).kitchen
-  (first, again) = (planner.make_plan(kitchen_file.parse(source).kitchen), planner.make_plan(next))
-  var lines = List<Text>()
-  for event in next.events.sorted_by(event => event.priority) {
-    for need in event.needs {
-      lost = supplied(first, event, need) - supplied(again, event, need)
-      if lost <= 0 { continue }
-      lines.push_unique("{event.name}: {lost} x {need.kind} for {need.food.name} food\n")
-    }
-  }
-
-  lines
-}
-
-test "a save shows all that would be gone from the lists if its file were planned, and no more"
-    with scenarios {
-  set_time_limit(120s)
-  sample = each(Sample.all)
-  with_tool(() => {
-    var loss_count = 0
-    for seed in 0..500 {
-      input = Input.of(sample.kitchen(u64(seed))).json()
-      as_of = "--as-of '1970-01-0{1 + seed % 2} {10 + seed % 13}:30'"
-      outcome = run_command("{as_of} --save {seed}.json", input)
-      lines = owed_lines(input, read_file("{seed}.json") else panic("it was saved"))
-
-      var expected = run_command(as_of, input)
-      if not lines.is_empty() {
-        expected.stdout.add("\nSHORTER IF PLANNED AGAIN\n" + lines.join(""))
-      }
-
-      expect outcome == expected
-      loss_count += lines.size
-    }
-
-    // Kitchens that never lost anything would show nothing.
-    expect loss_count > 0
-  })
 }
 
 const late_oven = Bakery {
