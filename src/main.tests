@@ -221,8 +221,6 @@ const seals_and_burn_out =
     + `{"name": "Burn out", "kinds": ["oven"], "from": "meat", "to": "neutral",`
     + `"wait_before": "24h", "work": "2h", "wait_after": "1h"}`
 
-const kasher = `{"name": "Kasher", "kinds": ["oven"], "from": "meat", "to": "dairy", "work": "1h"}`
-
 fn Bakery.json(self) -> Text {
   """
     \{"time_zone": "America/New_York", "start": "{@start}",
@@ -248,74 +246,11 @@ fn booking(name: Str, priority: Int, span: Str, food: Str, ovens: Int = 1) -> Te
     """
 }
 
-fn levi_during(spans: [Text]) -> Text {
-  "\{\"name\": \"Levi\", \"available\": [{spans.map(span => "\{{span}}").join(", ")}]}"
-}
-
 const lent_oven = Bakery {
   events: [
     booking("Wedding", 1, january("20 12:00", "20 23:00"), "dairy", 2),
     booking("Lunch", 2, january("13 10:00", "13 16:00"), "meat"),
   ],
-}
-
-const late_oven = Bakery {
-  procedures: kasher,
-  supervisors: [levi_during([january("12 12:00", "12 13:00")])],
-  ovens: `"status": "meat", "quantity": 2,`
-    + `"pieces": [{"first": 2, "idle_since": "2027-01-11 18:00"}]`,
-  events: [
-    booking("Brunch", 2, january("13 08:00", "13 14:00"), "dairy"),
-    booking("Wedding", 3, january("11 12:00", "12 14:00"), "meat"),
-  ],
-}
-
-test "an oven that's back too late for the wedding takes over another's task and brunch" {
-  expect printed(late_oven.json()) == """
-    EQUIPMENT
-    Brunch: Wed 2027-01-13 08:00 to 14:00
-      1 x  dairy oven  Oven #2
-    Wedding: Mon 2027-01-11 12:00 to Tue 2027-01-12 14:00
-      1 x  meat oven  Oven #1
-
-    CONVERSIONS
-    Kasher (meat to dairy), Levi: Tue 2027-01-12 12:00 to 13:00
-      1 x  oven  Oven #2
-
-    SHORTAGES
-    none
-
-    """
-}
-
-test "two trades in a row save the wedding a rental" {
-  bakery = Bakery {
-    ..late_oven,
-    ovens: `"status": "meat", "quantity": 3,`
-      + `"pieces": [{"first": 2, "idle_since": "2027-01-11 18:00"},`
-      + `{"first": 3, "idle_since": "2027-01-12 11:00"}]`,
-    rentals: `{"name": "Acme", "kind": "oven", "status": "meat", "quantity": 1,`
-      + "{january("11 08:00", "12 15:00")}}",
-    events: [booking("Lunch", 1, january("12 10:00", "12 16:00"), "meat")] + late_oven.events,
-  }
-
-  expect printed(bakery.json()) == """
-    EQUIPMENT
-    Lunch: Tue 2027-01-12 10:00 to 16:00
-      1 x  meat oven  Oven #2
-    Brunch: Wed 2027-01-13 08:00 to 14:00
-      1 x  dairy oven  Oven #3
-    Wedding: Mon 2027-01-11 12:00 to Tue 2027-01-12 14:00
-      1 x  meat oven  Oven #1
-
-    CONVERSIONS
-    Kasher (meat to dairy), Levi: Tue 2027-01-12 12:00 to 13:00
-      1 x  oven  Oven #3
-
-    SHORTAGES
-    none
-
-    """
 }
 
 test "a name that differs by a direction mark is a repeat, and one that shows nothing is refused"

@@ -1,7 +1,10 @@
 import random
+import ./inputs {
+  Input, LotInput, PiecesInput, ProcedureInput, SupervisorInput, booking, january, need,
+}
 import ./kitchen { Difference, Event, Kitchen, Lot, Need }
+import ./main { printed }
 import ./planner { make_plan }
-import ./rules { Procedure }
 import ./samples {
   burn_out, event, hour, hours, kitchen_with, numbered, ovens, owned, permit, rented,
 }
@@ -125,4 +128,66 @@ test "a piece can keep its own task, and take over an event that comes after it"
   lunch = event("Lunch", 4, hours(60, 70), [ovens(:dairy)])
   lots = [back_at("D", 0, :dairy), back_at("M", 0)]
   expect lists(wedding_week(lots, [brunch(2), lunch], [ovens(:dairy)])) == ["1D 1M", "1M", "1D"]
+}
+
+const late_oven = Input {
+  procedures: [ProcedureInput { name: "Kasher", work: "1h" }],
+  supervisors: [SupervisorInput { available: [january("12 12:00", "12 13:00")] }],
+  owned: [
+    LotInput { quantity: 2, pieces: [PiecesInput { first: 2, idle_since: "2027-01-11 18:00" }] },
+  ],
+  events: [
+    booking("Brunch", 2, january("13 08:00", "13 14:00"), [need(1, :dairy)]),
+    booking("Wedding", 3, january("11 12:00", "12 14:00"), [need(1, :meat)]),
+  ],
+}
+
+test "an oven that's back too late for the wedding takes over another's task and brunch" {
+  expect printed(late_oven.json()) == """
+    EQUIPMENT
+    Brunch: Wed 2027-01-13 08:00 to 14:00
+      1 x  dairy oven  Oven #2
+    Wedding: Mon 2027-01-11 12:00 to Tue 2027-01-12 14:00
+      1 x  meat oven  Oven #1
+
+    CONVERSIONS
+    Kasher (meat to dairy), Levi: Tue 2027-01-12 12:00 to 13:00
+      1 x  oven  Oven #2
+
+    SHORTAGES
+    none
+
+    """
+}
+
+test "two trades in a row save the wedding a rental" {
+  late = [
+    PiecesInput { first: 2, idle_since: "2027-01-11 18:00" },
+    PiecesInput { first: 3, idle_since: "2027-01-12 11:00" },
+  ]
+  lunch = booking("Lunch", 1, january("12 10:00", "12 16:00"), [need(1, :meat)])
+  input = Input {
+    ..late_oven,
+    owned: [LotInput { quantity: 3, pieces: late }],
+    rentals: [LotInput { name: "Acme", from: "2027-01-11 08:00", until: "2027-01-12 15:00" }],
+    events: [lunch] + late_oven.events,
+  }
+
+  expect printed(input.json()) == """
+    EQUIPMENT
+    Lunch: Tue 2027-01-12 10:00 to 16:00
+      1 x  meat oven  Oven #2
+    Brunch: Wed 2027-01-13 08:00 to 14:00
+      1 x  dairy oven  Oven #3
+    Wedding: Mon 2027-01-11 12:00 to Tue 2027-01-12 14:00
+      1 x  meat oven  Oven #1
+
+    CONVERSIONS
+    Kasher (meat to dairy), Levi: Tue 2027-01-12 12:00 to 13:00
+      1 x  oven  Oven #3
+
+    SHORTAGES
+    none
+
+    """
 }
