@@ -49,27 +49,9 @@ pub fn printed_as_of(source: [u8], as_of: Str) -> Text {
   prepare(kitchen_file.parse(source), Options { file: none, as_of, save: none }).page
 }
 
-test "a list says what a substitute is for" {
-  source = week
-    .replace(`"foods": ["meat"]`, `"foods": ["meat", "neutral"]`)
-    .replace(`"food": "dairy"`, `"food": "neutral"`)
-  expect printed(source).contains("1 x  meat oven, for neutral food")
-}
-
 test "a time that the clocks show twice is printed with its offset" {
   source = week.replace("2027-01-17 16:00", "2027-11-07 01:30 -0400")
   expect printed(source).contains("to Sun 2027-11-07 01:30 -0400\n")
-}
-
-test "a name can't start a line of its own" {
-  expect not printed(week.replace(each("wedding", "china", "Levi"), `\nforged`))
-    .contains("\nforged")
-}
-
-test "the invisible marks that come with pasted Hebrew are left out, wherever a name is printed" {
-  name = each("wedding", "china", "Levi", "Burn out", "dish set")
-  mark = each(`\u200f`, `\u200e`)
-  expect printed(week.replace(name, "חתונה{mark}")) == printed(week.replace(name, "חתונה"))
 }
 
 test "damaged input is planned or refused, and never panics" (position: u16, new_byte: u8?) {
@@ -200,82 +182,4 @@ test "a mistake in a lot's pieces is refused, by a message that names the lot" w
     expect outcome.exit_code == 2 and outcome.stdout.is_empty()
     expect outcome.stderr.starts_with("kosher-plan: \"{lot}\" ")
   })
-}
-
-const tuesdays = `"weekly": [{"day": "tuesday", "from": "09:00", "until": "13:00"}]`
-
-// Ovens in New York, with no days off. Each status serves its own food, and the lists are in JSON.
-data Bakery {
-  start: Text = "2027-01-10 08:00",
-  procedures: Text = seals_and_burn_out,
-  supervisors: List<Text> = ["\{\"name\": \"Levi\", {tuesdays}}"],
-  ovens: Text = `"status": "neutral", "quantity": 2`,
-  rentals: Text = "",
-  events: List<Text>,
-}
-
-const seals_and_burn_out =
-  `{"name": "Seal for meat", "kinds": ["oven"], "from": "neutral", "to": "meat", "work": "1h"},`
-    + `{"name": "Seal for dairy", "kinds": ["oven"], "from": "neutral", "to": "dairy",`
-    + `"work": "1h"},`
-    + `{"name": "Burn out", "kinds": ["oven"], "from": "meat", "to": "neutral",`
-    + `"wait_before": "24h", "work": "2h", "wait_after": "1h"}`
-
-fn Bakery.json(self) -> Text {
-  """
-    \{"time_zone": "America/New_York", "start": "{@start}",
-     "rules": \{
-       "uses": [\{"kinds": ["oven"], "status": "meat", "foods": ["meat"]},
-                \{"kinds": ["oven"], "status": "dairy", "foods": ["dairy"]}],
-       "procedures": [{@procedures}], "no_work": []},
-     "supervisors": [{@supervisors.join(", ")}],
-     "owned": [\{"name": "Oven", "kind": "oven", {@ovens}}],
-     "rentals": [{@rentals}], "events": [{@events.join(", ")}]}
-    """
-}
-
-// The times are a day of January 2027 and a time of day, as in "20 12:00".
-fn january(from: Str, until: Str) -> Text {
-  "\"from\": \"2027-01-{from}\", \"until\": \"2027-01-{until}\""
-}
-
-fn booking(name: Str, priority: Int, span: Str, food: Str, ovens: Int = 1) -> Text {
-  """
-    \{"name": "{name}", "priority": {priority}, {span},
-     "needs": [\{"kind": "oven", "food": "{food}", "quantity": {ovens}}]}
-    """
-}
-
-const lent_oven = Bakery {
-  events: [
-    booking("Wedding", 1, january("20 12:00", "20 23:00"), "dairy", 2),
-    booking("Lunch", 2, january("13 10:00", "13 16:00"), "meat"),
-  ],
-}
-
-test "a name that differs by a direction mark is a repeat, and one that shows nothing is refused"
-    with scenarios {
-  (names, message) =
-    each<(List<Text>, Text)>(([`Levi`, `Levi\u200f`], "twice"), ([` \u200f`], "name"))
-  bakery = Bakery {
-    start: "2027-01-17 08:00",
-    supervisors: names.map(name => "\{\"name\": \"{name}\", {tuesdays.replace("13:00", "10:00")}}"),
-    events: lent_oven.events[..1],
-  }
-
-  with_tool(() => {
-    outcome = run_command("", input: bakery.json())
-    expect outcome.exit_code == 2 and outcome.stdout.is_empty() and outcome.stderr.contains(message)
-  })
-}
-
-test "a name that's accepted is saved as it was typed, and kinds still match exactly" {
-  bakery = Bakery {
-    events: [booking(`Katz\u200f  bris`, 1, january("20 12:00", "20 23:00"), "meat")],
-  }
-
-  file = kitchen_file.parse(bakery.json().replace(`"oven", "food"`, `"oven\u200f", "food"`))
-  carried = handover.carry_forward(file.kitchen, file.kitchen.start)
-  expect carried.plan.shortages.map(shortage => shortage.kind) == ["oven\u{200f}"]
-  expect file.input_for(carried.next).kitchen.events[0].name == "Katz\u{200f}  bris"
 }

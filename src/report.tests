@@ -1,5 +1,7 @@
 // Reads the printed page back as the staff would, with none of the code that wrote it.
 import tzdata
+import ./inputs { week }
+import ./main { printed }
 import ./plan { Item }
 import ./planner { make_plan }
 import ./random_kitchens { random_kitchen }
@@ -130,4 +132,11 @@ test "the printed page reads back as the very plan that it was made from" {
 
   // Some rows have to have a gap in their numbers, or nothing would show how that's printed.
   expect scattered_count > 0
+}
+
+test "a list says what a substitute is for" {
+  source = week
+    .replace(`"foods": ["meat"]`, `"foods": ["meat", "neutral"]`)
+    .replace(`"food": "dairy"`, `"food": "neutral"`)
+  expect printed(source).contains("1 x  meat oven, for neutral food")
 }
