@@ -1,4 +1,5 @@
-// Short ways to describe a kitchen in a test. Times are hours from the plan's start.
+// Short ways to build the library's Kitchen in a test, with times in hours from the plan's start.
+// For a file that the command reads, see inputs.tests.
 import time
 import ./kitchen { Difference, Event, Kitchen, Lot, Need, Supervisor }
 import ./pieces { Pieces }
