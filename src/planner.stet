@@ -4,13 +4,13 @@ import ./kitchen { Kitchen, Need, NeedId }
 import ./laws
 import ./placing
 import ./plan { Plan }
-import ./reshuffling { Wish }
 import ./rules { Quantity, Status }
 import ./safety
 import ./schedule { Placement, Schedule }
 import ./sharing { Demand, Supply }
 import ./showing
 import ./timeline { Fit }
+import ./trading { Wish }
 
 // Fails with a kitchen.Problem if the kitchen isn't valid. A shortage is part of the plan.
 pub fn make_plan(kitchen: Kitchen) -> Plan {
@@ -129,7 +129,7 @@ fn book_owned(edit schedule: Schedule, event: Size, orders: [Order]) {
       }
     }
 
-    // Reshuffling scatters the piece numbers on other events' lists, so it waits until it's needed.
+    // Trading scatters the piece numbers on other events' lists, so it waits until it's needed.
     if not owns_enough(schedule, order) { trade_for(edit schedule, order) }
 
     on_offer = book_ready(edit schedule, order, may_rent: false)
@@ -208,7 +208,7 @@ fn trade_for(edit schedule: Schedule, order: Order) {
 
   kind = order.kind
   span = schedule.kitchen.events[order.event].span
-  reshuffling.make_room(edit schedule, kind, span)
+  trading.trade_at_departures(edit schedule, kind, span)
 
   foods = demands_of(schedule, order).map(demand => demand.food)
   usable = Status.all
@@ -216,7 +216,7 @@ fn trade_for(edit schedule: Schedule, order: Order) {
     .sorted_by(status => not foods.any(food => sharing.is_designated(status, food)))
   wish = Wish { kind, span, usable }
   for status in wish.usable {
-    reshuffling.free_more(edit schedule, wish, status, use_for(schedule, order, status))
+    trading.trade_in_chains(edit schedule, wish, status, use_for(schedule, order, status))
   }
 }
 

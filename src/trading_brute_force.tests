@@ -4,7 +4,7 @@ import random
 import ./audit {
   audit_lists, audit_piece, audit_tasks, entry_for, includes, is_permitted, procedure_of, size_of,
 }
-import ./kitchen { Event, Kitchen, Lot }
+import ./kitchen { Kitchen, Lot }
 import ./plan { Plan }
 import ./planner { make_plan }
 import ./random_kitchens { staggered_kitchen }

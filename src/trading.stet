@@ -10,7 +10,7 @@ import ./schedule { Cut, Schedule }
 import ./span { Span }
 
 // Pieces that are idle as the span starts hand their bookings to pieces that come back during it.
-pub fn make_room(edit schedule: Schedule, kind: Text, span: Span) {
+pub fn trade_at_departures(edit schedule: Schedule, kind: Text, span: Span) {
   // No event gains or loses by it.
   claim identical(schedule.kitchen, old schedule.kitchen)
   claim every id: NeedId, is_rented: Bool {
@@ -52,11 +52,11 @@ fn leaves_at(schedule: Schedule, cut: Cut, moment: Moment) -> Bool {
 // When an event needs a kind of equipment, and in which statuses it can use it.
 pub data Wish { kind: Text, span: Span, usable: List<Status> }
 
-// Tries to free `count` more of our own pieces in a status, where `make_room` left off. That only
-// goes by when pieces leave, but tasks and the waits before them can be in the way too. Here a
+// Tries to free `count` more of our own pieces in a status, where the first pass left off. That
+// only goes by when pieces leave, but tasks and the waits before them can be in the way too. Here a
 // trade is only made if it leads to a free piece, since one that's held up by its tasks alone may
 // yet have them moved.
-pub fn free_more(edit schedule: Schedule, wish: Wish, status: Status, count: Int) {
+pub fn trade_in_chains(edit schedule: Schedule, wish: Wish, status: Status, count: Int) {
   claim identical(schedule.kitchen, old schedule.kitchen)
   claim every id: NeedId, is_rented: Bool {
     schedule.given(id, is_rented) == (old schedule).given(id, is_rented)
