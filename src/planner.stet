@@ -201,10 +201,7 @@ fn use_for(schedule: Schedule, order: Order, status: Status) -> Int {
 
 // Trades bookings to free pieces as they are. Those that are designated for a food come first.
 fn trade_for(edit schedule: Schedule, order: Order) {
-  claim identical(schedule.kitchen, old schedule.kitchen)
-  claim every id: NeedId, is_rented: Bool {
-    schedule.given(id, is_rented) == (old schedule).given(id, is_rented)
-  }
+  claim schedule.gives_the_same_as(old schedule)
 
   kind = order.kind
   span = schedule.kitchen.events[order.event].span

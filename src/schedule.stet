@@ -90,6 +90,13 @@ pub spec fn Schedule.given(self, id: NeedId, is_rented: Bool) -> Int {
   laws.pieces_for(@kitchen, @groups, id, is_rented)
 }
 
+// No event has gained or lost. Each need has just as many of our own pieces as it had before, and
+// as many rentals, though they may be other pieces.
+pub spec fn Schedule.gives_the_same_as(self, before: Schedule) -> Bool {
+  identical(@kitchen, before.kitchen)
+    and every id: NeedId, is_rented: Bool { @given(id, is_rented) == before.given(id, is_rented) }
+}
+
 // This event may have gained pieces. Every other has just as many of our own as it had before, and
 // as many rentals.
 pub spec fn Schedule.differs_only_for(self, event: Int, before: Schedule) -> Bool {
@@ -291,10 +298,7 @@ fn Schedule.taken_over(self, taker: Cut, giver: Cut) -> List<Booking> {
 // Exchanges the bookings and sessions after two cuts, for as many pieces as the smaller group has.
 pub fn Schedule.trade(edit self, one: Cut, other: Cut) {
   proved require @can_trade(one, other)
-  claim identical(@kitchen, old @kitchen)
-  claim every id: NeedId, is_rented: Bool {
-    @given(id, is_rented) == (old self).given(id, is_rented)
-  }
+  claim @gives_the_same_as(old self)
 
   count = min(@groups[one.group].pieces.count(), @groups[other.group].pieces.count())
   spec ours = @groups[one.group].bookings
@@ -326,10 +330,7 @@ pub fn Schedule.trade(edit self, one: Cut, other: Cut) {
 
 // Makes a group of another's first `count` pieces, and returns its position.
 pub fn Schedule.set_apart(edit self, index: Size, count: Quantity) -> Size {
-  claim identical(@kitchen, old @kitchen)
-  claim every id: NeedId, is_rented: Bool {
-    @given(id, is_rented) == (old self).given(id, is_rented)
-  }
+  claim @gives_the_same_as(old self)
 
   if count == @groups[index].pieces.count() { return index }
   rebook(edit @groups, index, count, @groups[index].bookings)

@@ -3,7 +3,6 @@
 // Events aren't booked in order of time, so one oven may be taken on Monday and another on Tuesday,
 // which leaves neither for an event that lasts both days. If the two trade all their bookings from
 // Tuesday on, the second is free, and every event still has an oven in the same status.
-import ./kitchen { NeedId }
 import ./openings { Opening }
 import ./rules { Quantity, Status }
 import ./schedule { Cut, Schedule }
@@ -11,11 +10,7 @@ import ./span { Span }
 
 // Pieces that are idle as the span starts hand their bookings to pieces that come back during it.
 pub fn trade_at_departures(edit schedule: Schedule, kind: Text, span: Span) {
-  // No event gains or loses by it.
-  claim identical(schedule.kitchen, old schedule.kitchen)
-  claim every id: NeedId, is_rented: Bool {
-    schedule.given(id, is_rented) == (old schedule).given(id, is_rented)
-  }
+  claim schedule.gives_the_same_as(old schedule)
 
   for moment in departures(schedule, kind, span) {
     groups = schedule.groups_of(kind)
@@ -57,10 +52,7 @@ pub data Wish { kind: Text, span: Span, usable: List<Status> }
 // trade is only made if it leads to a free piece, since one that's held up by its tasks alone may
 // yet have them moved.
 pub fn trade_in_chains(edit schedule: Schedule, wish: Wish, status: Status, count: Int) {
-  claim identical(schedule.kitchen, old schedule.kitchen)
-  claim every id: NeedId, is_rented: Bool {
-    schedule.given(id, is_rented) == (old schedule).given(id, is_rented)
-  }
+  claim schedule.gives_the_same_as(old schedule)
 
   var freed = 0, stuck = Set<Cut>()
   while freed < count {
@@ -109,10 +101,7 @@ fn find_chain(giver: Opening, takers: [Opening], span: Span) -> List<Opening>? {
 
 // The giver trades with each taker in turn, for as many pieces as they all have. Returns how many.
 fn trade_along(edit schedule: Schedule, chain: [Cut]) -> Quantity {
-  claim identical(schedule.kitchen, old schedule.kitchen)
-  claim every id: NeedId, is_rented: Bool {
-    schedule.given(id, is_rented) == (old schedule).given(id, is_rented)
-  }
+  claim schedule.gives_the_same_as(old schedule)
 
   count = chain.map(cut => schedule.groups[cut.group].pieces.count()).min()
     else panic("a chain has a giver")
