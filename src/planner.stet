@@ -2,15 +2,16 @@
 import ./guarantees
 import ./kitchen { Kitchen, Need, NeedId }
 import ./laws
+import ./orders { Order, orders_of }
 import ./placing
 import ./plan { Plan }
 import ./rules { Quantity, Status }
 import ./safety
 import ./schedule { Placement, Schedule }
-import ./sharing { Demand, Supply }
+import ./sharing { Supply }
 import ./showing
 import ./timeline { Fit }
-import ./trading { Wish }
+import ./trading
 
 // Fails with a kitchen.Problem if the kitchen isn't valid. A shortage is part of the plan.
 pub fn make_plan(kitchen: Kitchen) -> Plan {
@@ -68,25 +69,6 @@ internal fn make_schedule(kitchen: Kitchen) -> Schedule {
   schedule
 }
 
-// All that one event needs of one kind of equipment. The needs are named by position.
-type Order { event: Size, kind: Text, needs: List<Size> }
-
-fn Order.id(self, index: Size) -> NeedId { NeedId { event: @event, need: @needs[index] } }
-
-fn orders_of(kitchen: Kitchen, event: Size) -> List<Order> {
-  claim every order in result { order.event == event }
-  claim every need in 0..kitchen.events[event].needs.size {
-    any order in result { order.needs.has(need) }
-  }
-
-  var by_kind = Map<Text, List<Size>>()
-  for position, need in kitchen.events[event].needs {
-    by_kind.get_or_insert(need.kind, []).push(position)
-  }
-
-  by_kind.map((kind, needs) => Order { event, kind, needs })
-}
-
 fn serve(edit schedule: Schedule, event: Size) {
   proved require event < schedule.kitchen.events.size
 
@@ -129,9 +111,7 @@ fn book_owned(edit schedule: Schedule, event: Size, orders: [Order]) {
       }
     }
 
-    // Trading scatters the piece numbers on other events' lists, so it waits until it's needed.
-    if not owns_enough(schedule, order) { trade_for(edit schedule, order) }
-
+    trading.trade_for(edit schedule, order)
     on_offer = book_ready(edit schedule, order, may_rent: false)
     for index in 0..order.needs.size {
       unrentable.push(Goal { need: order.id(index), leaving: on_offer[index] })
@@ -164,67 +144,14 @@ fn convert_for(edit schedule: Schedule, event: Size, goals: [Goal]) {
   }
 }
 
-fn demands_of(schedule: Schedule, order: Order) -> List<Demand> {
-  List.filled_by(order.needs.size, index => {
-    id = order.id(index)
-    Demand { food: schedule.kitchen.need(id).food, missing: schedule.missing(id) }
-  })
-}
-
-fn owns_enough(schedule: Schedule, order: Order) -> Bool {
-  needed = demands_of(schedule, order).sum(demand => demand.missing)
-  met_by(schedule, order, owned_supplies(schedule, order)) == needed
-}
-
-fn owned_supplies(schedule: Schedule, order: Order) -> List<Supply> {
-  ready_supplies(schedule, order).filter(supply => not supply.is_rented)
-}
-
-// How many of an order's missing pieces some supplies could make up.
-fn met_by(schedule: Schedule, order: Order, supplies: [Supply]) -> Int {
-  demands = demands_of(schedule, order)
-  sharing.share_out(schedule.kitchen.rules, order.kind, supplies, demands).sum(share => share.count)
-}
-
-// How many more pieces in a status an order could use, beyond our own that are ready.
-fn use_for(schedule: Schedule, order: Order, status: Status) -> Int {
-  owned = owned_supplies(schedule, order)
-  plenty = demands_of(schedule, order).filter_map(demand => Supply {
-    status,
-    is_rented: false,
-    count: try Quantity.of(demand.missing),
-    groups: [],
-  })
-
-  met_by(schedule, order, owned + plenty) - met_by(schedule, order, owned)
-}
-
-// Trades bookings to free pieces as they are. Those that are designated for a food come first.
-fn trade_for(edit schedule: Schedule, order: Order) {
-  claim schedule.gives_the_same_as(old schedule)
-
-  kind = order.kind
-  span = schedule.kitchen.events[order.event].span
-  trading.trade_at_departures(edit schedule, kind, span)
-
-  foods = demands_of(schedule, order).map(demand => demand.food)
-  usable = Status.all
-    .filter(status => foods.any(food => schedule.kitchen.rules.permits(kind, status, food)))
-    .sorted_by(status => not foods.any(food => sharing.is_designated(status, food)))
-  wish = Wish { kind, span, usable }
-  for status in wish.usable {
-    trading.trade_in_chains(edit schedule, wish, status, use_for(schedule, order, status))
-  }
-}
-
 // Books pieces that need no conversion. Returns how many rentals it held back from each need.
 fn book_ready(edit schedule: Schedule, order: Order, may_rent: Bool) -> List<Size> {
   claim schedule.differs_only_for(order.event, old schedule)
   claim may_rent or schedule.has_rentals_of(old schedule)
 
   var held_back = List<Size>.filled(order.needs.size, 0)
-  supplies = ready_supplies(schedule, order)
-  demands = demands_of(schedule, order)
+  supplies = order.ready_supplies(schedule)
+  demands = order.demands(schedule)
   for share in sharing.share_out(schedule.kitchen.rules, order.kind, supplies, demands) {
     invariant schedule.differs_only_for(order.event, old schedule),
       schedule.keeps_lots_of(old schedule)
@@ -239,30 +166,6 @@ fn book_ready(edit schedule: Schedule, order: Order, may_rent: Bool) -> List<Siz
   }
 
   held_back
-}
-
-fn ready_supplies(schedule: Schedule, order: Order) -> List<Supply> {
-  claim every supply in result { supply.is_rented or schedule.are_ours(supply.groups) }
-
-  span = schedule.kitchen.events[order.event].span
-  var ready = Map<(Size, Status), List<Size>>()
-  for group in schedule.groups_of(order.kind) {
-    invariant every key, groups in ready {
-      every index in groups {
-        index < schedule.groups.size and schedule.groups[index].lot == key.0
-      }
-    }
-
-    fit = placing.ready_fit(schedule, group, span) else continue
-    ready.get_or_insert((schedule.groups[group].lot, fit.status), []).push(group)
-  }
-
-  ready.map(((lot, status), groups) => Supply {
-    status,
-    is_rented: not schedule.kitchen.lots[lot].is_owned(),
-    count: groups.sum(group => schedule.groups[group].pieces.count()),
-    groups,
-  })
 }
 
 fn book_share(edit schedule: Schedule, supply: Supply, need: NeedId, count: Quantity) {

@@ -1,15 +1,72 @@
-// Frees pieces by moving bookings from one piece to another.
+// Frees pieces for an event by having like pieces trade all of their bookings and tasks from some
+// point on. Every other event keeps as many pieces, in the same statuses, and no task changes its
+// time. `trade_for` decides when to trade and for what, and makes two passes.
 //
-// Events aren't booked in order of time, so one oven may be taken on Monday and another on Tuesday,
-// which leaves neither for an event that lasts both days. If the two trade all their bookings from
-// Tuesday on, the second is free, and every event still has an oven in the same status.
+// 1. At departures. Events aren't booked in order of time, so one oven may be taken on Monday and
+//    another on Tuesday, which leaves neither for an event that lasts both days. If the two trade
+//    from Tuesday on, the second is free. This pass makes every such trade, in rented lots too.
+// 2. In chains. A piece may go nowhere during the event, and still be held by a task, or by the
+//    wait before one. This pass searches our own pieces for one that can take that over. If its own
+//    bookings are in the way too, a third takes those, and so on.
 import ./openings { Opening }
+import ./orders { Order }
 import ./rules { Quantity, Status }
 import ./schedule { Cut, Schedule }
+import ./sharing { Supply }
 import ./span { Span }
 
-// Pieces that are idle as the span starts hand their bookings to pieces that come back during it.
-pub fn trade_at_departures(edit schedule: Schedule, kind: Text, span: Span) {
+// Frees pieces that an order can use as they are. Those that are designated for a food come first.
+pub fn trade_for(edit schedule: Schedule, order: Order) {
+  claim schedule.gives_the_same_as(old schedule)
+
+  // Trading scatters the piece numbers on other events' lists, so it waits until it's needed.
+  if owns_enough(schedule, order) { return }
+
+  kind = order.kind
+  span = schedule.kitchen.events[order.event].span
+  trade_at_departures(edit schedule, kind, span)
+
+  foods = order.demands(schedule).map(demand => demand.food)
+  usable = Status.all
+    .filter(status => foods.any(food => schedule.kitchen.rules.permits(kind, status, food)))
+    .sorted_by(status => not foods.any(food => sharing.is_designated(status, food)))
+  wish = Wish { kind, span, usable }
+  for status in wish.usable {
+    trade_in_chains(edit schedule, wish, status, use_for(schedule, order, status))
+  }
+}
+
+fn owns_enough(schedule: Schedule, order: Order) -> Bool {
+  needed = order.demands(schedule).sum(demand => demand.missing)
+  met_by(schedule, order, owned_supplies(schedule, order)) == needed
+}
+
+fn owned_supplies(schedule: Schedule, order: Order) -> List<Supply> {
+  order.ready_supplies(schedule).filter(supply => not supply.is_rented)
+}
+
+// How many of an order's missing pieces some supplies could make up.
+fn met_by(schedule: Schedule, order: Order, supplies: [Supply]) -> Int {
+  demands = order.demands(schedule)
+  sharing.share_out(schedule.kitchen.rules, order.kind, supplies, demands).sum(share => share.count)
+}
+
+// How many more pieces in a status an order could use, beyond our own that are ready.
+fn use_for(schedule: Schedule, order: Order, status: Status) -> Int {
+  owned = owned_supplies(schedule, order)
+  plenty = order.demands(schedule).filter_map(demand => Supply {
+    status,
+    is_rented: false,
+    count: try Quantity.of(demand.missing),
+    groups: [],
+  })
+
+  met_by(schedule, order, owned + plenty) - met_by(schedule, order, owned)
+}
+
+// The first pass. Pieces that are idle as the span starts hand their bookings to pieces that come
+// back during it.
+fn trade_at_departures(edit schedule: Schedule, kind: Text, span: Span) {
   claim schedule.gives_the_same_as(old schedule)
 
   for moment in departures(schedule, kind, span) {
@@ -45,13 +102,12 @@ fn leaves_at(schedule: Schedule, cut: Cut, moment: Moment) -> Bool {
 }
 
 // When an event needs a kind of equipment, and in which statuses it can use it.
-pub data Wish { kind: Text, span: Span, usable: List<Status> }
+data Wish { kind: Text, span: Span, usable: List<Status> }
 
-// Tries to free `count` more of our own pieces in a status, where the first pass left off. That
-// only goes by when pieces leave, but tasks and the waits before them can be in the way too. Here a
-// trade is only made if it leads to a free piece, since one that's held up by its tasks alone may
-// yet have them moved.
-pub fn trade_in_chains(edit schedule: Schedule, wish: Wish, status: Status, count: Int) {
+// The second pass, which tries to free `count` more of our own pieces in a status. A trade is only
+// made if it leads to a free piece, since one that's held up by its tasks alone may yet have them
+// moved.
+fn trade_in_chains(edit schedule: Schedule, wish: Wish, status: Status, count: Int) {
   claim schedule.gives_the_same_as(old schedule)
 
   var freed = 0, stuck = Set<Cut>()
