@@ -77,7 +77,13 @@ pub fn Opening.is_clear_of(self, span: Span) -> Bool {
   due.back_by >= span.end
 }
 
-// Sessions before the cut need a booking to lead to.
+// Whether these pieces could do all that comes next for the others. Sessions before the cut need a
+// booking to lead to.
+//
+// This is the quick form of `Schedule.can_take_over`, which builds and replays the route, and is
+// too slow for the search. The two must agree on every pair with the same status, so change them
+// together. If this one allows more, the planner panics before it trades. If it allows less, a
+// trade is missed, which trading_brute_force.tests looks for.
 pub fn Opening.can_take_over(self, other: Opening) -> Bool {
   if @status != other.status { return false }
   due = other.next else return @cut.done == 0

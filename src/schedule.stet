@@ -253,6 +253,9 @@ pub fn Schedule.can_trade(self, one: Cut, other: Cut) -> Bool {
 }
 
 // The taker keeps its sessions before the cut, so it needs a booking for them to lead to.
+//
+// This is the rule that the proofs rely on, and no trade is made without it. The search for chains
+// of trades uses a quicker form, `Opening.can_take_over`, which must agree with it.
 fn Schedule.can_take_over(self, taker: Cut, giver: Cut) -> Bool {
   next = @groups[giver.group].bookings.get(giver.position) else return taker.done == 0
   route = @sessions_before(taker) + @sessions_after(giver)

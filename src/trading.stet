@@ -118,11 +118,21 @@ fn trade_in_chains(edit schedule: Schedule, wish: Wish, status: Status, count: I
 }
 
 // Trades that would free a piece. A giver would do for the event but for what comes next, and a
-// taker is no use to it anyway. Whole bookings are tried first, and givers that were `stuck` last.
+// taker is no use to it anyway.
+//
+// `stuck` has the givers for which an earlier call found no chain. A trade since then may have
+// opened one, so they aren't dropped. But they go last, or each of thousands of calls would begin
+// by repeating the same failed searches.
 fn next_chain(schedule: Schedule, wish: Wish, status: Status, edit stuck: Set<Cut>) -> List<Cut>? {
   span = wish.span
   all = openings.around(schedule, wish.kind, span)
   givers = all.filter(opening => opening.at_event == status and not opening.is_clear_of(span))
+
+  // The takers that are clear of the span come first, and then those that miss it by the least.
+  // `find_chain` only follows up a taker that may be easier than all that it has kept, so in this
+  // order it keeps few. Among equals, takers and givers both trade whole bookings, with all of
+  // their tasks, before any is parted from a task. The order also decides which pieces are in the
+  // plan.
   takers = all
     .filter(opening => not (opening.at_event is some(found) and wish.usable.has(found)))
     .sorted_by(taker => (max(span.end - (taker.next?.back_by else span.end), 0s), taker.cut.done))
@@ -135,7 +145,7 @@ fn next_chain(schedule: Schedule, wish: Wish, status: Status, edit stuck: Set<Cu
 }
 
 // The giver, and then as few takers as will do, each from another group. Each can take over from
-// the one before it, and the last is clear of the span. It's quick if the clearest come first.
+// the one before it, and the last is clear of the span.
 fn find_chain(giver: Opening, takers: [Opening], span: Span) -> List<Opening>? {
   var chains: List<List<Opening>> = [[giver]], at: Size = 0
   while at < chains.size {
@@ -155,7 +165,8 @@ fn find_chain(giver: Opening, takers: [Opening], span: Span) -> List<Opening>? {
   none
 }
 
-// The giver trades with each taker in turn, for as many pieces as they all have. Returns how many.
+// The giver trades with each taker in turn, and so passes each one's bookings on to the next. It
+// does that for as many pieces as they all have, and returns how many.
 fn trade_along(edit schedule: Schedule, chain: [Cut]) -> Quantity {
   claim schedule.gives_the_same_as(old schedule)
 
@@ -163,6 +174,7 @@ fn trade_along(edit schedule: Schedule, chain: [Cut]) -> Quantity {
     else panic("a chain has a giver")
   giver = Cut { ..chain[0], group: schedule.set_apart(chain[0].group, count) }
   for taker in chain[1..] {
+    // The chain was found by `Opening.can_take_over`, which isn't proved to agree with this.
     if not schedule.can_trade(giver, taker) {
       panic("a trade leaves the other takers as they were")
     }
