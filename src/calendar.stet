@@ -89,27 +89,6 @@ pub fn readings(local: Zone, wall: LocalTime) -> (Moment, Moment) {
   }
 }
 
-// Whether a moment has a local time that means it. One outside the years 0 to 9999, locally or in
-// UTC, is only given the nearest that's inside them.
-pub fn can_show(local: Zone, moment: Moment) -> Bool {
-  (earlier, later) = readings(local, local.to_local(moment))
-  moment == earlier or moment == later
-}
-
-// A moment as the local clocks show it, after a date in the given pattern. It has seconds if there
-// are any, and an offset if the clocks show it twice. It's none outside the local years 0 to 9999.
-pub fn local_text(local: Zone, date_pattern: Str, moment: Moment) -> Text? {
-  // Zone.format would change the end of 9999, a usual way to say "never", where that's 10000 in
-  // UTC.
-  offset = local.offset_at(moment)
-  on_the_wall = moment + 1s * offset.seconds
-  (earlier, later) = readings(local, Zone.new_utc().to_local(on_the_wall))
-  if moment != earlier and moment != later { return none }
-  clock_pattern = if on_the_wall == on_the_wall.round_down(1m) { "%H:%M" } else { "%T%.f" }
-  shown = zone.format("{date_pattern} {clock_pattern}", on_the_wall)
-  if earlier == later { shown } else { shown + offset.format(" %z", moment) }
-}
-
 fn Day.falls_on(self, date: Date) -> Bool {
   match self {
     :weekly(weekday) => Int(weekday) + 1 == date.weekday()

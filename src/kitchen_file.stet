@@ -2,14 +2,14 @@
 part kitchen_writer
 
 import json { Json }
-import time { TimeOfDay }
 import tzdata
 import zone { Zone }
 import ./calendar { Day, DayOff, WeeklyShift }
 import ./kitchen { Difference, Event, Kitchen, Lot, Need, Problem, Supervisor }
 import ./pieces { Pieces }
-import ./rules { PermittedUse, Procedure, Quantity, Rules, Status, Wait, WorkTime }
+import ./rules { PermittedUse, Procedure, Quantity, Rules, Status }
 import ./span { Span }
+import ./time_text
 
 pub type KitchenFile {
   pub readonly kitchen: Kitchen,
@@ -18,38 +18,26 @@ pub type KitchenFile {
   weekly: Map<Text, List<WeeklyEntry>>,  // As they were written, by the supervisor's name.
 }
 
+// A time that can't be read is a time_text.Mistake.
 pub type Mistake =
   | unknown_zone(Text)
-  | not_a_time(Text)
-  | clocks_change(Text)
   | cannot_be_shown(Text)
   | before_start(Text)
   | ends_too_soon(name: Text)
   | not_a_weekday(Text)
-  | not_a_clock_time(Text)
   | equal_times(supervisor: Text)
   | last_below_first(lot: Text)
-  | not_a_wait(Text)
-  | not_a_work_time(Text)
-  | outside_calendar
 
 pub Mistake is Shown {
   fn text(self) -> Text {
     match self {
       :unknown_zone(text) => "\"{text}\" isn't a time zone, such as America/New_York"
-      :not_a_time(text) => "\"{text}\" isn't a time, such as 2027-01-12 18:30"
-      :clocks_change(text) =>
-        "the clocks skip or repeat \"{text}\", so add an offset, such as -0500"
       :cannot_be_shown(text) => "\"{text}\" is outside the years 0 to 9999, locally or in UTC"
       :before_start(text) => "--as-of \"{text}\" is before the plan starts"
       :ends_too_soon(name) => "\"{name}\" has an `until` that isn't later than its `from`"
       :not_a_weekday(text) => "\"{text}\" isn't a weekday, such as tuesday"
-      :not_a_clock_time(text) => "\"{text}\" isn't a time of day from 00:00 to 23:59, such as 09:00"
       :equal_times(name) => "\"{name}\" has a weekly shift whose `until` is the same as its `from`"
       :last_below_first(lot) => "\"{lot}\" lists pieces whose `last` is below their `first`"
-      :not_a_wait(text) => "\"{text}\" isn't a wait in whole minutes, such as 0m or 24h"
-      :not_a_work_time(text) => "\"{text}\" isn't a time for work in whole minutes, such as 1h30m"
-      :outside_calendar => "the plan reaches the edge of the years 0 to 9999"
     }
   }
 }
@@ -127,14 +115,14 @@ data EventEntry { name: Text, priority: Int, from: Text, until: Text, needs: Lis
 pub fn parse(source: [u8]) -> KitchenFile {
   file = json.decode_strict<File>(source)
   local = tzdata.load(file.time_zone) else fail Mistake.unknown_zone(file.time_zone)
-  start = parse_moment(local, file.start)
+  start = time_text.parse(local, file.start)
   events = file.events.map(entry => entry.event(local))
   last_departure = events.map(event => event.span.start).max() else start
   rules = Rules {
     uses: file.rules.uses,
     procedures: file.rules.procedures.map(entry => entry.procedure()),
     no_work: calendar.no_work(local, file.rules.no_work, start, last_departure)
-      else fail Mistake.outside_calendar,
+      else fail time_text.Mistake.outside_calendar,
   }
 
   supervisors = file.supervisors.map(entry => entry.supervisor(local, start, last_departure))
@@ -150,7 +138,7 @@ pub fn parse(source: [u8]) -> KitchenFile {
 
 // Reads the time that the kitchen is to be carried forward to.
 pub fn KitchenFile.parse_as_of(self, text: Str) -> Moment {
-  as_of = parse_moment(@local, text)
+  as_of = time_text.parse(@local, text)
   if as_of < @kitchen.start { fail Mistake.before_start(text) }
   as_of
 }
@@ -161,9 +149,9 @@ fn ProcedureEntry.procedure(self) -> Procedure {
     kinds: @kinds,
     from: @from,
     to: @to,
-    wait_before: parse_wait(@wait_before) else fail Mistake.not_a_wait(@wait_before),
-    work: parse_work_time(@work) else fail Mistake.not_a_work_time(@work),
-    wait_after: parse_wait(@wait_after) else fail Mistake.not_a_wait(@wait_after),
+    wait_before: time_text.parse_wait(@wait_before),
+    work: time_text.parse_work_time(@work),
+    wait_after: time_text.parse_wait(@wait_after),
     batch: @batch,
   }
 }
@@ -177,23 +165,23 @@ fn SupervisorEntry.supervisor(
 ) -> Supervisor {
   available = @available.map(shift => parse_span(local, @name, shift.from, shift.until))
   shifts = (@weekly else []).map(entry => entry.shift(@name))
-  weekly =
-    calendar.weekly_hours(local, shifts, start, last_departure) else fail Mistake.outside_calendar
+  weekly = calendar.weekly_hours(local, shifts, start, last_departure)
+    else fail time_text.Mistake.outside_calendar
   away = (@away else []).map(absence => parse_span(local, @name, absence.from, absence.until))
   Supervisor { name: @name, available, weekly, away }
 }
 
 fn WeeklyEntry.shift(self, supervisor: Str) -> WeeklyShift {
   some(:weekly(day)) = Day.read(@day) else fail Mistake.not_a_weekday(@day)
-  from = parse_clock_time(@from) else fail Mistake.not_a_clock_time(@from)
-  until = parse_clock_time(@until) else fail Mistake.not_a_clock_time(@until)
+  from = time_text.parse_clock_time(@from)
+  until = time_text.parse_clock_time(@until)
   if from == until { fail Mistake.equal_times(supervisor) }
   WeeklyShift { day, from, until }
 }
 
 // Unless the file says otherwise, the pieces may have been in use right up to the plan's start.
 fn OwnedEntry.lot(self, local: Zone, start: Moment) -> Lot {
-  idle_since = if @idle_since is some(text) { parse_moment(local, text) } else { start }
+  idle_since = if @idle_since is some(text) { time_text.parse(local, text) } else { start }
   pieces = @pieces.map(entry => entry.difference(local, @name))
   Lot {
     name: @name,
@@ -225,59 +213,20 @@ fn PiecesEntry.difference(self, local: Zone, lot: Str) -> Difference {
   Difference {
     numbers: Pieces { first, last },
     status: @status,
-    idle_since: if @idle_since is some(text) { parse_moment(local, text) } else { none },
-    ready_at: if @ready_at is some(text) { parse_moment(local, text, :any_time) } else { none },
+    idle_since: if @idle_since is some(text) { time_text.parse(local, text) } else { none },
+    ready_at: if @ready_at is some(text) { time_text.parse_ready_at(local, text) } else { none },
   }
 }
 
 // An event's times are printed in the plan, where one that's off the calendar would be changed.
 fn EventEntry.event(self, local: Zone) -> Event {
   span = parse_span(local, @name, @from, @until)
-  if not calendar.can_show(local, span.start) { fail Mistake.cannot_be_shown(@from) }
-  if not calendar.can_show(local, span.end) { fail Mistake.cannot_be_shown(@until) }
+  if not time_text.can_show(local, span.start) { fail Mistake.cannot_be_shown(@from) }
+  if not time_text.can_show(local, span.end) { fail Mistake.cannot_be_shown(@until) }
   Event { name: @name, priority: @priority, span, needs: @needs }
 }
 
 fn parse_span(local: Zone, name: Str, from: Str, until: Str) -> Span {
-  Span.between(parse_moment(local, from), parse_moment(local, until))
+  Span.between(time_text.parse(local, from), time_text.parse(local, until))
     else fail Mistake.ends_too_soon(name)
 }
-
-// A `ready_at` can have seconds, since a task that's planned against a day off with seconds does.
-// Rounding it would cut a wait short, or lengthen it.
-type Precision = whole_minutes | any_time
-
-fn parse_moment(local: Zone, text: Str, precision: Precision = :whole_minutes) -> Moment {
-  if not has_two_digit_minutes(text) { fail Mistake.not_a_time(text) }
-  pattern = if precision == :any_time and has_seconds(text) { "%F %T%.f" } else { "%F %H:%M" }
-  if zone.parse("{pattern} %z", text)?.moment() is some(moment) { return moment }
-  parsed = zone.parse(pattern, text) else fail Mistake.not_a_time(text)
-  (earlier, later) = calendar.readings(local, parsed.local_time())
-  if earlier != later { fail Mistake.clocks_change(text) }
-  earlier
-}
-
-// %M would read 16:3 as 16:03, though 16:30 is as likely to be meant.
-fn has_two_digit_minutes(text: Str) -> Bool {
-  (_, after_hour) = text.cut(':')
-  after_hour?.get(1) is some(second) and second.is_digit()
-}
-
-// Whether the minutes are followed by two digits for the seconds.
-fn has_seconds(text: Str) -> Bool {
-  (_, after_hour) = text.cut(':')
-  after_hour?.get(2) == ':' and after_hour?.get(4) is some(second) and second.is_digit()
-}
-
-// TimeOfDay.parse would take seconds too.
-fn parse_clock_time(text: Str) -> TimeOfDay? {
-  if text.size == "00:00".size { TimeOfDay.parse(text) } else { none }
-}
-
-// A plan is printed to the minute, so it would show a wait with odd seconds as ending too soon.
-fn parse_wait(text: Str) -> Wait? {
-  length = try time.parse_duration(text)
-  if length == length.round_down(1m) { Wait.of(length) } else { none }
-}
-
-fn parse_work_time(text: Str) -> WorkTime? { WorkTime.of(try parse_wait(text)) }

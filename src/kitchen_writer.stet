@@ -14,7 +14,7 @@ pub fn KitchenFile.input_for(self, next: Kitchen) -> NextInput {
 
   compact = json.object()
     .put("time_zone", original.at("time_zone").tree())
-    .put("start", write_moment(@local, next.start))
+    .put("start", time_text.write(@local, next.start))
     .put("rules", original.at("rules").tree())
     .put("supervisors", supervisors)
     .put("owned", next.lots.filter_map(lot => OwnedEntry.of(lot, @local)))
@@ -35,7 +35,7 @@ fn OwnedEntry.of(lot: Lot, local: Zone) -> OwnedEntry? {
     kind: lot.kind,
     status: lot.status,
     quantity: lot.quantity,
-    idle_since: write_moment(local, since),
+    idle_since: time_text.write(local, since),
     pieces: lot.pieces.map(entry => PiecesEntry.of(entry, local)),
   }
 }
@@ -47,8 +47,8 @@ fn RentalEntry.of(lot: Lot, local: Zone) -> RentalEntry? {
     kind: lot.kind,
     status: lot.status,
     quantity: lot.quantity,
-    from: write_moment(local, offered.start),
-    until: write_moment(local, offered.end),
+    from: time_text.write(local, offered.start),
+    until: time_text.write(local, offered.end),
     pieces: lot.pieces.map(entry => PiecesEntry.of(entry, local)),
   }
 }
@@ -59,9 +59,9 @@ fn PiecesEntry.of(entry: Difference, local: Zone) -> PiecesEntry {
     first,
     last: if last == first { none } else { last },
     status: entry.status,
-    idle_since: if entry.idle_since is some(since) { write_moment(local, since) } else { none },
+    idle_since: if entry.idle_since is some(since) { time_text.write(local, since) } else { none },
     ready_at: if entry.ready_at is some(ready) {
-      write_moment(local, ready, :any_time)
+      time_text.write_ready_at(local, ready)
     } else {
       none
     },
@@ -73,10 +73,16 @@ fn SupervisorEntry.of(
   weekly: List<WeeklyEntry>?,
   local: Zone,
 ) -> SupervisorEntry {
-  available = supervisor.available.map(shift => ShiftEntry.of(shift.start, shift.end, local))
-  away = supervisor.away.map(
-    absence => ShiftEntry.of(absence.start, up_to_the_minute(local, absence.end), local)
-  )
+  available = supervisor.available.map(shift => ShiftEntry {
+    from: time_text.write(local, shift.start),
+    until: time_text.write(local, shift.end),
+  })
+
+  away = supervisor.away.map(absence => ShiftEntry {
+    from: time_text.write(local, absence.start),
+    until: time_text.write_up_to_the_minute(local, absence.end),
+  })
+
   SupervisorEntry {
     name: supervisor.name,
     available,
@@ -85,42 +91,12 @@ fn SupervisorEntry.of(
   }
 }
 
-// A task that was under way can end at odd seconds, which time away can't have.
-fn up_to_the_minute(local: Zone, moment: Moment) -> Moment {
-  if spelling(local, moment, :whole_minutes) is none { moment.round_up(1m) } else { moment }
-}
-
-fn ShiftEntry.of(start: Moment, end: Moment, local: Zone) -> ShiftEntry {
-  ShiftEntry { from: write_moment(local, start), until: write_moment(local, end) }
-}
-
 fn EventEntry.of(event: Event, local: Zone) -> EventEntry {
   EventEntry {
     name: event.name,
     priority: event.priority,
-    from: write_moment(local, event.span.start),
-    until: write_moment(local, event.span.end),
+    from: time_text.write(local, event.span.start),
+    until: time_text.write(local, event.span.end),
     needs: event.needs,
   }
-}
-
-fn write_moment(local: Zone, moment: Moment, precision: Precision = :whole_minutes) -> Text {
-  spelling(local, moment, precision) else fail Mistake.outside_calendar
-}
-
-// Text that's read back as this very moment. It's in UTC only if no local time would be, as when
-// the local date is past 9999, or the zone's offset had seconds.
-fn spelling(local: Zone, moment: Moment, precision: Precision) -> Text? {
-  if calendar.local_text(local, "%F", moment) is some(text)
-      and means(local, text, moment, precision) {
-    return text
-  }
-
-  in_utc = (try calendar.local_text(Zone.new_utc(), "%F", moment)) + " +0000"
-  if means(local, in_utc, moment, precision) { in_utc } else { none }
-}
-
-fn means(local: Zone, text: Str, moment: Moment, precision: Precision) -> Bool {
-  read_back = parse_moment(local, text, precision) catch _ { return false }
-  read_back == moment
 }

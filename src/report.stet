@@ -1,13 +1,12 @@
 // Writes a plan for the kitchen's staff to read.
 import unicode
 import zone { Zone }
-import ./calendar
 import ./losses { Loss }
 import ./pieces { Pieces }
 import ./plan { EquipmentList, Plan, Selection, Shortage, Task }
 import ./rules { Food }
-import ./span { Span }
 import ./stock { Stock, StockLine }
+import ./time_text
 
 pub fn text(plan: Plan, local: Zone) -> Text {
   sections = [
@@ -53,7 +52,7 @@ fn stock_line_text(pieces: StockLine, local: Zone) -> Text {
 }
 
 fn moment_text(moment: Moment, local: Zone, name: Str) -> Text {
-  calendar.local_text(local, "%a %F", moment) else fail OffTheCalendar { name }
+  time_text.show(local, moment) else fail OffTheCalendar { name }
 }
 
 fn section(title: Str, body: Str) -> Text {
@@ -67,12 +66,12 @@ fn list_text(list: EquipmentList, local: Zone) -> Text {
     row(item.selection, "{source}{item.status.name} {item.selection.kind}{purpose}")
   })
 
-  line("{list.event}: {span_text(list.span, local)}") + indented_table(rows)
+  line("{list.event}: {time_text.show_span(local, list.span)}") + indented_table(rows)
 }
 
 fn task_text(task: Task, local: Zone) -> Text {
   change = "{task.from.name} to {task.to.name}"
-  line("{task.procedure} ({change}), {task.supervisor}: {span_text(task.span, local)}")
+  line("{task.procedure} ({change}), {task.supervisor}: {time_text.show_span(local, task.span)}")
     + indented_table(task.selections.map(selection => row(selection, selection.kind)))
 }
 
@@ -91,19 +90,6 @@ fn row(selection: Selection, description: Str) -> List<Text> {
 
 fn pieces_text(pieces: Pieces) -> Text {
   if pieces.count() == 1 { "#{pieces.first}" } else { "#{pieces.first}-{pieces.last}" }
-}
-
-fn span_text(span: Span, local: Zone) -> Text {
-  is_one_day = local.to_local(span.start).date == local.to_local(span.end).date
-  end_day = if is_one_day { "" } else { local.format("%a %F ", span.end) }
-  start_day = local.format("%a %F ", span.start)
-  "{start_day}{clock_text(span.start, local)} to {end_day}{clock_text(span.end, local)}"
-}
-
-// A time that the clocks show twice gets its offset.
-fn clock_text(moment: Moment, local: Zone) -> Text {
-  (earlier, later) = calendar.readings(local, local.to_local(moment))
-  local.format(if earlier == later { "%H:%M" } else { "%H:%M %z" }, moment)
 }
 
 // Names come from the input, and mustn't be able to add a line of their own. A table of one cell

@@ -6,6 +6,7 @@ import ./plan { Item }
 import ./planner { make_plan }
 import ./random_kitchens { random_kitchen }
 import ./rules { Food, Status }
+import ./span { Span }
 
 // Darwin's clocks are always nine and a half hours ahead.
 fn read_moment(day: Str, clock: Str) -> Moment {

@@ -4,11 +4,10 @@ import server/scenarios { run_command }
 import ./inputs {
   Input, LotInput, Period, ProcedureInput, SupervisorInput, booking, need, sabbath, week,
 }
-import ./kitchen_file { parse, week_with }
+import ./kitchen_file { week_with }
 import ./main { printed, with_tool }
 import ./samples { at }
 import ./saving { saved }
-import ./span { Span }
 
 test "a time that the clocks skip or repeat needs an offset" {
   start = "2027-01-10 08:00"
@@ -134,7 +133,8 @@ test "only a ready_at can have seconds, and they need two digits" {
 }
 
 test "a wait that ends at odd seconds is saved exactly, and the supervisor is free from the next minute" {
-  next = parse(saved(week.replace("14:00", "14:00:30.250"), "2027-01-15 12:00")).kitchen
+  next =
+    kitchen_file.parse(saved(week.replace("14:00", "14:00:30.250"), "2027-01-15 12:00")).kitchen
   expect next.lots[0].pieces[0].ready_at == at("2027-01-15T18:45:30.250Z")
   expect next.supervisors[0].away[0].end == at("2027-01-15T17:46:00Z")
 }
