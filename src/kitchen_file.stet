@@ -14,8 +14,7 @@ import ./time_text
 pub type KitchenFile {
   pub readonly kitchen: Kitchen,
   pub readonly local: Zone,
-  source: List<u8>,
-  weekly: Map<Text, List<WeeklyEntry>>,  // As they were written, by the supervisor's name.
+  source: List<u8>,  // A saved file copies some parts of this as they were written.
 }
 
 // A time that can't be read is a time_text.Mistake.
@@ -128,12 +127,8 @@ pub fn parse(source: [u8]) -> KitchenFile {
   supervisors = file.supervisors.map(entry => entry.supervisor(local, start, last_departure))
   owned = file.owned.map(entry => entry.lot(local, start))
   rentals = file.rentals.map(entry => entry.lot(local))
-  KitchenFile {
-    kitchen: Kitchen { start, rules, supervisors, lots: owned + rentals, events },
-    local,
-    source,
-    weekly: Map.of_pairs(file.supervisors.filter_map(entry => (entry.name, try entry.weekly))),
-  }
+  kitchen = Kitchen { start, rules, supervisors, lots: owned + rentals, events }
+  KitchenFile { kitchen, local, source }
 }
 
 // Reads the time that the kitchen is to be carried forward to.

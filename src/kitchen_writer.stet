@@ -8,8 +8,9 @@ pub data NextInput { text: Text, kitchen: Kitchen }
 // off and the weekly shifts that its events reach.
 pub fn KitchenFile.input_for(self, next: Kitchen) -> NextInput {
   original = json.parse(@source)
+  weekly = weekly_by_name(original)
   supervisors = next.supervisors.map(
-    supervisor => SupervisorEntry.of(supervisor, @weekly.get(supervisor.name), @local)
+    supervisor => SupervisorEntry.of(supervisor, weekly.get(supervisor.name), @local)
   )
 
   compact = json.object()
@@ -25,6 +26,21 @@ pub fn KitchenFile.input_for(self, next: Kitchen) -> NextInput {
   // A file that would be refused, as for a start at the edge of the calendar, is refused now.
   kitchen = parse(compact).kitchen
   NextInput { text: json.pretty(compact) + "\n", kitchen }
+}
+
+// The weekly hours of each supervisor who has any.
+fn weekly_by_name(original: json.Doc) -> Map<Text, List<WeeklyEntry>> {
+  var found = Map<Text, List<WeeklyEntry>>()
+  for supervisor in original.at("supervisors").as_list() else json.no_items {
+    shifts = supervisor.get("weekly") else continue
+    found[supervisor.at("name").text()] = shifts.list(f: shift => WeeklyEntry {
+      day: shift.at("day").text(),
+      from: shift.at("from").text(),
+      until: shift.at("until").text(),
+    })
+  }
+
+  found
 }
 
 // `idle_since` is never left out, since its default would move with the start.
