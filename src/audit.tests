@@ -34,7 +34,7 @@ pub fn entry_for(lot: Lot, number: Int) -> Difference? {
 
 type Step = serve(Status, Food) | convert(Procedure)
 
-pub fn audit_piece(kitchen: Kitchen, planned: Plan, lot: Lot, number: Int) {
+fn audit_piece(kitchen: Kitchen, planned: Plan, lot: Lot, number: Int) {
   var steps = List<(Span, Step)>()
   for list in planned.lists {
     for item in list.items.filter(item => includes(item.selection, lot, number)) {
@@ -77,7 +77,7 @@ pub fn audit_piece(kitchen: Kitchen, planned: Plan, lot: Lot, number: Int) {
   }
 }
 
-pub fn audit_tasks(kitchen: Kitchen, planned: Plan) {
+fn audit_tasks(kitchen: Kitchen, planned: Plan) {
   for index, task in planned.tasks {
     procedure = procedure_of(kitchen, task)
     expect (task.from, task.to) == (procedure.from, procedure.to)
@@ -114,7 +114,7 @@ pub fn received(planned: Plan, position: Size, kind: Text, food: Food, is_rented
     .sum(item => if item.is_rented == is_rented { size_of(item.selection) } else { 0 })
 }
 
-pub fn audit_lists(kitchen: Kitchen, planned: Plan) {
+fn audit_lists(kitchen: Kitchen, planned: Plan) {
   expect planned.lists.size == kitchen.events.size
   for position, booked in kitchen.events.sorted_by(booked => booked.priority) {
     list = planned.lists[position]
@@ -134,18 +134,27 @@ pub fn audit_lists(kitchen: Kitchen, planned: Plan) {
   }
 }
 
+// Every task and every piece. It doesn't ask for a list for each event, so it also suits a part of
+// a plan, or parts of several.
+pub fn audit_safety(kitchen: Kitchen, planned: Plan) {
+  audit_tasks(kitchen, planned)
+  for lot in kitchen.lots {
+    for number in 1..=lot.quantity { audit_piece(kitchen, planned, lot, number) }
+  }
+}
+
+pub fn audit_plan(kitchen: Kitchen, planned: Plan) {
+  audit_lists(kitchen, planned)
+  audit_safety(kitchen, planned)
+}
+
 test "every plan passes the audit" {
   sample = each(Sample.plain, Sample.mixed, Sample.rostered)
   var task_count = 0
   for seed in 0..5000 {
     kitchen = sample.kitchen(u64(seed))
     planned = make_plan(kitchen)
-    audit_lists(kitchen, planned)
-    audit_tasks(kitchen, planned)
-    for lot in kitchen.lots {
-      for number in 1..=lot.quantity { audit_piece(kitchen, planned, lot, number) }
-    }
-
+    audit_plan(kitchen, planned)
     task_count += planned.tasks.size
   }
 

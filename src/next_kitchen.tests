@@ -1,4 +1,4 @@
-import ./audit { audit_piece, audit_tasks }
+import ./audit { audit_safety }
 import ./handover { Handover, carry_forward }
 import ./kitchen { Event }
 import ./plan { Plan }
@@ -10,13 +10,6 @@ import ./samples { burn_out, event, hour, hours, kitchen_with, numbered, ovens, 
 fn carry_out(edit done: Plan, planned: Plan, as_of: Moment) {
   done.lists.append(planned.lists.filter(list => list.span.start < as_of))
   done.tasks.append(planned.tasks.filter(task => task.span.start < as_of))
-}
-
-fn audit_as_one_plan(kitchen: Kitchen, done: Plan) {
-  audit_tasks(kitchen, done)
-  for lot in kitchen.lots {
-    for number in 1..=lot.quantity { audit_piece(kitchen, done, lot, number) }
-  }
 }
 
 test "what's carried out over many plans, with new bookings in each, passes one plan's audit" {
@@ -44,7 +37,7 @@ test "what's carried out over many plans, with new bookings in each, passes one 
       })
     }
 
-    audit_as_one_plan(original, done)
+    audit_safety(original, done)
   }
 
   expect cut_count > 50
@@ -65,7 +58,7 @@ test "the rest of a plan could still be carried out from the next kitchen" {
     expect rest.lists.all(
       list => list.items.all(item => next.lots.any(lot => lot.name == item.selection.lot))
     )
-    audit_as_one_plan(next, rest)
+    audit_safety(next, rest)
   }
 }
 
@@ -99,7 +92,7 @@ test "carrying a kitchen forward to its own start changes no plan" (seed: u64) {
   check_carrying_to_the_start(each(Sample.all).kitchen(seed))
 }
 
-test "nor does it with a rental that's over, or a ready_at that has passed" {
+test "carrying to the start changes no plan if a rental is over, or a ready_at has passed" {
   check_carrying_to_the_start(Sample.mixed.kitchen(each(12895097332720369956, 7490565904908815470)))
 }
 

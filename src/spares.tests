@@ -193,7 +193,7 @@ test "no event converts, rents or goes short while a piece could have spared it 
   for seed in 0..5000 { audit_each_event(random_kitchen(u64(seed))) }
 }
 
-test "nor while a piece that differs from its lot could have" {
+test "no event converts, rents or goes short while a piece that differs from its lot would do" {
   set_time_limit(120s)
   for seed in 0..5000 { audit_each_event(mixed_kitchen(u64(seed))) }
 }

@@ -1,9 +1,7 @@
 // Tries by brute force every exchange of later events and tasks between two of our own pieces.
 // Like the audit, it reads only the kitchen and the plan.
 import random
-import ./audit {
-  audit_lists, audit_piece, audit_tasks, entry_for, includes, is_permitted, procedure_of, size_of,
-}
+import ./audit { audit_plan, entry_for, includes, is_permitted, procedure_of, size_of }
 import ./kitchen { Kitchen, Lot }
 import ./plan { Plan }
 import ./planner { make_plan }
@@ -120,11 +118,7 @@ fn check_trades(seed: u64) -> Bool {
   modest = with_last(kitchen, span, food, free_count + 1)
   planned = make_plan(modest)
   expect planned.shortages == before.shortages and timetable(planned) == timetable(before)
-  audit_lists(modest, planned)
-  audit_tasks(modest, planned)
-  for lot in modest.lots {
-    for number in 1..=lot.quantity { audit_piece(modest, planned, lot, number) }
-  }
+  audit_plan(modest, planned)
 
   // One that needs more than we own leaves no trade to be made.
   greedy = with_last(kitchen, span, food, 99)
@@ -139,10 +133,10 @@ test "no event converts or goes short while a trade would free a piece, and no t
   expect trade_count > 500
 }
 
-test "nor if a piece keeps its own task, or is free in a status that's no use to the event" {
+test "no trade is missed if a piece keeps its task, or is free in a status that's no use" {
   expect check_trades(each(88541, 620880, 874646, 935709))
 }
 
-test "nor if a longer chain of trades would have used one piece twice" {
+test "no trade is missed where a longer chain would have used one piece twice" {
   expect check_trades(2232344)
 }
