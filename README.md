@@ -119,10 +119,10 @@ The main claims are on `make_plan` and `serve` (src/planner.stet), `carry_forwar
 **Only tested:**
 - Reading the file, and turning days off and weekly hours into times. Random kitchens are written as JSON and read back, and random days off and weekly shifts are held to the clocks of six time zones as they change.
 - That a file's weekly hours give the plan that typed shifts would, even after saving. 1,000 random kitchens are written both ways, and each is saved up to four times, with new bookings added.
-- That what was carried out and the plans after it are, taken together, as safe as one plan. 4,000 random kitchens are each carried forward twelve times, with urgent bookings added, and audited as one plan.
-- That a save shows just what planning its file would lose. 2,000 random kitchens are saved, and the two plans' lists compared.
+- That what was carried out and the plans after it are, taken together, as safe as one plan. 5,000 random kitchens are each carried forward twelve times, with urgent bookings added, and audited as one plan.
+- That a save shows just what planning its file would lose. 2,500 random kitchens are saved, and the two plans' lists compared.
 - That the next kitchen is always one that `make_plan` accepts.
-- The stock's `was`, its order, which pieces share a line and when `ready at` is shown. 8,000 random stocks are compared with a replay of the plan.
+- The stock's `was`, its order, which pieces share a line and when `ready at` is shown. 10,000 random stocks are compared with a replay of the plan.
 - Writing the next input, which is read back around changes of the clocks, and that a crash, a failing disk or a second run never leaves part of a file or replaces one.
 - That a time is planned and printed as it was written, or else refused.
 - Printing. Random plans are read back from their pages, and test/year.py replays the page for a year of 1,000 events a piece at a time.

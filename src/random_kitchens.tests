@@ -162,7 +162,7 @@ pub fn staggered_kitchen(seed: u64) -> Kitchen {
   kitchen
 }
 
-pub type Sample = plain | mixed | understaffed | rostered
+pub type Sample = plain | mixed | understaffed | rostered | staggered
 
 pub fn Sample.kitchen(self, seed: u64) -> Kitchen {
   match self {
@@ -170,5 +170,6 @@ pub fn Sample.kitchen(self, seed: u64) -> Kitchen {
     :mixed => mixed_kitchen(seed)
     :understaffed => understaffed_kitchen(seed)
     :rostered => rostered_kitchen(seed)
+    :staggered => staggered_kitchen(seed)
   }
 }
