@@ -112,7 +112,7 @@ In your own project, run `stet add DIR caterer/kosher_plan`, where DIR is this f
 - Which names count as the same, or as blank, is only tested. Any others are taken to be different supervisors or lots, even if look-alike letters make them print the same.
 - They don't cover reading, printing or saving, and don't say that the planner finishes or never panics.
 
-The main claims are on `make_plan` and `serve` (src/planner.stet), `carry_forward` (src/handover.stet) and `Schedule` (src/schedule.stet), and in src/guarantees.stet. Their terms are defined there and in src/laws.stet, src/showing.stet, src/safety.stet and src/carrying.stet.
+The main claims are on `make_plan` and `serve` (src/planner.stet), `carry_forward` (src/handover.stet) and `Schedule` (src/schedule.stet), and in src/guarantees.stet. Their terms are defined there and in src/laws.stet, src/serving.stet, src/showing.stet, src/safety.stet and src/carrying.stet.
 
 **Checked on every call:** a booking that would give an event more than it asked for stops the planner with a panic. So would a trade that was chosen though a piece couldn't make its new bookings, with all their waits. The next input is read back before it's saved, to see that it's well formed.
 

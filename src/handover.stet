@@ -49,7 +49,7 @@ pub fn carry_forward(kitchen: Kitchen, as_of: Moment) -> Handover {
 
   kitchen.validate()
   if as_of < kitchen.start { fail Problem.as_of_before_start }
-  finished = planner.make_schedule(kitchen.with_shifts_joined())
+  finished = planner.make_schedule(kitchen.with_working_hours())
   planned = Plan.of(finished)
   proof safety.shown_tasks_are_supervised(kitchen, finished, planned)
   left = Stock.of(finished, as_of)

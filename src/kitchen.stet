@@ -118,9 +118,10 @@ internal fn Kitchen.serving_order(self) -> List<Size> {
   order.sorted_by(index => @events[index].priority)
 }
 
-// Leaves each supervisor with just the spans in which they can work. Work can run on from one span
-// into the next, if there's no break between them.
-internal fn Kitchen.with_shifts_joined(take self) -> Kitchen {
+// Leaves each supervisor's `available` with just the spans in which they can work: their dated and
+// weekly hours, less their time away. Spans that touch are joined, so that work can run across
+// them.
+internal fn Kitchen.with_working_hours(take self) -> Kitchen {
   claim laws.is_same_kitchen(result, old self)
   claim every index, given in old @supervisors {
     result.supervisors[index].available == without(given.available + given.weekly, given.away)
@@ -134,7 +135,8 @@ internal fn Kitchen.with_shifts_joined(take self) -> Kitchen {
   self
 }
 
-// A supervisor or a lot that was listed twice could be in two places at once.
+// Fails with the first Problem: a blank or repeated name, an event before the start, or an entry in
+// a lot's `pieces` that doesn't fit the lot.
 internal fn Kitchen.validate(self) {
   claim succeeds == laws.is_valid(self)
   claim if succeeds {
@@ -183,6 +185,7 @@ fn reject_blanks(of: Str, names: [Text]) {
   if names.any(name => naming.key(name).is_empty()) { fail Problem.blank_name(of) }
 }
 
+// A supervisor or a lot that was listed twice could be in two places at once.
 fn reject_repeats(names: [Text]) {
   claim if succeeds { laws.are_distinct(names) }
   claim fails == laws.has_repeats(names)

@@ -2,6 +2,9 @@
 //
 // Some terms look like the planner's own helpers, such as `Rules.permits`. They're kept apart on
 // purpose, so that a slip in a helper can't change the rule that it's judged by.
+//
+// `has_blanks` and `has_repeats` are an exception. They use `naming.key`, as the check on names
+// does, so a slip there would change both. Which names match is only tested, in naming.tests.
 import ./kitchen { Difference, Kitchen, Lot, NeedId, Supervisor }
 import ./naming
 import ./pieces { Pieces }

@@ -50,7 +50,7 @@ fn lots_left(lots: [Lot], stock: Stock) -> List<Lot> {
   prove every schedule: Schedule {
     every group in schedule.groups {
       if carrying.is_stock_of(stock, schedule) {
-        describe(
+        are_lines_for(
           lines.get(schedule.kitchen.lots[group.lot].name) else [],
           schedule.kitchen,
           group,
@@ -96,7 +96,7 @@ fn with_lines(lot: Lot, lines: [StockLine]) -> Lot {
   claim identical(result, Lot { ..lot, pieces: result.pieces })
   claim carrying.gives_only_differences(result)
   claim every kitchen: Kitchen, group: Group, as_of: Moment {
-    if kitchen.lots.get(group.lot) == lot and describe(lines, kitchen, group, as_of) {
+    if kitchen.lots.get(group.lot) == lot and are_lines_for(lines, kitchen, group, as_of) {
       carrying.carries(result, kitchen, group, as_of)
     }
   }
@@ -105,7 +105,7 @@ fn with_lines(lot: Lot, lines: [StockLine]) -> Lot {
 }
 
 // The lines, which are all of one lot, give the state of each of a group's pieces.
-spec fn describe(lines: [StockLine], kitchen: Kitchen, group: Group, as_of: Moment) -> Bool {
+spec fn are_lines_for(lines: [StockLine], kitchen: Kitchen, group: Group, as_of: Moment) -> Bool {
   every number in group.pieces.first..=group.pieces.last {
     (carrying.is_state(none, kitchen, group, as_of)
         or any line in lines { line.numbers.first <= number <= line.numbers.last })

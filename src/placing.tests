@@ -22,7 +22,7 @@ test "no conversion is ruled out as longer than it is" {
   sample = each(Sample.all)
   for seed in 0..5000 {
     kitchen = sample.kitchen(u64(seed))
-    var schedule = Schedule.new(kitchen.with_shifts_joined())
+    var schedule = Schedule.new(kitchen.with_working_hours())
     for event in kitchen.serving_order() {
       for need in 0..kitchen.events[event].needs.size {
         check_estimates(edit schedule, NeedId { event, need })

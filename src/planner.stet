@@ -1,5 +1,5 @@
 // The library's entry point, which decides who gets what.
-import ./guarantees
+import ./guarantees  // Nothing here uses it, but its claims are then proved with the planner's.
 import ./kitchen { Kitchen, Need, NeedId }
 import ./laws
 import ./orders { Order, orders_of }
@@ -8,6 +8,7 @@ import ./plan { Plan }
 import ./rules { Quantity, Status }
 import ./safety
 import ./schedule { Placement, Schedule }
+import ./serving
 import ./sharing { Supply }
 import ./showing
 import ./timeline { Fit }
@@ -22,7 +23,7 @@ pub fn make_plan(kitchen: Kitchen) -> Plan {
     any schedule: Schedule {
       laws.is_same_kitchen(schedule.kitchen, kitchen)
         and showing.shows(schedule, result)
-        and every event in 0..kitchen.events.size { guarantees.had_its_turn(schedule, event) }
+        and every event in 0..kitchen.events.size { serving.had_its_turn(schedule, event) }
     }
   }
 
@@ -33,7 +34,7 @@ pub fn make_plan(kitchen: Kitchen) -> Plan {
   claim if succeeds { safety.nobody_works_while_away(kitchen, result) }
 
   kitchen.validate()
-  finished = make_schedule(kitchen.with_shifts_joined())
+  finished = make_schedule(kitchen.with_working_hours())
   planned = Plan.of(finished)
   proof safety.shown_lists_are_permitted(kitchen, finished, planned)
   proof safety.shown_changes_have_tasks(kitchen, finished, planned)
@@ -48,7 +49,7 @@ internal fn make_schedule(kitchen: Kitchen) -> Schedule {
 
   // So the claims on Schedule are about the rules, the equipment and the events that were given.
   claim identical(result.kitchen, kitchen)
-  claim every event in 0..kitchen.events.size { guarantees.had_its_turn(result, event) }
+  claim every event in 0..kitchen.events.size { serving.had_its_turn(result, event) }
 
   var schedule = Schedule.new(kitchen)
   turns = kitchen.serving_order()
@@ -57,12 +58,12 @@ internal fn make_schedule(kitchen: Kitchen) -> Schedule {
       schedule.given(id, is_rented) == 0 or turns[..turn].has(id.event)
     }
 
-    invariant every earlier in 0..turn { guarantees.had_its_turn(schedule, turns[earlier]) }
+    invariant every earlier in 0..turn { serving.had_its_turn(schedule, turns[earlier]) }
 
     spec before = schedule
     serve(edit schedule, event)
-    prove every earlier in 0..turn { guarantees.had_its_turn(schedule, turns[earlier]) } by {
-      guarantees.later_events_change_nothing(before, schedule, turns[earlier], event)
+    prove every earlier in 0..turn { serving.had_its_turn(schedule, turns[earlier]) } by {
+      serving.later_events_change_nothing(before, schedule, turns[earlier], event)
     }
   }
 
@@ -79,7 +80,7 @@ fn serve(edit schedule: Schedule, event: Size) {
   }
 
   claim schedule.differs_only_for(event, old schedule)
-  claim guarantees.had_its_turn(schedule, event)
+  claim serving.had_its_turn(schedule, event)
 
   orders = orders_of(schedule.kitchen, event)
   book_owned(edit schedule, event, orders)
@@ -90,7 +91,7 @@ fn serve(edit schedule: Schedule, event: Size) {
     _ = book_ready(edit schedule, order, may_rent: true)
   }
 
-  prove guarantees.was_at_turn(schedule, event, before_renting)
+  prove serving.was_at_turn(schedule, event, before_renting)
 }
 
 // Books our own pieces for an event: first as they are, and then by converting them.

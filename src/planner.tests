@@ -371,7 +371,7 @@ test "each conversion is the one that a fresh look at all of them would choose" 
   sample = each(Sample.all)
   for seed in 0..5000 {
     kitchen = sample.kitchen(u64(seed))
-    var schedule = Schedule.new(kitchen.with_shifts_joined())
+    var schedule = Schedule.new(kitchen.with_working_hours())
     for turn in kitchen.serving_order() {
       goals = List.filled_by(kitchen.events[turn].needs.size, need => Goal {
         need: NeedId { event: turn, need },

@@ -147,7 +147,8 @@ fn pieces_converted(planned: Plan, kind: Text) -> Int {
   )
 }
 
-// Holds the event that was served last to rule 7. `before` is the plan for all the others.
+// Holds the event that was served last to the rule that our own pieces come first, as they are and
+// then converted, and rentals last. `before` is the plan for all the others.
 fn audit_last_event(kitchen: Kitchen, before: Plan, planned: Plan, last: Event) {
   position = planned.lists.size - 1
   for need in last.needs {

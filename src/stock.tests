@@ -15,7 +15,8 @@ import ./report
 import ./rules { Procedure }
 import ./samples { burn_out, event, hour, hours, kitchen_with, numbered, ovens, owned, rented }
 
-// Works out one piece's state from the plan, in the ticket's words and with none of the planner's.
+// Works out one piece's state from the plan, as README.md describes the stock, and with none of the
+// planner's code.
 fn expected_state(
   kitchen: Kitchen,
   planned: Plan,
