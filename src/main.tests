@@ -1,6 +1,6 @@
 // The command itself: where its input comes from, and its exit codes. Other subjects have test
 // files of their own, which run the command through the helpers here.
-import server/scenarios { CommandResult, run_command, start_command }
+import server/scenarios { CommandResult, run_command, start_command, write_file }
 import ./inputs { week }
 
 pub const week_plan: Str = embed "../demo/week.txt"
@@ -74,5 +74,21 @@ test "an unknown option exits with 2 and prints no plan" with scenarios {
     expect outcome.exit_code == 2
       and outcome.stdout.is_empty()
       and outcome.stderr.contains("--fast")
+  })
+}
+
+const readme: Str = embed "../README.md"
+
+// The first block of README.md that's marked as being in a language.
+fn readme_block(language: Str) -> Str {
+  (_, rest) = readme.cut_text("```{language}\n")
+  (rest else panic("there's such a block")).cut_text("```").0
+}
+
+test "the first plan in README.md runs as shown" with scenarios {
+  with_tool(() => {
+    write_file("brunch.json", readme_block("json"))
+    expect run_command("brunch.json")
+      == CommandResult { exit_code: 1, stdout: readme_block("text") }
   })
 }
