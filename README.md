@@ -59,7 +59,7 @@ A question mark shows what can be left out.
 | Field | What it holds |
 |-|-|
 | `time_zone` | It's a name such as `America/New_York`. |
-| `start` | The plan begins at this time. |
+| `start` | The plan begins at this time, and no event can begin before it. |
 | `rules.uses` | Each entry lists the `foods` that some `kinds` may serve while they have a `status`. |
 | `rules.procedures`? | Each has a `name`, and takes some `kinds` `from` one status `to` another. It gives the time out of use (`wait_before`?), the supervised time (`work`), the time left alone (`wait_after`?) and the most pieces in a task (`batch`?, or 1). List them in the supervisor's order of preference, since a new task uses the first that fits. |
 | `rules.no_work` | Each gives a `day`, which is a weekday or a date, when work stops on the day before (`from_eve`) and when it resumes (`until`). |
@@ -142,7 +142,7 @@ These promises are proved of every plan, for any kitchen:
 3. **No piece is at two events at once.** Every piece on a list exists, and a rental is only out while it's on offer.
 4. **Every task is supervised.** Its supervisor is available, isn't away and has no other task, and it's outside the times of no work.
 5. **Nothing that an event needs goes unmentioned.** Its list and its shortages add up to just what it asked for.
-6. **Priority holds within a plan.** Serving one event never changes how many owned pieces, or how many rentals, another has.
+6. **Priority holds within a plan.** Events are served in order of priority, and serving one never changes how many owned pieces, or how many rentals, another has.
 
 The proofs begin with the kitchen as it was read, and end with the plan before it's printed. Reading the file, turning days off and weekly hours into times, printing and saving are only tested. Nothing proves that the plan is the best there is, or that the planner finishes and never panics.
 
@@ -163,7 +163,7 @@ The planner stops with a panic before it gives an event more than it asked for, 
 ### What is only tested
 
 - **Reading and printing are tested by reading back.** That's done for random kitchens, pages and saved files, and days off and weekly shifts are held to the clocks of six time zones as they change. Tests also cover which names count as the same or as blank, that a time is planned as it was written or else refused, and that a file's weekly hours give the plan that typed shifts would.
-- **The planner's choices are tested by brute force, on thousands of random kitchens.** Owned pieces go out as they are before any is converted, and no rental is overlooked. No event converts or goes short while a trade between two of our pieces would free one. Conversions go first to what can't be rented, within the limits below, and each adds the fewest procedures. An event of lower priority has no say in how much the others are given. The finer choices among pieces, procedures and times are tested by examples.
+- **The planner's choices are tested by brute force, on thousands of random kitchens.** Owned pieces go out as they are before any is converted, and no rental is overlooked. No event converts or goes short while a trade between two of our pieces would free one. Conversions go first to what can't be rented, within the limits below, and each adds the fewest procedures. An event of lower priority has no say in how much the others are given. Other tests cover the finer choices among pieces, procedures and times, trades among rented pieces, and a task that runs across hours that touch.
 - **A run of plans is tested to be as safe as one.** The proofs are about one plan at a time. So 5,000 random kitchens are each carried forward twelve times, with urgent bookings added, and audited as one plan. That also tests that each next kitchen is accepted. Other tests cover how the stock is laid out, and the warning of what an event would lose.
 - **Saving is tested against crashes.** A crash, a failing disk or a second run never leaves part of a file, or replaces one.
 
