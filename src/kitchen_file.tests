@@ -34,6 +34,14 @@ test "a misspelled field, an unknown status or a quantity out of range is refuse
   }
 }
 
+test "a misspelled wait gets no plan, and a message that names it" with scenarios {
+  with_tool(() => {
+    outcome = run_command("", input: week.replace("wait_before", "wait_befor"))
+    expect outcome.exit_code == 2 and outcome.stdout.is_empty()
+    expect outcome.stderr.contains("wait_befor")
+  })
+}
+
 test "a refusal names the text that's at fault" {
   (original, replacement, message) = each(
     ("America/New_York", "Chelm", `"Chelm" isn't a time zone`),

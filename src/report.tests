@@ -1,7 +1,10 @@
 // Reads the printed page back as the staff would, with none of the code that wrote it.
 import tzdata
-import ./inputs { week }
-import ./main { printed }
+import server/scenarios { CommandResult, run_command }
+import ./inputs {
+  Input, LotInput, ProcedureInput, SupervisorInput, UseInput, booking, january, need, week,
+}
+import ./main { printed, with_tool }
 import ./plan { Item }
 import ./planner { make_plan }
 import ./random_kitchens { random_kitchen }
@@ -140,4 +143,73 @@ test "a list says what a substitute is for" {
     .replace(`"foods": ["meat"]`, `"foods": ["meat", "neutral"]`)
     .replace(`"food": "dairy"`, `"food": "neutral"`)
   expect printed(source).contains("1 x  meat oven, for neutral food")
+}
+
+test "the page shows a rented substitute, and a shortage of a kind that nothing names"
+    with scenarios {
+  acme = LotInput { name: "Acme oven", from: "2027-01-10 08:00", until: "2027-01-17 08:00" }
+  var input = Input {
+    owned: [LotInput { name: "Meat oven" }, LotInput { name: "Pareve oven", status: :neutral }],
+    rentals: [acme],
+    events: [
+      booking("Roth kiddush", 1, january("12 12:00", "12 18:00"), [need(1, :neutral)]),
+      booking("Katz lunch", 1, january("12 10:00", "12 16:00"), [need(3, :neutral)]),
+    ],
+  }
+
+  input.events[1].needs.push(need(1, :neutral, "urn"))
+  for status in [Status.meat, Status.neutral] {
+    input.uses.push(UseInput { kinds: ["oven"], status, foods: ["neutral"] })
+  }
+
+  page = """
+    EQUIPMENT
+    Roth kiddush: Tue 2027-01-12 12:00 to 18:00
+      1 x  neutral oven  Pareve oven #1
+    Katz lunch: Tue 2027-01-12 10:00 to 16:00
+      1 x  meat oven, for neutral food         Meat oven #1
+      1 x  rented meat oven, for neutral food  Acme oven #1
+
+    CONVERSIONS
+    none
+
+    SHORTAGES
+    Katz lunch: 1 x oven for neutral food
+    Katz lunch: 1 x urn for neutral food
+
+    """
+  with_tool(() => {
+    expect run_command("", input: input.json()) == CommandResult { exit_code: 1, stdout: page }
+  })
+}
+
+test "the page shows a batch from two lots, and supervisors who work side by side" with scenarios {
+  available = [january("12 10:00", "12 12:00")]
+  input = Input {
+    procedures: [ProcedureInput { name: "Kasher", wait_before: "24h", work: "2h", batch: 3 }],
+    supervisors: [SupervisorInput { available }, SupervisorInput { name: "Stern", available }],
+    owned: [LotInput { name: "Old oven", quantity: 2 }, LotInput { name: "New oven", quantity: 9 }],
+    events: [booking("Brunch", 1, january("13 08:00", "13 14:00"), [need(7, :dairy)])],
+  }
+
+  page = """
+    EQUIPMENT
+    Brunch: Wed 2027-01-13 08:00 to 14:00
+      2 x  dairy oven  Old oven #1-2
+      4 x  dairy oven  New oven #1-4
+
+    CONVERSIONS
+    Kasher (meat to dairy), Levi: Tue 2027-01-12 10:00 to 12:00
+      2 x  oven  Old oven #1-2
+      1 x  oven  New oven #1
+    Kasher (meat to dairy), Stern: Tue 2027-01-12 10:00 to 12:00
+      3 x  oven  New oven #2-4
+
+    SHORTAGES
+    Brunch: 1 x oven for dairy food
+
+    """
+  with_tool(() => {
+    expect run_command("", input: input.json()) == CommandResult { exit_code: 1, stdout: page }
+  })
 }

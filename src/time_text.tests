@@ -1,8 +1,9 @@
 // How a time is read, printed and saved.
 import json
-import server/scenarios { run_command }
+import server/scenarios { CommandResult, run_command }
 import ./inputs {
-  Input, LotInput, Period, ProcedureInput, SupervisorInput, booking, need, sabbath, week,
+  DayOffInput, Input, LotInput, Period, PiecesInput, ProcedureInput, SupervisorInput, booking,
+  january, need, sabbath, week,
 }
 import ./kitchen_file { week_with }
 import ./main { printed, with_tool }
@@ -137,4 +138,109 @@ test "a wait that ends at odd seconds is saved exactly, and the supervisor is fr
     kitchen_file.parse(saved(week.replace("14:00", "14:00:30.250"), "2027-01-15 12:00")).kitchen
   expect next.lots[0].pieces[0].ready_at == at("2027-01-15T18:45:30.250Z")
   expect next.supervisors[0].away[0].end == at("2027-01-15T17:46:00Z")
+}
+
+test "the stock shows a wait's odd seconds, before and after a save, and the plan doesn't"
+    with scenarios {
+  kasher = ProcedureInput { name: "Kasher", wait_before: "24h", work: "2h", wait_after: "1h" }
+  input = Input {
+    procedures: [kasher],
+    no_work: [DayOffInput { ..sabbath, from_eve: "14:00:30" }],
+    supervisors: [SupervisorInput { available: [january("15 08:00", "15 16:00")] }],
+    owned: [LotInput {}],
+    events: [booking("Brunch", 1, january("17 08:00", "17 14:00"), [need(1, :dairy)])],
+  }
+
+  first_page = """
+    EQUIPMENT
+    Brunch: Sun 2027-01-17 08:00 to 14:00
+      1 x  dairy oven  Oven #1
+
+    CONVERSIONS
+    Kasher (meat to dairy), Levi: Fri 2027-01-15 12:00 to 14:00
+      1 x  oven  Oven #1
+
+    SHORTAGES
+    none
+
+    STOCK at Fri 2027-01-15 13:00
+    Oven #1: dairy (was meat), idle from Sun 2027-01-10 08:00, ready at Fri 2027-01-15 15:00:30
+
+    """
+  second_page = """
+    EQUIPMENT
+    Brunch: Sun 2027-01-17 08:00 to 14:00
+      1 x  dairy oven  Oven #1
+
+    CONVERSIONS
+    none
+
+    SHORTAGES
+    none
+
+    STOCK at Fri 2027-01-15 15:00
+    Oven #1: dairy, idle from Sun 2027-01-10 08:00, ready at Fri 2027-01-15 15:00:30
+
+    """
+  with_tool(() => {
+    expect run_command("--as-of '2027-01-15 13:00' --save next.json", input: input.json())
+      == CommandResult { exit_code: 0, stdout: first_page }
+    expect run_command("next.json --as-of '2027-01-15 15:00'")
+      == CommandResult { exit_code: 0, stdout: second_page }
+  })
+}
+
+test "a save in the hour that the clocks repeat keeps every offset" with scenarios {
+  night = Period { from: "2027-11-06 19:00", until: "2027-11-07 01:45 -0400" }
+  morning = Period { from: "2027-11-07 01:30 -0500", until: "2027-11-07 10:00" }
+  out_for_good = PiecesInput { first: 2, ready_at: "9999-12-31 23:59" }
+  input = Input {
+    start: "2027-11-05 08:00",
+    owned: [LotInput { quantity: 2, pieces: [out_for_good] }],
+    events: [
+      booking("Wedding", 1, night, [need(1, :meat)]),
+      booking("Breakfast", 2, morning, [need(2, :meat)]),
+    ],
+  }
+
+  first_page = """
+    EQUIPMENT
+    Wedding: Sat 2027-11-06 19:00 to Sun 2027-11-07 01:45 -0400
+      1 x  meat oven  Oven #1
+    Breakfast: Sun 2027-11-07 01:30 -0500 to 10:00
+      1 x  meat oven  Oven #1
+
+    CONVERSIONS
+    none
+
+    SHORTAGES
+    Breakfast: 1 x oven for meat food
+
+    STOCK at Sun 2027-11-07 01:15 -0500
+    Oven #1: meat, idle from Sun 2027-11-07 01:45 -0400
+    Oven #2: meat, idle from Fri 2027-11-05 08:00, ready at Fri 9999-12-31 23:59
+
+    """
+  second_page = """
+    EQUIPMENT
+    Breakfast: Sun 2027-11-07 01:30 -0500 to 10:00
+      1 x  meat oven  Oven #1
+
+    CONVERSIONS
+    none
+
+    SHORTAGES
+    Breakfast: 1 x oven for meat food
+
+    STOCK at Sun 2027-11-07 01:30 -0500
+    Oven #1: meat, idle from Sun 2027-11-07 01:45 -0400
+    Oven #2: meat, idle from Fri 2027-11-05 08:00, ready at Fri 9999-12-31 23:59
+
+    """
+  with_tool(() => {
+    expect run_command("--as-of '2027-11-07 01:15 -0500' --save next.json", input: input.json())
+      == CommandResult { exit_code: 1, stdout: first_page }
+    expect run_command("next.json --as-of '2027-11-07 01:30 -0500'")
+      == CommandResult { exit_code: 1, stdout: second_page }
+  })
 }

@@ -1,9 +1,10 @@
 import random
+import server/scenarios { CommandResult, run_command }
 import ./inputs {
-  Input, LotInput, PiecesInput, ProcedureInput, SupervisorInput, booking, january, need,
+  Input, LotInput, PiecesInput, ProcedureInput, SupervisorInput, UseInput, booking, january, need,
 }
 import ./kitchen { Difference, Event, Kitchen, Lot, Need }
-import ./main { printed }
+import ./main { printed, with_tool }
 import ./planner { make_plan }
 import ./samples {
   burn_out, event, hour, hours, kitchen_with, numbered, ovens, owned, permit, rented,
@@ -190,4 +191,53 @@ test "two trades in a row save the wedding a rental" {
     none
 
     """
+}
+
+test "two lots that are back late take over most of a batch, which keeps its one task"
+    with scenarios {
+  kinds: List<Text> = ["tray"]
+  trays = LotInput { kind: "tray" }
+  input = Input {
+    uses: [Status.meat, Status.dairy].map(status => UseInput {
+      kinds,
+      status,
+      foods: [status.name],
+    }),
+    procedures: [
+      ProcedureInput { name: "Immerse", kinds, wait_before: "12h", work: "1h", batch: 100 },
+    ],
+    supervisors: [SupervisorInput { available: [january("12 12:00", "12 13:00")] }],
+    owned: [
+      LotInput { ..trays, name: "Plain steel", quantity: 100 },
+      LotInput { ..trays, name: "Deep steel", quantity: 30, idle_since: "2027-01-11 18:00" },
+      LotInput { ..trays, name: "Wide steel", quantity: 40, idle_since: "2027-01-11 19:00" },
+    ],
+    events: [
+      booking("Brunch", 1, january("13 08:00", "13 14:00"), [need(100, :dairy, "tray")]),
+      booking("Wedding", 2, january("11 12:00", "12 14:00"), [need(100, :meat, "tray")]),
+    ],
+  }
+
+  page = """
+    EQUIPMENT
+    Brunch: Wed 2027-01-13 08:00 to 14:00
+      30 x  dairy tray  Plain steel #71-100
+      30 x  dairy tray  Deep steel #1-30
+      40 x  dairy tray  Wide steel #1-40
+    Wedding: Mon 2027-01-11 12:00 to Tue 2027-01-12 14:00
+      70 x  meat tray  Plain steel #1-70
+
+    CONVERSIONS
+    Immerse (meat to dairy), Levi: Tue 2027-01-12 12:00 to 13:00
+      30 x  tray  Plain steel #71-100
+      30 x  tray  Deep steel #1-30
+      40 x  tray  Wide steel #1-40
+
+    SHORTAGES
+    Wedding: 30 x tray for meat food
+
+    """
+  with_tool(() => {
+    expect run_command("", input: input.json()) == CommandResult { exit_code: 1, stdout: page }
+  })
 }
